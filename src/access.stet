@@ -1,0 +1,75 @@
+// Who is calling, and which rows they may reach. A statement takes each table from one of these
+// functions, and the library adds the owner's condition, so a handler can't forget it.
+
+import json { Json }
+import keys
+import sql { Row }
+import server/auth
+import server/db { Tx }
+import server/http { SignedIn, Staff }
+import server/owned
+import server/row_ids
+import server/tables
+
+// ## Accounts
+
+// In order of rank, since the library knows a role by its number.
+pub type Role = member | staff
+pub Role is Json
+pub Role is Row
+
+// The first migration adds this account, which is staff.
+const admin_id: Str = "1"
+
+data TokenOwner is Row { id: Int, role: Role }
+
+// The admin's token is a setting. Every other is stored, as its hash.
+pub fn sign_in(request: http.SignInRequest, admin_token: keys.Key) -> auth.SignIn<Text> {
+  proof = auth.verify_key("ADMIN_TOKEN", request.bearer(), admin_token) catch e {
+    return auth.key_unavailable(e)
+  }
+
+  if proof is not none {
+    return auth.by_proof_lookup(proof, _ => :found(copy admin_id, Int(Role.staff)))
+  }
+
+  auth.by_hash(request.bearer(), hash => {
+    owner = Accounts.whole().find_by_token<TokenOwner>("token_hash", hash) else return :unknown
+    :found("{owner.id}", Int(owner.role))
+  })
+}
+
+pub type Accounts {}
+
+Accounts is tables.OfMember {
+  name = "account"
+  member_column = "id"
+}
+
+pub fn accounts_for_staff(staff: Staff<Text>) -> sql.Writable<Accounts, sql.Everyone> {
+  Accounts.whole().for_staff(staff)
+}
+
+// ## Claims
+// Each claim is a tenant, whose members are its family and its adjusters.
+
+pub type Side = family | adjuster
+pub Side is Json
+pub Side is Row
+
+pub type Claims {}
+
+Claims is tables.OfTenant {
+  name = "claim"
+  tenant_column = "id"
+  fixed = ["fire_day", "fire_time"]
+}
+
+pub Claims is row_ids.Table {
+  fn column() -> row_ids.Column { Claims.whole().ids_in("id") }
+}
+
+// Makes the caller the family of a new claim, and returns the place to insert its row.
+pub fn new_claim(edit tx: Tx, caller: SignedIn<Text>) -> sql.Writable<Claims> {
+  Claims.writable(owned.create_tenant(edit tx, caller.owner(), Side.family.name))
+}

@@ -1,0 +1,41 @@
+// The tables. `stet test` checks every statement in the program against them.
+import server/db
+import server/idempotency_sql
+import server/owned
+
+pub type Migrations {}
+
+// At startup the server runs any of these that it hasn't run before. To change a table, add a step
+// at the end, and never edit one that has run.
+pub Migrations is db.Schema {
+  steps = [
+    // Another app has another id, so neither starts on the other's database. Only change it if you
+    // copy this project to begin a new app.
+    db.app_id("a869b6ac0e7d2550"),
+    idempotency_sql.create_table,
+    owned.create_memberships_table,
+    db.step(
+      "create_account",
+      """
+        create table account (
+          id bigserial primary key,
+          name text not null,
+          role text not null,
+          token_hash bytea unique);
+        insert into account (name, role) values ('admin', 'staff')
+        """,
+    ),
+    db.step(
+      "create_claim",
+      """
+        create table claim (
+          id text primary key,
+          shop text not null,
+          fire_day date not null,
+          fire_time time not null,
+          closed_on text[] not null,
+          departments text[] not null)
+        """,
+    ),
+  ]
+}

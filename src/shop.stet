@@ -1,0 +1,27 @@
+// The shop and its fire. Every date and time is by the shop's own clock.
+import json { Json }
+import sql { Row }
+import time { Date, TimeOfDay }
+import unicode
+
+pub type Name = Text
+  where 1 <= it.char_count() <= 100 and not unicode.trim(it).is_empty(),
+    "must have 1 to 100 characters, and not be blank"
+
+pub type Day = Date where 1900 <= it.year <= 9999, "must be in the years 1900 to 9999"
+
+pub type Weekday = monday | tuesday | wednesday | thursday | friday | saturday | sunday
+pub Weekday is Json
+pub Weekday is Row
+
+pub data Fire { day: Day, time: TimeOfDay }
+pub Fire is Json
+
+pub Fire is Row {
+  day as "fire_day"
+  time as "fire_time"
+}
+
+pub data Shop { name: Name, fire: Fire, closed_on: Set<Weekday> = Set(), departments: List<Name> }
+pub Shop is Json { name as "shop" }
+pub Shop is Row { name as "shop" }
