@@ -1,6 +1,7 @@
 // Who is calling, and which rows they may reach. A statement takes each table from one of these
 // functions, and the library adds the owner's condition, so a handler can't forget it.
 
+import error
 import json { Json }
 import keys
 import sql { Row }
@@ -9,7 +10,8 @@ import server/db { Tx }
 import server/http { SignedIn, Staff }
 import server/owned
 import server/row_ids
-import server/tables
+import server/tables { Admits, OfTenant }
+import server/verbs
 
 // ## Accounts
 
@@ -72,4 +74,57 @@ pub Claims is row_ids.Table {
 // Makes the caller the family of a new claim, and returns the place to insert its row.
 pub fn new_claim(edit tx: Tx, caller: SignedIn<Text>) -> sql.Writable<Claims> {
   Claims.writable(owned.create_tenant(edit tx, caller.owner(), Side.family.name))
+}
+
+data Seat is Row { role: Side }
+type Seats = tables.Seats<Seat>
+
+// Someone on either side of the claim in the path. Anyone else gets 404.
+pub check Party { tenant: owned.Tenant, pub readonly side: Side }
+
+// A party on the family's side. An adjuster gets 403.
+pub check Family { pub readonly party: Party }
+
+pub data InClaim { claim_id: Text }
+
+fn admit_party(edit tx: Tx, caller: SignedIn<Text>, path: InClaim) -> Party {
+  (tenant, seat) = Seats.admit_in(edit tx, caller.owner(), path.claim_id)
+  Party { tenant, side: seat.role }
+}
+
+pub Party is verbs.Caller<Text> {
+  checks = ["party"]
+  may_write = false
+  fn admit(take by: SignedIn<Text>, given: InClaim, edit tx: Tx) -> Party {
+    admit_party(edit tx, by, given)
+  }
+}
+
+pub Family is verbs.Caller<Text> {
+  checks = ["party", "family"]
+  fn admit(take by: SignedIn<Text>, given: InClaim, edit tx: Tx) -> Family {
+    party = admit_party(edit tx, by, given)
+    if party.side is not :family { fail error.forbidden("only the family may do that") }
+    Family { party }
+  }
+}
+
+pub fn claims_of(caller: SignedIn<Text>) -> sql.Rows<Claims> {
+  Claims.readable_in(Seats.tenants_of(caller.owner()))
+}
+
+pub fn claim_of(party: Party) -> sql.Rows<Claims> { Claims.readable(party.tenant) }
+
+pub fn claim_to_edit(family: Family) -> sql.Writable<Claims> {
+  Claims.writable(family.party.tenant)
+}
+
+pub fn claims_for_staff(staff: Staff<Text>) -> sql.Rows<Claims> {
+  Claims.whole().for_staff(staff).read_only()
+}
+
+pub fn seats_of(party: Party) -> sql.Rows<Seats> { Seats.readable(party.tenant) }
+
+pub fn seats_for_staff(staff: Staff<Text>) -> sql.Writable<Seats, sql.Everyone> {
+  Seats.whole().for_staff(staff)
 }

@@ -4,16 +4,23 @@ import json { Json }
 import sql { Row }
 import time
 import unicode
-import server/db { Tx }
+import server/db { Page, Tx }
 import server/http { Created, SignedIn }
+import server/owned
 import server/row
 import server/row_ids { Id }
 import server/verbs { Verbs }
-import ./access { Claims }
+import ./access { Claims, Family, Party }
 import ./shop { Name, Shop }
 
-pub fn add_routes(edit router: http.Router<Text>) { router.change("POST /claims", open_claim) }
+pub fn add_routes(edit router: http.Router<Text>) {
+  router.change("POST /claims", open_claim)
+  router.read("GET /claims", list_claims)
+  router.query("GET /claims/:claim_id", show_claim)
+  router.change("POST /claims/:claim_id/departments", add_department)
+}
 
+const max_claims = 100  // for one account
 const max_departments = 50
 
 fn check_departments(names: [Name]) {
@@ -30,6 +37,11 @@ fn open_claim(caller: SignedIn<Text>, edit tx: Tx, new: Shop) -> Created<Opened>
   // The shop's own date may be a day ahead of UTC's.
   error.check(new.fire.day <= time.date(Clock.now() + 24h), "the fire can't be in the future")
 
+  tx.lock(caller.owner())
+  if row.required(tx.one<Int>("select count(*) from {access.claims_of(caller)}")) >= max_claims {
+    fail error.conflict("an account with {max_claims} claims can't open another", code: "quota")
+  }
+
   claims = access.new_claim(edit tx, caller)
   Created(row.required(tx.execute_one<Opened>("""
     insert into {claims} (shop, fire_day, fire_time, closed_on, departments)
@@ -37,4 +49,25 @@ fn open_claim(caller: SignedIn<Text>, edit tx: Tx, new: Shop) -> Created<Opened>
       {new.departments}::text[])
     returning *
     """)))
+}
+
+data Listed is Json, Row { id: Text, shop: Text }
+
+fn list_claims(caller: SignedIn<Text>, paging: owned.Wanted<100>) -> Page<Listed> {
+  db.page<Listed>(access.claims_of(caller), "id", paging.page())
+}
+
+pub fn shop_of(edit tx: Tx, party: Party) -> Shop {
+  row.required(tx.one<Shop>("select * from {access.claim_of(party)}"))
+}
+
+fn show_claim(party: Party, edit tx: Tx) -> Shop { shop_of(edit tx, party) }
+
+data NewDepartment is Json { name: Name }
+
+fn add_department(family: Family, edit tx: Tx, new: NewDepartment) {
+  var names = shop_of(edit tx, family.party).departments
+  names.push(new.name)
+  check_departments(names)
+  tx.must_change("update {access.claim_to_edit(family)} set departments = {names}::text[]")
 }

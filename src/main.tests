@@ -1,5 +1,6 @@
+import server/access_test { Customer }
 import server/scenarios { anonymous }
-import ./scenes { add_person, admin, corner_shop, with_server }
+import ./scenes { add_person, admin, corner_shop, open_case, with_server }
 
 with scenarios
 with Keys, KeyChecks = scenes.test_keys()
@@ -13,4 +14,22 @@ test "only staff hand out tokens, and a new token ends the last one" {
     expect admin().post("/accounts/{ann.id}/token", "").status() == 201
     expect ann.client.post("/claims", corner_shop).status() == 401
   })
+}
+
+fn set_up_customer(name: Str) -> Customer {
+  case = open_case(name)
+  _ = case.family.post("/claims", corner_shop)
+  _ = case.family.get("/claims?after={case.family.get("/claims?limit=1").text_at("next")}")
+  Customer {
+    people: [case.family, case.adjuster],
+    staff: [admin()],
+    staff_only: ["/accounts/*", "/claims/:claim_id/parties/:account"],
+    refused: [(case.adjuster, "POST /claims/:claim_id/*")],
+  }
+}
+
+// This finds each route by itself, and fails if one claim's people can see or change another's.
+test "each route keeps claims apart" {
+  set_time_limit(5m)
+  access_test.run(with_server, set_up_customer)
 }
