@@ -1,0 +1,69 @@
+// Exact amounts, and ranges for those that aren't known exactly.
+import json { Json }
+
+pub type Money = Decimal(2)
+
+// What's added to the cost to get the selling price, as a percentage of the cost.
+pub type Percent = Decimal(2)
+pub type Markup = Percent where 0 <= it <= 10_000
+
+pub type Range { pub readonly low: Money, pub readonly high: Money }
+  claim @low <= @high
+
+pub Range is Json
+
+pub fn exactly(amount: Money) -> Range { Range { low: amount, high: amount } }
+
+pub fn between(a: Money, b: Money) -> Range { Range { low: min(a, b), high: max(a, b) } }
+
+pub fn Range.width(self) -> Money { @high - @low }
+
+pub fn Range.plus(self, other: Range) -> Range {
+  Range { low: @low + other.low, high: @high + other.high }
+}
+
+// The least is left when the most is taken away.
+pub fn Range.minus(self, other: Range) -> Range {
+  Range { low: @low - other.high, high: @high - other.low }
+}
+
+pub fn Range.times(self, count: Size) -> Range { Range { low: @low * count, high: @high * count } }
+
+pub fn Range.at_least(self, floor: Money) -> Range {
+  Range { low: max(@low, floor), high: max(@high, floor) }
+}
+
+// Returns the smallest range that holds both `amount` and whatever was seen before it.
+pub fn widened(seen: Range?, amount: Money) -> Range {
+  range = seen else return exactly(amount)
+  Range { low: min(range.low, amount), high: max(range.high, amount) }
+}
+
+pub data Markups { lowest: Markup, highest: Markup } where lowest <= highest
+pub Markups is Json
+
+// Returns what the goods cost that were sold for `takings`. It's rounded outward, so the exact cost
+// at any of the markups is inside it. With no markup to go by, the goods may have cost anything up
+// to what they were sold for.
+pub fn cost_of_takings(takings: Range, markups: Markups?) -> Range {
+  require takings.low >= 0
+  claim 0 <= result.low and result.high <= takings.high
+  claim if markups is some(past) {
+    result.low.units * (10_000 + past.highest.units)
+        <= takings.low.units * 10_000
+        < (result.low.units + 1) * (10_000 + past.highest.units)
+      and (result.high.units - 1) * (10_000 + past.lowest.units)
+        < takings.high.units * 10_000
+        <= result.high.units * (10_000 + past.lowest.units)
+  }
+
+  past = markups else return between(0, takings.high)
+  Range {
+    low: without_markup(takings.low, past.highest, :down),
+    high: without_markup(takings.high, past.lowest, :up),
+  }
+}
+
+fn without_markup(price: Money, markup: Markup, rounding: Round) -> Money {
+  price.mul_div(10_000, 10_000 + markup.units, rounding) else panic("a cost is at most its price")
+}
