@@ -1,0 +1,155 @@
+// The kinds of record that a family enters. Their types bound every number, so that the totals of
+// a claim that's within its quota fit in an Int.
+import json { Json }
+import time { TimeOfDay }
+import unicode
+import ./money { Markup, Money }
+import ./shop { Day, Name }
+
+pub type Quantity = Int where 1 <= it <= 100_000
+pub type UnitCost = Money where 0 <= it <= 1_000_000
+pub type Amount = Money where 0 <= it <= 1_000_000_000
+pub type Lines<T> = List<T> where it.size <= 10_000
+
+pub type Remark = Text
+  where 1 <= it.char_count() <= 1000 and not unicode.trim(it).is_empty(),
+    "must have 1 to 1000 characters, and not be blank"
+
+pub type Place = shop | elsewhere
+
+pub data Goods { item: Name, quantity: Quantity, unit_cost: UnitCost }
+
+// All of a department's stock in one place, at the close of a day.
+pub data Count {
+  department: Name,
+  day: Day,
+  time: TimeOfDay? = none,
+  place: Place = :shop,
+  lines: Lines<Goods>,
+}
+
+pub data Delivered { department: Name, item: Name, quantity: Quantity, unit_cost: UnitCost }
+
+// A supplier's delivery note. It's entered whole, though it may have goods for several departments.
+pub data Delivery {
+  supplier: Name,
+  number: Name,
+  day: Day,
+  time: TimeOfDay? = none,
+  place: Place = :shop,
+  lines: Lines<Delivered>,
+}
+
+pub data Estimate { department: Name, up_to: Amount }
+
+// A delivery to the shop whose note hasn't been found.
+pub data MissingNote {
+  supplier: Name,
+  number: Name,
+  day: Day,
+  time: TimeOfDay? = none,
+  lines: Lines<Estimate>,
+}
+
+// Goods that left the shop unsold, as for a lock-up, a repairer or a return to the supplier.
+pub data Removal {
+  department: Name,
+  reference: Name,
+  day: Day,
+  time: TimeOfDay? = none,
+  lines: Lines<Goods>,
+}
+
+// `amount` is what the customer paid for the whole line.
+pub data Sold { item: Name, quantity: Quantity, amount: Amount }
+
+// A till roll or a receipt that survived.
+pub data ItemSales {
+  department: Name,
+  reference: Name,
+  day: Day,
+  time: TimeOfDay? = none,
+  lines: Lines<Sold>,
+}
+
+// All that a department took in a day, including the sales that are known by item.
+pub data Takings { department: Name, day: Day, time: TimeOfDay? = none, amount: Amount }
+
+pub data PastMarkup { department: Name, period: Name, percent: Markup }
+
+// A lot of goods that came through the fire, and what it's worth now.
+pub data Salvage { department: Name, lot: Name, description: Remark, value: Amount }
+
+pub type Record =
+  | count(Count)
+  | delivery(Delivery)
+  | missing_note(MissingNote)
+  | removal(Removal)
+  | item_sales(ItemSales)
+  | takings(Takings)
+  | markup(PastMarkup)
+  | salvage(Salvage)
+
+pub Record is Json { tag = :member("kind") }
+
+pub data When { day: Day, time: TimeOfDay? }
+
+pub fn Record.when(self) -> When? {
+  match self {
+    :count(count) => When { day: count.day, time: count.time }
+    :delivery(note) => When { day: note.day, time: note.time }
+    :missing_note(note) => When { day: note.day, time: note.time }
+    :removal(removal) => When { day: removal.day, time: removal.time }
+    :item_sales(sales) => When { day: sales.day, time: sales.time }
+    :takings(takings) => When { day: takings.day, time: takings.time }
+    :markup(_) | :salvage(_) => none
+  }
+}
+
+pub fn Record.departments(self) -> Set<Text> {
+  match self {
+    :count(count) => Set.of([count.department])
+    :delivery(note) => Set.of(note.lines.map(line => line.department))
+    :missing_note(note) => Set.of(note.lines.map(line => line.department))
+    :removal(removal) => Set.of([removal.department])
+    :item_sales(sales) => Set.of([sales.department])
+    :takings(takings) => Set.of([takings.department])
+    :markup(markup) => Set.of([markup.department])
+    :salvage(salvage) => Set.of([salvage.department])
+  }
+}
+
+// Returns a label in a form that ignores case and spacing, so that "DN 17" and "dn17" are the same.
+pub fn label_key(label: Str) -> Text {
+  var key = ""
+  for letter in unicode.name_key(label).chars {
+    if not letter.is_space() { key.push_char(letter) }
+  }
+
+  key
+}
+
+// Two records with the same identity are copies of one paper, and only one of them may stand. This
+// is saved with each record, so a change to it needs a migration.
+pub fn Record.identity(self) -> List<Text> {
+  match self {
+    :count(count) => ["count", count.department, "{count.day}", count.place.name]
+    :delivery(note) => ["note", label_key(note.supplier), label_key(note.number)]
+    :missing_note(note) => ["note", label_key(note.supplier), label_key(note.number)]
+    :removal(removal) => [
+      "removal",
+      removal.department,
+      "{removal.day}",
+      label_key(removal.reference),
+    ]
+    :item_sales(sales) => [
+      "item_sales",
+      sales.department,
+      "{sales.day}",
+      label_key(sales.reference),
+    ]
+    :takings(takings) => ["takings", takings.department, "{takings.day}"]
+    :markup(markup) => ["markup", markup.department, label_key(markup.period)]
+    :salvage(salvage) => ["salvage", label_key(salvage.lot)]
+  }
+}

@@ -1,0 +1,82 @@
+// Short ways to write the corner shop's records. A day is a number, where 1 is Monday 2027-02-01,
+// and the fire was on day 6 at 22:30.
+import time { Date, TimeOfDay }
+import ./money { Markup }
+import ./records {
+  Amount, Count, Delivered, Delivery, Estimate, Goods, ItemSales, MissingNote, PastMarkup, Quantity,
+  Record, Removal, Salvage, Sold, Takings, UnitCost,
+}
+import ./shop { Day }
+
+pub fn day(number: Int) -> Day {
+  Date { year: 2027, month: 1, day: 31 }.plus_days(number) else panic("that's a date")
+}
+
+pub fn at(hour: Int, minute: Int = 0) -> TimeOfDay {
+  TimeOfDay.of(hour, minute, 0) else panic("that's a time")
+}
+
+// Only the day of the fire needs a time.
+fn usual_time(on: Int) -> TimeOfDay? {
+  if on == 6 { at(18) } else { none }
+}
+
+pub fn tea(quantity: Quantity, unit_cost: UnitCost) -> Goods {
+  Goods { item: "Tea", quantity, unit_cost }
+}
+
+pub fn count(on: Int, take lines: List<Goods>) -> Record {
+  :count(Count { department: "Grocery", day: day(on), time: usual_time(on), lines })
+}
+
+pub fn note(number: Str, on: Int, goods: Goods) -> Delivery {
+  Goods { item, quantity, unit_cost } = goods
+  lines: List<Delivered> = [Delivered { department: "Grocery", item, quantity, unit_cost }]
+  Delivery { supplier: "Bell & Sons", number, day: day(on), time: usual_time(on), lines }
+}
+
+pub fn delivery(number: Str, on: Int, goods: Goods) -> Record { :delivery(note(number, on, goods)) }
+
+pub fn missing_note(number: Str, on: Int, up_to: Amount) -> Record {
+  lines: List<Estimate> = [Estimate { department: "Grocery", up_to }]
+  :missing_note(MissingNote {
+    supplier: "Bell & Sons",
+    number,
+    day: day(on),
+    time: usual_time(on),
+    lines,
+  })
+}
+
+pub fn removal(on: Int, goods: Goods) -> Record {
+  :removal(Removal {
+    department: "Grocery",
+    reference: "Lock-up",
+    day: day(on),
+    time: usual_time(on),
+    lines: [goods],
+  })
+}
+
+pub fn sale(on: Int, item: Str, quantity: Quantity, amount: Amount) -> Record {
+  lines: List<Sold> = [Sold { item, quantity, amount }]
+  :item_sales(ItemSales {
+    department: "Grocery",
+    reference: item,
+    day: day(on),
+    time: usual_time(on),
+    lines,
+  })
+}
+
+pub fn takings(on: Int, amount: Amount) -> Record {
+  :takings(Takings { department: "Grocery", day: day(on), time: usual_time(on), amount })
+}
+
+pub fn markup(percent: Markup) -> Record {
+  :markup(PastMarkup { department: "Grocery", period: "A year at {percent}", percent })
+}
+
+pub fn salvage(lot: Str, value: Amount, department: Str = "Grocery") -> Record {
+  :salvage(Salvage { department, lot, description: "Smoke damaged", value })
+}
