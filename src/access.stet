@@ -80,7 +80,7 @@ data Seat is Row { role: Side }
 type Seats = tables.Seats<Seat>
 
 // Someone on either side of the claim in the path. Anyone else gets 404.
-pub check Party { tenant: owned.Tenant, pub readonly side: Side }
+pub check Party { tenant: owned.Tenant, pub readonly account: Int, pub readonly side: Side }
 
 // A party on the family's side. An adjuster gets 403.
 pub check Family { pub readonly party: Party }
@@ -89,7 +89,8 @@ pub data InClaim { claim_id: Text }
 
 fn admit_party(edit tx: Tx, caller: SignedIn<Text>, path: InClaim) -> Party {
   (tenant, seat) = Seats.admit_in(edit tx, caller.owner(), path.claim_id)
-  Party { tenant, side: seat.role }
+  account = caller.id.to_int() else panic("`sign_in` only gives numbers")
+  Party { tenant, account, side: seat.role }
 }
 
 pub Party is verbs.Caller<Text> {
@@ -127,4 +128,19 @@ pub fn seats_of(party: Party) -> sql.Rows<Seats> { Seats.readable(party.tenant) 
 
 pub fn seats_for_staff(staff: Staff<Text>) -> sql.Writable<Seats, sql.Everyone> {
   Seats.whole().for_staff(staff)
+}
+
+// ## What a claim holds
+
+pub type Records {}
+
+Records is tables.OfTenant {
+  name = "record"
+  tenant_column = "claim_id"
+}
+
+pub fn records_of(party: Party) -> sql.Rows<Records> { Records.readable(party.tenant) }
+
+pub fn records_to_file(family: Family) -> sql.Writable<Records> {
+  Records.writable(family.party.tenant)
 }

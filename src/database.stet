@@ -37,5 +37,22 @@ pub Migrations is db.Schema {
           departments text[] not null)
         """,
     ),
+    db.step(
+      "create_record",
+      """
+        alter table claim
+          add record_count bigint not null default 0,
+          add record_bytes bigint not null default 0;
+        create table record (
+          claim_id text not null references claim,
+          id bigint not null,
+          identity bytea not null,
+          body jsonb not null,
+          entered_by bigint not null,
+          entered_at timestamptz not null default now(),
+          primary key (claim_id, id));
+        create unique index entered_once on record (claim_id, identity)
+        """,
+    ),
   ]
 }

@@ -13,12 +13,14 @@ import ./access { Role }
 import ./accounts
 import ./claims
 import ./database
+import ./filing
 import ./parties
 
 fn add_routes(edit router: http.Router<Text>) {
   accounts.add_routes(edit router)
   claims.add_routes(edit router)
   parties.add_routes(edit router)
+  filing.add_routes(edit router)
   router.health("/healthz", () => true)
 }
 

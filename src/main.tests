@@ -1,5 +1,6 @@
 import server/access_test { Customer }
 import server/scenarios { anonymous }
+import ./samples
 import ./scenes { add_person, admin, corner_shop, open_case, with_server }
 
 with scenarios
@@ -18,6 +19,11 @@ test "only staff hand out tokens, and a new token ends the last one" {
 
 fn set_up_customer(name: Str) -> Customer {
   case = open_case(name)
+  _ = case.file(samples.salvage("{name}'s lot", 10))
+  _ = case.file(samples.delivery("{name}'s note", 2, samples.tea(10, 2)))
+  _ = case.family.get(
+    "{case.path}/records?after={case.family.get("{case.path}/records?limit=1").text_at("next")}"
+  )
   _ = case.family.post("/claims", corner_shop)
   _ = case.family.get("/claims?after={case.family.get("/claims?limit=1").text_at("next")}")
   Customer {

@@ -3,10 +3,11 @@
 import json
 import keys { FakeKeys }
 import server/db { Schema }
-import server/scenarios { TestClient, as_user }
+import server/scenarios { Reply, TestClient, as_user }
 import server/test_db
 import ./database
 import ./main
+import ./records { Record }
 
 const admin_token: Str = "the admin's token for tests"
 
@@ -45,4 +46,8 @@ pub fn open_case(name: Str = "ann") -> Case {
   id = family.client.post("/claims", corner_shop.replace("Corner", name)).text_at("id")
   expect admin().put("/claims/{id}/parties/{adjuster.id}", `{"side": "adjuster"}`).status() == 204
   Case { path: "/claims/{id}", family: family.client, adjuster: adjuster.client }
+}
+
+pub fn Case.file(self, record: Record) -> Reply {
+  @family.post("{@path}/records", json.encode(record))
 }

@@ -1,0 +1,104 @@
+// The family files its records. None is ever changed or deleted.
+import error
+import json { Json }
+import sha256
+import sql { Row }
+import time
+import server/db { Page, Tx }
+import server/http { Created }
+import server/owned
+import server/row
+import server/verbs { Verbs }
+import ./access { Family, Party }
+import ./claims
+import ./records { Record }
+import ./shop { Shop }
+
+pub fn add_routes(edit router: http.Router<Text>) {
+  // A count may have thousands of lines.
+  router.with(http.Options { max_body: 4_000_000, cpu: 2s }, group => {
+    group.change("POST /claims/:claim_id/records", file_record)
+    group.query("GET /claims/:claim_id/records", list_records)
+    group.query("GET /claims/:claim_id/records/:id", show_record)
+  })
+}
+
+// A claim's records are all read to work out its loss, and every day since the count is walked.
+const max_records = 50_000
+const max_bytes = 16_000_000
+const max_days_back = 3653
+
+pub fn check_department(shop: Shop, name: Str) {
+  error.check(
+    shop.departments.any(known => known == name),
+    "the shop has no department of that name",
+    code: "unknown_department",
+  )
+}
+
+fn check_fits(shop: Shop, record: Record) {
+  departments = record.departments()
+  error.check(not departments.is_empty(), "a note needs at least one line")
+  for name in departments { check_department(shop, name) }
+
+  when = record.when() else return
+  error.check(
+    time.days_between(when.day, shop.fire.day) <= max_days_back,
+    "a record can't be from more than ten years before the fire",
+  )
+  error.check(
+    when.day != shop.fire.day or when.time is not none,
+    "a record from the day of the fire needs a time",
+    code: "time_needed",
+  )
+}
+
+data Usage is Row { record_count: Int, record_bytes: Int }
+
+// Counts a record against the claim's quota, and returns its number within the claim.
+fn next_id(edit tx: Tx, family: Family, bytes: Int) -> Int {
+  usage = row.required(tx.execute_one<Usage>("""
+    update {access.claim_to_edit(family)}
+    set record_count = record_count + 1, record_bytes = record_bytes + {bytes}
+    returning *
+    """))
+
+  if usage.record_count > max_records or usage.record_bytes > max_bytes {
+    fail error.conflict(
+      "a claim holds {max_records} records, of {max_bytes} bytes in all",
+      code: "quota",
+    )
+  }
+
+  usage.record_count
+}
+
+data Added is Json { id: Int }
+
+fn file_record(family: Family, edit tx: Tx, record: Record) -> Created<Added> {
+  check_fits(claims.shop_of(edit tx, family.party), record)
+
+  filed = access.records_to_file(family)
+  identity = sha256.sha256(json.encode(record.identity()))
+  if tx.one<Int>("select id from {filed} where identity = {identity}") is some(twin) {
+    fail error.conflict("that's already entered, as record {twin}", code: "duplicate")
+  }
+
+  id = next_id(edit tx, family, json.encode(record).size)
+  tx.execute("""
+    insert into {filed} (id, identity, body, entered_by)
+    values ({id}, {identity}, {json.AsText(record)}, {family.party.account})
+    """)
+  Created(Added { id })
+}
+
+data OnFile is Json { id: Int, record: json.AsText<Record>, entered_by: Int, entered_at: Moment }
+OnFile is Row { record as "body" }
+
+fn list_records(party: Party, edit tx: Tx, paging: owned.Wanted<100>) -> Page<OnFile> {
+  tx.page<OnFile>(access.records_of(party), "id", paging.page())
+}
+
+fn show_record(party: Party, edit tx: Tx, id: Int) -> OnFile {
+  error.found(tx.find<OnFile>(access.records_of(party), id))
+}

@@ -1,0 +1,73 @@
+import keys
+import tasks
+import server/scenarios
+import server/test_db
+import ./records { Delivery }
+import ./samples { count, delivery, note, salvage, takings, tea }
+import ./scenes { Case, open_case, with_server }
+
+with scenarios
+with Keys, keys.KeyChecks = scenes.test_keys()
+
+test "the family files records, and the adjuster reads them" {
+  with_server(() => {
+    case = open_case()
+    expect case.file(count(1, [tea(10, 2.50)])).int_at("id") == 1
+    expect case.file(takings(2, 40)).int_at("id") == 2
+    expect case.adjuster.post("{case.path}/records", json.encode(takings(3, 1))).status() == 403
+
+    expect case.adjuster.get("{case.path}/records").int_at("items.size") == 2
+    shown = case.adjuster.get("{case.path}/records/2")
+    expect shown.json_at("record") == json.encode(takings(2, 40))
+    expect shown.int_at("entered_by") == 2
+    expect case.adjuster.get("{case.path}/records/3").status() == 404
+  })
+}
+
+test "a record has to fit the shop and its fire" {
+  with_server(() => {
+    case = open_case()
+    expect case.file(salvage("A", 1, "Toys")).text_at("code") == "unknown_department"
+    expect case.file(:delivery(Delivery { ..note("1", 6, tea(1, 1)), time: none })).text_at("code")
+      == "time_needed"
+    expect case.file(:delivery(Delivery { ..note("1", 2, tea(1, 1)), lines: [] })).status() == 400
+    expect case.file(takings(6 - 3654, 1)).status() == 400
+    expect case.file(takings(6 - 3653, 1)).status() == 201
+  })
+}
+
+test "when relatives file the same paper at once, it's entered once" {
+  with_server(() => {
+    case = open_case()
+    for record in [delivery("17", 2, tea(10, 2)), salvage("A", 10), takings(2, 10)] {
+      statuses = tasks.map_index(3, _ => case.file(record).status())
+      expect statuses.sorted() == [201, 409, 409]
+    }
+
+    expect case.file(delivery(" 17", 3, tea(1, 1))).text_at("error")
+      == "that's already entered, as record 1"
+    expect open_case("bo").file(delivery("17", 2, tea(10, 2))).status() == 201
+  })
+}
+
+test "a retry gets the first reply, even if that was lost" {
+  with_server(() => {
+    case = open_case()
+    retrying = Case { ..case, family: case.family.with_header("idempotency-key", "k") }
+    _ = simulate(only: [:lost_reply], () => retrying.file(salvage("A", 10)))
+    expect retrying.file(salvage("A", 10)).int_at("id") == 1
+    expect case.family.get("{case.path}/records").int_at("items.size") == 1
+  })
+}
+
+test "a full claim refuses more records" {
+  with_server(() => {
+    case = open_case()
+    with db.Pool = db.new_pool(), db.Db = test_db.of_scene() {
+      db.transaction(tx => tx.execute("update claim set record_count = 49999"))
+    }
+
+    expect case.file(takings(2, 1)).int_at("id") == 50_000
+    expect case.file(takings(3, 1)).text_at("code") == "quota"
+  })
+}
