@@ -1,5 +1,6 @@
 // The tables. `stet test` checks every statement in the program against them.
 import server/db
+import server/db_rules
 import server/idempotency_sql
 import server/owned
 
@@ -52,6 +53,28 @@ pub Migrations is db.Schema {
           entered_at timestamptz not null default now(),
           primary key (claim_id, id));
         create unique index entered_once on record (claim_id, identity)
+        """,
+    ),
+    db.step(
+      "void_records",
+      """
+        alter table record
+          add voided_by bigint,
+          add voided_at timestamptz,
+          add void_reason text,
+          add constraint void_is_whole check (num_nulls(voided_by, voided_at, void_reason) in (0, 3));
+        drop index entered_once;
+        create unique index entered_once on record (claim_id, identity) where voided_at is null
+        """,
+    ),
+    db_rules.on_delete("record_is_kept", "record", "false"),
+    db_rules.on_update(
+      "record_is_only_voided",
+      "record",
+      """
+        old.voided_at is null
+        and (new.claim_id, new.id, new.identity, new.body, new.entered_by, new.entered_at)
+          = (old.claim_id, old.id, old.identity, old.body, old.entered_by, old.entered_at)
         """,
     ),
   ]

@@ -1,4 +1,5 @@
-// The family files its records. None is ever changed or deleted.
+// The family files its records. None is ever changed or deleted. A wrong one is voided, with a
+// reason, and can then be entered again.
 import error
 import json { Json }
 import sha256
@@ -11,7 +12,7 @@ import server/row
 import server/verbs { Verbs }
 import ./access { Family, Party }
 import ./claims
-import ./records { Record }
+import ./records { Record, Remark }
 import ./shop { Shop }
 
 pub fn add_routes(edit router: http.Router<Text>) {
@@ -20,6 +21,7 @@ pub fn add_routes(edit router: http.Router<Text>) {
     group.change("POST /claims/:claim_id/records", file_record)
     group.query("GET /claims/:claim_id/records", list_records)
     group.query("GET /claims/:claim_id/records/:id", show_record)
+    group.change("POST /claims/:claim_id/records/:id/void", void_record)
   })
 }
 
@@ -73,6 +75,7 @@ fn next_id(edit tx: Tx, family: Family, bytes: Int) -> Int {
   usage.record_count
 }
 
+data Twin is Row { id: Int, is_missing_note: Bool }
 data Added is Json { id: Int }
 
 fn file_record(family: Family, edit tx: Tx, record: Record) -> Created<Added> {
@@ -80,8 +83,17 @@ fn file_record(family: Family, edit tx: Tx, record: Record) -> Created<Added> {
 
   filed = access.records_to_file(family)
   identity = sha256.sha256(json.encode(record.identity()))
-  if tx.one<Int>("select id from {filed} where identity = {identity}") is some(twin) {
-    fail error.conflict("that's already entered, as record {twin}", code: "duplicate")
+  standing = tx.one<Twin>("""
+    select id, (body->>'kind' = 'missing_note') is true as is_missing_note
+    from {filed} where identity = {identity} and voided_at is null
+    """)
+
+  if standing is some(twin) {
+    if not (twin.is_missing_note and record is :delivery(_)) {
+      fail error.conflict("that's already entered, as record {twin.id}", code: "duplicate")
+    }
+
+    mark_voided(edit tx, family, twin.id, "The note was found.")
   }
 
   id = next_id(edit tx, family, json.encode(record).size)
@@ -92,7 +104,41 @@ fn file_record(family: Family, edit tx: Tx, record: Record) -> Created<Added> {
   Created(Added { id })
 }
 
-data OnFile is Json { id: Int, record: json.AsText<Record>, entered_by: Int, entered_at: Moment }
+fn mark_voided(edit tx: Tx, family: Family, id: Int, reason: Str) {
+  tx.must_change("""
+    update {access.records_to_file(family)}
+    set voided_by = {family.party.account}, voided_at = now(), void_reason = {reason}
+    where id = {id}
+    """)
+}
+
+pub data Because is Json { reason: Remark }
+
+fn void_record(family: Family, edit tx: Tx, id: Int, because: Because) {
+  check_not_voided(edit tx, family.party, id)
+  mark_voided(edit tx, family, id, because.reason)
+}
+
+pub fn check_not_voided(edit tx: Tx, party: Party, id: Int) {
+  is_voided = error.found(
+    tx.one<Bool>("select voided_at is not null from {access.records_of(party)} where id = {id}")
+  )
+  if is_voided {
+    fail error.conflict("record {id} has been voided", code: "voided")
+  }
+}
+
+data OnFile {
+  id: Int,
+  record: json.AsText<Record>,
+  entered_by: Int,
+  entered_at: Moment,
+  voided_by: Int?,
+  voided_at: Moment?,
+  void_reason: Text?,
+}
+
+OnFile is Json
 OnFile is Row { record as "body" }
 
 fn list_records(party: Party, edit tx: Tx, paging: owned.Wanted<100>) -> Page<OnFile> {

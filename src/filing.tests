@@ -1,10 +1,9 @@
 import keys
 import tasks
 import server/scenarios
-import server/test_db
 import ./records { Delivery }
-import ./samples { count, delivery, note, salvage, takings, tea }
-import ./scenes { Case, open_case, with_server }
+import ./samples { count, delivery, missing_note, note, salvage, takings, tea }
+import ./scenes { Case, open_case, tamper, with_server }
 
 with scenarios
 with Keys, keys.KeyChecks = scenes.test_keys()
@@ -63,11 +62,49 @@ test "a retry gets the first reply, even if that was lost" {
 test "a full claim refuses more records" {
   with_server(() => {
     case = open_case()
-    with db.Pool = db.new_pool(), db.Db = test_db.of_scene() {
-      db.transaction(tx => tx.execute("update claim set record_count = 49999"))
-    }
-
+    tamper("update claim set record_count = 49999")
     expect case.file(takings(2, 1)).int_at("id") == 50_000
     expect case.file(takings(3, 1)).text_at("code") == "quota"
+  })
+}
+
+test "a voided record stays on file, and can be entered again" {
+  with_server(() => {
+    case = open_case()
+    id = case.file(takings(2, 400)).int_at("id")
+    expect case.adjuster.post("{case.path}/records/{id}/void", `{"reason": "No"}`).status() == 403
+    expect case.void(id).status() == 204
+    expect case.void(id).text_at("code") == "voided"
+    expect case.void(99).status() == 404
+    expect case.file(takings(2, 40)).status() == 201
+    expect case.adjuster.get("{case.path}/records/{id}").text_at("void_reason") == "Mistyped"
+  })
+}
+
+test "a note that's found takes the place of its estimate" {
+  with_server(() => {
+    case = open_case()
+    id = case.file(missing_note("17", 2, 50)).int_at("id")
+    expect case.file(missing_note("17", 2, 60)).text_at("code") == "duplicate"
+    expect case.file(delivery("17", 2, tea(10, 2))).status() == 201
+    expect case.family.get("{case.path}/records/{id}").text_at("void_reason")
+      == "The note was found."
+    expect case.file(missing_note("17", 2, 50)).text_at("code") == "duplicate"
+  })
+}
+
+test "the database refuses to lose, rewrite, revive or double a record" {
+  with_server(() => {
+    case = open_case()
+    _ = case.void(case.file(salvage("A", 10)).int_at("id"))
+    _ = case.file(salvage("B", 10))
+    expect tamper("delete from record") fails error.Error { .. }
+    expect tamper("update record set body = '1' where id = 2") fails error.Error { .. }
+    expect tamper(
+      "update record set voided_by = null, voided_at = null, void_reason = null where id = 1"
+    ) fails error.Error { .. }
+    expect tamper(
+      "insert into record select claim_id, 3, identity, body, 2 from record where id = 2"
+    ) fails error.Error { cause: :duplicate(_), .. }
   })
 }

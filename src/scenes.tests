@@ -2,6 +2,7 @@
 // simulated network and clock. The clock starts on Monday 2027-03-01.
 import json
 import keys { FakeKeys }
+import sql
 import server/db { Schema }
 import server/scenarios { Reply, TestClient, as_user }
 import server/test_db
@@ -50,4 +51,15 @@ pub fn open_case(name: Str = "ann") -> Case {
 
 pub fn Case.file(self, record: Record) -> Reply {
   @family.post("{@path}/records", json.encode(record))
+}
+
+pub fn Case.void(self, id: Int) -> Reply {
+  @family.post("{@path}/records/{id}/void", `{"reason": "Mistyped"}`)
+}
+
+// Sends a statement straight to the scene's database, as no route would.
+pub fn tamper(statement: sql.Statement) {
+  with db.Pool = db.new_pool(), db.Db = test_db.of_scene() {
+    db.transaction(tx => tx.execute(statement))
+  }
 }
