@@ -6,7 +6,7 @@ import ./records {
   Amount, Count, Delivered, Delivery, Estimate, Goods, ItemSales, MissingNote, PastMarkup, Quantity,
   Record, Removal, Salvage, Sold, Takings, UnitCost,
 }
-import ./shop { Day }
+import ./shop { Day, Fire }
 
 pub fn day(number: Int) -> Day {
   Date { year: 2027, month: 1, day: 31 }.plus_days(number) else panic("that's a date")
@@ -15,6 +15,8 @@ pub fn day(number: Int) -> Day {
 pub fn at(hour: Int, minute: Int = 0) -> TimeOfDay {
   TimeOfDay.of(hour, minute, 0) else panic("that's a time")
 }
+
+pub fn fire() -> Fire { Fire { day: day(6), time: at(22, 30) } }
 
 // Only the day of the fire needs a time.
 fn usual_time(on: Int) -> TimeOfDay? {

@@ -1,0 +1,29 @@
+import ./records { Delivery }
+import ./samples { at, day, delivery, fire, note, removal, salvage, takings, tea }
+
+fn verdict(record: Record, status: Status = :standing) -> LeftOut? {
+  Filed { id: 1, status, record }.left_out(fire())
+}
+
+test "on the day of the fire, the time decides" {
+  on_the_day = note("1", 6, tea(1, 1))
+  expect verdict(:delivery(Delivery { ..on_the_day, time: at(22, 29) })) is none
+  expect verdict(:delivery(Delivery { ..on_the_day, time: each(at(22, 30), at(23)) }))
+    == :after_fire
+  expect verdict(:delivery(Delivery { ..on_the_day, time: none })) == :after_fire
+}
+
+test "on any other day, the time doesn't matter" {
+  expect verdict(:delivery(Delivery { ..note("1", 5, tea(1, 1)), time: at(23) })) is none
+  expect verdict(:delivery(Delivery { ..note("1", 7, tea(1, 1)), time: at(1) })) == :after_fire
+  expect verdict(delivery("1", 2_000_000, tea(1, 1))) == :after_fire
+}
+
+expect verdict(:delivery(Delivery { ..note("1", 2, tea(1, 1)), place: :elsewhere }))
+  == :held_elsewhere
+
+expect verdict(takings(7, 10)) == :after_fire
+expect verdict(removal(7, tea(1, 1))) == :after_fire
+expect verdict(salvage("A", 10)) is none
+expect verdict(salvage("A", 10), :voided) == :voided
+expect verdict(delivery("1", 2, tea(1, 1)), :excluded) == :excluded
