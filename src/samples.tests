@@ -1,12 +1,13 @@
 // Short ways to write the corner shop's records. A day is a number, where 1 is Monday 2027-02-01,
 // and the fire was on day 6 at 22:30.
 import time { Date, TimeOfDay }
+import ./evidence { Filed }
 import ./money { Markup }
 import ./records {
   Amount, Count, Delivered, Delivery, Estimate, Goods, ItemSales, MissingNote, PastMarkup, Quantity,
   Record, Removal, Salvage, Sold, Takings, UnitCost,
 }
-import ./shop { Day, Fire }
+import ./shop { Day, Fire, Shop }
 
 pub fn day(number: Int) -> Day {
   Date { year: 2027, month: 1, day: 31 }.plus_days(number) else panic("that's a date")
@@ -17,6 +18,20 @@ pub fn at(hour: Int, minute: Int = 0) -> TimeOfDay {
 }
 
 pub fn fire() -> Fire { Fire { day: day(6), time: at(22, 30) } }
+
+pub fn corner_stores() -> Shop {
+  Shop {
+    name: "Corner Stores",
+    fire: fire(),
+    closed_on: Set.of([:sunday]),
+    departments: ["Grocery", "Hardware"],
+  }
+}
+
+// Numbers the records from 1.
+pub fn standing(records: [Record]) -> List<Filed> {
+  List.filled_by(records.size, i => Filed { id: i + 1, status: :standing, record: records[i] })
+}
 
 // Only the day of the fire needs a time.
 fn usual_time(on: Int) -> TimeOfDay? {

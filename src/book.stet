@@ -1,0 +1,126 @@
+// Writes a department's stock book again, from its last count to the fire. All stock is at cost.
+import json { Json }
+import time { Date }
+import unicode
+import ./evidence { Filed }
+import ./money { Markups, Money, Range, between, exactly }
+import ./papers { DayPapers }
+import ./records { Goods }
+import ./sales { ItemSale, Sales }
+import ./shop { Shop, Weekday }
+
+// Where a day's takings come from. They're `unknown` if there's no day to estimate them by.
+pub type Source = recorded | closed | estimated | unknown
+
+pub data Entry {
+  day: Date,
+  records: List<Int>,
+  delivered: Money,
+  without_note: Money,
+  removed: Money,
+  takings_are: Source,
+  takings: Range,
+  sales: Sales,
+  balance: Range,  // At the close of the day. It's below zero if more has gone out than came in.
+}
+
+pub data Opening { record: Int, day: Date, value: Money }
+
+pub data Book {
+  department: Text,
+  count: Opening?,
+  markups: Markups?,
+  markup_records: List<Int>,
+  days: List<Entry>,
+  stock: Range,  // At the moment of the fire.
+}
+
+pub Book is Json
+
+// What each item has cost since the count. Nobody knows which delivery a sold one came from.
+type Shelves { unit_costs: Map<Text, Range> = Map() }
+
+fn Shelves.unit_cost(self, item: Str) -> Range? { @unit_costs.get(unicode.name_key(item)) }
+
+// Returns what the goods cost.
+fn Shelves.receive(edit self, lines: [Goods]) -> Money {
+  for goods in lines {
+    key = unicode.name_key(goods.item)
+    @unit_costs[key] = money.widened(@unit_costs.get(key), goods.unit_cost)
+  }
+
+  lines.sum(goods => goods.unit_cost * goods.quantity)
+}
+
+// Goods can't leave for less than they came in at, or the difference would stay in the loss.
+fn Shelves.removed_value(self, goods: Goods) -> Money {
+  known = @unit_cost(goods.item) else return goods.unit_cost * goods.quantity
+  max(goods.unit_cost, known.low) * goods.quantity
+}
+
+fn takings_of(day: Date, papers: DayPapers, usual: Range?, shop: Shop) -> (Source, Range) {
+  if papers.takings is some(amount) { return (:recorded, exactly(amount)) }
+  if shop.closed_on.has(Weekday.all[day.weekday() - 1]) and papers.sold.is_empty() {
+    return (:closed, exactly(0))
+  }
+
+  range = usual else return (:unknown, exactly(0))
+
+  // The fire may have come before the shop opened.
+  (:estimated, if day == shop.fire.day { between(0, range.high) } else { range })
+}
+
+// `records` are those that may count. With no count among them, the book starts empty, on the day
+// of the department's first record.
+pub fn roll_forward(department: Str, records: [Filed], shop: Shop) -> Book {
+  claim result.stock.low >= 0
+
+  sorted = papers.of_department(department, records, shop.fire)
+  var shelves = Shelves {}, opening: Opening? = none, first_day = sorted.days.keys().min()
+  if sorted.count is some(count) {
+    opening = Opening { record: count.record, day: count.day, value: shelves.receive(count.lines) }
+    first_day = count.day.plus_days(1)
+  }
+
+  no_papers = DayPapers {}
+  var days = List<Entry>(), balance = exactly(opening?.value else 0)
+  for day in first_day.map(first => first.through(shop.fire.day)) else [] {
+    today = sorted.days.get(day) else no_papers
+    delivered = shelves.receive(today.delivered)
+    removed = today.removed.sum(goods => shelves.removed_value(goods))
+    items = today.sold.map(sold => ItemSale {
+      amount: sold.amount,
+      cost: shelves.unit_cost(sold.item).map(cost => cost.times(sold.quantity)),
+    })
+
+    (takings_are, takings) = takings_of(day, today, sorted.usual_takings, shop)
+    sold = sales.of_day(takings, items, sorted.markups)
+    balance = balance.plus(between(delivered, delivered + today.without_note))
+      .minus(exactly(removed))
+      .minus(sold.cost)
+
+    // Anything at all may have been sold.
+    if takings_are is :unknown { balance = between(min(balance.low, 0), balance.high) }
+
+    days.push(Entry {
+      day,
+      records: today.records,
+      delivered,
+      without_note: today.without_note,
+      removed,
+      takings_are,
+      takings,
+      sales: sold,
+      balance,
+    })
+  }
+
+  Book {
+    department,
+    count: opening,
+    markups: sorted.markups,
+    markup_records: sorted.markup_records,
+    days,
+    stock: balance.at_least(0),
+  }
+}

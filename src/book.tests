@@ -1,0 +1,85 @@
+import ./records { Delivered, Delivery, Record }
+import ./samples { count, delivery, markup, missing_note, note, removal, sale, takings, tea }
+
+fn book_of(records: [Record], department: Str = "Grocery") -> Book {
+  roll_forward(department, samples.standing(records), samples.corner_stores())
+}
+
+fn stock_of(records: [Record]) -> Range { book_of(records).stock }
+
+test "a count is rolled forward by deliveries, removals and takings" {
+  book = book_of([
+    takings(6, 150),
+    count(4, [tea(500, 2)]),
+    delivery("1", 5, tea(100, 2)),
+    takings(5, 300),
+    removal(6, tea(25, 2)),
+    markup(50),
+    markup(25),
+  ])
+
+  expect book.days.map(entry => entry.balance) == [between(960, 1000), between(790, 850)]
+  expect book.days.map(entry => entry.records) == [[3, 4], [1, 5]]
+  expect book.stock == between(790, 850)
+}
+
+test "the last count already has all that happened up to the close of its day" {
+  expect stock_of([
+    count(5, [tea(50, 2)]),
+    count(1, [tea(900, 9)]),
+    delivery("1", 5, tea(10, 2)),
+    takings(5, 30),
+    takings(6, 0),
+  ]) == exactly(100)
+  expect stock_of([count(6, [tea(50, 2)])]) == exactly(100)
+}
+
+test "a sold item cost what it had cost by that day" {
+  records = [count(4, [tea(50, 2)]), delivery("1", 6, tea(10, 3)), takings(5, 0), takings(6, 0)]
+  expect stock_of(records.list() + [sale(5, " TEA", 10, 40)]) == exactly(110)
+  expect stock_of(records.list() + [sale(6, "tea", 10, 40)]) == between(100, 110)
+}
+
+test "goods that were taken elsewhere leave at no less than they cost" {
+  expect stock_of([count(5, [tea(50, 2)]), takings(6, 0), removal(6, tea(50, 0.01))]) == exactly(0)
+}
+
+test "a missing note only raises the high figure" {
+  expect stock_of([count(5, [tea(50, 2)]), takings(6, 0), missing_note("1", 6, 30)])
+    == between(100, 130)
+}
+
+test "missing takings lie between the quietest day's and the busiest's" {
+  book =
+    book_of([count(-1, [tea(500, 2)]), takings(-5, 40), takings(1, 10), takings(2, 0), markup(0)])
+  expect book.days.map(entry => entry.takings_are)
+    == [:closed, :recorded, :recorded, :estimated, :estimated, :estimated, :estimated]
+  expect book.days[3].takings == between(10, 40) and book.days[6].takings == between(0, 40)
+  expect book.stock == between(1000 - 10 - 4 * 40, 1000 - 10 - 3 * 10)
+}
+
+test "a sale on a closed day shows that the shop was open" {
+  book = book_of([count(-1, [tea(500, 2)]), sale(0, "Tea", 1, 3), takings(1, 10)])
+  expect book.days[0].takings_are is :estimated
+}
+
+test "with no takings to go by, everything may have been sold" {
+  expect stock_of([count(1, [tea(50, 2)])]) == between(0, 100)
+}
+
+test "with no count, the book starts empty" {
+  expect stock_of([]) == exactly(0)
+  expect stock_of([delivery("1", 6, tea(50, 2)), takings(6, 0)]) == exactly(100)
+}
+
+test "stock is never below zero, though the book shows the shortfall" {
+  book = book_of([count(5, [tea(5, 2)]), takings(6, 30), markup(0)])
+  expect book.stock == exactly(0) and book.days[0].balance == exactly(-20)
+}
+
+test "each department takes its own lines of a note" {
+  var mixed = note("1", 6, tea(5, 2))
+  mixed.lines.push(Delivered { department: "Hardware", item: "Nails", quantity: 7, unit_cost: 1 })
+  expect book_of([:delivery(mixed)]).stock.high == 10
+  expect book_of([:delivery(mixed)], "Hardware").stock.high == 7
+}
