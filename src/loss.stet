@@ -1,0 +1,123 @@
+// The loss of the whole shop: what was in its departments, less what was salvaged.
+import json { Json }
+import time { Date, TimeOfDay }
+import ./book { Opening }
+import ./evidence { Filed }
+import ./money { Money, Range, between, exactly }
+import ./shop { Fire, Shop }
+
+pub data Department { department: Text, count: Opening?, stock: Range }
+
+pub data Assessment { loss: Range, stock: Range, salvage: Money, departments: List<Department> }
+pub Assessment is Json
+
+// Returns the records that the stock books are written from. Salvage isn't among them.
+pub fn stock_records(records: [Filed], fire: Fire) -> List<Filed> {
+  records.filter(filed => filed.left_out(fire) is none and filed.record is not :salvage(_))
+}
+
+fn salvage_value(filed: Filed) -> Money {
+  if filed.status is :standing and filed.record is :salvage(lot) { lot.value } else { 0 }
+}
+
+fn roll_departments(shop: Shop, records: [Filed]) -> List<Department> {
+  shop.departments.map(department => {
+    rolled = book.roll_forward(department, records, shop)
+    Department { department, count: rolled.count, stock: rolled.stock }
+  })
+}
+
+fn total(ranges: [Range]) -> Range {
+  between(ranges.sum(range => range.low), ranges.sum(range => range.high))
+}
+
+// Salvage comes off the whole shop's stock, so a lot that's worth more than its own department's
+// stock still counts in full.
+pub fn assess(shop: Shop, records: [Filed]) -> Assessment {
+  claim 0 <= result.loss.low <= result.loss.high
+  claim result.loss.low == max(result.stock.low - result.salvage, 0)
+  claim result.loss.high == max(result.stock.high - result.salvage, 0)
+
+  departments = roll_departments(shop, stock_records(records, shop.fire))
+  stock = total(departments.map(each => each.stock))
+  salvage = records.sum(filed => salvage_value(filed))
+  Assessment { loss: stock.minus(exactly(salvage)).at_least(0), stock, salvage, departments }
+}
+
+// ## What must never happen
+// Each of these compares a claim `without` some record to the same claim `with_it`, wherever among
+// the others it was filed.
+
+spec fn adds(without: [Filed], extra: Filed, at: Int, with_it: [Filed]) -> Bool {
+  0 <= at <= without.size and with_it == without[..at] + [extra] + without[at..]
+}
+
+spec fn is_late(day: Date, time: TimeOfDay?, fire: Fire) -> Bool {
+  day > fire.day or (day == fire.day and time is some(clock) and clock >= fire.time)
+}
+
+// Goods that weren't in the shop when it burned change no figure, not even through their prices.
+pub proof fn absent_goods_never_enter(
+  shop: Shop,
+  without: [Filed],
+  extra: Filed,
+  at: Int,
+  with_it: [Filed],
+) {
+  require adds(without, extra, at, with_it)
+  require match extra.record {
+    :delivery(note) => note.place is :elsewhere or is_late(note.day, note.time, shop.fire)
+    :missing_note(note) => is_late(note.day, note.time, shop.fire)
+    :count(count) => count.place is :elsewhere or is_late(count.day, count.time, shop.fire)
+    else => false
+  }
+
+  claim assess(shop, with_it) == assess(shop, without)
+}
+
+// A lot takes its value off both figures, no more and no less, until they reach zero.
+pub proof fn salvage_comes_off_once(
+  shop: Shop,
+  without: [Filed],
+  extra: Filed,
+  at: Int,
+  with_it: [Filed],
+) {
+  require adds(without, extra, at, with_it) and extra.status is :standing
+
+  spec before = assess(shop, without).loss
+  spec after = assess(shop, with_it).loss
+  claim if extra.record is :salvage(lot) {
+    after.low == max(before.low - lot.value, 0) and after.high == max(before.high - lot.value, 0)
+  }
+}
+
+// Selling the salvage, or carting it away, doesn't take it off a second time.
+pub proof fn nothing_leaves_after_the_fire(
+  shop: Shop,
+  without: [Filed],
+  extra: Filed,
+  at: Int,
+  with_it: [Filed],
+) {
+  require adds(without, extra, at, with_it)
+  require match extra.record {
+    :item_sales(sales) => is_late(sales.day, sales.time, shop.fire)
+    :takings(takings) => is_late(takings.day, takings.time, shop.fire)
+    :removal(removal) => is_late(removal.day, removal.time, shop.fire)
+    else => false
+  }
+
+  claim assess(shop, with_it) == assess(shop, without)
+}
+
+pub proof fn only_standing_records_count(
+  shop: Shop,
+  without: [Filed],
+  extra: Filed,
+  at: Int,
+  with_it: [Filed],
+) {
+  require adds(without, extra, at, with_it) and extra.status is not :standing
+  claim assess(shop, with_it) == assess(shop, without)
+}
