@@ -15,12 +15,14 @@ import ./claims
 import ./database
 import ./filing
 import ./parties
+import ./reports
 
 fn add_routes(edit router: http.Router<Text>) {
   accounts.add_routes(edit router)
   claims.add_routes(edit router)
   parties.add_routes(edit router)
   filing.add_routes(edit router)
+  reports.add_routes(edit router)
   router.health("/healthz", () => true)
 }
 

@@ -24,6 +24,7 @@ fn set_up_customer(name: Str) -> Customer {
   _ = case.family.get(
     "{case.path}/records?after={case.family.get("{case.path}/records?limit=1").text_at("next")}"
   )
+  _ = case.family.get("{case.path}/book?department=Grocery")
   _ = case.family.post("/claims", corner_shop)
   _ = case.family.get("/claims?after={case.family.get("/claims?limit=1").text_at("next")}")
   Customer {

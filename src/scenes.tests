@@ -57,6 +57,8 @@ pub fn Case.void(self, id: Int) -> Reply {
   @family.post("{@path}/records/{id}/void", `{"reason": "Mistyped"}`)
 }
 
+pub fn Case.report(self) -> Reply { @family.get("{@path}/loss") }
+
 // Sends a statement straight to the scene's database, as no route would.
 pub fn tamper(statement: sql.Statement) {
   with db.Pool = db.new_pool(), db.Db = test_db.of_scene() {

@@ -1,0 +1,66 @@
+import keys
+import server/scenarios { kill, start }
+import ./records { Delivery }
+import ./samples { count, delivery, markup, note, sale, salvage, takings, tea }
+import ./scenes { Case, open_case, with_server }
+
+with scenarios
+with Keys, keys.KeyChecks = scenes.test_keys()
+
+// Tea for 1000 is counted. 20 of it is sold by item and 100 to 120 by markup, and 60 is salvaged.
+fn burned_shop() -> Case {
+  case = open_case()
+  for record in [
+    count(5, [tea(500, 2)]),
+    takings(6, 180),
+    sale(6, "Tea", 10, 30),
+    markup(25),
+    markup(50),
+    salvage("A", 60),
+    delivery("1", 8, tea(10, 2)),
+    :delivery(Delivery { ..note("2", 6, tea(10, 2)), place: :elsewhere }),
+  ] {
+    expect case.file(record).status() == 201
+  }
+
+  case
+}
+
+test "both sides see the same loss, and what was left out of it, even after a restart" {
+  with_server(() => {
+    case = burned_shop()
+    report = case.report()
+    expect report.json_at("loss") == `{"low":800.00,"high":820.00}`
+    expect report.json_at("departments.0.stock") == `{"low":860.00,"high":880.00}`
+    expect report.json_at("salvage_lots")
+      == `[{"record":6,"department":"Grocery","lot":"A","value":60.00}]`
+    expect report.json_at("left_out")
+      == `[{"record":7,"because":"after_fire"},{"record":8,"because":"held_elsewhere"}]`
+
+    kill()
+    start([])
+    expect case.adjuster.get("{case.path}/loss").body == report.body
+  })
+}
+
+test "a corrected salvage lot comes off once" {
+  with_server(() => {
+    case = burned_shop()
+    _ = case.void(6)
+    _ = case.file(salvage("A", 70))
+    expect case.report().json_at("loss") == `{"low":790.00,"high":810.00}`
+    expect case.report().json_at("left_out.0") == `{"record":6,"because":"voided"}`
+  })
+}
+
+test "a stock book names the records behind each figure" {
+  with_server(() => {
+    case = burned_shop()
+    book = case.adjuster.get("{case.path}/book?department=Grocery")
+    expect book.json_at("count") == `{"record":1,"day":"2027-02-05","value":1000.00}`
+    expect book.json_at("markup_records") == "[4,5]" and book.json_at("days.0.records") == "[2,3]"
+    expect book.json_at("days.0.sales.by_markup") == `{"low":150.00,"high":150.00}`
+    expect book.json_at("stock") == case.report().json_at("departments.0.stock")
+    expect case.adjuster.get("{case.path}/book?department=Toys").status() == 400
+  })
+}
