@@ -85,6 +85,9 @@ pub check Party { tenant: owned.Tenant, pub readonly account: Int, pub readonly 
 // A party on the family's side. An adjuster gets 403.
 pub check Family { pub readonly party: Party }
 
+// A party on the insurer's side. The family gets 403.
+pub check Adjuster { pub readonly party: Party }
+
 pub data InClaim { claim_id: Text }
 
 fn admit_party(edit tx: Tx, caller: SignedIn<Text>, path: InClaim) -> Party {
@@ -107,6 +110,15 @@ pub Family is verbs.Caller<Text> {
     party = admit_party(edit tx, by, given)
     if party.side is not :family { fail error.forbidden("only the family may do that") }
     Family { party }
+  }
+}
+
+pub Adjuster is verbs.Caller<Text> {
+  checks = ["party", "adjuster"]
+  fn admit(take by: SignedIn<Text>, given: InClaim, edit tx: Tx) -> Adjuster {
+    party = admit_party(edit tx, by, given)
+    if party.side is not :adjuster { fail error.forbidden("only an adjuster may do that") }
+    Adjuster { party }
   }
 }
 
@@ -143,4 +155,17 @@ pub fn records_of(party: Party) -> sql.Rows<Records> { Records.readable(party.te
 
 pub fn records_to_file(family: Family) -> sql.Writable<Records> {
   Records.writable(family.party.tenant)
+}
+
+pub type Exclusions {}
+
+Exclusions is tables.OfTenant {
+  name = "exclusion"
+  tenant_column = "claim_id"
+}
+
+pub fn exclusions_of(party: Party) -> sql.Rows<Exclusions> { Exclusions.readable(party.tenant) }
+
+pub fn exclusions_to_make(adjuster: Adjuster) -> sql.Writable<Exclusions> {
+  Exclusions.writable(adjuster.party.tenant)
 }

@@ -77,5 +77,40 @@ pub Migrations is db.Schema {
           = (old.claim_id, old.id, old.identity, old.body, old.entered_by, old.entered_at)
         """,
     ),
+    db.step(
+      "create_exclusion",
+      """
+        create table exclusion (
+          claim_id text not null references claim,
+          id bigint not null,
+          record_id bigint,
+          department text,
+          amount numeric(12, 2) check (amount >= 0),
+          reason text not null check (reason <> ''),
+          made_by bigint not null,
+          made_at timestamptz not null default now(),
+          lifted_by bigint,
+          lifted_at timestamptz,
+          lift_reason text,
+          primary key (claim_id, id),
+          foreign key (claim_id, record_id) references record (claim_id, id),
+          constraint one_target check (
+            (record_id is null) <> (department is null) and (department is null) = (amount is null)),
+          constraint lift_is_whole check (num_nulls(lifted_by, lifted_at, lift_reason) in (0, 3)));
+        create unique index excluded_once on exclusion (claim_id, record_id) where lifted_at is null
+        """,
+    ),
+    db_rules.on_delete("exclusion_is_kept", "exclusion", "false"),
+    db_rules.on_update(
+      "exclusion_is_only_lifted",
+      "exclusion",
+      """
+        old.lifted_at is null
+        and (new.claim_id, new.id, new.record_id, new.department, new.amount, new.reason,
+          new.made_by, new.made_at)
+          is not distinct from (old.claim_id, old.id, old.record_id, old.department, old.amount,
+          old.reason, old.made_by, old.made_at)
+        """,
+    ),
   ]
 }

@@ -10,8 +10,9 @@ import server/http { Created }
 import server/owned
 import server/row
 import server/verbs { Verbs }
-import ./access { Family, Party }
+import ./access { Exclusions, Family, Party }
 import ./claims
+import ./evidence { Status }
 import ./records { Record, Remark }
 import ./shop { Shop }
 
@@ -75,17 +76,30 @@ fn next_id(edit tx: Tx, family: Family, bytes: Int) -> Int {
   usage.record_count
 }
 
-data Twin is Row { id: Int, is_missing_note: Bool }
-data Added is Json { id: Int }
+pub data Added is Json { id: Int }
 
 fn file_record(family: Family, edit tx: Tx, record: Record) -> Created<Added> {
   check_fits(claims.shop_of(edit tx, family.party), record)
 
-  filed = access.records_to_file(family)
   identity = sha256.sha256(json.encode(record.identity()))
+  make_way(edit tx, family, record, identity)
+
+  id = next_id(edit tx, family, json.encode(record).size)
+  tx.execute("""
+    insert into {access.records_to_file(family)} (id, identity, body, entered_by)
+    values ({id}, {identity}, {json.AsText(record)}, {family.party.account})
+    """)
+  Created(Added { id })
+}
+
+data Twin is Row { id: Int, is_missing_note: Bool }
+
+// Refuses a second copy of a paper, but lets a real note take the place of its estimate.
+fn make_way(edit tx: Tx, family: Family, record: Record, identity: [u8]) {
+  copies = access.records_of(family.party).where("identity = {identity}")
   standing = tx.one<Twin>("""
     select id, (body->>'kind' = 'missing_note') is true as is_missing_note
-    from {filed} where identity = {identity} and voided_at is null
+    from {copies} where voided_at is null
     """)
 
   if standing is some(twin) {
@@ -96,12 +110,13 @@ fn file_record(family: Family, edit tx: Tx, record: Record) -> Created<Added> {
     mark_voided(edit tx, family, twin.id, "The note was found.")
   }
 
-  id = next_id(edit tx, family, json.encode(record).size)
-  tx.execute("""
-    insert into {filed} (id, identity, body, entered_by)
-    values ({id}, {identity}, {json.AsText(record)}, {family.party.account})
-    """)
-  Created(Added { id })
+  // That's the one way to void an excluded record, so it mustn't let the estimate come back.
+  if record is :missing_note(_) {
+    excluded = tx.one<Int>(
+      "select id from {copies} where id in (select record_id from {in_force(family.party)}) limit 1"
+    )
+    if excluded is some(id) { fail is_excluded(id) }
+  }
 }
 
 fn mark_voided(edit tx: Tx, family: Family, id: Int, reason: Str) {
@@ -115,16 +130,39 @@ fn mark_voided(edit tx: Tx, family: Family, id: Int, reason: Str) {
 pub data Because is Json { reason: Remark }
 
 fn void_record(family: Family, edit tx: Tx, id: Int, because: Because) {
-  check_not_voided(edit tx, family.party, id)
+  check_standing(edit tx, family.party, id)
   mark_voided(edit tx, family, id, because.reason)
 }
 
-pub fn check_not_voided(edit tx: Tx, party: Party, id: Int) {
-  is_voided = error.found(
-    tx.one<Bool>("select voided_at is not null from {access.records_of(party)} where id = {id}")
-  )
-  if is_voided {
-    fail error.conflict("record {id} has been voided", code: "voided")
+fn in_force(party: Party) -> sql.Rows<Exclusions> {
+  access.exclusions_of(party).where("lifted_at is null")
+}
+
+fn is_excluded(id: Int) -> error.Error {
+  error.conflict("the adjuster has excluded record {id}", code: "excluded")
+}
+
+pub data WithStatus is Row { id: Int, status: Status, body: json.AsText<Record> }
+
+pub fn with_status(party: Party) -> sql.Rows<WithStatus> {
+  """
+    select id, body, case
+        when voided_at is not null then 'voided'
+        when id in (select exclusion.record_id from {in_force(party)}) then 'excluded'
+        else 'standing'
+      end as status
+    from {access.records_of(party)}
+    """
+}
+
+// An excluded record can't be voided, or the family could enter it again with no exclusion.
+pub fn check_standing(edit tx: Tx, party: Party, id: Int) {
+  match error.found(
+    tx.one<Status>("select status from {with_status(party)} filed where id = {id}")
+  ) {
+    :standing => {}
+    :voided => fail error.conflict("record {id} has been voided", code: "voided")
+    :excluded => fail is_excluded(id)
   }
 }
 

@@ -1,14 +1,31 @@
-// The loss of the whole shop: what was in its departments, less what was salvaged.
+// The loss of the whole shop: what was in its departments, less what was excluded or salvaged.
 import json { Json }
 import time { Date, TimeOfDay }
-import ./book { Opening }
+import ./book { Book, Opening }
 import ./evidence { Filed }
 import ./money { Money, Range, between, exactly }
+import ./records { Amount }
 import ./shop { Fire, Shop }
 
-pub data Department { department: Text, count: Opening?, stock: Range }
+// An amount of a department's stock that the adjuster has excluded.
+pub data Disallowed { department: Text, amount: Amount }
 
-pub data Assessment { loss: Range, stock: Range, salvage: Money, departments: List<Department> }
+pub data Department {
+  department: Text,
+  count: Opening?,
+  stock: Range,
+  excluded: Money,
+  claimable: Range,  // An exclusion can take all of its department's stock, but no other's.
+}
+
+pub data Assessment {
+  loss: Range,
+  stock: Range,
+  claimable: Range,
+  salvage: Money,
+  departments: List<Department>,
+}
+
 pub Assessment is Json
 
 // Returns the records that the stock books are written from. Salvage isn't among them.
@@ -20,10 +37,12 @@ fn salvage_value(filed: Filed) -> Money {
   if filed.status is :standing and filed.record is :salvage(lot) { lot.value } else { 0 }
 }
 
-fn roll_departments(shop: Shop, records: [Filed]) -> List<Department> {
+fn roll_departments(shop: Shop, records: [Filed], disallowed: [Disallowed]) -> List<Department> {
   shop.departments.map(department => {
-    rolled = book.roll_forward(department, records, shop)
-    Department { department, count: rolled.count, stock: rolled.stock }
+    Book { count, stock, .. } = book.roll_forward(department, records, shop)
+    excluded = disallowed.sum(each => if each.department == department { each.amount } else { 0 })
+    claimable = stock.minus(exactly(excluded)).at_least(0)
+    Department { department, count, stock, excluded, claimable }
   })
 }
 
@@ -33,15 +52,17 @@ fn total(ranges: [Range]) -> Range {
 
 // Salvage comes off the whole shop's stock, so a lot that's worth more than its own department's
 // stock still counts in full.
-pub fn assess(shop: Shop, records: [Filed]) -> Assessment {
+pub fn assess(shop: Shop, records: [Filed], disallowed: [Disallowed]) -> Assessment {
   claim 0 <= result.loss.low <= result.loss.high
-  claim result.loss.low == max(result.stock.low - result.salvage, 0)
-  claim result.loss.high == max(result.stock.high - result.salvage, 0)
+  claim result.loss.low == max(result.claimable.low - result.salvage, 0)
+  claim result.loss.high == max(result.claimable.high - result.salvage, 0)
 
-  departments = roll_departments(shop, stock_records(records, shop.fire))
+  departments = roll_departments(shop, stock_records(records, shop.fire), disallowed)
   stock = total(departments.map(each => each.stock))
+  claimable = total(departments.map(each => each.claimable))
   salvage = records.sum(filed => salvage_value(filed))
-  Assessment { loss: stock.minus(exactly(salvage)).at_least(0), stock, salvage, departments }
+  loss = claimable.minus(exactly(salvage)).at_least(0)
+  Assessment { loss, stock, claimable, salvage, departments }
 }
 
 // ## What must never happen
@@ -59,6 +80,7 @@ spec fn is_late(day: Date, time: TimeOfDay?, fire: Fire) -> Bool {
 // Goods that weren't in the shop when it burned change no figure, not even through their prices.
 pub proof fn absent_goods_never_enter(
   shop: Shop,
+  disallowed: [Disallowed],
   without: [Filed],
   extra: Filed,
   at: Int,
@@ -72,12 +94,13 @@ pub proof fn absent_goods_never_enter(
     else => false
   }
 
-  claim assess(shop, with_it) == assess(shop, without)
+  claim assess(shop, with_it, disallowed) == assess(shop, without, disallowed)
 }
 
 // A lot takes its value off both figures, no more and no less, until they reach zero.
 pub proof fn salvage_comes_off_once(
   shop: Shop,
+  disallowed: [Disallowed],
   without: [Filed],
   extra: Filed,
   at: Int,
@@ -85,8 +108,8 @@ pub proof fn salvage_comes_off_once(
 ) {
   require adds(without, extra, at, with_it) and extra.status is :standing
 
-  spec before = assess(shop, without).loss
-  spec after = assess(shop, with_it).loss
+  spec before = assess(shop, without, disallowed).loss
+  spec after = assess(shop, with_it, disallowed).loss
   claim if extra.record is :salvage(lot) {
     after.low == max(before.low - lot.value, 0) and after.high == max(before.high - lot.value, 0)
   }
@@ -95,6 +118,7 @@ pub proof fn salvage_comes_off_once(
 // Selling the salvage, or carting it away, doesn't take it off a second time.
 pub proof fn nothing_leaves_after_the_fire(
   shop: Shop,
+  disallowed: [Disallowed],
   without: [Filed],
   extra: Filed,
   at: Int,
@@ -108,16 +132,17 @@ pub proof fn nothing_leaves_after_the_fire(
     else => false
   }
 
-  claim assess(shop, with_it) == assess(shop, without)
+  claim assess(shop, with_it, disallowed) == assess(shop, without, disallowed)
 }
 
 pub proof fn only_standing_records_count(
   shop: Shop,
+  disallowed: [Disallowed],
   without: [Filed],
   extra: Filed,
   at: Int,
   with_it: [Filed],
 ) {
   require adds(without, extra, at, with_it) and extra.status is not :standing
-  claim assess(shop, with_it) == assess(shop, without)
+  claim assess(shop, with_it, disallowed) == assess(shop, without, disallowed)
 }

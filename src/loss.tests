@@ -2,10 +2,10 @@ import ./records { Delivery, Record }
 import ./samples { count, delivery, markup, note, removal, sale, salvage, takings, tea }
 
 // The shop has 880 to 900 of stock, before `more`.
-fn loss_with(more: List<Record>) -> Range {
+fn loss_with(more: List<Record>, disallowed: [Disallowed] = []) -> Range {
   var records: List<Record> = [count(5, [tea(500, 2)]), takings(6, 150), markup(25), markup(50)]
   records.append(more)
-  assess(samples.corner_stores(), samples.standing(records)).loss
+  assess(samples.corner_stores(), samples.standing(records), disallowed).loss
 }
 
 expect loss_with([]) == between(880, 900)
@@ -31,4 +31,9 @@ test "salvage counts in full, even from a department that had no stock on paper"
 test "salvage can't make the loss negative" {
   expect loss_with([salvage("A", 890)]) == between(0, 10)
   expect loss_with([salvage("A", 890), salvage("B", 890)]) == exactly(0)
+}
+
+test "an excluded amount only comes out of its own department" {
+  expect loss_with([], [Disallowed { department: "Grocery", amount: 890 }]) == between(0, 10)
+  expect loss_with([], [Disallowed { department: "Hardware", amount: 890 }]) == between(880, 900)
 }

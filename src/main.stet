@@ -13,6 +13,7 @@ import ./access { Role }
 import ./accounts
 import ./claims
 import ./database
+import ./exclusions
 import ./filing
 import ./parties
 import ./reports
@@ -22,6 +23,7 @@ fn add_routes(edit router: http.Router<Text>) {
   claims.add_routes(edit router)
   parties.add_routes(edit router)
   filing.add_routes(edit router)
+  exclusions.add_routes(edit router)
   reports.add_routes(edit router)
   router.health("/healthz", () => true)
 }

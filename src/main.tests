@@ -1,3 +1,4 @@
+import json
 import server/access_test { Customer }
 import server/scenarios { anonymous }
 import ./samples
@@ -25,13 +26,18 @@ fn set_up_customer(name: Str) -> Customer {
     "{case.path}/records?after={case.family.get("{case.path}/records?limit=1").text_at("next")}"
   )
   _ = case.family.get("{case.path}/book?department=Grocery")
+  _ = case.exclude(json.object().int("record", 2).text("reason", "{name} never signed").finish())
+  _ = case.exclude(`{"department": "Grocery", "amount": 1, "reason": "Out of date"}`)
   _ = case.family.post("/claims", corner_shop)
   _ = case.family.get("/claims?after={case.family.get("/claims?limit=1").text_at("next")}")
   Customer {
     people: [case.family, case.adjuster],
     staff: [admin()],
     staff_only: ["/accounts/*", "/claims/:claim_id/parties/:account"],
-    refused: [(case.adjuster, "POST /claims/:claim_id/*")],
+    refused: [
+      (case.adjuster, "POST /claims/:claim_id/* except /claims/:claim_id/exclusions/*"),
+      (case.family, "POST /claims/:claim_id/exclusions/*"),
+    ],
   }
 }
 

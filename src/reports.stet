@@ -2,18 +2,17 @@
 // request, from one snapshot of the claim.
 import format { Flat }
 import json { Json }
-import sql { Row }
 import server/db { Tx }
 import server/http
 import server/verbs { Verbs }
 import ./access { Party }
 import ./book { Book }
 import ./claims
-import ./evidence { Filed, LeftOut, Status }
+import ./evidence { Filed, LeftOut }
+import ./exclusions { Exclusion }
 import ./filing
-import ./loss { Assessment }
+import ./loss { Assessment, Disallowed }
 import ./money { Money }
-import ./records { Record }
 import ./shop { Shop }
 
 pub fn add_routes(edit router: http.Router<Text>) {
@@ -24,14 +23,8 @@ pub fn add_routes(edit router: http.Router<Text>) {
   })
 }
 
-data Stored is Row { id: Int, status: Status, body: json.AsText<Record> }
-
 fn filed_records(edit tx: Tx, party: Party) -> List<Filed> {
-  stored = tx.all<Stored>("""
-    select id, body, case when voided_at is not null then 'voided' else 'standing' end as status
-    from {access.records_of(party)} order by id
-    """)
-
+  stored = tx.all<filing.WithStatus>("select * from {filing.with_status(party)} filed order by id")
   var records = List<Filed>()
   for each in take stored {
     records.push(Filed { id: each.id, status: each.status, record: take each.body.value })
@@ -40,18 +33,25 @@ fn filed_records(edit tx: Tx, party: Party) -> List<Filed> {
   records
 }
 
-data Dossier { shop: Shop, records: List<Filed> }
+data Dossier { shop: Shop, records: List<Filed>, exclusions: List<Exclusion> }
 
 fn read_dossier(party: Party) -> Dossier {
   db.snapshot(tx => Dossier {
     shop: claims.shop_of(edit tx, party),
     records: filed_records(edit tx, party),
+    exclusions: exclusions.all_of(edit tx, party),
   })
 }
 
 data Lot { record: Int, department: Text, lot: Text, value: Money }
 data Omission { record: Int, because: LeftOut }
-data Report is Json { figures: Flat<Assessment>, salvage_lots: List<Lot>, left_out: List<Omission> }
+
+data Report is Json {
+  figures: Flat<Assessment>,
+  salvage_lots: List<Lot>,
+  left_out: List<Omission>,
+  exclusions: List<Exclusion>,
+}
 
 fn Dossier.report(self) -> Report {
   var salvage_lots = List<Lot>(), left_out = List<Omission>()
@@ -68,7 +68,12 @@ fn Dossier.report(self) -> Report {
     }
   }
 
-  Report { figures: Flat(loss.assess(@shop, @records)), salvage_lots, left_out }
+  disallowed = @exclusions.filter(each => each.lifted_at is none).filter_map(each => {
+    Disallowed { department: try each.department, amount: try each.amount }
+  })
+
+  figures = loss.assess(@shop, @records, disallowed)
+  Report { figures: Flat(figures), salvage_lots, left_out, exclusions: @exclusions }
 }
 
 fn show_loss(party: Party, request: http.Request) -> Report {
@@ -79,7 +84,7 @@ fn show_loss(party: Party, request: http.Request) -> Report {
 data WhichBook is http.Query { department: Text }
 
 fn show_book(party: Party, request: http.Request, which: WhichBook) -> Book {
-  Dossier { shop, records } = read_dossier(party)
+  Dossier { shop, records, .. } = read_dossier(party)
   filing.check_department(shop, which.department)
   request.compute(
     () => book.roll_forward(which.department, loss.stock_records(records, shop.fire), shop)

@@ -57,6 +57,12 @@ pub fn Case.void(self, id: Int) -> Reply {
   @family.post("{@path}/records/{id}/void", `{"reason": "Mistyped"}`)
 }
 
+pub fn Case.exclude(self, body: Str) -> Reply { @adjuster.post("{@path}/exclusions", body) }
+
+pub fn Case.lift(self, id: Int) -> Reply {
+  @adjuster.post("{@path}/exclusions/{id}/lift", `{"reason": "Satisfied"}`)
+}
+
 pub fn Case.report(self) -> Reply { @family.get("{@path}/loss") }
 
 // Sends a statement straight to the scene's database, as no route would.
