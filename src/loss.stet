@@ -3,6 +3,7 @@ import json { Json }
 import time { Date, TimeOfDay }
 import ./book { Book, Opening }
 import ./evidence { Filed }
+import ./missing { Gap }
 import ./money { Money, Range, between, exactly }
 import ./records { Amount }
 import ./shop { Fire, Shop }
@@ -16,7 +17,10 @@ pub data Department {
   stock: Range,
   excluded: Money,
   claimable: Range,  // An exclusion can take all of its department's stock, but no other's.
+  gaps: List<Gap> = [],
 }
+
+pub Department is Json { skip gaps }
 
 pub data Assessment {
   loss: Range,
@@ -39,10 +43,18 @@ fn salvage_value(filed: Filed) -> Money {
 
 fn roll_departments(shop: Shop, records: [Filed], disallowed: [Disallowed]) -> List<Department> {
   shop.departments.map(department => {
-    Book { count, stock, .. } = book.roll_forward(department, records, shop)
+    rolled = book.roll_forward(department, records, shop)
+    Book { count, stock, .. } = rolled
     excluded = disallowed.sum(each => if each.department == department { each.amount } else { 0 })
     claimable = stock.minus(exactly(excluded)).at_least(0)
-    Department { department, count, stock, excluded, claimable }
+    Department {
+      department,
+      count,
+      stock,
+      excluded,
+      claimable,
+      gaps: missing.gaps_in(rolled, records),
+    }
   })
 }
 

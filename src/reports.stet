@@ -12,6 +12,7 @@ import ./evidence { Filed, LeftOut }
 import ./exclusions { Exclusion }
 import ./filing
 import ./loss { Assessment, Disallowed }
+import ./missing { Gap }
 import ./money { Money }
 import ./shop { Shop }
 
@@ -43,11 +44,15 @@ fn read_dossier(party: Party) -> Dossier {
   })
 }
 
+const max_gaps_shown = 100
+
 data Lot { record: Int, department: Text, lot: Text, value: Money }
 data Omission { record: Int, because: LeftOut }
 
 data Report is Json {
   figures: Flat<Assessment>,
+  missing: List<Gap>,  // Those that matter most.
+  missing_count: Int,
   salvage_lots: List<Lot>,
   left_out: List<Omission>,
   exclusions: List<Exclusion>,
@@ -73,7 +78,15 @@ fn Dossier.report(self) -> Report {
   })
 
   figures = loss.assess(@shop, @records, disallowed)
-  Report { figures: Flat(figures), salvage_lots, left_out, exclusions: @exclusions }
+  gaps = missing.most_at_stake_first(figures.departments.flat_map(each => each.gaps))
+  Report {
+    figures: Flat(figures),
+    missing: gaps.first_items(max_gaps_shown),
+    missing_count: gaps.size,
+    salvage_lots,
+    left_out,
+    exclusions: @exclusions,
+  }
 }
 
 fn show_loss(party: Party, request: http.Request) -> Report {

@@ -64,3 +64,15 @@ test "a stock book names the records behind each figure" {
     expect case.adjuster.get("{case.path}/book?department=Toys").status() == 400
   })
 }
+
+test "the missing records of all departments are ranked together" {
+  with_server(() => {
+    report = burned_shop().report()
+    expect report.int_at("missing_count") == 2
+    expect report.json_at("missing.0")
+      == `{"department":"Hardware","find":{"kind":"count"},"at_stake":null}`
+    expect report.json_at("missing.1.find")
+      == `{"kind":"item_sales","from":"2027-02-06","to":"2027-02-06"}`
+    expect report.json_at("missing.1.at_stake") == "20.00"
+  })
+}

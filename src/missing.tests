@@ -1,0 +1,60 @@
+import ./book
+import ./records { Record }
+import ./samples { count, day, delivery, markup, missing_note, sale, takings, tea }
+
+fn wanted(records: [Record]) -> List<(Paper, Money?)> {
+  filed = samples.standing(records)
+  rolled = book.roll_forward("Grocery", filed, samples.corner_stores())
+  most_at_stake_first(gaps_in(rolled, filed)).map(gap => (gap.find, gap.at_stake))
+}
+
+fn days(from: Int, to: Int) -> Days { Days { from: day(from), to: day(to) } }
+
+test "nothing is missing when every sale is known by item" {
+  expect wanted([count(5, [tea(50, 2)]), takings(6, 30), sale(6, "Tea", 10, 30)]).is_empty()
+}
+
+test "what would narrow the range most comes first" {
+  found = wanted([
+    count(-2, [tea(5000, 2)]),
+    markup(25),
+    markup(50),
+    takings(2, 150),
+    takings(4, 300),
+    takings(5, 150),
+    takings(6, 0),
+    missing_note("17", 3, 200),
+    missing_note("16", -2, 900),
+  ])
+
+  expect found == [
+    (:takings(days(-1, 1)), 280),
+    (:delivery_note(Note { record: 8, supplier: "Bell & Sons", number: "17", day: day(3) }), 200),
+    (:takings(days(3, 3)), 140),
+    (:item_sales(days(2, 5)), 80),
+  ]
+}
+
+test "a missing count comes before everything" {
+  expect wanted([delivery("1", 6, tea(500, 2)), takings(6, 90)]) == [(:count, none), (:markup, 90)]
+}
+
+test "with no takings at all, the whole stock hangs on them" {
+  expect wanted([count(1, [tea(50, 2)])]) == [(:takings(days(2, 6)), 100)]
+}
+
+test "an estimated day is listed, even if its estimate has no spread" {
+  expect wanted([count(3, [tea(50, 2)]), markup(0), takings(4, 10), takings(6, 0)])
+    == [(:takings(days(5, 5)), 0)]
+}
+
+test "selling more than there was points to a delivery, even if a later one hides it" {
+  found = wanted([
+    count(4, [tea(5, 2)]),
+    markup(0),
+    takings(5, 30),
+    delivery("1", 6, tea(50, 2)),
+    takings(6, 0),
+  ])
+  expect found == [(:deliveries(days(5, 5)), 20)]
+}
