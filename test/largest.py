@@ -1,0 +1,100 @@
+#!/usr/bin/env python3
+"""Fills a claim to its quota through the built program, with the largest numbers that fit, in 50
+departments that were last counted ten years ago. The loss has to come back exact."""
+import datetime
+import decimal
+import json
+import os
+import subprocess
+import time
+import urllib.error
+import urllib.request
+
+ADMIN = "a token for the largest claim"
+FIRE = datetime.date(2020, 6, 6)
+DEPARTMENTS = [f"D{n}" for n in range(50)]
+QUANTITY, UNIT_COST = 100_000, 1_000_000
+
+
+def call(token, method, path, body=None):
+    request = urllib.request.Request(
+        os.environ["URL"] + path,
+        None if body is None else json.dumps(body).encode(),
+        {"authorization": f"Bearer {token}", "content-type": "application/json"},
+        method=method,
+    )
+    try:
+        reply = urllib.request.urlopen(request, timeout=60)
+    except urllib.error.HTTPError as refusal:
+        reply = refusal
+    return reply.status, json.loads(reply.read() or "null", parse_float=decimal.Decimal)
+
+
+def must(token, method, path, body=None):
+    status, reply = call(token, method, path, body)
+    assert status < 300, (method, path, status, reply)
+    return reply
+
+
+def wait_until_up():
+    for _ in range(300):
+        try:
+            return urllib.request.urlopen(os.environ["URL"] + "/healthz", timeout=5)
+        except OSError:
+            time.sleep(0.1)
+    raise SystemExit("the server didn't start")
+
+
+def new_token(name):
+    account = must(ADMIN, "POST", "/accounts", {"name": name, "role": "member"})["id"]
+    return account, must(ADMIN, "POST", f"/accounts/{account}/token")["token"]
+
+
+def days_before(days):
+    return str(FIRE - datetime.timedelta(days))
+
+
+def run():
+    (_, family), (adjuster_id, adjuster) = new_token("ann"), new_token("bo")
+    shop = {"shop": "Emporium", "fire": {"day": str(FIRE), "time": "23:00"}, "departments": DEPARTMENTS}
+    claim = "/claims/" + must(family, "POST", "/claims", shop)["id"]
+    must(ADMIN, "PUT", f"{claim}/parties/{adjuster_id}", {"side": "adjuster"})
+
+    for department in DEPARTMENTS:
+        count = {"kind": "count", "department": department, "day": days_before(3653), "lines": []}
+        must(family, "POST", f"{claim}/records", count)
+
+    lines = [
+        {"department": DEPARTMENTS[n % 50], "item": f"é{n}", "quantity": QUANTITY, "unit_cost": UNIT_COST}
+        for n in range(10_000)
+    ]
+    notes = 0
+    while True:
+        note = {"kind": "delivery", "supplier": "S", "number": str(notes), "day": days_before(notes + 1)}
+        status, reply = call(family, "POST", f"{claim}/records", note | {"lines": lines})
+        if status != 201:
+            break
+        notes += 1
+    assert (status, reply["code"]) == (409, "quota") and notes >= 19, (status, reply, notes)
+
+    exclusion = {"department": "D0", "amount": 0.01, "reason": "é" * 1000}
+    for _ in range(1000):
+        must(adjuster, "POST", f"{claim}/exclusions", exclusion)
+    assert call(adjuster, "POST", f"{claim}/exclusions", exclusion)[1]["code"] == "quota"
+
+    started = time.monotonic()
+    report = must(adjuster, "GET", f"{claim}/loss")
+    print(f"the loss took {time.monotonic() - started:.2f} s")
+    assert report["loss"] == {"low": 0, "high": notes * len(lines) * QUANTITY * UNIT_COST - 10}
+    assert len(report["exclusions"]) == 1000 and report["missing_count"] == 50
+    assert len(must(family, "GET", f"{claim}/book?department=D0")["days"]) == 3653
+    assert len(must(family, "GET", f"{claim}/records")["items"]) == 50 + notes
+
+
+server = subprocess.Popen([os.environ["PROGRAM"]], env=os.environ | {"ADMIN_TOKEN": ADMIN})
+try:
+    wait_until_up()
+    run()
+finally:
+    server.terminate()
+    server.wait()
