@@ -106,7 +106,10 @@ pub proof fn absent_goods_never_enter(
     else => false
   }
 
-  claim assess(shop, with_it, disallowed) == assess(shop, without, disallowed)
+  claim if assess(shop, without, disallowed) returns before
+      and assess(shop, with_it, disallowed) returns after {
+    after == before
+  }
 }
 
 // A lot takes its value off both figures, no more and no less, until they reach zero.
@@ -120,10 +123,11 @@ pub proof fn salvage_comes_off_once(
 ) {
   require adds(without, extra, at, with_it) and extra.status is :standing
 
-  spec before = assess(shop, without, disallowed).loss
-  spec after = assess(shop, with_it, disallowed).loss
-  claim if extra.record is :salvage(lot) {
-    after.low == max(before.low - lot.value, 0) and after.high == max(before.high - lot.value, 0)
+  claim if extra.record is :salvage(lot)
+      and assess(shop, without, disallowed) returns before
+      and assess(shop, with_it, disallowed) returns after {
+    after.loss.low == max(before.loss.low - lot.value, 0)
+      and after.loss.high == max(before.loss.high - lot.value, 0)
   }
 }
 
@@ -144,7 +148,10 @@ pub proof fn nothing_leaves_after_the_fire(
     else => false
   }
 
-  claim assess(shop, with_it, disallowed) == assess(shop, without, disallowed)
+  claim if assess(shop, without, disallowed) returns before
+      and assess(shop, with_it, disallowed) returns after {
+    after == before
+  }
 }
 
 pub proof fn only_standing_records_count(
@@ -156,5 +163,8 @@ pub proof fn only_standing_records_count(
   with_it: [Filed],
 ) {
   require adds(without, extra, at, with_it) and extra.status is not :standing
-  claim assess(shop, with_it, disallowed) == assess(shop, without, disallowed)
+  claim if assess(shop, without, disallowed) returns before
+      and assess(shop, with_it, disallowed) returns after {
+    after == before
+  }
 }
