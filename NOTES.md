@@ -18,3 +18,39 @@
 6. The low figure is never above the high one, and neither is below zero.
 7. Only a claim's own family and adjuster see it. Only the family enters records, and only the
    adjuster excludes them.
+
+## Other rules
+- A count stands for the close of its day, so one that was taken before opening is dated the day
+  before. Records up to that day are in the count already, and don't move the stock.
+- With no count, a department starts empty on the day of its first record, so both figures may be
+  too low.
+- With no markup, takings may have cost anything from nothing up to their own amount.
+- With no day of trade to estimate missing takings by, the low figure supposes that all the stock
+  was sold, and the high figure that none was.
+- A day in `closed_on` needs no takings, unless something was sold on it. A holiday is entered as
+  takings of 0, as is the day of a fire that came before opening. Zeros aren't used in estimates, and
+  nor is the day of the fire. Takings from before the count are.
+- If a day's item sales come to more than its takings, the items are believed.
+- An item that no count or note has priced is costed by markup.
+- A removal is valued at its stated cost, but at no less than the least that the item has cost.
+- Goods that come to the shop from the family's own lock-up are entered as a delivery. Goods that
+  were carried out during the fire are entered as salvage.
+- A department's stock is never below zero, and an excluded amount takes nothing from another
+  department. Salvage comes off in full, whichever department it's from.
+- An excluded delivery is treated as never having happened. Sales and salvage of its goods still come
+  off, unless they're excluded too.
+- A department is named exactly as it was declared, and can't be renamed or removed. Items are
+  matched without regard to case. Suppliers, numbers, references, periods and lots also ignore spaces.
+- The date of the fire and the closed days can't be changed. A wrong one needs a new claim.
+- A second copy of a paper gets 409 `duplicate` until the first is voided. A supplier's number that
+  comes round again needs something added, such as its year.
+- A delivery note voids the `missing_note` that has its supplier and number, even an excluded one.
+  Otherwise an excluded record can't be voided or entered again.
+- Any of a claim's adjusters may lift any of its exclusions. Staff don't see a claim unless they're
+  on it, and nobody is on both sides at once.
+- A report shows the 100 missing records that matter most, and `missing_count` says how many there are.
+- An account may open a claim while it's on fewer than 100. A claim has up to 50 departments, 1,000
+  exclusions, and 50,000 records of 16 MB in all, counting those that were lifted or voided.
+- A record has up to 10,000 lines and 4 MB, and is from at most ten years before the fire. A quantity
+  is 1 to 100,000, a unit cost at most 1,000,000, any other amount at most 1,000,000,000, and a
+  markup 0 to 10,000 percent.

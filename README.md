@@ -1,3 +1,111 @@
 # Stock on the Night It Burned
 
-An HTTP service, on Postgres, that reconstructs a family shop's stock at the moment of a fire.
+An HTTP service, on Postgres, that reconstructs a family shop's stock at the moment of a fire. The
+family enters what paper is left. It and the insurer's adjuster then see a low and a high figure for
+the loss, the evidence behind them, and the missing records that matter most.
+
+## Running it
+It needs Postgres 14 or later. `stet release` builds it in out/. Its settings are DATABASE_URL,
+ADMIN_TOKEN (16 bytes or more), and optionally HOST, PORT (8080) and HOSTS, its own host names.
+
+With the server running on an empty database, and ADMIN_TOKEN set in your shell:
+
+```sh
+call() { curl -s "127.0.0.1:${PORT:-8080}$3" -X "$2" -H "Authorization: Bearer $1" ${4:+--json "$4"}; }
+field() { python3 -c "import json, sys; print(json.load(sys.stdin)['$1'])"; }
+
+# Staff add the accounts, which are numbered from 2.
+call $ADMIN_TOKEN POST /accounts '{"name": "Ann", "role": "member"}'
+call $ADMIN_TOKEN POST /accounts '{"name": "Bo", "role": "member"}'
+ann=$(call $ADMIN_TOKEN POST /accounts/2/token | field token)
+bo=$(call $ADMIN_TOKEN POST /accounts/3/token | field token)
+
+# Ann opens a claim, and staff make Bo its adjuster.
+claim=/claims/$(call $ann POST /claims '{"shop": "Corner Stores", "departments": ["Grocery"],
+  "fire": {"day": "2026-11-07", "time": "22:30"}, "closed_on": ["sunday"]}' | field id)
+call $ADMIN_TOKEN PUT $claim/parties/3 '{"side": "adjuster"}'
+
+enter() { call $ann POST $claim/records "$1"; }
+enter '{"kind": "count", "department": "Grocery", "day": "2026-11-05",
+  "lines": [{"item": "Tea", "quantity": 500, "unit_cost": 2.00}]}'
+enter '{"kind": "delivery", "supplier": "Bell", "number": "17", "day": "2026-11-06",
+  "lines": [{"department": "Grocery", "item": "Tea", "quantity": 100, "unit_cost": 2.00}]}'
+enter '{"kind": "takings", "department": "Grocery", "day": "2026-11-06", "amount": 180}'
+enter '{"kind": "item_sales", "department": "Grocery", "reference": "Roll 1", "day": "2026-11-06",
+  "lines": [{"item": "Tea", "quantity": 10, "amount": 30}]}'
+enter '{"kind": "markup", "department": "Grocery", "period": "2024", "percent": 25}'
+enter '{"kind": "markup", "department": "Grocery", "period": "2025", "percent": 50}'
+enter '{"kind": "salvage", "department": "Grocery", "lot": "A", "description": "Tins", "value": 60}'
+call $bo POST $claim/exclusions '{"department": "Grocery", "amount": 40, "reason": "Out of date"}'
+
+call $ann GET $claim/loss
+```
+
+The loss is 816.00 to 980.00, and the first thing to look for is the last day's takings.
+
+## Routes
+A request has a bearer token, and a write may have an `idempotency-key`. A refusal is
+`{"error", "code"}`, where the code is optional. Anyone who isn't on a claim gets 404 for it.
+
+| Route | Who | What it does |
+|-|-|-|
+| `POST /accounts`, `POST /accounts/:id/token` | staff | Adds an account, or replaces its token |
+| `POST /claims`, `GET /claims` | any account | Opens a claim as its family, or lists one's own |
+| `PUT`, `DELETE /claims/:c/parties/:account` | staff | Puts someone on a `side`, `family` or `adjuster`, or takes them off |
+| `POST /claims/:c/departments` | family | Adds a department by `name` |
+| `POST /claims/:c/records` | family | Enters a record |
+| `POST /claims/:c/records/:id/void` | family | Voids one, with a `reason` |
+| `POST /claims/:c/exclusions` | adjuster | Excludes a `record`, or an `amount` of a `department`, with a `reason` |
+| `POST /claims/:c/exclusions/:id/lift` | adjuster | Lifts an exclusion, with a `reason` |
+| `GET /claims/:c/loss` | both sides | The figures, missing records, salvage, records left out, and exclusions |
+| `GET /claims/:c/book?department=` | both sides | A department's stock book, day by day, with the records behind each day |
+| `GET /claims/:c`, and below it `/parties`, `/records`, `/records/:id`, `/exclusions` | both sides | What was entered |
+
+The lists of claims and records come in pages: pass a page's `next` as `?after=`.
+
+## Records
+Days and times are by the shop's clock. A record from the day of the fire also needs a `time`. Money
+has two decimal places, and quantities are whole. A `place` is `shop`, the default, or `elsewhere`.
+
+| `kind` | Fields | There's one for each |
+|-|-|-|
+| `count` | `department`, `day`, `place`, `lines` of `item`, `quantity`, `unit_cost` | department, day and place |
+| `delivery` | `supplier`, `number`, `day`, `place`, `lines` of `department`, `item`, `quantity`, `unit_cost` | supplier and number |
+| `missing_note`, a delivery with no paper | `supplier`, `number`, `day`, `lines` of `department`, `up_to` | supplier and number |
+| `removal`, goods that left unsold | `department`, `reference`, `day`, `lines` as a count's | department, day and reference |
+| `item_sales` | `department`, `reference`, `day`, `lines` of `item`, `quantity`, `amount` (the line's total) | department, day and reference |
+| `takings`, including any item sales | `department`, `day`, `amount` | department and day |
+| `markup`, on cost | `department`, `period`, `percent` | department and period |
+| `salvage` | `department`, `lot`, `description`, `value` (what it's worth now) | lot |
+
+## How the loss is worked out
+Each department starts from its last count in the shop, and gains its deliveries and loses its
+removals and sales up to the fire, all at cost.
+- An item that was sold cost between the least and the most that it had cost since the count.
+- The rest of a day's takings is turned into cost at the lowest and the highest past markup.
+- Missing takings lie between the quietest and the busiest recorded day of trade. For the day of the
+  fire they may be nothing.
+- A missing note adds to the high figure alone.
+
+Excluded amounts come off their departments, and salvage comes off the total. `missing` ranks what to
+look for by `at_stake`: how much of the range rests on it or, for `deliveries`, how much more went out
+than came in. It's null for a missing count, which has no limit and comes first.
+
+## What's proved, and what isn't
+These are proved of the arithmetic, whenever it gives an answer:
+- A delivery or a count that's marked as elsewhere, or dated at or after the fire, changes no figure.
+  Nor does a voided or an excluded record.
+- Within a day, each cent of the takings is costed by item or by markup and never by both, and a sale
+  of an item whose cost is known adds just that to the cost of the day's sales. Gathering each day's
+  sales and finding an item's cost are only tested.
+- A salvage lot takes exactly its value off both figures, down to zero. Sales and removals after the
+  fire change nothing, so they can't take it off again.
+- The low figure is never above the high one or below zero. Takings are turned into cost to the cent,
+  rounded outward.
+
+The database checks on every write that a paper stands only once, and that no record or exclusion is
+deleted or reworded.
+
+The rest is only tested. That includes rolling the stock forward and taking off removals, which are
+compared with a simulated shop's true stock and with a plain working. It also includes ranking the
+missing records, loading a claim, listing every exclusion in the report, and who may do what.
