@@ -29,6 +29,8 @@ pub data Opening { record: Int, day: Date, value: Money }
 pub data Book {
   department: Text,
   count: Opening?,
+  before_count: List<Int>,  // These records don't move the stock, since the count came after them.
+  usual_takings: Range?,
   markups: Markups?,
   markup_records: List<Int>,
   days: List<Entry>,
@@ -118,6 +120,8 @@ pub fn roll_forward(department: Str, records: [Filed], shop: Shop) -> Book {
   Book {
     department,
     count: opening,
+    before_count: sorted.before_count(),
+    usual_takings: sorted.usual_takings,
     markups: sorted.markups,
     markup_records: sorted.markup_records,
     days,

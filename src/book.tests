@@ -83,3 +83,15 @@ test "each department takes its own lines of a note" {
   expect book_of([:delivery(mixed)]).stock.high == 10
   expect book_of([:delivery(mixed)], "Hardware").stock.high == 7
 }
+
+test "a book says which records came before its count, and what its estimates go by" {
+  book = book_of([
+    takings(4, 30),
+    count(4, []),
+    takings(5, 50),
+    count(1, []),
+    delivery("1", 2, tea(1, 1)),
+  ])
+  expect book.before_count == [1, 4, 5]
+  expect book.usual_takings == between(30, 50)
+}

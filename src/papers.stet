@@ -33,6 +33,7 @@ pub fn of_department(department: Str, records: [Filed], fire: Fire) -> Papers {
 fn Papers.add(edit self, department: Str, filed: Filed, fire: Fire) {
   match filed.record {
     :count(count) => if count.department == department {
+      _ = @day_of(count.day, filed.id)
       if @count is some(last) and last.day >= count.day { return }
       @count = LastCount { record: filed.id, day: count.day, lines: count.lines }
     }
@@ -67,6 +68,17 @@ fn Papers.add(edit self, department: Str, filed: Filed, fire: Fire) {
     }
     :salvage(_) => {}
   }
+}
+
+// Returns the records whose goods the last count has already taken in, including older counts.
+pub fn Papers.before_count(self) -> List<Int> {
+  count = @count else return []
+  var earlier = List<Int>()
+  for day, papers in @days {
+    if day <= count.day { earlier.extend(papers.records) }
+  }
+
+  earlier.filter(record => record != count.record).sorted()
 }
 
 // Returns a day's papers, with `record` listed among them.
