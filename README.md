@@ -86,6 +86,7 @@ removals and sales up to the fire, all at cost.
 - Missing takings lie between the quietest and the busiest recorded day of trade. For the day of the
   fire they may be nothing.
 - A missing note adds to the high figure alone.
+- Removed goods cost what the family states, but no less than as many of the item's cheapest units.
 
 Excluded amounts come off their departments, and salvage comes off the total. `missing` ranks what to
 look for by `at_stake`: how much of the range rests on it or, for `deliveries`, how much more went out

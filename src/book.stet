@@ -6,6 +6,7 @@ import ./evidence { Filed }
 import ./money { Markups, Money, Range, between, exactly }
 import ./papers { DayPapers }
 import ./records { Goods }
+import ./removals
 import ./sales { ItemSale, Sales }
 import ./shop { Shop, Weekday }
 
@@ -18,6 +19,7 @@ pub data Entry {
   delivered: Money,
   without_note: Money,
   removed: Money,
+  removed_in_doubt: Money,  // The part of `removed` that only comes off the low figure.
   takings_are: Source,
   takings: Range,
   sales: Sales,
@@ -40,24 +42,18 @@ pub data Book {
 pub Book is Json
 
 // What each item has cost since the count. Nobody knows which delivery a sold one came from.
-type Shelves { unit_costs: Map<Text, Range> = Map() }
+type Prices { unit_costs: Map<Text, Range> = Map() }
 
-fn Shelves.unit_cost(self, item: Str) -> Range? { @unit_costs.get(unicode.name_key(item)) }
+fn Prices.unit_cost(self, item: Str) -> Range? { @unit_costs.get(unicode.name_key(item)) }
 
 // Returns what the goods cost.
-fn Shelves.receive(edit self, lines: [Goods]) -> Money {
+fn Prices.receive(edit self, lines: [Goods]) -> Money {
   for goods in lines {
     key = unicode.name_key(goods.item)
     @unit_costs[key] = money.widened(@unit_costs.get(key), goods.unit_cost)
   }
 
   lines.sum(goods => goods.unit_cost * goods.quantity)
-}
-
-// Goods can't leave for less than they came in at, or the difference would stay in the loss.
-fn Shelves.removed_value(self, goods: Goods) -> Money {
-  known = @unit_cost(goods.item) else return goods.unit_cost * goods.quantity
-  max(goods.unit_cost, known.low) * goods.quantity
 }
 
 fn takings_of(day: Date, papers: DayPapers, usual: Range?, shop: Shop) -> (Source, Range) {
@@ -78,27 +74,32 @@ pub fn roll_forward(department: Str, records: [Filed], shop: Shop) -> Book {
   claim result.stock.low >= 0
 
   sorted = papers.of_department(department, records, shop.fire)
-  var shelves = Shelves {}, opening: Opening? = none, first_day = sorted.days.keys().min()
+  var prices = Prices {}, opening: Opening? = none, first_day = sorted.days.keys().min()
   if sorted.count is some(count) {
-    opening = Opening { record: count.record, day: count.day, value: shelves.receive(count.lines) }
+    opening = Opening { record: count.record, day: count.day, value: prices.receive(count.lines) }
     first_day = count.day.plus_days(1)
   }
 
   no_papers = DayPapers {}
+  dates = first_day.map(first => first.through(shop.fire.day)) else []
+  removed = removals.values(
+    sorted.count?.lines else [],
+    dates.map(day => (sorted.days.get(day) else no_papers).moved),
+  )
+
   var days = List<Entry>(), balance = exactly(opening?.value else 0)
-  for day in first_day.map(first => first.through(shop.fire.day)) else [] {
+  for at, day in dates {
     today = sorted.days.get(day) else no_papers
-    delivered = shelves.receive(today.delivered)
-    removed = today.removed.sum(goods => shelves.removed_value(goods))
+    delivered = prices.receive(today.moved.delivered)
     items = today.sold.map(sold => ItemSale {
       amount: sold.amount,
-      cost: shelves.unit_cost(sold.item).map(cost => cost.times(sold.quantity)),
+      cost: prices.unit_cost(sold.item).map(cost => cost.times(sold.quantity)),
     })
 
     (takings_are, takings) = takings_of(day, today, sorted.usual_takings, shop)
     sold = sales.of_day(takings, items, sorted.markups)
-    balance = balance.plus(between(delivered, delivered + today.without_note))
-      .minus(exactly(removed))
+    balance = balance.plus(between(delivered, delivered + today.moved.without_note))
+      .minus(removed[at])
       .minus(sold.cost)
 
     // Anything at all may have been sold.
@@ -108,8 +109,9 @@ pub fn roll_forward(department: Str, records: [Filed], shop: Shop) -> Book {
       day,
       records: today.records,
       delivered,
-      without_note: today.without_note,
-      removed,
+      without_note: today.moved.without_note,
+      removed: removed[at].high,
+      removed_in_doubt: removed[at].width(),
       takings_are,
       takings,
       sales: sold,

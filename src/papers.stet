@@ -7,11 +7,16 @@ import ./shop { Day, Fire }
 
 pub data LastCount { record: Int, day: Day, lines: List<Goods> }
 
-pub data DayPapers {
-  records: List<Int> = [],
+// What came in on a day, and what left without being sold.
+pub data Movements {
   delivered: List<Goods> = [],
   without_note: Money = 0,  // The most that came in on notes that are missing.
   removed: List<Goods> = [],
+}
+
+pub data DayPapers {
+  records: List<Int> = [],
+  moved: Movements = Movements {},
   sold: List<Sold> = [],
   takings: Money? = none,
 }
@@ -40,13 +45,15 @@ fn Papers.add(edit self, department: Str, filed: Filed, fire: Fire) {
     :delivery(note) => for line in note.lines {
       if line.department != department { continue }
       goods = Goods { item: line.item, quantity: line.quantity, unit_cost: line.unit_cost }
-      @day_of(note.day, filed.id).delivered.push(goods)
+      @day_of(note.day, filed.id).moved.delivered.push(goods)
     }
     :missing_note(note) => for line in note.lines {
-      if line.department == department { @day_of(note.day, filed.id).without_note += line.up_to }
+      if line.department == department {
+        @day_of(note.day, filed.id).moved.without_note += line.up_to
+      }
     }
     :removal(removal) => if removal.department == department {
-      @day_of(removal.day, filed.id).removed.extend(removal.lines)
+      @day_of(removal.day, filed.id).moved.removed.extend(removal.lines)
     }
     :item_sales(sales) => if sales.department == department {
       @day_of(sales.day, filed.id).sold.extend(sales.lines)

@@ -1,6 +1,7 @@
 #!/usr/bin/env python3
 """Fills a claim to its quota through the built program, with the largest numbers that fit, in 50
-departments that were last counted ten years ago. The loss has to come back exact."""
+departments that were last counted ten years ago. Then fills another with one item at 130,000
+prices, and removes all but one unit of it. Each loss has to come back exact."""
 import datetime
 import decimal
 import json
@@ -91,10 +92,29 @@ def run():
     assert len(must(family, "GET", f"{claim}/records")["items"]) == 50 + notes
 
 
+def remove_nearly_everything():
+    _, family = new_token("cy")
+    shop = {"shop": "Tea Room", "fire": {"day": str(FIRE), "time": "23:00"}, "departments": ["D"]}
+    claim = "/claims/" + must(family, "POST", "/claims", shop)["id"]
+    for n in range(13):
+        lines = [{"department": "D", "item": "T", "quantity": 1, "unit_cost": i * 13 + n} for i in range(10_000)]
+        note = {"kind": "delivery", "supplier": "S", "number": str(n), "day": days_before(3653 - n)}
+        must(family, "POST", f"{claim}/records", note | {"lines": lines})
+        lines = [{"item": "T", "quantity": 1, "unit_cost": 0}] * (10_000 - (n == 0))
+        removal = {"kind": "removal", "department": "D", "reference": "R", "day": days_before(n + 1)}
+        must(family, "POST", f"{claim}/records", removal | {"lines": lines})
+
+    started = time.monotonic()
+    report = must(family, "GET", f"{claim}/loss")
+    print(f"the loss after the removals took {time.monotonic() - started:.2f} s")
+    assert report["loss"] == {"low": 0, "high": 129_999}, report["loss"]
+
+
 server = subprocess.Popen([os.environ["PROGRAM"]], env=os.environ | {"ADMIN_TOKEN": ADMIN})
 try:
     wait_until_up()
     run()
+    remove_nearly_everything()
 finally:
     server.terminate()
     server.wait()
