@@ -142,11 +142,11 @@ fn is_excluded(id: Int) -> error.Error {
   error.conflict("the adjuster has excluded record {id}", code: "excluded")
 }
 
-pub data WithStatus is Row { id: Int, status: Status, body: json.AsText<Record> }
+data WithStatus is Row { id: Int, status: Status }
 
-pub fn with_status(party: Party) -> sql.Rows<WithStatus> {
+fn with_status(party: Party) -> sql.Rows<WithStatus> {
   """
-    select id, body, case
+    select id, case
         when voided_at is not null then 'voided'
         when id in (select exclusion.record_id from {in_force(party)}) then 'excluded'
         else 'standing'

@@ -32,34 +32,67 @@ pub data Assessment {
 
 pub Assessment is Json
 
+fn is_for_book(filed: Filed, fire: Fire) -> Bool {
+  filed.left_out(fire) is none and filed.record is not :salvage(_)
+}
+
 // Returns the records that the stock books are written from. Salvage isn't among them.
 pub fn stock_records(records: [Filed], fire: Fire) -> List<Filed> {
-  records.filter(filed => filed.left_out(fire) is none and filed.record is not :salvage(_))
+  records.filter(filed => is_for_book(filed, fire))
 }
 
 fn salvage_value(filed: Filed) -> Money {
   if filed.status is :standing and filed.record is :salvage(lot) { lot.value } else { 0 }
 }
 
+fn roll_department(
+  name: Str,
+  shop: Shop,
+  records: [Filed],
+  disallowed: [Disallowed],
+) -> Department {
+  rolled = book.roll_forward(name, records, shop)
+  Book { count, stock, .. } = rolled
+  excluded = disallowed.sum(each => if each.department == name { each.amount } else { 0 })
+  claimable = stock.minus(exactly(excluded)).at_least(0)
+  gaps = missing.gaps_in(rolled, records)
+  Department { department: name, count, stock, excluded, claimable, gaps }
+}
+
+// Whether a department's figures are its book's stock, less what's excluded from it.
+pub spec fn is_worked_out(
+  shown: Department,
+  shop: Shop,
+  records: [Filed],
+  disallowed: [Disallowed],
+) -> Bool {
+  book.roll_forward(shown.department, records, shop) returns _
+    and shown.stock == book.roll_forward(shown.department, records, shop).stock
+    and shown.excluded == amount_against(shown.department, disallowed)
+    and shown.claimable.low == max(shown.stock.low - shown.excluded, 0)
+    and shown.claimable.high == max(shown.stock.high - shown.excluded, 0)
+}
+
 fn roll_departments(shop: Shop, records: [Filed], disallowed: [Disallowed]) -> List<Department> {
-  shop.departments.map(department => {
-    rolled = book.roll_forward(department, records, shop)
-    Book { count, stock, .. } = rolled
-    excluded = disallowed.sum(each => if each.department == department { each.amount } else { 0 })
-    claimable = stock.minus(exactly(excluded)).at_least(0)
-    Department {
-      department,
-      count,
-      stock,
-      excluded,
-      claimable,
-      gaps: missing.gaps_in(rolled, records),
-    }
-  })
+  claim result.size == shop.departments.size
+  claim every at, shown in result {
+    shown.department == shop.departments[at] and is_worked_out(shown, shop, records, disallowed)
+  }
+
+  var departments = List<Department>()
+  for name in shop.departments {
+    departments.push(roll_department(name, shop, records, disallowed))
+  }
+
+  departments
 }
 
 fn total(ranges: [Range]) -> Range {
   between(ranges.sum(range => range.low), ranges.sum(range => range.high))
+}
+
+pub spec fn amount_against(department: Str, disallowed: [Disallowed]) -> Money {
+  disallowed.sum(each => if each.department == department { each.amount } else { 0 })
 }
 
 // Salvage comes off the whole shop's stock, so a lot that's worth more than its own department's
@@ -68,6 +101,14 @@ pub fn assess(shop: Shop, records: [Filed], disallowed: [Disallowed]) -> Assessm
   claim 0 <= result.loss.low <= result.loss.high
   claim result.loss.low == max(result.claimable.low - result.salvage, 0)
   claim result.loss.high == max(result.claimable.high - result.salvage, 0)
+
+  // Each department is in the total once, less what's excluded from it.
+  claim result.departments.map(each => each.department) == shop.departments
+  claim result.claimable.low == result.departments.sum(each => each.claimable.low)
+  claim result.claimable.high == result.departments.sum(each => each.claimable.high)
+  claim every shown in result.departments {
+    is_worked_out(shown, shop, stock_records(records, shop.fire), disallowed)
+  }
 
   departments = roll_departments(shop, stock_records(records, shop.fire), disallowed)
   stock = total(departments.map(each => each.stock))
@@ -167,4 +208,27 @@ pub proof fn only_standing_records_count(
       and assess(shop, with_it, disallowed) returns after {
     after == before
   }
+}
+
+pub spec fn standing(records: [Filed]) -> [Filed] {
+  records.filter(filed => filed.status is :standing)
+}
+
+// The same, for any number of records at once.
+pub proof fn same_standing_same_loss(shop: Shop, disallowed: [Disallowed], a: [Filed], b: [Filed]) {
+  require standing(a) == standing(b)
+  claim if assess(shop, a, disallowed) returns first
+      and assess(shop, b, disallowed) returns second {
+    first == second
+  }
+
+  only_standing_is_read(a, shop.fire)
+  only_standing_is_read(b, shop.fire)
+}
+
+proof fn only_standing_is_read(records: [Filed], fire: Fire) {
+  claim records.filter(filed => is_for_book(filed, fire))
+    == standing(records).filter(filed => is_for_book(filed, fire))
+  claim records.sum(filed => salvage_value(filed))
+    == standing(records).sum(filed => salvage_value(filed))
 }

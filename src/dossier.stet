@@ -1,0 +1,218 @@
+// All that's on file for a claim, and the report that's made from it.
+import format { Flat }
+import json { Json }
+import sql { Row }
+import ./evidence { Filed, LeftOut, Status }
+import ./exclusions { Exclusion }
+import ./loss { Assessment, Disallowed }
+import ./missing { Gap }
+import ./money { Money }
+import ./records { Record }
+import ./shop { Shop }
+
+// A record as the database has it, which doesn't say whether it's excluded.
+pub data Stored { id: Int, is_voided: Bool, body: json.AsText<Record> }
+pub Stored is Row
+
+pub type Dossier {
+  pub readonly shop: Shop,
+  pub readonly records: List<Filed>,
+  pub readonly exclusions: List<Exclusion>,  // Includes those that have been lifted.
+}
+
+spec fn is_excluded(id: Int, exclusions: [Exclusion]) -> Bool {
+  any each in exclusions { each.record == id and each.lifted_at is none }
+}
+
+spec fn status_of(stored: Stored, exclusions: [Exclusion]) -> Status {
+  if stored.is_voided { return :voided }
+  if is_excluded(stored.id, exclusions) { :excluded } else { :standing }
+}
+
+spec fn with_status(stored: Stored, exclusions: [Exclusion]) -> Filed {
+  Filed { id: stored.id, status: status_of(stored, exclusions), record: stored.body.value }
+}
+
+pub fn of(take shop: Shop, take stored: List<Stored>, take exclusions: List<Exclusion>) -> Dossier {
+  claim identical(result.shop, old shop) and result.exclusions == old exclusions
+  claim result.records == (old stored).map(each => with_status(each, old exclusions))
+
+  var excluded = Set<Int>()
+  for at, each in exclusions {
+    invariant every id: Int { excluded.has(id) == is_excluded(id, exclusions[..at]) }
+
+    if each.lifted_at is none and each.record is some(id) { excluded.add(id) }
+  }
+
+  var records = List<Filed>()
+  for at, each in take stored {
+    invariant records == (old stored)[..at].map(one => with_status(one, exclusions))
+
+    status: Status = if each.is_voided {
+      :voided
+    } else if excluded.has(each.id) {
+      :excluded
+    } else {
+      :standing
+    }
+
+    records.push(Filed { id: each.id, status, record: take each.body.value })
+  }
+
+  Dossier { shop, records, exclusions }
+}
+
+const max_gaps_shown = 100
+
+pub data Lot { record: Int, department: Text, lot: Text, value: Money }
+pub data Omission { record: Int, because: LeftOut }
+
+pub data Report {
+  figures: Flat<Assessment>,
+  missing: List<Gap>,  // Those that matter most.
+  missing_count: Int,
+  salvage_lots: List<Lot>,
+  left_out: List<Omission>,
+  exclusions: List<Exclusion>,
+}
+
+pub Report is Json
+
+fn to_take_off(exclusion: Exclusion) -> Disallowed? {
+  if exclusion.lifted_at is not none { return none }
+  Disallowed { department: try exclusion.department, amount: try exclusion.amount }
+}
+
+spec fn amount_in_force(exclusion: Exclusion, department: Str) -> Money {
+  if exclusion.lifted_at is none and exclusion.department == department {
+    exclusion.amount else 0
+  } else {
+    0
+  }
+}
+
+proof fn amounts_add_up(exclusions: [Exclusion], department: Str) {
+  claim loss.amount_against(department, exclusions.filter_map(to_take_off))
+    == exclusions.sum(each => amount_in_force(each, department))
+}
+
+pub fn Dossier.report(self) -> Report {
+  // Every exclusion is shown whole, with its reason, whether or not it's been lifted.
+  claim result.exclusions == @exclusions
+
+  // The figures are the ones that loss.stet's claims are about.
+  claim loss.assess(@shop, @records, @exclusions.filter_map(to_take_off)) returns _
+  claim result.figures.value == loss.assess(@shop, @records, @exclusions.filter_map(to_take_off))
+
+  // A department loses just the amounts that are in force against it.
+  claim every shown in result.figures.value.departments {
+    shown.excluded == @exclusions.sum(each => amount_in_force(each, shown.department))
+  }
+
+  // A record is listed as excluded exactly if it is.
+  claim every id: Int {
+    result.left_out.has(Omission { record: id, because: :excluded })
+      == any filed in @records { filed.id == id and filed.status is :excluded }
+  }
+
+  // The lots that are listed add up to the salvage that comes off.
+  claim result.salvage_lots.sum(lot => lot.value) == result.figures.value.salvage
+
+  var salvage_lots = List<Lot>(), left_out = List<Omission>()
+  for filed in @records {
+    if filed.left_out(@shop.fire) is some(because) {
+      left_out.push(Omission { record: filed.id, because })
+    } else if filed.record is :salvage(saved) {
+      salvage_lots.push(Lot {
+        record: filed.id,
+        department: saved.department,
+        lot: saved.lot,
+        value: saved.value,
+      })
+    }
+  }
+
+  figures = loss.assess(@shop, @records, @exclusions.filter_map(to_take_off))
+  prove every shown in figures.departments {
+    shown.excluded == @exclusions.sum(each => amount_in_force(each, shown.department))
+  } by {
+    amounts_add_up(@exclusions, shown.department)
+  }
+
+  gaps = missing.most_at_stake_first(figures.departments.flat_map(each => each.gaps))
+  Report {
+    figures: Flat(figures),
+    missing: gaps.first_items(max_gaps_shown),
+    missing_count: gaps.size,
+    salvage_lots,
+    left_out,
+    exclusions: @exclusions,
+  }
+}
+
+// ## What an exclusion does to the figures
+// Each of these compares a claim `without` some exclusion to the same claim `with_it`.
+
+spec fn adds(without: [Exclusion], extra: Exclusion, at: Int, with_it: [Exclusion]) -> Bool {
+  0 <= at <= without.size and with_it == without[..at] + [extra] + without[at..]
+}
+
+pub proof fn lifted_exclusion_changes_nothing(
+  shop: Shop,
+  stored: List<Stored>,
+  without: List<Exclusion>,
+  extra: Exclusion,
+  at: Int,
+  with_it: List<Exclusion>,
+) {
+  require adds(without, extra, at, with_it) and extra.lifted_at is not none
+  claim if of(shop, stored, without).report() returns before
+      and of(shop, stored, with_it).report() returns after {
+    after.figures.value == before.figures.value
+  }
+}
+
+// Excluding a record is the same as never entering it, and so leaves the `others` alone.
+pub proof fn exclusion_takes_out_just_its_record(
+  shop: Shop,
+  stored: List<Stored>,
+  others: List<Stored>,
+  without: List<Exclusion>,
+  extra: Exclusion,
+  at: Int,
+  with_it: List<Exclusion>,
+) {
+  require adds(without, extra, at, with_it) and extra.lifted_at is none and extra.amount is none
+  require others == stored.filter(each => extra.record != each.id)
+  claim if of(shop, others, without).report() returns never_entered
+      and of(shop, stored, with_it).report() returns excluded {
+    excluded.figures.value == never_entered.figures.value
+  } by {
+    same_records_stand(stored, without, extra, at, with_it)
+    prove with_it.filter_map(to_take_off) == without.filter_map(to_take_off)
+    spec all = of(shop, stored, with_it).records
+    spec rest = of(shop, others, without).records
+    loss.same_standing_same_loss(shop, without.filter_map(to_take_off), all, rest)
+  }
+}
+
+proof fn same_records_stand(
+  stored: [Stored],
+  without: [Exclusion],
+  extra: Exclusion,
+  at: Int,
+  with_it: [Exclusion],
+) {
+  require adds(without, extra, at, with_it) and extra.lifted_at is none
+  claim loss.standing(stored.map(each => with_status(each, with_it))) == loss.standing(
+    stored.filter(each => extra.record != each.id).map(each => with_status(each, without))
+  )
+
+  prove every id: Int {
+    is_excluded(id, with_it) == (extra.record == id or is_excluded(id, without))
+  }
+
+  if stored.size > 0 {
+    same_records_stand(stored[..stored.size - 1], without, extra, at, with_it)
+  }
+}
