@@ -2,8 +2,9 @@
 import time { Date }
 import ./evidence { Filed }
 import ./money { Markups, Money, Range }
-import ./records { Goods, Sold }
+import ./records { Count, Delivery, Goods, MissingNote, Sold }
 import ./shop { Day, Fire }
+import ./terms
 
 pub data LastCount { record: Int, day: Day, lines: List<Goods> }
 
@@ -29,25 +30,131 @@ pub data Papers {
   days: Map<Date, DayPapers> = Map(),
 }
 
+pub spec fn Papers.on(self, day: Date) -> DayPapers { @days.get(day) else DayPapers {} }
+
+// Whether a day's papers are what the records say of it, with nothing left out and nothing twice.
+pub spec fn is_gathered(papers: DayPapers, records: [Filed], department: Str, day: Date) -> Bool {
+  papers.moved.delivered == terms.delivered_on(records, department, day)
+    and papers.moved.without_note == terms.estimated_on(records, department, day)
+    and papers.moved.removed == terms.removed_on(records, department, day)
+    and papers.sold == terms.sold_on(records, department, day)
+    and papers.takings == terms.takings_on(records, department, day).last()
+}
+
+pub spec fn is_count(found: LastCount?, count: Count?) -> Bool {
+  last = found else return count is none
+  count is some(sheet) and last.day == sheet.day and last.lines == sheet.lines
+}
+
 pub fn of_department(department: Str, records: [Filed], fire: Fire) -> Papers {
+  claim every day: Date { is_gathered(result.on(day), records, department, day) }
+  claim every day: Date {
+    result.days.has(day) == any filed in records { terms.is_about(filed, department, day) }
+  }
+
+  claim is_count(result.count, terms.latest(terms.counts(records, department)))
+  claim terms.spans(result.usual_takings, terms.whole_days(records, department, fire))
+  claim terms.spans_markups(result.markups, terms.markups(records, department))
+
   var papers = Papers {}
-  for filed in records { papers.add(department, filed, fire) }
+  for at, filed in records {
+    invariant every day: Date { is_gathered(papers.on(day), records[..at], department, day) }
+    invariant every day: Date {
+      papers.days.has(day) == any done in records[..at] { terms.is_about(done, department, day) }
+    }
+
+    invariant is_count(papers.count, terms.latest(terms.counts(records[..at], department)))
+    invariant terms.spans(papers.usual_takings, terms.whole_days(records[..at], department, fire))
+    invariant terms.spans_markups(papers.markups, terms.markups(records[..at], department))
+
+    papers.add(department, filed, fire)
+  }
+
   papers
 }
 
+spec fn gains(was: DayPapers, now: DayPapers, filed: Filed, department: Str, day: Date) -> Bool {
+  now.moved.delivered == was.moved.delivered + terms.delivered_by(filed, department, day)
+    and now.moved.without_note
+      == was.moved.without_note + terms.estimated_by(filed, department, day)
+    and now.moved.removed == was.moved.removed + terms.removed_by(filed, department, day)
+    and now.sold == was.sold + terms.sold_by(filed, department, day)
+    and now.takings == (terms.taken_by(filed, department, day).last() else was.takings)
+}
+
+spec fn first_lines(filed: Filed, count: Int) -> Filed {
+  match filed.record {
+    :delivery(note) if 0 <= count <= note.lines.size => Filed {
+      ..filed,
+      record: :delivery(Delivery { ..note, lines: note.lines[..count] }),
+    }
+    :missing_note(note) if 0 <= count <= note.lines.size => Filed {
+      ..filed,
+      record: :missing_note(MissingNote { ..note, lines: note.lines[..count] }),
+    }
+    else => filed
+  }
+}
+
 fn Papers.add(edit self, department: Str, filed: Filed, fire: Fire) {
+  claim every day: Date { gains((old self).on(day), @on(day), filed, department, day) }
+  claim every day: Date {
+    @days.has(day) == ((old @days).has(day) or terms.is_about(filed, department, day))
+  }
+
+  claim if filed.record is :count(count)
+      and count.department == department
+      and not (old @count is some(last) and last.day >= count.day) {
+    is_count(@count, count)
+  } else {
+    @count == old @count
+  }
+
+  claim @usual_takings
+    == if terms.whole_day_by(filed, department, fire) is [amount] {
+      money.widened(old @usual_takings, amount)
+    } else {
+      old @usual_takings
+    }
+
+  claim if terms.markup_by(filed, department) is [percent] {
+    @markups is some(now)
+      and now.lowest == min((old @markups)?.lowest else percent, percent)
+      and now.highest == max((old @markups)?.highest else percent, percent)
+  } else {
+    @markups == old @markups
+  }
+
   match filed.record {
     :count(count) => if count.department == department {
       _ = @day_of(count.day, filed.id)
       if @count is some(last) and last.day >= count.day { return }
       @count = LastCount { record: filed.id, day: count.day, lines: count.lines }
     }
-    :delivery(note) => for line in note.lines {
+    :delivery(note) => for at, line in note.lines {
+      invariant every day: Date {
+        gains((old self).on(day), @on(day), first_lines(filed, at), department, day)
+      }
+
+      invariant every day: Date {
+        @days.has(day)
+          == ((old @days).has(day) or terms.is_about(first_lines(filed, at), department, day))
+      }
+
       if line.department != department { continue }
       goods = Goods { item: line.item, quantity: line.quantity, unit_cost: line.unit_cost }
       @day_of(note.day, filed.id).moved.delivered.push(goods)
     }
-    :missing_note(note) => for line in note.lines {
+    :missing_note(note) => for at, line in note.lines {
+      invariant every day: Date {
+        gains((old self).on(day), @on(day), first_lines(filed, at), department, day)
+      }
+
+      invariant every day: Date {
+        @days.has(day)
+          == ((old @days).has(day) or terms.is_about(first_lines(filed, at), department, day))
+      }
+
       if line.department == department {
         @day_of(note.day, filed.id).moved.without_note += line.up_to
       }

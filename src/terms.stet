@@ -1,0 +1,147 @@
+// The terms that claims use for what a department's records say. Each is read straight from the
+// list of records, and shares nothing with the code that sorts them out. None of this is ever run.
+import time { Date }
+import ./evidence { Filed }
+import ./money { Markups, Money, Percent, Range }
+import ./records { Count, Delivered, Estimate, Goods, Sold }
+import ./shop { Fire }
+
+// ## One record
+
+pub spec fn goods_for(lines: [Delivered], department: Str) -> [Goods] {
+  lines
+    .filter(line => line.department == department)
+    .map(line => Goods { item: line.item, quantity: line.quantity, unit_cost: line.unit_cost })
+}
+
+pub spec fn estimate_for(lines: [Estimate], department: Str) -> Money {
+  lines.sum(line => if line.department == department { line.up_to } else { 0 })
+}
+
+pub spec fn delivered_by(filed: Filed, department: Str, day: Date) -> [Goods] {
+  :delivery(note) = filed.record else return []
+  if note.day == day { goods_for(note.lines, department) } else { [] }
+}
+
+pub spec fn estimated_by(filed: Filed, department: Str, day: Date) -> Money {
+  :missing_note(note) = filed.record else return 0
+  if note.day == day { estimate_for(note.lines, department) } else { 0 }
+}
+
+pub spec fn removed_by(filed: Filed, department: Str, day: Date) -> [Goods] {
+  :removal(removal) = filed.record else return []
+  if removal.department == department and removal.day == day { removal.lines } else { [] }
+}
+
+pub spec fn sold_by(filed: Filed, department: Str, day: Date) -> [Sold] {
+  :item_sales(roll) = filed.record else return []
+  if roll.department == department and roll.day == day { roll.lines } else { [] }
+}
+
+pub spec fn taken_by(filed: Filed, department: Str, day: Date) -> [Money] {
+  :takings(takings) = filed.record else return []
+  if takings.department == department and takings.day == day { [takings.amount] } else { [] }
+}
+
+// The takings of a whole day of trade, which missing takings are estimated by.
+pub spec fn whole_day_by(filed: Filed, department: Str, fire: Fire) -> [Money] {
+  :takings(takings) = filed.record else return []
+  is_whole = takings.amount > 0 and takings.day != fire.day
+  if takings.department == department and is_whole { [takings.amount] } else { [] }
+}
+
+pub spec fn markup_by(filed: Filed, department: Str) -> [Percent] {
+  :markup(markup) = filed.record else return []
+  if markup.department == department { [markup.percent] } else { [] }
+}
+
+pub spec fn count_by(filed: Filed, department: Str) -> [Count] {
+  :count(count) = filed.record else return []
+  if count.department == department { [count] } else { [] }
+}
+
+pub spec fn is_about(filed: Filed, department: Str, day: Date) -> Bool {
+  match filed.record {
+    :count(count) => count.day == day and count.department == department
+    :delivery(note) => note.day == day and any line in note.lines { line.department == department }
+    :missing_note(note) => note.day == day
+      and any line in note.lines { line.department == department }
+    :removal(removal) => removal.day == day and removal.department == department
+    :item_sales(roll) => roll.day == day and roll.department == department
+    :takings(takings) => takings.day == day and takings.department == department
+    :markup(_) | :salvage(_) => false
+  }
+}
+
+// ## All of the records
+
+pub spec fn delivered_on(records: [Filed], department: Str, day: Date) -> [Goods] {
+  records.flat_map(filed => delivered_by(filed, department, day))
+}
+
+pub spec fn estimated_on(records: [Filed], department: Str, day: Date) -> Money {
+  records.sum(filed => estimated_by(filed, department, day))
+}
+
+pub spec fn removed_on(records: [Filed], department: Str, day: Date) -> [Goods] {
+  records.flat_map(filed => removed_by(filed, department, day))
+}
+
+pub spec fn sold_on(records: [Filed], department: Str, day: Date) -> [Sold] {
+  records.flat_map(filed => sold_by(filed, department, day))
+}
+
+// The database lets no more than one of these stand.
+pub spec fn takings_on(records: [Filed], department: Str, day: Date) -> [Money] {
+  records.flat_map(filed => taken_by(filed, department, day))
+}
+
+pub spec fn whole_days(records: [Filed], department: Str, fire: Fire) -> [Money] {
+  records.flat_map(filed => whole_day_by(filed, department, fire))
+}
+
+pub spec fn markups(records: [Filed], department: Str) -> [Percent] {
+  records.flat_map(filed => markup_by(filed, department))
+}
+
+pub spec fn counts(records: [Filed], department: Str) -> [Count] {
+  records.flat_map(filed => count_by(filed, department))
+}
+
+pub spec fn latest(all: [Count]) -> Count? {
+  claim (result is none) == all.is_empty()
+  claim if result is some(last) {
+    all.has(last) and every count in all { count.day <= last.day }
+  }
+
+  last = all.last() else return none
+  if latest(all[..all.size - 1]) is some(other) and other.day >= last.day { other } else { last }
+}
+
+// ## Ranges
+
+pub spec fn least(amounts: [Money]) -> Money {
+  claim amounts.is_empty() or (amounts.has(result) and every each in amounts { result <= each })
+
+  last = amounts.last() else return 0
+  if amounts.size == 1 { last } else { min(least(amounts[..amounts.size - 1]), last) }
+}
+
+pub spec fn most(amounts: [Money]) -> Money {
+  claim amounts.is_empty() or (amounts.has(result) and every each in amounts { each <= result })
+
+  last = amounts.last() else return 0
+  if amounts.size == 1 { last } else { max(most(amounts[..amounts.size - 1]), last) }
+}
+
+pub spec fn spans(range: Range?, amounts: [Money]) -> Bool {
+  found = range else return amounts.is_empty()
+  not amounts.is_empty() and found.low == least(amounts) and found.high == most(amounts)
+}
+
+pub spec fn spans_markups(range: Markups?, percents: [Percent]) -> Bool {
+  found = range else return percents.is_empty()
+  percents.has(found.lowest)
+    and percents.has(found.highest)
+    and every each in percents { found.lowest <= each <= found.highest }
+}
