@@ -1,13 +1,12 @@
 // Writes a department's stock book again, from its last count to the fire. All stock is at cost.
 import json { Json }
 import time { Date }
-import unicode
 import ./evidence { Filed }
 import ./money { Markups, Money, Range, between, exactly }
 import ./papers { DayPapers }
-import ./records { Goods }
+import ./prices
 import ./removals
-import ./sales { ItemSale, Sales }
+import ./sales { Sales }
 import ./shop { Shop, Weekday }
 
 // Where a day's takings come from. They're `unknown` if there's no day to estimate them by.
@@ -41,21 +40,6 @@ pub data Book {
 
 pub Book is Json
 
-// What each item has cost since the count. Nobody knows which delivery a sold one came from.
-type Prices { unit_costs: Map<Text, Range> = Map() }
-
-fn Prices.unit_cost(self, item: Str) -> Range? { @unit_costs.get(unicode.name_key(item)) }
-
-// Returns what the goods cost.
-fn Prices.receive(edit self, lines: [Goods]) -> Money {
-  for goods in lines {
-    key = unicode.name_key(goods.item)
-    @unit_costs[key] = money.widened(@unit_costs.get(key), goods.unit_cost)
-  }
-
-  lines.sum(goods => goods.unit_cost * goods.quantity)
-}
-
 fn takings_of(day: Date, papers: DayPapers, usual: Range?, shop: Shop) -> (Source, Range) {
   if papers.takings is some(amount) { return (:recorded, exactly(amount)) }
   if shop.closed_on.has(Weekday.all[day.weekday() - 1]) and papers.sold.is_empty() {
@@ -74,9 +58,9 @@ pub fn roll_forward(department: Str, records: [Filed], shop: Shop) -> Book {
   claim result.stock.low >= 0
 
   sorted = papers.of_department(department, records, shop.fire)
-  var prices = Prices {}, opening: Opening? = none, first_day = sorted.days.keys().min()
+  var known = prices.empty(), opening: Opening? = none, first_day = sorted.days.keys().min()
   if sorted.count is some(count) {
-    opening = Opening { record: count.record, day: count.day, value: prices.receive(count.lines) }
+    opening = Opening { record: count.record, day: count.day, value: known.receive(count.lines) }
     first_day = count.day.plus_days(1)
   }
 
@@ -90,14 +74,9 @@ pub fn roll_forward(department: Str, records: [Filed], shop: Shop) -> Book {
   var days = List<Entry>(), balance = exactly(opening?.value else 0)
   for at, day in dates {
     today = sorted.days.get(day) else no_papers
-    delivered = prices.receive(today.moved.delivered)
-    items = today.sold.map(sold => ItemSale {
-      amount: sold.amount,
-      cost: prices.unit_cost(sold.item).map(cost => cost.times(sold.quantity)),
-    })
-
+    delivered = known.receive(today.moved.delivered)
     (takings_are, takings) = takings_of(day, today, sorted.usual_takings, shop)
-    sold = sales.of_day(takings, items, sorted.markups)
+    sold = known.sales_of(takings, today.sold, sorted.markups)
     balance = balance.plus(between(delivered, delivered + today.moved.without_note))
       .minus(removed[at])
       .minus(sold.cost)

@@ -14,12 +14,12 @@ pub data Sales {
 
 pub Sales is Json
 
-fn ItemSale.costed_amount(self) -> Money {
+pub fn ItemSale.costed_amount(self) -> Money {
   if @cost is none { 0 } else { @amount }
 }
 
-fn ItemSale.least_cost(self) -> Money { @cost?.low else 0 }
-fn ItemSale.most_cost(self) -> Money { @cost?.high else 0 }
+pub fn ItemSale.least_cost(self) -> Money { @cost?.low else 0 }
+pub fn ItemSale.most_cost(self) -> Money { @cost?.high else 0 }
 
 // The takings include the items' money. If the items come to more, they're believed.
 pub fn of_day(takings: Range, items: [ItemSale], markups: Markups?) -> Sales {

@@ -1,9 +1,11 @@
 // The terms that claims use for what a department's records say. Each is read straight from the
 // list of records, and shares nothing with the code that sorts them out. None of this is ever run.
 import time { Date }
+import unicode
 import ./evidence { Filed }
 import ./money { Markups, Money, Percent, Range }
 import ./records { Count, Delivered, Estimate, Goods, Sold }
+import ./sales { Sales }
 import ./shop { Fire }
 
 // ## One record
@@ -144,4 +146,50 @@ pub spec fn spans_markups(range: Markups?, percents: [Percent]) -> Bool {
   percents.has(found.lowest)
     and percents.has(found.highest)
     and every each in percents { found.lowest <= each <= found.highest }
+}
+
+// ## A day's sales
+// `arrived` is all that was counted or delivered up to the end of that day.
+
+pub spec fn cost(lines: [Goods]) -> Money { lines.sum(goods => goods.unit_cost * goods.quantity) }
+
+pub spec fn costs_of(arrived: [Goods], key: Str) -> [Money] {
+  arrived.filter(goods => unicode.name_key(goods.item) == key).map(goods => goods.unit_cost)
+}
+
+// What was paid for the lines whose items have a known cost.
+pub spec fn paid_by_item(rolls: [Sold], arrived: [Goods]) -> Money {
+  rolls.sum(sold => if costs_of(arrived, unicode.name_key(sold.item)).is_empty() {
+    0
+  } else {
+    sold.amount
+  })
+}
+
+pub spec fn least_cost(rolls: [Sold], arrived: [Goods]) -> Money {
+  rolls.sum(sold => least(costs_of(arrived, unicode.name_key(sold.item))) * sold.quantity)
+}
+
+pub spec fn most_cost(rolls: [Sold], arrived: [Goods]) -> Money {
+  rolls.sum(sold => most(costs_of(arrived, unicode.name_key(sold.item))) * sold.quantity)
+}
+
+// Whether each cent that a day took is costed either by item or by markup, and never by both.
+pub spec fn is_costed(
+  sales: Sales,
+  takings: Range,
+  rolls: [Sold],
+  arrived: [Goods],
+  past: Markups?,
+) -> Bool {
+  on_rolls = rolls.sum(sold => sold.amount)
+  sales.by_item == paid_by_item(rolls, arrived)
+    and sales.by_item + sales.by_markup.low == max(takings.low, on_rolls)
+    and sales.by_item + sales.by_markup.high == max(takings.high, on_rolls)
+    and sales.by_markup.low >= 0
+    and money.cost_of_takings(sales.by_markup, past) returns _
+    and sales.cost.low
+      == least_cost(rolls, arrived) + money.cost_of_takings(sales.by_markup, past).low
+    and sales.cost.high
+      == most_cost(rolls, arrived) + money.cost_of_takings(sales.by_markup, past).high
 }
