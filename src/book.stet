@@ -3,11 +3,13 @@ import json { Json }
 import time { Date }
 import ./evidence { Filed }
 import ./money { Markups, Money, Range, between, exactly }
-import ./papers { DayPapers }
+import ./papers { DayPapers, Movements }
 import ./prices
+import ./records { Goods }
 import ./removals
 import ./sales { Sales }
 import ./shop { Shop, Weekday }
+import ./terms
 
 // Where a day's takings come from. They're `unknown` if there's no day to estimate them by.
 pub type Source = recorded | closed | estimated | unknown
@@ -40,7 +42,41 @@ pub data Book {
 
 pub Book is Json
 
+spec fn are_takings(
+  source: Source,
+  takings: Range,
+  day: Date,
+  recorded: Money?,
+  has_sales: Bool,
+  usual: Range?,
+  shop: Shop,
+) -> Bool {
+  if recorded is some(amount) {
+    return source is :recorded and takings.low == amount and takings.high == amount
+  }
+
+  if not has_sales and shop.closed_on.has(Weekday.all[day.weekday() - 1]) {
+    return source is :closed and takings.low == 0 and takings.high == 0
+  }
+
+  range = usual else return source is :unknown and takings.low == 0 and takings.high == 0
+  source is :estimated
+    and takings.high == range.high
+    and takings.low == if day == shop.fire.day { 0 } else { range.low }
+}
+
 fn takings_of(day: Date, papers: DayPapers, usual: Range?, shop: Shop) -> (Source, Range) {
+  proved require usual is none or (usual?.low else 0) > 0
+  claim are_takings(
+    result.0,
+    result.1,
+    day,
+    papers.takings,
+    not papers.sold.is_empty(),
+    usual,
+    shop,
+  )
+
   if papers.takings is some(amount) { return (:recorded, exactly(amount)) }
   if shop.closed_on.has(Weekday.all[day.weekday() - 1]) and papers.sold.is_empty() {
     return (:closed, exactly(0))
@@ -52,29 +88,150 @@ fn takings_of(day: Date, papers: DayPapers, usual: Range?, shop: Shop) -> (Sourc
   (:estimated, if day == shop.fire.day { between(0, range.high) } else { range })
 }
 
+// Whether a day's entry is what the records say of that day. `arrived` has all that came in by
+// then.
+pub spec fn is_entered(
+  entry: Entry,
+  arrived: [Goods],
+  records: [Filed],
+  department: Str,
+  usual: Range?,
+  markups: Markups?,
+  shop: Shop,
+) -> Bool {
+  rolls = terms.sold_on(records, department, entry.day)
+  recorded = terms.takings_on(records, department, entry.day).last()
+  entry.delivered == terms.cost(terms.delivered_on(records, department, entry.day))
+    and entry.without_note == terms.estimated_on(records, department, entry.day)
+    and are_takings(
+      entry.takings_are,
+      entry.takings,
+      entry.day,
+      recorded,
+      not rolls.is_empty(),
+      usual,
+      shop,
+    )
+    and terms.is_costed(entry.sales, entry.takings, rolls, arrived, markups)
+}
+
+// The balance after some entries. Each thing in them is added or taken off once.
+pub spec fn high_after(opening: Money, entries: [Entry]) -> Money {
+  opening + entries.sum(
+    day => day.delivered
+      + day.without_note
+      - (day.removed - day.removed_in_doubt)
+      - day.sales.cost.low
+  )
+}
+
+pub spec fn low_after(opening: Money, entries: [Entry]) -> Money {
+  day = entries.last() else return opening
+  low = low_after(opening, entries[..entries.size - 1])
+    + day.delivered
+    - day.removed
+    - day.sales.cost.high
+  if day.takings_are is :unknown { min(low, 0) } else { low }
+}
+
+pub spec fn Book.dates(self) -> [Date] { @days.map(entry => entry.day) }
+
+pub spec fn are_movements(
+  moved: [Movements],
+  records: [Filed],
+  department: Str,
+  days: [Date],
+) -> Bool {
+  moved.size == days.size and every at, day in days {
+    moved[at].delivered == terms.delivered_on(records, department, day)
+      and moved[at].without_note == terms.estimated_on(records, department, day)
+      and moved[at].removed == terms.removed_on(records, department, day)
+  }
+}
+
+pub spec fn has_removals(entries: [Entry], counted: [Goods], moved: [Movements]) -> Bool {
+  removals.values(counted, moved) returns _
+    and removals.values(counted, moved).size == entries.size
+    and every at, entry in entries {
+      entry.removed == removals.values(counted, moved)[at].high
+        and entry.removed - entry.removed_in_doubt == removals.values(counted, moved)[at].low
+    }
+}
+
 // `records` are those that may count. With no count among them, the book starts empty, on the day
 // of the department's first record.
 pub fn roll_forward(department: Str, records: [Filed], shop: Shop) -> Book {
   claim result.stock.low >= 0
 
-  sorted = papers.of_department(department, records, shop.fire)
-  var known = prices.empty(), opening: Opening? = none, first_day = sorted.days.keys().min()
-  if sorted.count is some(count) {
-    opening = Opening { record: count.record, day: count.day, value: known.receive(count.lines) }
-    first_day = count.day.plus_days(1)
+  // It has each day once, and each day has its own records and no others.
+  claim terms.are_book_days(result.dates(), records, department, shop.fire)
+  claim terms.spans(result.usual_takings, terms.whole_days(records, department, shop.fire))
+  claim terms.spans_markups(result.markups, terms.markups(records, department))
+  claim every at, entry in result.days {
+    is_entered(
+      entry,
+      terms.arrived(records, department, result.dates()[..at + 1]),
+      records,
+      department,
+      result.usual_takings,
+      result.markups,
+      shop,
+    )
   }
 
-  no_papers = DayPapers {}
-  dates = first_day.map(first => first.through(shop.fire.day)) else []
-  removed = removals.values(
-    sorted.count?.lines else [],
-    dates.map(day => (sorted.days.get(day) else no_papers).moved),
-  )
+  claim any moved: List<Movements> {
+    are_movements(moved, records, department, result.dates())
+      and has_removals(result.days, terms.counted(records, department), moved)
+  }
 
+  // The stock is the count, with all of those days' gains and losses.
+  spec counted_value = terms.cost(terms.counted(records, department))
+  claim result.stock.low == max(low_after(counted_value, result.days), 0)
+  claim result.stock.high == max(high_after(counted_value, result.days), 0)
+
+  sorted = papers.of_department(department, records, shop.fire)
+  var known = prices.empty(), opening: Opening? = none
+  if sorted.count is some(count) {
+    opening = Opening { record: count.record, day: count.day, value: known.receive(count.lines) }
+  }
+
+  dates = sorted.book_days(shop.fire)
+  prove terms.are_book_days(dates, records, department, shop.fire)
+  moved = sorted.movements(dates)
+  prove are_movements(moved, records, department, dates)
+  removed = removals.values(sorted.count?.lines else [], moved)
+  prove removals.values(terms.counted(records, department), moved) returns _
+    and removals.values(terms.counted(records, department), moved) == removed
+
+  no_papers = DayPapers {}
   var days = List<Entry>(), balance = exactly(opening?.value else 0)
   for at, day in dates {
+    invariant days.size == at and every i in 0..at { days[i].day == dates[i] }
+    invariant known.arrived == terms.arrived(records, department, dates[..at])
+    invariant every i in 0..at {
+      is_entered(
+        days[i],
+        terms.arrived(records, department, dates[..i + 1]),
+        records,
+        department,
+        sorted.usual_takings,
+        sorted.markups,
+        shop,
+      )
+    }
+
+    invariant every i in 0..at {
+      days[i].removed == removed[i].high
+        and days[i].removed - days[i].removed_in_doubt == removed[i].low
+    }
+
+    invariant balance.low == low_after(counted_value, days)
+    invariant balance.high == high_after(counted_value, days)
+
     today = sorted.days.get(day) else no_papers
+    prove papers.is_gathered(today, records, department, day)
     delivered = known.receive(today.moved.delivered)
+    prove known.arrived == terms.arrived(records, department, dates[..at + 1])
     (takings_are, takings) = takings_of(day, today, sorted.usual_takings, shop)
     sold = known.sales_of(takings, today.sold, sorted.markups)
     balance = balance.plus(between(delivered, delivered + today.moved.without_note))
@@ -84,6 +241,7 @@ pub fn roll_forward(department: Str, records: [Filed], shop: Shop) -> Book {
     // Anything at all may have been sold.
     if takings_are is :unknown { balance = between(min(balance.low, 0), balance.high) }
 
+    spec earlier = days
     days.push(Entry {
       day,
       records: today.records,
@@ -96,8 +254,23 @@ pub fn roll_forward(department: Str, records: [Filed], shop: Shop) -> Book {
       sales: sold,
       balance,
     })
+
+    prove days[..at] == earlier
+    prove is_entered(
+      days[at],
+      known.arrived,
+      records,
+      department,
+      sorted.usual_takings,
+      sorted.markups,
+      shop,
+    )
+    prove balance.low == low_after(counted_value, days)
+    prove balance.high == high_after(counted_value, days)
   }
 
+  prove days.map(entry => entry.day) == dates
+  prove has_removals(days, terms.counted(records, department), moved)
   Book {
     department,
     count: opening,

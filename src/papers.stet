@@ -49,10 +49,10 @@ pub spec fn is_count(found: LastCount?, count: Count?) -> Bool {
 pub fn of_department(department: Str, records: [Filed], fire: Fire) -> Papers {
   claim every day: Date { is_gathered(result.on(day), records, department, day) }
   claim every day: Date {
-    result.days.has(day) == any filed in records { terms.is_about(filed, department, day) }
+    result.days.has(day) == terms.has_record(records, department, day)
   }
 
-  claim is_count(result.count, terms.latest(terms.counts(records, department)))
+  claim is_count(result.count, terms.last_count(records, department))
   claim terms.spans(result.usual_takings, terms.whole_days(records, department, fire))
   claim terms.spans_markups(result.markups, terms.markups(records, department))
 
@@ -60,10 +60,10 @@ pub fn of_department(department: Str, records: [Filed], fire: Fire) -> Papers {
   for at, filed in records {
     invariant every day: Date { is_gathered(papers.on(day), records[..at], department, day) }
     invariant every day: Date {
-      papers.days.has(day) == any done in records[..at] { terms.is_about(done, department, day) }
+      papers.days.has(day) == terms.has_record(records[..at], department, day)
     }
 
-    invariant is_count(papers.count, terms.latest(terms.counts(records[..at], department)))
+    invariant is_count(papers.count, terms.last_count(records[..at], department))
     invariant terms.spans(papers.usual_takings, terms.whole_days(records[..at], department, fire))
     invariant terms.spans_markups(papers.markups, terms.markups(records[..at], department))
 
@@ -182,6 +182,32 @@ fn Papers.add(edit self, department: Str, filed: Filed, fire: Fire) {
     }
     :salvage(_) => {}
   }
+}
+
+pub spec fn Papers.has_begun(self, day: Date) -> Bool {
+  if @count is some(count) { return count.day < day }
+  any earlier: Date { earlier <= day and @days.has(earlier) }
+}
+
+// Returns the days from the count to the fire. With no count, they start at the first record.
+pub fn Papers.book_days(self, fire: Fire) -> List<Date> {
+  claim result.strictly_sorted((a, b) => a < b)
+  claim every day: Date { result.has(day) == (@has_begun(day) and day <= fire.day) }
+
+  prove every a: Date, b: Date { (a < b) == (a.day_number() < b.day_number()) } by {
+    time.epoch_day_is_monotonic(a, b)
+  }
+
+  first_day = if @count is some(count) { count.day.plus_days(1) } else { @days.keys().min() }
+  first = first_day else return []
+  prove every day: Date { @has_begun(day) == (first <= day) }
+  first.through(fire.day)
+}
+
+pub fn Papers.movements(self, days: [Date]) -> List<Movements> {
+  claim result.size == days.size and every at, day in days { result[at] == @on(day).moved }
+
+  days.map(day => @days.get(day)?.moved else Movements {})
 }
 
 // Returns the records whose goods the last count has already taken in, including older counts.

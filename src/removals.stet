@@ -71,6 +71,8 @@ fn Shelves.remove(edit self, lines: [Goods]) -> (Money, Money) {
 // papers that survive, and cheaper goods may have come on a note that's missing. Such a note
 // excuses no more than its own amount, or one for a penny could hide any removal.
 pub fn values(counted: [Goods], days: [Movements]) -> List<Range> {
+  claim result.size == days.size
+
   // Most departments have none, and needn't pay for following their units.
   if days.all(day => day.removed.is_empty()) { return List.filled(days.size, exactly(0)) }
 

@@ -82,6 +82,8 @@ pub spec fn delivered_on(records: [Filed], department: Str, day: Date) -> [Goods
 }
 
 pub spec fn estimated_on(records: [Filed], department: Str, day: Date) -> Money {
+  claim result >= 0
+
   records.sum(filed => estimated_by(filed, department, day))
 }
 
@@ -99,6 +101,8 @@ pub spec fn takings_on(records: [Filed], department: Str, day: Date) -> [Money] 
 }
 
 pub spec fn whole_days(records: [Filed], department: Str, fire: Fire) -> [Money] {
+  claim every amount in result { amount > 0 }
+
   records.flat_map(filed => whole_day_by(filed, department, fire))
 }
 
@@ -118,6 +122,37 @@ pub spec fn latest(all: [Count]) -> Count? {
 
   last = all.last() else return none
   if latest(all[..all.size - 1]) is some(other) and other.day >= last.day { other } else { last }
+}
+
+pub spec fn last_count(records: [Filed], department: Str) -> Count? {
+  latest(counts(records, department))
+}
+
+pub spec fn counted(records: [Filed], department: Str) -> [Goods] {
+  count = last_count(records, department) else return []
+  count.lines
+}
+
+// All that came in, from the count to the end of some `days`.
+pub spec fn arrived(records: [Filed], department: Str, days: [Date]) -> [Goods] {
+  counted(records, department) + days.flat_map(day => delivered_on(records, department, day))
+}
+
+pub spec fn has_record(records: [Filed], department: Str, day: Date) -> Bool {
+  any filed in records { is_about(filed, department, day) }
+}
+
+// Whether a stock book has begun by this day.
+pub spec fn has_begun(records: [Filed], department: Str, day: Date) -> Bool {
+  if last_count(records, department) is some(count) { return count.day < day }
+  any earlier: Date { earlier <= day and has_record(records, department, earlier) }
+}
+
+// Whether these are the days of a stock book, each once and in order.
+pub spec fn are_book_days(days: [Date], records: [Filed], department: Str, fire: Fire) -> Bool {
+  days.strictly_sorted((a, b) => a < b) and every day: Date {
+    days.has(day) == (has_begun(records, department, day) and day <= fire.day)
+  }
 }
 
 // ## Ranges
