@@ -42,7 +42,7 @@ pub data Book {
 
 pub Book is Json
 
-spec fn are_takings(
+pub spec fn are_takings(
   source: Source,
   takings: Range,
   day: Date,
@@ -158,37 +158,40 @@ pub spec fn has_removals(entries: [Entry], counted: [Goods], moved: [Movements])
     }
 }
 
+// Whether a book has each day once, each day has its own records and no others, and the stock is
+// the count with all of those days' gains and losses.
+pub spec fn is_written(book: Book, records: [Filed], department: Str, shop: Shop) -> Bool {
+  counted = terms.counted(records, department)
+  terms.are_book_days(book.dates(), records, department, shop.fire)
+    and terms.spans(book.usual_takings, terms.whole_days(records, department, shop.fire))
+    and terms.spans_markups(book.markups, terms.markups(records, department))
+    and every at, entry in book.days {
+      is_entered(
+        entry,
+        terms.arrived(records, department, book.dates()[..at + 1]),
+        records,
+        department,
+        book.usual_takings,
+        book.markups,
+        shop,
+      )
+    }
+    and any moved: List<Movements> {
+      are_movements(moved, records, department, book.dates())
+        and has_removals(book.days, counted, moved)
+    }
+    and book.stock.low == max(low_after(terms.cost(counted), book.days), 0)
+    and book.stock.high == max(high_after(terms.cost(counted), book.days), 0)
+}
+
 // `records` are those that may count. With no count among them, the book starts empty, on the day
 // of the department's first record.
 pub fn roll_forward(department: Str, records: [Filed], shop: Shop) -> Book {
   claim result.stock.low >= 0
 
-  // It has each day once, and each day has its own records and no others.
-  claim terms.are_book_days(result.dates(), records, department, shop.fire)
-  claim terms.spans(result.usual_takings, terms.whole_days(records, department, shop.fire))
-  claim terms.spans_markups(result.markups, terms.markups(records, department))
-  claim every at, entry in result.days {
-    is_entered(
-      entry,
-      terms.arrived(records, department, result.dates()[..at + 1]),
-      records,
-      department,
-      result.usual_takings,
-      result.markups,
-      shop,
-    )
-  }
+  claim is_written(result, records, department, shop)
 
-  claim any moved: List<Movements> {
-    are_movements(moved, records, department, result.dates())
-      and has_removals(result.days, terms.counted(records, department), moved)
-  }
-
-  // The stock is the count, with all of those days' gains and losses.
   spec counted_value = terms.cost(terms.counted(records, department))
-  claim result.stock.low == max(low_after(counted_value, result.days), 0)
-  claim result.stock.high == max(high_after(counted_value, result.days), 0)
-
   sorted = papers.of_department(department, records, shop.fire)
   var known = prices.empty(), opening: Opening? = none
   if sorted.count is some(count) {

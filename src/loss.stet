@@ -1,12 +1,16 @@
 // The loss of the whole shop: what was in its departments, less what was excluded or salvaged.
+part lemmas/one_more_sale
+
 import json { Json }
 import time { Date, TimeOfDay }
-import ./book { Book, Opening }
+import ./book { Book, Entry, Opening }
 import ./evidence { Filed }
 import ./missing { Gap }
-import ./money { Money, Range, between, exactly }
-import ./records { Amount }
-import ./shop { Fire, Shop }
+import ./money { Markups, Money, Range, between, exactly }
+import ./papers { Movements }
+import ./records { Amount, Goods, ItemSales, Sold, Takings }
+import ./shop { Fire, Shop, Weekday }
+import ./terms
 
 // An amount of a department's stock that the adjuster has excluded.
 pub data Disallowed { department: Text, amount: Amount }
@@ -34,6 +38,10 @@ pub Assessment is Json
 
 fn is_for_book(filed: Filed, fire: Fire) -> Bool {
   filed.left_out(fire) is none and filed.record is not :salvage(_)
+}
+
+spec fn for_book(records: [Filed], fire: Fire) -> [Filed] {
+  records.filter(filed => is_for_book(filed, fire))
 }
 
 // Returns the records that the stock books are written from. Salvage isn't among them.
@@ -95,20 +103,29 @@ pub spec fn amount_against(department: Str, disallowed: [Disallowed]) -> Money {
   disallowed.sum(each => if each.department == department { each.amount } else { 0 })
 }
 
+// Whether each department is in the loss once, and the salvage comes off it once.
+pub spec fn is_totaled(
+  figures: Assessment,
+  shop: Shop,
+  records: [Filed],
+  disallowed: [Disallowed],
+) -> Bool {
+  figures.departments.map(each => each.department) == shop.departments
+    and every shown in figures.departments { is_worked_out(shown, shop, records, disallowed) }
+    and figures.claimable.low == figures.departments.sum(each => each.claimable.low)
+    and figures.claimable.high == figures.departments.sum(each => each.claimable.high)
+    and figures.loss.low == max(figures.claimable.low - figures.salvage, 0)
+    and figures.loss.high == max(figures.claimable.high - figures.salvage, 0)
+}
+
 // Salvage comes off the whole shop's stock, so a lot that's worth more than its own department's
 // stock still counts in full.
 pub fn assess(shop: Shop, records: [Filed], disallowed: [Disallowed]) -> Assessment {
   claim 0 <= result.loss.low <= result.loss.high
   claim result.loss.low == max(result.claimable.low - result.salvage, 0)
   claim result.loss.high == max(result.claimable.high - result.salvage, 0)
-
-  // Each department is in the total once, less what's excluded from it.
-  claim result.departments.map(each => each.department) == shop.departments
-  claim result.claimable.low == result.departments.sum(each => each.claimable.low)
-  claim result.claimable.high == result.departments.sum(each => each.claimable.high)
-  claim every shown in result.departments {
-    is_worked_out(shown, shop, stock_records(records, shop.fire), disallowed)
-  }
+  claim result.salvage == records.sum(filed => salvage_value(filed))
+  claim is_totaled(result, shop, for_book(records, shop.fire), disallowed)
 
   departments = roll_departments(shop, stock_records(records, shop.fire), disallowed)
   stock = total(departments.map(each => each.stock))
@@ -214,7 +231,7 @@ pub spec fn standing(records: [Filed]) -> [Filed] {
   records.filter(filed => filed.status is :standing)
 }
 
-// The same, for any number of records at once.
+// The figures depend on the standing records alone, however many others there are.
 pub proof fn same_standing_same_loss(shop: Shop, disallowed: [Disallowed], a: [Filed], b: [Filed]) {
   require standing(a) == standing(b)
   claim if assess(shop, a, disallowed) returns first
@@ -231,4 +248,128 @@ proof fn only_standing_is_read(records: [Filed], fire: Fire) {
     == standing(records).filter(filed => is_for_book(filed, fire))
   claim records.sum(filed => salvage_value(filed))
     == standing(records).sum(filed => salvage_value(filed))
+}
+
+// ## A sale that's known by item
+
+// Whether every day that the shop was open has its takings.
+spec fn needs_no_estimate(records: [Filed], department: Str, shop: Shop) -> Bool {
+  every day: Date {
+    if terms.has_begun(records, department, day)
+        and day <= shop.fire.day
+        and terms.takings_on(records, department, day).is_empty() {
+      shop.closed_on.has(Weekday.all[day.weekday() - 1])
+        and terms.sold_on(records, department, day).is_empty()
+    }
+  }
+}
+
+spec fn has_same_estimates(a: [Filed], b: [Filed], department: Str, fire: Fire) -> Bool {
+  (first, second) = (terms.whole_days(a, department, fire), terms.whole_days(b, department, fire))
+  terms.least(first) == terms.least(second) and terms.most(first) == terms.most(second)
+}
+
+// Whether `roll` is the record of a sale, and `raised` is its day's takings with its money added.
+spec fn is_sale(took: Filed, raised: Filed, roll: Filed, sale: ItemSales) -> Bool {
+  roll.record == :item_sales(sale)
+    and took.record is :takings(was)
+    and was.department == sale.department
+    and was.day == sale.day
+    and raised.record is :takings(now)
+    and now.department == sale.department
+    and now.day == sale.day
+    and now.amount == was.amount + sale.lines.sum(sold => sold.amount)
+}
+
+// Whether the high figure falls by `least` and the low one by `most`. A figure may fall by less
+// only if it, or the figure of department `which`, reaches zero. So may the low one if nothing
+// bounds the missing takings, since it then supposes that everything was sold.
+spec fn takes_off(
+  before: Assessment,
+  after: Assessment,
+  which: Int,
+  least: Money,
+  most: Money,
+  is_bounded: Bool,
+) -> Bool {
+  left = after.departments.get(which)?.claimable else return false
+  (low_fall, high_fall) = (before.loss.low - after.loss.low, before.loss.high - after.loss.high)
+  0 <= low_fall <= most
+    and 0 <= high_fall <= least
+    and (high_fall == least or left.high == 0 or after.loss.high == 0)
+    and (low_fall == most or left.low == 0 or after.loss.low == 0 or not is_bounded)
+}
+
+// One more sale, which is on a till roll and also in its day's takings, takes only the cost of its
+// own goods off the loss. It takes off all of that, unless a figure reaches zero.
+// - It's a sale since the count, of items whose cost is known.
+// - It mustn't change what missing takings are estimated at, which would rightly move other days.
+pub proof fn sale_is_deducted_once(
+  shop: Shop,
+  disallowed: [Disallowed],
+  sale: ItemSales,
+  earlier: [Filed],
+  took: Filed,
+  later: [Filed],
+  without: [Filed],
+  raised: Filed,
+  roll: Filed,
+  at: Int,
+  with_it: [Filed],
+  which: Int,
+  days: [Date],
+  on: Int,
+) {
+  require without == earlier + [took] + later
+    and adds(earlier + [raised] + later, roll, at, with_it)
+  require is_sale(took, raised, roll, sale)
+  require every filed in [took, raised, roll] { filed.left_out(shop.fire) is none }
+
+  // The sale's department is number `which`, and its day is number `on` in that one's book.
+  spec records = for_book(without, shop.fire)
+
+  require 0 <= which < shop.departments.size
+  require every i, name in shop.departments { (name == sale.department) == (i == which) }
+  require terms.are_book_days(days, records, sale.department, shop.fire)
+    and days.get(on) == sale.day
+
+  spec arrived = terms.arrived(records, sale.department, days[..on + 1])
+
+  require terms.takings_on(records, sale.department, sale.day).size == 1
+  require terms.paid_by_item(sale.lines, arrived) == sale.lines.sum(sold => sold.amount)
+  require needs_no_estimate(records, sale.department, shop)
+    or has_same_estimates(records, for_book(with_it, shop.fire), sale.department, shop.fire)
+
+  claim if assess(shop, without, disallowed) returns before
+      and assess(shop, with_it, disallowed) returns after {
+    takes_off(
+      before,
+      after,
+      which,
+      terms.least_cost(sale.lines, arrived),
+      terms.most_cost(sale.lines, arrived),
+      needs_no_estimate(records, sale.department, shop)
+        or not terms.whole_days(records, sale.department, shop.fire).is_empty(),
+    )
+  } by {
+    spec more = for_book(with_it, shop.fire)
+    spec first = assess(shop, without, disallowed)
+    spec second = assess(shop, with_it, disallowed)
+    prove every name: Text {
+      differ_by_sale(
+        records,
+        more,
+        name,
+        sale.day,
+        if name == sale.department { sale.lines } else { [] },
+      ) and (name == sale.department or has_same_estimates(records, more, name, shop.fire))
+    } by {
+      sale_reaches_the_book(
+        earlier, took, raised, later, roll, sale, at, without, with_it, name, shop.fire,
+      )
+    }
+
+    prove first.salvage == second.salvage
+    loss_falls(shop, disallowed, records, more, sale, which, days, on, first, second)
+  }
 }

@@ -39,6 +39,23 @@ test "an excluded amount only comes out of its own department" {
   expect loss_with([], [Disallowed { department: "Hardware", amount: 890 }]) == between(880, 900)
 }
 
+test "a sale that's on a roll and in the takings takes off only its cost, wherever the roll is filed" {
+  before: List<Record> = [
+    count(4, [tea(500, 2)]),
+    delivery("1", 5, tea(10, 3)),
+    markup(25),
+    markup(50),
+    takings(5, 150),
+    takings(6, 0),
+  ]
+  expect loss_of(before) == between(910, 930)
+
+  var after = copy before
+  after[4] = takings(5, 150 + 45)
+  after.insert(each(0..7), sale(5, "Tea", 10, 45))
+  expect loss_of(after) == between(910 - 30, 930 - 20)
+}
+
 fn loss_of(papers: [Record]) -> Range {
   assess(samples.corner_stores(), samples.standing(papers), []).loss
 }

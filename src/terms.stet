@@ -189,6 +189,8 @@ pub spec fn spans_markups(range: Markups?, percents: [Percent]) -> Bool {
 pub spec fn cost(lines: [Goods]) -> Money { lines.sum(goods => goods.unit_cost * goods.quantity) }
 
 pub spec fn costs_of(arrived: [Goods], key: Str) -> [Money] {
+  claim every each in result { each >= 0 }
+
   arrived.filter(goods => unicode.name_key(goods.item) == key).map(goods => goods.unit_cost)
 }
 
@@ -202,10 +204,14 @@ pub spec fn paid_by_item(rolls: [Sold], arrived: [Goods]) -> Money {
 }
 
 pub spec fn least_cost(rolls: [Sold], arrived: [Goods]) -> Money {
+  claim result >= 0
+
   rolls.sum(sold => least(costs_of(arrived, unicode.name_key(sold.item))) * sold.quantity)
 }
 
 pub spec fn most_cost(rolls: [Sold], arrived: [Goods]) -> Money {
+  claim result >= 0
+
   rolls.sum(sold => most(costs_of(arrived, unicode.name_key(sold.item))) * sold.quantity)
 }
 
