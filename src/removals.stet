@@ -1,9 +1,12 @@
 // What the goods were worth that left a department unsold. Whatever part of their cost isn't taken
 // off would stay in the loss, so the cost that the family states is held against what came in.
+part lemmas/shelves
+
 import unicode
 import ./money { Money, Range, between, exactly }
 import ./papers { Movements }
 import ./records { Goods, Quantity, UnitCost }
+import ./terms
 
 data Lot { quantity: Quantity, unit_cost: UnitCost }
 
@@ -18,14 +21,29 @@ type Shelf {
 }
 
 fn Shelf.receive(edit self, goods: Goods) {
+  claim @units() == (old self).units() + goods.quantity and @undervalued == old @undervalued
+  claim @cost() == (old self).cost() + goods.unit_cost * goods.quantity
+  claim every most in 0..=100_000 {
+    @capped(most) == (old self).capped(most) + goods.unit_cost * min(goods.quantity, most)
+  }
+
   @lots.push(Lot { quantity: goods.quantity, unit_cost: goods.unit_cost }, is_cheaper)
   @least_cost = min(@least_cost else goods.unit_cost, goods.unit_cost)
 }
 
 // Returns the goods' stated cost, at no less than the least that the item has cost.
 fn Shelf.remove(edit self, goods: Goods) -> Money {
+  claim result >= goods.unit_cost * goods.quantity
+  claim @units() == max((old self).units() - goods.quantity, 0)
+  claim @cost() + @undervalued == (old self).cost() + old @undervalued - result
+  claim every most in 0..=100_000 { @capped(most) <= (old self).capped(most) }
+
   var wanted: Int = goods.quantity
   while wanted > 0 {
+    invariant wanted >= 0 and @units() - wanted == (old self).units() - goods.quantity
+    invariant @cost() + @undervalued == (old self).cost() + old @undervalued
+    invariant every most in 0..=100_000 { @capped(most) <= (old self).capped(most) }
+
     lot = @lots.pop(is_cheaper) else break
     taken = min(wanted, lot.quantity)
     if taken < lot.quantity {
@@ -55,16 +73,66 @@ fn Shelves.shelf_for(edit self, goods: Goods) -> edit Shelf {
 }
 
 fn Shelves.receive(edit self, lines: [Goods]) {
-  for goods in lines { @shelf_for(goods).receive(goods) }
+  claim @have_received(old self, lines)
+
+  for at, goods in lines {
+    invariant @have_received(old self, lines[..at])
+
+    @shelf_for(goods).receive(goods)
+  }
 }
 
 // Returns what a day's removals are stated to be worth, and how far that falls short. It's only
 // made up once they're all in, so the order of their lines doesn't matter.
 fn Shelves.remove(edit self, lines: [Goods]) -> (Money, Money) {
+  claim result.0 >= terms.cost(lines) and result.1 >= 0
+  claim @have_lost(old self, lines, result.0 + result.1)
+  claim every key: Text { @undervalued(key) <= max((old self).undervalued(key), 0) }
+
   var stated: Money = 0, shortfall: Money = 0
-  for goods in lines { stated += @shelf_for(goods).remove(goods) }
-  for goods in lines { shortfall += @shelf_for(goods).make_up() }
+  for at, goods in lines {
+    invariant stated >= terms.cost(lines[..at]) and @have_lost(old self, lines[..at], stated)
+    invariant every key: Text {
+      @undervalued(key) == (old self).undervalued(key) or terms.units(lines[..at], key) > 0
+    }
+
+    stated += @shelf_for(goods).remove(goods)
+  }
+
+  for at, goods in lines {
+    invariant shortfall >= 0 and @have_lost(old self, lines, stated + shortfall)
+    invariant every key: Text {
+      @undervalued(key) <= max((old self).undervalued(key), 0) or terms.units(lines[at..], key) > 0
+    }
+
+    shortfall += @shelf_for(goods).make_up()
+  }
+
   (stated, shortfall)
+}
+
+pub spec fn arrived(counted: [Goods], days: [Movements]) -> [Goods] {
+  counted + days.flat_map(day => day.delivered)
+}
+
+pub spec fn units_left(counted: [Goods], days: [Movements], key: Str) -> Int {
+  claim result >= 0
+
+  day = days.last() else return terms.units(counted, key)
+  max(
+    units_left(counted, days[..days.size - 1], key)
+      + terms.units(day.delivered, key)
+      - terms.units(day.removed, key),
+    0,
+  )
+}
+
+// The cost of what came in, counting no more of any line than there are units of its item left.
+pub spec fn most_left(counted: [Goods], days: [Movements]) -> Money {
+  arrived(counted, days).sum(
+    goods => goods.unit_cost
+      * min(goods.quantity, units_left(counted, days, unicode.name_key(goods.item)))
+  )
 }
 
 // Returns the value of each day's removals. It's a range only if they were stated too low for the
@@ -72,21 +140,45 @@ fn Shelves.remove(edit self, lines: [Goods]) -> (Money, Money) {
 // excuses no more than its own amount, or one for a penny could hide any removal.
 pub fn values(counted: [Goods], days: [Movements]) -> List<Range> {
   claim result.size == days.size
+  spec are_notes_sound = every day in days { day.without_note >= 0 }
+  claim if are_notes_sound {
+    terms.cost(arrived(counted, days)) - result.sum(value => value.high) <= most_left(counted, days)
+      and result.sum(value => value.high) - result.sum(value => value.low)
+        <= days.sum(day => day.without_note)
+      and every at, day in days { result[at].low >= terms.cost(day.removed) }
+  }
 
   // Most departments have none, and needn't pay for following their units.
-  if days.all(day => day.removed.is_empty()) { return List.filled(days.size, exactly(0)) }
+  if days.all(day => day.removed.is_empty()) {
+    proof all_is_left(counted, days)
+    return List.filled(days.size, exactly(0))
+  }
 
   var shelves = Shelves {}, excusable: Money = 0, removed = List<Range>()
   shelves.receive(counted)
-  for day in days {
+  for at, day in days {
+    invariant removed.size == at and shelves.are_after(counted, days[..at])
+    invariant if are_notes_sound {
+      excusable >= 0
+        and shelves.value()
+          == terms.cost(arrived(counted, days[..at])) - removed.sum(value => value.high)
+        and removed.sum(value => value.high) - removed.sum(value => value.low) + excusable
+          == days[..at].sum(each => each.without_note)
+        and every i in 0..at { removed[i].low >= terms.cost(days[i].removed) }
+    }
+
+    spec at_dawn = shelves
     shelves.receive(day.delivered)
     excusable += day.without_note
 
+    spec stocked = shelves
     (stated, shortfall) = shelves.remove(day.removed)
     excused = min(shortfall, excusable)
     excusable -= excused
     removed.push(between(stated + shortfall - excused, stated + shortfall))
+    proof one_more_day(at_dawn, stocked, shelves, stated + shortfall, counted, days[..at + 1])
   }
 
+  proof value_is_within_limit(shelves, counted, days)
   removed
 }

@@ -188,6 +188,12 @@ pub spec fn spans_markups(range: Markups?, percents: [Percent]) -> Bool {
 
 pub spec fn cost(lines: [Goods]) -> Money { lines.sum(goods => goods.unit_cost * goods.quantity) }
 
+pub spec fn units(lines: [Goods], key: Str) -> Int {
+  claim result >= 0
+
+  lines.sum(goods => if unicode.name_key(goods.item) == key { goods.quantity } else { 0 })
+}
+
 pub spec fn costs_of(arrived: [Goods], key: Str) -> [Money] {
   claim every each in result { each >= 0 }
 

@@ -1,0 +1,194 @@
+// The steps from what's on each shelf to the limit that `values` claims.
+part of removals
+
+spec fn Shelf.units(self) -> Int { @lots.items().sum(lot => lot.quantity) }
+spec fn Shelf.cost(self) -> Money { @lots.items().sum(lot => lot.unit_cost * lot.quantity) }
+
+// What the shelf's units cost, counting no more than `most` of each lot.
+spec fn Shelf.capped(self, most: Int) -> Money {
+  @lots.items().sum(lot => lot.unit_cost * min(lot.quantity, most))
+}
+
+spec fn capped_cost(lines: [Goods], key: Str, most: Int) -> Money {
+  lines.sum(goods => if unicode.name_key(goods.item) == key {
+    goods.unit_cost * min(goods.quantity, most)
+  } else {
+    0
+  })
+}
+
+spec fn Shelves.units(self, key: Str) -> Int {
+  if @items.get(key) is some(shelf) { shelf.units() } else { 0 }
+}
+
+spec fn Shelves.capped(self, key: Str, most: Int) -> Money {
+  if @items.get(key) is some(shelf) { shelf.capped(most) } else { 0 }
+}
+
+spec fn Shelves.undervalued(self, key: Str) -> Money { @items.get(key)?.undervalued else 0 }
+
+// What came in, less what the removals have been valued at.
+spec fn Shelves.value(self) -> Money {
+  @items.entry_list().sum(entry => entry.value.cost() + entry.value.undervalued)
+}
+
+// Whether the shelves hold just the units that are left after these days, out of those that came.
+spec fn Shelves.are_after(self, counted: [Goods], days: [Movements]) -> Bool {
+  every key: Text {
+    @units(key) == units_left(counted, days, key)
+      and @undervalued(key) <= 0
+      and every most in 0..=100_000 {
+        @capped(key, most) <= capped_cost(arrived(counted, days), key, most)
+      }
+  }
+}
+
+spec fn Shelves.have_received(self, was: Shelves, lines: [Goods]) -> Bool {
+  @value() == was.value() + terms.cost(lines) and every key: Text {
+    @units(key) == was.units(key) + terms.units(lines, key)
+      and @undervalued(key) == was.undervalued(key)
+      and every most in 0..=100_000 {
+        @capped(key, most) == was.capped(key, most) + capped_cost(lines, key, most)
+      }
+  }
+}
+
+spec fn Shelves.have_lost(self, was: Shelves, lines: [Goods], valued_at: Money) -> Bool {
+  @value() == was.value() - valued_at and every key: Text {
+    @units(key) == max(was.units(key) - terms.units(lines, key), 0)
+      and every most in 0..=100_000 { @capped(key, most) <= was.capped(key, most) }
+  }
+}
+
+proof fn one_more_day(
+  at_dawn: Shelves,
+  stocked: Shelves,
+  at_dusk: Shelves,
+  valued_at: Money,
+  counted: [Goods],
+  days: [Movements],
+) {
+  require days.size > 0
+
+  spec earlier = days[..days.size - 1]
+  spec day = days[days.size - 1]
+
+  require at_dawn.are_after(counted, earlier) and stocked.have_received(at_dawn, day.delivered)
+  require at_dusk.have_lost(stocked, day.removed, valued_at)
+  require every key: Text { at_dusk.undervalued(key) <= max(stocked.undervalued(key), 0) }
+
+  claim arrived(counted, days) == arrived(counted, earlier) + day.delivered
+  claim at_dusk.are_after(counted, days)
+}
+
+proof fn no_lot_is_capped(lots: [Lot], most: Int) {
+  require most >= min(lots.sum(lot => lot.quantity), 100_000)
+  claim lots.sum(lot => lot.unit_cost * min(lot.quantity, most))
+    == lots.sum(lot => lot.unit_cost * lot.quantity)
+
+  prove every lot in lots { lot.quantity <= most }
+}
+
+proof fn items_share_the_limit(
+  counted: [Goods],
+  days: [Movements],
+  lines: [Goods],
+  entries: [MapEntry<Text, Shelf>],
+) {
+  require every j in 0..entries.size {
+    every i in 0..j { entries[i].key != entries[j].key }
+  }
+
+  require every entry in entries {
+    entry.value.cost() + entry.value.undervalued
+      <= capped_cost(lines, entry.key, min(units_left(counted, days, entry.key), 100_000))
+  }
+
+  claim entries.sum(entry => entry.value.cost() + entry.value.undervalued)
+    <= share(counted, days, lines, entries)
+
+  if entries.last() is some(last) {
+    spec others = entries[..entries.size - 1]
+    items_share_the_limit(counted, days, lines, others)
+    one_more_item(counted, days, lines, others, last)
+    prove entries == others + [last]
+  }
+}
+
+// The part of the limit that's for the items among `entries`.
+spec fn share(
+  counted: [Goods],
+  days: [Movements],
+  lines: [Goods],
+  entries: [MapEntry<Text, Shelf>],
+) -> Money {
+  lines.sum(goods => if is_among(entries, unicode.name_key(goods.item)) {
+    goods.unit_cost * min(goods.quantity, units_left(counted, days, unicode.name_key(goods.item)))
+  } else {
+    0
+  })
+}
+
+spec fn is_among(entries: [MapEntry<Text, Shelf>], key: Str) -> Bool {
+  any entry in entries { entry.key == key }
+}
+
+proof fn one_more_item(
+  counted: [Goods],
+  days: [Movements],
+  lines: [Goods],
+  others: [MapEntry<Text, Shelf>],
+  last: MapEntry<Text, Shelf>,
+) {
+  require not is_among(others, last.key)
+  claim share(counted, days, lines, others + [last])
+    == share(counted, days, lines, others)
+      + capped_cost(lines, last.key, min(units_left(counted, days, last.key), 100_000))
+
+  prove every key: Text {
+    is_among(others + [last], key) == (is_among(others, key) or key == last.key)
+  }
+
+  if lines.size > 0 {
+    one_more_item(counted, days, lines[..lines.size - 1], others, last)
+  }
+}
+
+proof fn value_is_within_limit(shelves: Shelves, counted: [Goods], days: [Movements]) {
+  require shelves.are_after(counted, days)
+  claim shelves.value() <= most_left(counted, days)
+
+  spec lines = arrived(counted, days)
+  spec entries = shelves.items.entry_list()
+  prove every entry in entries {
+    entry.value.cost() + entry.value.undervalued
+      <= capped_cost(lines, entry.key, min(units_left(counted, days, entry.key), 100_000))
+  } by {
+    spec most = min(units_left(counted, days, entry.key), 100_000)
+    prove shelves.units(entry.key) == entry.value.units()
+      and shelves.capped(entry.key, most) == entry.value.capped(most)
+    no_lot_is_capped(entry.value.lots.items(), most)
+  }
+
+  items_share_the_limit(counted, days, lines, entries)
+  prove share(counted, days, lines, entries) <= most_left(counted, days)
+}
+
+proof fn all_is_left(counted: [Goods], days: [Movements]) {
+  require every day in days { day.removed.is_empty() }
+  claim most_left(counted, days) == terms.cost(arrived(counted, days))
+
+  spec lines = arrived(counted, days)
+  prove every goods in lines {
+    units_left(counted, days, unicode.name_key(goods.item)) >= goods.quantity
+  } by {
+    nothing_left(counted, days, unicode.name_key(goods.item))
+  }
+}
+
+proof fn nothing_left(counted: [Goods], days: [Movements], key: Str) {
+  require every day in days { day.removed.is_empty() }
+  claim units_left(counted, days, key) == terms.units(arrived(counted, days), key)
+
+  if days.size > 0 { nothing_left(counted, days[..days.size - 1], key) }
+}
