@@ -1,5 +1,5 @@
 // The loss of the whole shop: what was in its departments, less what was excluded or salvaged.
-part lemmas/one_more_sale
+part lemmas/one_more_sale, lemmas/removed_goods
 
 import json { Json }
 import time { Date, TimeOfDay }
@@ -9,6 +9,7 @@ import ./missing { Gap }
 import ./money { Markups, Money, Range, between, exactly }
 import ./papers { Movements }
 import ./records { Amount, Goods, ItemSales, Sold, Takings }
+import ./removals
 import ./shop { Fire, Shop, Weekday }
 import ./terms
 
@@ -371,5 +372,51 @@ pub proof fn sale_is_deducted_once(
 
     prove first.salvage == second.salvage
     loss_falls(shop, disallowed, records, more, sale, which, days, on, first, second)
+  }
+}
+
+// ## Goods that were taken away
+
+// Whatever cost is stated for removed goods, no line of a count or a note is in the loss for more
+// units than there are of its item left. So an item that was all taken away adds nothing. Missing
+// notes may add their own amount to the high figure, and excuse as much again.
+pub proof fn removed_goods_never_enter(
+  shop: Shop,
+  disallowed: [Disallowed],
+  all: [Filed],
+  which: Int,
+  days: [Date],
+  moved: List<Movements>,
+) {
+  // `days` are those of department `which`, and `moved` is what its records say of each.
+  require 0 <= which < shop.departments.size
+
+  spec department = shop.departments[which]
+  spec records = for_book(all, shop.fire)
+
+  require terms.are_book_days(days, records, department, shop.fire)
+  require book.are_movements(moved, records, department, days)
+
+  spec limit = removals.most_left(terms.counted(records, department), moved)
+  claim if assess(shop, all, disallowed) returns figures {
+    figures.departments.get(which) is some(shown)
+      and shown.claimable.low <= limit
+      and shown.claimable.high <= limit + 2 * moved.sum(day => day.without_note)
+      and figures.loss.low <= figures.departments.sum(each => each.claimable.low)
+      and figures.loss.high <= figures.departments.sum(each => each.claimable.high)
+  } by {
+    spec found = assess(shop, all, disallowed)
+    prove found.departments[which].department == department
+    prove is_worked_out(found.departments[which], shop, records, disallowed)
+    stock_is_what_stayed(
+      records,
+      department,
+      shop,
+      book.roll_forward(department, records, shop),
+      days,
+      moved,
+    )
+    prove amount_against(department, disallowed) >= 0 and found.salvage >= 0
+    prove found.claimable.low >= 0 and found.claimable.high >= 0
   }
 }

@@ -1,0 +1,74 @@
+// The steps from the value of a department's removals to its stock, for
+// `removed_goods_never_enter`.
+part of loss
+
+proof fn stock_is_what_stayed(
+  records: [Filed],
+  department: Str,
+  shop: Shop,
+  rolled: Book,
+  days: [Date],
+  moved: List<Movements>,
+) {
+  require book.is_written(rolled, records, department, shop)
+  require terms.are_book_days(days, records, department, shop.fire)
+    and book.are_movements(moved, records, department, days)
+
+  spec counted = terms.counted(records, department)
+  spec limit = removals.most_left(counted, moved)
+  claim rolled.stock.low <= limit
+    and rolled.stock.high <= limit + 2 * moved.sum(day => day.without_note)
+
+  same_days(records, records, department, shop.fire, days, rolled.dates())
+  prove book.has_removals(rolled.days, counted, moved) by {
+    prove every other: List<Movements> {
+      if book.are_movements(other, records, department, days) { other == moved }
+    } by {
+      prove every i in 0..other.size { other[i] == moved[i] }
+    }
+  }
+
+  spec values = removals.values(counted, moved)
+  prove every i in 0..moved.size { is_moved(rolled.days[i], moved[i], values[i]) } by {
+    prove rolled.days[i].day == days[i]
+    prove book.is_entered(
+      rolled.days[i],
+      terms.arrived(records, department, days[..i + 1]),
+      records,
+      department,
+      rolled.usual_takings,
+      rolled.markups,
+      shop,
+    )
+  }
+
+  prove every day in moved { day.without_note >= 0 }
+  prove limit >= 0 and moved.sum(day => day.without_note) >= 0
+  sales_only_lower(counted, rolled.days, moved, values)
+}
+
+spec fn is_moved(entry: Entry, moved: Movements, value: Range) -> Bool {
+  entry.delivered == terms.cost(moved.delivered)
+    and entry.without_note == moved.without_note
+    and moved.without_note >= 0
+    and entry.removed == value.high
+    and entry.removed - entry.removed_in_doubt == value.low
+    and entry.sales.cost.low >= 0
+}
+
+proof fn sales_only_lower(counted: [Goods], entries: [Entry], moved: [Movements], values: [Range]) {
+  require entries.size == moved.size == values.size
+  require every i in 0..moved.size { is_moved(entries[i], moved[i], values[i]) }
+
+  spec came_in = terms.cost(removals.arrived(counted, moved))
+  claim book.low_after(terms.cost(counted), entries) <= came_in - values.sum(value => value.high)
+  claim book.high_after(terms.cost(counted), entries)
+    <= came_in + moved.sum(day => day.without_note) - values.sum(value => value.low)
+
+  if moved.size > 0 {
+    spec last = moved.size - 1
+    sales_only_lower(counted, entries[..last], moved[..last], values[..last])
+    prove removals.arrived(counted, moved)
+      == removals.arrived(counted, moved[..last]) + moved[last].delivered
+  }
+}
