@@ -1,6 +1,8 @@
+import ./dossier { Stored }
+import ./plain
 import ./records { Delivery, Record }
 import ./samples { count, delivery, markup, note, removal, sale, salvage, takings, tea }
-import ./trading { Event }
+import ./trading { Event, World }
 
 // The shop has 880 to 900 of stock, before `more`.
 fn loss_with(more: List<Record>, disallowed: [Disallowed] = []) -> Range {
@@ -60,67 +62,39 @@ fn loss_of(papers: [Record]) -> Range {
   assess(samples.corner_stores(), samples.standing(papers), []).loss
 }
 
+fn reported(world: World, stored: List<Stored>) -> Assessment {
+  dossier.of(world.shop(), stored, world.exclusions).report().figures.value
+}
+
 test "the range holds what was really in the shop, in whatever order papers turn up" (
   events: List<Event>,
 ) {
-  grocery = trading.trade(events)
-  found = loss_of(grocery.papers)
-  expect found.low <= grocery.stock_at_fire <= found.high
-  expect loss_of(grocery.papers.reversed()) == found
-}
+  world = trading.trade(events)
+  found = reported(world, world.stored)
 
-// A slow, plain working of a simulated grocery's stock, in cents, from README.md's words. It's the
-// high figure if `is_high`, and otherwise the low one.
-fn plain_stock(papers: [Record], is_high: Bool) -> Int {
-  var stock = 0, costs = List<(Text, Int)>(), whole_days = List<Int>()
-  for paper in papers {
-    if paper is :takings(took) and took.day < samples.day(6) and took.amount > 0 {
-      whole_days.push(took.amount.units)
+  // If the family understates a removal, no paper says that the dearer units were the ones to go.
+  expect world.true_loss() <= found.loss.high
+  if world.is_honest { expect found.loss.low <= world.true_loss() }
+  for at, department in trading.Department.all {
+    expect world.stock_at_fire(department) <= found.departments[at].stock.high
+    if world.is_honest {
+      expect found.departments[at].stock.low <= world.stock_at_fire(department)
     }
   }
 
-  for number in 0..=6 {
-    todays = papers.filter(paper => paper.when()?.day == samples.day(number))
-    for paper in todays {
-      if paper is :missing_note(lost) and is_high { stock += lost.lines[0].up_to.units }
-      arrived: List<(Text, Int, Int)> = match paper {
-        :count(sheet) => sheet.lines.map(line => (line.item, line.quantity, line.unit_cost.units))
-        :delivery(sent) if sent.place is :shop =>
-          sent.lines.map(line => (line.item, line.quantity, line.unit_cost.units))
-        else => []
-      }
-
-      for (item, quantity, cost) in arrived {
-        stock += quantity * cost
-        costs.push((item, cost))
-      }
-    }
-
-    var by_item = 0, in_till: Int? = if number == 0 { 0 } else { none }
-    for paper in todays {
-      if paper is :removal(gone) {
-        stock -= gone.lines[0].quantity * gone.lines[0].unit_cost.units
-      }
-
-      if paper is :takings(took) { in_till = took.amount.units }
-      if paper is :item_sales(roll) {
-        sold = roll.lines[0]
-        known = costs.filter(each => each.0 == sold.item).map(each => each.1).sorted()
-        stock -= sold.quantity * known[if is_high { 0 } else { known.size - 1 }]
-        by_item += sold.amount.units
-      }
-    }
-
-    guess = if not is_high { whole_days.max() } else if number == 6 { 0 } else { whole_days.min() }
-    rest = max((in_till else guess else panic("a lost day has a stand-in")) - by_item, 0)
-    stock -= if is_high { rest * 100 / 150 } else { (rest * 100).ceil_div(125) }
-  }
-
-  max(stock, 0)
+  expect reported(world, world.stored.reversed()).loss == found.loss
 }
 
-test "the range is no wider than a plain working makes it" (events: List<Event>) {
-  papers = trading.trade(events).papers
-  expect loss_of(papers).low.units == plain_stock(papers, false)
-  expect loss_of(papers).high.units == plain_stock(papers, true)
+// The `burned` papers are taken out too, though one may be a count or the only markup.
+test "the range is no wider than a plain working makes it" (events: List<Event>, burned: List<u8>) {
+  world = trading.trade(events)
+  rest =
+    world.stored.filter(each => not burned.any(at => Int(at) % world.stored.size + 1 == each.id))
+  for stored in [world.stored, rest] {
+    found = reported(world, stored)
+    expect (found.departments.map(each => each.stock.low.units), found.loss.low.units)
+      == plain.work_out(world.shop(), stored, world.exclusions, :low)
+    expect (found.departments.map(each => each.stock.high.units), found.loss.high.units)
+      == plain.work_out(world.shop(), stored, world.exclusions, :high)
+  }
 }

@@ -1,0 +1,157 @@
+// A slow, plain working of a loss, in cents, from the words of README.md and NOTES.md. It follows
+// each unit by itself, and calls none of the code that works out a loss.
+import ./dossier { Stored }
+import ./exclusions { Exclusion }
+import ./records { Goods, Record, Sold }
+import ./shop { Shop }
+
+pub type Figure = low | high
+
+fn counts_toward_loss(stored: Stored, exclusions: [Exclusion], shop: Shop) -> Bool {
+  record = stored.body.value
+  if stored.is_voided
+      or exclusions.any(each => each.record == stored.id and each.lifted_at is none) {
+    return false
+  }
+
+  if record is :count(sheet) and sheet.place is :elsewhere { return false }
+  if record is :delivery(note) and note.place is :elsewhere { return false }
+  when = record.when() else return true
+  (when.day, when.time else shop.fire.time) < (shop.fire.day, shop.fire.time)
+}
+
+data Working {
+  cents: Int = 0,
+  prices: List<(Text, Int)> = [],  // Every item and cost that has come in.
+  units: List<(Text, Int)> = [],   // The same for each unit that hasn't been removed.
+  least_removed: Map<Text, Int> = Map(),
+  valued: Map<Text, Int> = Map(),
+  excusable: Int = 0,
+}
+
+fn Working.receive(edit self, item: Str, quantity: Int, cost: Int) {
+  @cents += quantity * cost
+  @prices.push((item.lower_ascii(), cost))
+  for _ in 0..quantity { @units.push((item.lower_ascii(), cost)) }
+}
+
+fn Working.costs(self, item: Str) -> List<Int> {
+  @prices.filter(each => each.0 == item.lower_ascii()).map(each => each.1)
+}
+
+fn Working.remove(edit self, lines: [Goods], figure: Figure) {
+  @units.sort()
+  for goods in lines {
+    item = goods.item.lower_ascii()
+    stated = goods.quantity * max(goods.unit_cost.units, @costs(item).min() else 0)
+    @cents -= stated
+    @valued.get_or_insert(item, 0) += stated
+    for _ in 0..goods.quantity {
+      cheapest = @units.remove(@units.find_where(unit => unit.0 == item) else break)
+      @least_removed.get_or_insert(item, 0) += cheapest.1
+    }
+  }
+
+  for item, least in @least_removed {
+    short = max(least - @valued[item], 0)
+    excused = if figure is :high { min(short, @excusable) } else { 0 }
+    @valued[item] += short
+    @excusable -= excused
+    @cents -= short - excused
+  }
+}
+
+// `papers` are all that mention the department.
+fn stock_of(department: Str, papers: [Record], shop: Shop, figure: Figure) -> Int {
+  var work = Working {}, markups = List<Int>(), whole_days = List<Int>()
+  var first_day = papers.filter_map(paper => paper.when()?.day).min() else return 0
+  for paper in papers.sorted_by(paper => paper.when()?.day else shop.fire.day) {
+    if paper is :markup(past) { markups.push(past.percent.units) }
+    if paper is :takings(took) and took.day < shop.fire.day and took.amount > 0 {
+      whole_days.push(took.amount.units)
+    }
+
+    if paper is :count(sheet) {
+      work = Working {}
+      for goods in sheet.lines {
+        work.receive(goods.item, goods.quantity, goods.unit_cost.units)
+      }
+
+      first_day = sheet.day.plus_days(1) else panic("that's a date")
+    }
+  }
+
+  for day in first_day.through(shop.fire.day) {
+    var removed = List<Goods>(), sold = List<Sold>(), in_till: Int? = none
+    for paper in papers.filter(paper => paper.when()?.day == day) {
+      match paper {
+        :delivery(note) => for line in note.lines {
+          if line.department == department {
+            work.receive(line.item, line.quantity, line.unit_cost.units)
+          }
+        }
+        :missing_note(note) => for line in note.lines {
+          if line.department != department or figure is :low { continue }
+          work.cents += line.up_to.units
+          work.excusable += line.up_to.units
+        }
+        :removal(removal) => removed.extend(removal.lines)
+        :item_sales(roll) => sold.extend(roll.lines)
+        :takings(took) => in_till = took.amount.units
+        :count(_) | :markup(_) | :salvage(_) => {}
+      }
+    }
+
+    work.remove(removed, figure)
+
+    if in_till is none and day.weekday() == 7 and sold.is_empty() { continue }
+    guess = if figure is :low {
+      whole_days.max()
+    } else if day == shop.fire.day {
+      0
+    } else {
+      whole_days.min()
+    }
+
+    var rest = max(in_till else guess else 0, sold.sum(line => line.amount.units))
+    for line in sold {
+      known = work.costs(line.item)
+      work.cents -= line.quantity
+        * ((if figure is :low { known.max() } else { known.min() }) else continue)
+      rest -= line.amount.units
+    }
+
+    if figure is :low {
+      work.cents -= (rest * 10_000).ceil_div(10_000 + (markups.min() else 0))
+      if in_till is none and whole_days.is_empty() { work.cents = min(work.cents, 0) }
+    } else if markups.max() is some(highest) {
+      work.cents -= rest * 10_000 / (10_000 + highest)
+    }
+  }
+
+  max(work.cents, 0)
+}
+
+// Returns each department's stock, and the loss. The shop is closed on Sundays.
+pub fn work_out(
+  shop: Shop,
+  stored: [Stored],
+  exclusions: [Exclusion],
+  figure: Figure,
+) -> (List<Int>, Int) {
+  papers =
+    stored.filter(each => counts_toward_loss(each, exclusions, shop)).map(each => each.body.value)
+  var stocks = List<Int>(), loss = 0
+  for name in shop.departments {
+    stock = stock_of(name, papers.filter(paper => paper.departments().has(name)), shop, figure)
+    in_force = exclusions.filter(each => each.department == name and each.lifted_at is none)
+    loss += max(stock - in_force.sum(each => each.amount?.units else 0), 0)
+    stocks.push(stock)
+  }
+
+  for paper in papers {
+    if paper is :salvage(lot) { loss -= lot.value.units }
+  }
+
+  (stocks, max(loss, 0))
+}
