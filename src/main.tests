@@ -1,6 +1,9 @@
 import json
+import sql
 import server/access_test { Customer }
-import server/scenarios { anonymous }
+import server/scenarios { Call, TestClient, anonymous }
+import server/test_db
+import ./records { Goods }
 import ./samples
 import ./scenes { add_person, admin, corner_shop, open_case, with_server }
 
@@ -30,6 +33,16 @@ fn set_up_customer(name: Str) -> Customer {
   _ = case.exclude(`{"department": "Grocery", "amount": 1, "reason": "Out of date"}`)
   _ = case.family.post("/claims", corner_shop)
   _ = case.family.get("/claims?after={case.family.get("/claims?limit=1").text_at("next")}")
+
+  id = case.path.trim_prefix("/claims/")
+  var leavers = List<(TestClient, Call)>()
+  for side in ["family", "adjuster"] {
+    spare = add_person("{name}'s spare {side}")
+    seat = "{case.path}/parties/{spare.id}"
+    _ = admin().put(seat, json.object().text("side", side).finish())
+    leavers.push((spare.client, admin().new_request("DELETE", seat, "")))
+  }
+
   Customer {
     people: [case.family, case.adjuster],
     staff: [admin()],
@@ -38,11 +51,44 @@ fn set_up_customer(name: Str) -> Customer {
       (case.adjuster, "POST /claims/:claim_id/* except /claims/:claim_id/exclusions/*"),
       (case.family, "POST /claims/:claim_id/exclusions/*"),
     ],
+    never_changes: [
+      ([case.adjuster], "select record::text from record"),
+      ([case.adjuster], "select claim::text from claim where id = {id}"),
+      ([case.family], "select exclusion::text from exclusion"),
+      ([case.family, case.adjuster], "select account::text from account"),
+    ],
+    leavers,
   }
+}
+
+// The access test sends a count again with one word changed, as a control, and can't judge a route
+// that then refuses it as a duplicate. So in its database no count is ever found to have a twin.
+const counts_have_no_twins: Sql = """
+  create function forget_identity() returns trigger language plpgsql as $$
+    begin new.identity = int8send(new.id); return new; end $$;
+  create trigger forget_identity before insert on record
+    for each row when (new.body->>'kind' = 'count') execute function forget_identity()
+  """
+
+fn with_repeatable_counts(scene: fn()) {
+  scenes.with_prepared_server([counts_have_no_twins], scene)
 }
 
 // This finds each route by itself, and fails if one claim's people can see or change another's.
 test "each route keeps claims apart" {
   set_time_limit(5m)
-  access_test.run(with_server, set_up_customer)
+  access_test.run(with_repeatable_counts, set_up_customer, read_rows: test_db.rows)
+}
+
+test "another claim's id is only a word in a count, and the next count that day is a duplicate" {
+  with_server(() => {
+    (ann, bo) = (open_case("ann"), open_case("bo"))
+    before = ann.report().body
+    named = Goods { item: ann.path.trim_prefix("/claims/"), quantity: 73, unit_cost: 73 }
+    expect bo.file(samples.count(5, [named])).status() == 201
+    expect bo.file(samples.count(5, [Goods { ..named, item: "tenant:0" }])).text_at("code")
+      == "duplicate"
+    expect ann.report().body == before
+    expect ann.file(samples.count(5, [named])).int_at("id") == 1
+  })
 }

@@ -19,6 +19,11 @@ pub fn test_keys() -> FakeKeys {
 
 pub fn with_server(scene: fn()) { test_db.run(main.main, database.Migrations.steps, scene) }
 
+// Runs `inserts` on the database first.
+pub fn with_prepared_server(inserts: [Sql], scene: fn()) {
+  test_db.run(main.main, database.Migrations.steps, inserts: inserts, scene)
+}
+
 fn with_token(name: Str, token: Str) -> TestClient {
   as_user(name).with_header("authorization", "Bearer {token}")
 }
