@@ -1,8 +1,10 @@
 import json
 import sql
 import server/access_test { Customer }
+import server/request_search
 import server/scenarios { Call, TestClient, anonymous }
 import server/test_db
+import server/two_worlds
 import ./records { Goods }
 import ./samples
 import ./scenes { add_person, admin, corner_shop, open_case, with_server }
@@ -91,4 +93,39 @@ test "another claim's id is only a word in a count, and the next count that day 
     expect ann.report().body == before
     expect ann.file(samples.count(5, [named])).int_at("id") == 1
   })
+}
+
+// The access test wouldn't notice a 409 or an id that gives away another claim's paper.
+test "nobody outside a claim can tell what's been filed or excluded in it" {
+  set_time_limit(5m)
+  two_worlds.run(with_server, worlds => {
+    (ann, bo) = (open_case("ann"), open_case("bo"))
+    _ = bo.file(samples.missing_note("16", 2, 50))
+    _ = bo.file(samples.salvage("B", 10))
+    _ = worlds.secretly(
+      owner: ann.family,
+      outsiders: [bo.family, bo.adjuster, admin(), anonymous()],
+      () => {
+        _ = ann.file(samples.missing_note("17", 2, 50))
+        _ = ann.file(samples.delivery("16", 2, samples.tea(10, 2)))
+        _ = ann.file(samples.salvage("A", 10))
+        _ = ann.exclude(`{"department": "Grocery", "amount": 1, "reason": "Out of date"}`)
+        ann.exclude(`{"record": 1, "reason": "No paper"}`)
+      },
+    )
+
+    _ = bo.file(samples.missing_note("17", 2, 50))
+    _ = bo.file(samples.salvage("A", 10))
+    _ = bo.exclude(`{"record": 1, "reason": "No paper"}`)
+    worlds.also_get([
+      "{bo.path}/book?department=Grocery",
+      "{ann.path}/loss",
+      "{ann.path}/records/1",
+    ])
+  })
+}
+
+test "no run of requests breaks a rule or gets a 500" (seed: request_search.Seed) {
+  set_time_limit(5m)
+  request_search.run(with_server, seed, set_up_customer, requests: 150)
 }
