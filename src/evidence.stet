@@ -1,6 +1,7 @@
 // Which records may count toward the loss at all.
 import json { Json }
 import sql { Row }
+import time { Date, TimeOfDay }
 import ./records { Record, When }
 import ./shop { Fire }
 
@@ -12,9 +13,28 @@ pub data Filed { id: Int, status: Status, record: Record }
 pub type LeftOut = voided | excluded | after_fire | held_elsewhere
 pub LeftOut is Json
 
+spec fn is_early(day: Date, time: TimeOfDay?, fire: Fire) -> Bool {
+  day < fire.day or (day == fire.day and time is some(clock) and clock < fire.time)
+}
+
+spec fn was_in_shop(record: Record, fire: Fire) -> Bool {
+  match record {
+    :count(count) => count.place is :shop and is_early(count.day, count.time, fire)
+    :delivery(note) => note.place is :shop and is_early(note.day, note.time, fire)
+    :missing_note(note) => is_early(note.day, note.time, fire)
+    :removal(removal) => is_early(removal.day, removal.time, fire)
+    :item_sales(sales) => is_early(sales.day, sales.time, fire)
+    :takings(takings) => is_early(takings.day, takings.time, fire)
+    :markup(_) | :salvage(_) => true
+  }
+}
+
 // Returns why a record doesn't count, or none if it does. Sales and removals after the fire are
 // left out as deliveries are. Those goods are salvage, which would otherwise come off twice.
 pub fn Filed.left_out(self, fire: Fire) -> LeftOut? {
+  // Nothing else is left out.
+  claim (result is none) == (@status is :standing and was_in_shop(@record, fire))
+
   match @status {
     :voided => return :voided
     :excluded => return :excluded

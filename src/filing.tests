@@ -1,8 +1,12 @@
+import codec
 import keys
 import tasks
 import server/scenarios
+import server/test_db
 import ./records { Delivery }
-import ./samples { count, delivery, missing_note, note, salvage, takings, tea }
+import ./samples {
+  count, delivery, markup, missing_note, note, removal, sale, salvage, takings, tea,
+}
 import ./scenes { Case, open_case, tamper, with_server }
 
 with scenarios
@@ -106,5 +110,27 @@ test "the database refuses to lose, rewrite, revive or double a record" {
     expect tamper(
       "insert into record select claim_id, 3, identity, body, 2 from record where id = 2"
     ) fails error.Error { cause: :duplicate(_), .. }
+  })
+}
+
+// If this fails, papers that are already on file could be entered again. It needs a migration.
+test "each kind's identity is saved as it always has been" {
+  with_server(() => {
+    case = open_case()
+    for (record, identity) in [
+      (count(2, []), `["count","Grocery","2027-02-02","shop"]`),
+      (delivery("DN 17", 2, tea(1, 1)), `["note","bell&sons","dn17"]`),
+      (missing_note("É 18", 2, 1), `["note","bell&sons","é18"]`),
+      (removal(2, tea(1, 1)), `["removal","Grocery","2027-02-02","lock-up"]`),
+      (sale(2, "Roll 1", 1, 1), `["item_sales","Grocery","2027-02-02","roll1"]`),
+      (takings(2, 1), `["takings","Grocery","2027-02-02"]`),
+      (markup(25), `["markup","Grocery","ayearat25.00"]`),
+      (salvage("Lot A", 1), `["salvage","lota"]`),
+    ] {
+      id = case.file(record).int_at("id")
+      expect test_db.rows("select encode(identity, 'hex') from record where id = {id}")
+        == [[codec.hex(sha256.sha256(identity))]]
+      expect case.file(record).text_at("code") == "duplicate"
+    }
   })
 }

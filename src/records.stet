@@ -153,3 +153,18 @@ pub fn Record.identity(self) -> List<Text> {
     :salvage(salvage) => ["salvage", label_key(salvage.lot)]
   }
 }
+
+// A note is the same paper as any other with its supplier and number, whatever day, place or lines
+// it's entered with, and so is its estimate. A lot is the same whichever department it's put in.
+pub proof fn copies_share_an_identity(a: Record, b: Record) {
+  require match (a, b) {
+    (:delivery(x), :delivery(y)) => x.supplier == y.supplier and x.number == y.number
+    (:delivery(x), :missing_note(y)) => x.supplier == y.supplier and x.number == y.number
+    (:missing_note(x), :missing_note(y)) => x.supplier == y.supplier and x.number == y.number
+    (:salvage(x), :salvage(y)) => x.lot == y.lot
+    (:takings(x), :takings(y)) => x.department == y.department and x.day == y.day
+    else => false
+  }
+
+  claim if a.identity() returns first and b.identity() returns second { first == second }
+}
