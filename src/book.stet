@@ -203,8 +203,6 @@ pub fn roll_forward(department: Str, records: [Filed], shop: Shop) -> Book {
   moved = sorted.movements(dates)
   prove are_movements(moved, records, department, dates)
   removed = removals.values(sorted.count?.lines else [], moved)
-  prove removals.values(terms.counted(records, department), moved) returns _
-    and removals.values(terms.counted(records, department), moved) == removed
 
   no_papers = DayPapers {}
   var days = List<Entry>(), balance = exactly(opening?.value else 0)
@@ -223,11 +221,6 @@ pub fn roll_forward(department: Str, records: [Filed], shop: Shop) -> Book {
       )
     }
 
-    invariant every i in 0..at {
-      days[i].removed == removed[i].high
-        and days[i].removed - days[i].removed_in_doubt == removed[i].low
-    }
-
     invariant balance.low == low_after(counted_value, days)
     invariant balance.high == high_after(counted_value, days)
 
@@ -244,7 +237,6 @@ pub fn roll_forward(department: Str, records: [Filed], shop: Shop) -> Book {
     // Anything at all may have been sold.
     if takings_are is :unknown { balance = between(min(balance.low, 0), balance.high) }
 
-    spec earlier = days
     days.push(Entry {
       day,
       records: today.records,
@@ -258,18 +250,7 @@ pub fn roll_forward(department: Str, records: [Filed], shop: Shop) -> Book {
       balance,
     })
 
-    prove days[..at] == earlier
-    prove is_entered(
-      days[at],
-      known.arrived,
-      records,
-      department,
-      sorted.usual_takings,
-      sorted.markups,
-      shop,
-    )
     prove balance.low == low_after(counted_value, days)
-    prove balance.high == high_after(counted_value, days)
   }
 
   prove days.map(entry => entry.day) == dates

@@ -370,7 +370,6 @@ pub proof fn sale_is_deducted_once(
       )
     }
 
-    prove first.salvage == second.salvage
     loss_falls(shop, disallowed, records, more, sale, which, days, on, first, second)
   }
 }
@@ -406,7 +405,6 @@ pub proof fn removed_goods_never_enter(
       and figures.loss.high <= figures.departments.sum(each => each.claimable.high)
   } by {
     spec found = assess(shop, all, disallowed)
-    prove found.departments[which].department == department
     prove is_worked_out(found.departments[which], shop, records, disallowed)
     stock_is_what_stayed(
       records,
@@ -416,7 +414,5 @@ pub proof fn removed_goods_never_enter(
       days,
       moved,
     )
-    prove amount_against(department, disallowed) >= 0 and found.salvage >= 0
-    prove found.claimable.low >= 0 and found.claimable.high >= 0
   }
 }

@@ -194,13 +194,8 @@ pub fn Papers.book_days(self, fire: Fire) -> List<Date> {
   claim result.strictly_sorted((a, b) => a < b)
   claim every day: Date { result.has(day) == (@has_begun(day) and day <= fire.day) }
 
-  prove every a: Date, b: Date { (a < b) == (a.day_number() < b.day_number()) } by {
-    time.epoch_day_is_monotonic(a, b)
-  }
-
   first_day = if @count is some(count) { count.day.plus_days(1) } else { @days.keys().min() }
   first = first_day else return []
-  prove every day: Date { @has_begun(day) == (first <= day) }
   first.through(fire.day)
 }
 

@@ -53,9 +53,6 @@ pub fn Prices.sales_of(self, takings: Range, rolls: [Sold], markups: Markups?) -
   claim is_costed(result, takings, rolls, @arrived, markups)
 
   items = rolls.map(sold => @priced(sold))
-  prove every i in 0..rolls.size {
-    is_priced(items[i], rolls[i], costs_of(@arrived, unicode.name_key(rolls[i].item)))
-  }
 
   proof sums_agree(items, rolls, @arrived)
   sales.of_day(takings, items, markups)

@@ -140,6 +140,8 @@ pub spec fn most_left(counted: [Goods], days: [Movements]) -> Money {
 // excuses no more than its own amount, or one for a penny could hide any removal.
 pub fn values(counted: [Goods], days: [Movements]) -> List<Range> {
   claim result.size == days.size
+
+  // No more stays in stock than the units that weren't removed, and no stated cost is lowered.
   spec are_notes_sound = every day in days { day.without_note >= 0 }
   claim if are_notes_sound {
     terms.cost(arrived(counted, days)) - result.sum(value => value.high) <= most_left(counted, days)

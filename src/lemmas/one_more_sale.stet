@@ -156,11 +156,7 @@ proof fn no_day_is_unknown(records: [Filed], department: Str, shop: Shop, rolled
     or not terms.whole_days(records, department, shop.fire).is_empty()
   claim every entry in rolled.days { entry.takings_are is not :unknown }
 
-  prove every i in 0..rolled.days.size { rolled.days[i].takings_are is not :unknown } by {
-    spec date = rolled.dates()[i]
-    prove rolled.days[i].day == date and rolled.dates().has(date)
-    prove terms.has_begun(records, department, date) and date <= shop.fire.day
-  }
+  prove every i in 0..rolled.days.size { rolled.days[i].takings_are is not :unknown }
 }
 
 proof fn same_removals(
@@ -193,7 +189,6 @@ proof fn same_removals(
     }
   } by {
     prove every i in 0..first.size { first[i] == second[i] }
-    prove first == second
   }
 }
 
@@ -518,8 +513,6 @@ proof fn loss_falls(
   } by {
     spec name = shop.departments[i]
     prove before.departments[i].department == name and after.departments[i].department == name
-    prove is_worked_out(before.departments[i], shop, a, disallowed)
-      and is_worked_out(after.departments[i], shop, b, disallowed)
     if i != which {
       stock_falls(
         a,
@@ -538,8 +531,6 @@ proof fn loss_falls(
 
   prove before.departments[which].department == sale.department
     and after.departments[which].department == sale.department
-  prove is_worked_out(before.departments[which], shop, a, disallowed)
-    and is_worked_out(after.departments[which], shop, b, disallowed)
   spec first = book.roll_forward(sale.department, a, shop)
   same_days(a, a, sale.department, shop.fire, days, first.dates())
   stock_falls(

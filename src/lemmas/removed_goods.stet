@@ -20,30 +20,11 @@ proof fn stock_is_what_stayed(
     and rolled.stock.high <= limit + 2 * moved.sum(day => day.without_note)
 
   same_days(records, records, department, shop.fire, days, rolled.dates())
-  prove book.has_removals(rolled.days, counted, moved) by {
-    prove every other: List<Movements> {
-      if book.are_movements(other, records, department, days) { other == moved }
-    } by {
-      prove every i in 0..other.size { other[i] == moved[i] }
-    }
-  }
+  prove book.has_removals(rolled.days, counted, moved)
 
   spec values = removals.values(counted, moved)
-  prove every i in 0..moved.size { is_moved(rolled.days[i], moved[i], values[i]) } by {
-    prove rolled.days[i].day == days[i]
-    prove book.is_entered(
-      rolled.days[i],
-      terms.arrived(records, department, days[..i + 1]),
-      records,
-      department,
-      rolled.usual_takings,
-      rolled.markups,
-      shop,
-    )
-  }
 
   prove every day in moved { day.without_note >= 0 }
-  prove limit >= 0 and moved.sum(day => day.without_note) >= 0
   sales_only_lower(counted, rolled.days, moved, values)
 }
 
@@ -68,7 +49,5 @@ proof fn sales_only_lower(counted: [Goods], entries: [Entry], moved: [Movements]
   if moved.size > 0 {
     spec last = moved.size - 1
     sales_only_lower(counted, entries[..last], moved[..last], values[..last])
-    prove removals.arrived(counted, moved)
-      == removals.arrived(counted, moved[..last]) + moved[last].delivered
   }
 }

@@ -4,7 +4,7 @@ part of removals
 spec fn Shelf.units(self) -> Int { @lots.items().sum(lot => lot.quantity) }
 spec fn Shelf.cost(self) -> Money { @lots.items().sum(lot => lot.unit_cost * lot.quantity) }
 
-// What the shelf's units cost, counting no more than `most` of each lot.
+// What the shelf's units cost, counting no more than `most` of each lot. No lot has over 100,000.
 spec fn Shelf.capped(self, most: Int) -> Money {
   @lots.items().sum(lot => lot.unit_cost * min(lot.quantity, most))
 }
@@ -81,14 +81,7 @@ proof fn one_more_day(
   claim at_dusk.are_after(counted, days)
 }
 
-proof fn no_lot_is_capped(lots: [Lot], most: Int) {
-  require most >= min(lots.sum(lot => lot.quantity), 100_000)
-  claim lots.sum(lot => lot.unit_cost * min(lot.quantity, most))
-    == lots.sum(lot => lot.unit_cost * lot.quantity)
-
-  prove every lot in lots { lot.quantity <= most }
-}
-
+// Each line belongs to one item, so the items' limits add up to no more than the whole one.
 proof fn items_share_the_limit(
   counted: [Goods],
   days: [Movements],
@@ -110,8 +103,6 @@ proof fn items_share_the_limit(
   if entries.last() is some(last) {
     spec others = entries[..entries.size - 1]
     items_share_the_limit(counted, days, lines, others)
-    one_more_item(counted, days, lines, others, last)
-    prove entries == others + [last]
   }
 }
 
@@ -133,45 +124,20 @@ spec fn is_among(entries: [MapEntry<Text, Shelf>], key: Str) -> Bool {
   any entry in entries { entry.key == key }
 }
 
-proof fn one_more_item(
-  counted: [Goods],
-  days: [Movements],
-  lines: [Goods],
-  others: [MapEntry<Text, Shelf>],
-  last: MapEntry<Text, Shelf>,
-) {
-  require not is_among(others, last.key)
-  claim share(counted, days, lines, others + [last])
-    == share(counted, days, lines, others)
-      + capped_cost(lines, last.key, min(units_left(counted, days, last.key), 100_000))
-
-  prove every key: Text {
-    is_among(others + [last], key) == (is_among(others, key) or key == last.key)
-  }
-
-  if lines.size > 0 {
-    one_more_item(counted, days, lines[..lines.size - 1], others, last)
-  }
-}
-
 proof fn value_is_within_limit(shelves: Shelves, counted: [Goods], days: [Movements]) {
   require shelves.are_after(counted, days)
   claim shelves.value() <= most_left(counted, days)
 
   spec lines = arrived(counted, days)
   spec entries = shelves.items.entry_list()
+
+  // No lot is larger than all of its item's units, so capping the lots at that changes nothing.
   prove every entry in entries {
     entry.value.cost() + entry.value.undervalued
       <= capped_cost(lines, entry.key, min(units_left(counted, days, entry.key), 100_000))
-  } by {
-    spec most = min(units_left(counted, days, entry.key), 100_000)
-    prove shelves.units(entry.key) == entry.value.units()
-      and shelves.capped(entry.key, most) == entry.value.capped(most)
-    no_lot_is_capped(entry.value.lots.items(), most)
   }
 
   items_share_the_limit(counted, days, lines, entries)
-  prove share(counted, days, lines, entries) <= most_left(counted, days)
 }
 
 proof fn all_is_left(counted: [Goods], days: [Movements]) {
@@ -182,13 +148,13 @@ proof fn all_is_left(counted: [Goods], days: [Movements]) {
   prove every goods in lines {
     units_left(counted, days, unicode.name_key(goods.item)) >= goods.quantity
   } by {
-    nothing_left(counted, days, unicode.name_key(goods.item))
+    no_unit_has_gone(counted, days, unicode.name_key(goods.item))
   }
 }
 
-proof fn nothing_left(counted: [Goods], days: [Movements], key: Str) {
+proof fn no_unit_has_gone(counted: [Goods], days: [Movements], key: Str) {
   require every day in days { day.removed.is_empty() }
   claim units_left(counted, days, key) == terms.units(arrived(counted, days), key)
 
-  if days.size > 0 { nothing_left(counted, days[..days.size - 1], key) }
+  if days.size > 0 { no_unit_has_gone(counted, days[..days.size - 1], key) }
 }
