@@ -41,8 +41,9 @@ fn is_for_book(filed: Filed, fire: Fire) -> Bool {
   filed.left_out(fire) is none and filed.record is not :salvage(_)
 }
 
+// The same rule for claims, so that a slip in the code's isn't in both.
 spec fn for_book(records: [Filed], fire: Fire) -> [Filed] {
-  records.filter(filed => is_for_book(filed, fire))
+  records.filter(filed => filed.left_out(fire) is none and filed.record is not :salvage(_))
 }
 
 // Returns the records that the stock books are written from. Salvage isn't among them.
