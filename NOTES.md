@@ -8,9 +8,20 @@
 - **What does an adjuster exclude?** Either a record, such as a disputed note, or an amount of one
   department's stock, such as goods that the policy doesn't cover.
 - **Who chooses the adjuster?** The staff who run the service, and never the family.
+- **Which units did a removal take, if the item has had several prices?** The stated cost is believed
+  whenever the cheapest units could bear it out. So if dearer ones really left, the difference stays
+  in both figures, until the adjuster excludes it. The same goes for an item that's named differently
+  from its count, and units that were sold still count as ones that might have been removed.
+- **How far may a missing note explain a cheap removal?** Up to its own amount, since otherwise a note
+  for a penny could hide any removal. Until the note is found, the high figure may be too low if its
+  goods really cost less than half as much as the others, and were removed.
+- **Can a count be from the middle of a day?** It's taken to be from the close, whatever its `time`.
+  So goods that are removed after a morning count on the day of the fire stay in the loss, unless
+  that count is dated the day before.
 
 ## Rules that must always hold
-1. Goods that were delivered after the fire, or held elsewhere, never enter the loss.
+1. Goods that were delivered after the fire, held elsewhere or taken away before it never enter the
+   loss.
 2. A sale that's known by item is never deducted again through the day's takings.
 3. Salvage reduces the claim exactly once.
 4. Every exclusion by an adjuster stays visible, with its reason.

@@ -93,20 +93,52 @@ look for by `at_stake`: how much of the range rests on it or, for `deliveries`, 
 than came in. It's null for a missing count, which has no limit and comes first.
 
 ## What's proved, and what isn't
-These are proved of the arithmetic, whenever it gives an answer:
+The proofs start from a claim's rows as they were read from the database, and end at the report
+before it's written as JSON. They hold whenever it gives an answer. src/loss.stet and src/dossier.stet
+state them, in the words that src/terms.stet defines.
+
+**Goods that weren't there.**
 - A delivery or a count that's marked as elsewhere, or dated at or after the fire, changes no figure.
-  Nor does a voided or an excluded record.
-- Within a day, each cent of the takings is costed by item or by markup and never by both, and a sale
-  of an item whose cost is known adds just that to the cost of the day's sales. Gathering each day's
-  sales and finding an item's cost are only tested.
-- A salvage lot takes exactly its value off both figures, down to zero. Sales and removals after the
-  fire change nothing, so they can't take it off again.
-- The low figure is never above the high one or below zero. Takings are turned into cost to the cent,
-  rounded outward.
+  Nor does a voided or an excluded record. No other record from before the fire is left out.
+- Whatever cost is stated for a removal since the last count, no line of that count or of a later note
+  is in the loss for more units than the removals have left of its item. So an item that was all
+  taken away, under the same name, adds nothing. Missing notes can raise the high figure above that
+  limit, by at most twice their own amount.
+- That limit is for each line, and is loose if an item came in many small lots. That removals are
+  valued at just the cheapest units, and never at too much, is only tested.
 
-The database checks on every write that a paper stands only once, and that no record or exclusion is
-deleted or reworded.
+**Item sales.**
+- A stock book has each day from the count to the fire once, with that day's own deliveries, till
+  rolls and takings. Each cent of those is costed by item or by markup, and never by both.
+- One more sale, on a till roll and in its day's takings, takes no more than the cost of its goods
+  off the loss. It takes off all of that, unless a figure reaches zero, or the low one already
+  supposes that everything was sold. That's for a sale since the count, of items whose cost is known,
+  which doesn't change what other days' missing takings are estimated at.
 
-The rest is only tested. That includes rolling the stock forward and taking off removals, which are
-compared with a simulated shop's true stock and with a plain working. It also includes ranking the
-missing records, loading a claim, listing every exclusion in the report, and who may do what.
+**Salvage.** A lot takes exactly its value off both figures, down to zero, and the lots that are
+listed add up to what comes off. Sales and removals after the fire change nothing, so they can't take
+it off again.
+
+**Exclusions.**
+- The report shows every exclusion with its reason, whether or not it's been lifted.
+- One that's been lifted changes no figure. One that's in force on a record gives the figures that
+  there would be without that record, which is listed as excluded unless it's also been voided.
+- Each department loses just the amounts that are in force against it, down to zero.
+
+**The range.** The low figure is never above the high one or below zero. Takings are turned into cost
+to the cent, rounded outward.
+
+**Checked on every write,** by the database: no two standing records have the same identity, and no
+record or exclusion is deleted or reworded. It's proved that notes with the same supplier and number
+have the same identity. That case and spacing are ignored is only tested.
+
+**Only tested:**
+- That the range holds the true loss, against a simulated shop with two departments, recounts, closed
+  days, salvage, voids, exclusions and a fire at any moment. That shop's markups are within its past
+  ones, its lost takings are like a day that survives, and goods on its lost notes cost what another
+  paper says and at least half the most. Where it understates a removal, only the high figure is
+  tested. Both figures are also compared, to the cent, with a plain working.
+- Saving and loading a claim, the refusals and the JSON, against plain lists of what was granted.
+- Ranking the missing records.
+- Who may see and do what. Every route is tried as another claim's people, as the other side and as
+  someone who has left, and outsiders' replies are compared with and without a claim's papers.
