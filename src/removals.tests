@@ -59,3 +59,14 @@ test "an item that no paper has priced leaves at its stated cost" {
   expect stock_with([removal(6, Goods { item: "Rice", quantity: 10, unit_cost: 3 })])
     == exactly(970)
 }
+
+test "goods that came cheaper on a missing note, and left again, take nothing off the high figure" {
+  records = [
+    count(5, [tea(500, 2)]),
+    missing_note("1", 6, 150),
+    removal(6, tea(100, 1.50)),
+    takings(6, 0),
+  ]
+  expect book.roll_forward("Grocery", samples.standing(records), samples.corner_stores()).stock
+    == between(800, 1000)
+}
