@@ -135,6 +135,16 @@ pub spec fn most_left(counted: [Goods], days: [Movements]) -> Money {
   )
 }
 
+// Whether the last of these days' removals is at its stated cost in the high figure, or else no
+// missing note has anything left to excuse it with.
+spec fn is_excused(values: [Range], days: [Movements]) -> Bool {
+  values.last() is some(last)
+    and days.last() is some(day)
+    and (last.low == terms.cost(day.removed)
+      or values.sum(value => value.high) - values.sum(value => value.low)
+        == days.sum(each => each.without_note))
+}
+
 // Returns the value of each day's removals. It's a range only if they were stated too low for the
 // papers that survive, and cheaper goods may have come on a note that's missing. Such a note
 // excuses no more than its own amount, or one for a penny could hide any removal.
@@ -148,6 +158,11 @@ pub fn values(counted: [Goods], days: [Movements]) -> List<Range> {
       and result.sum(value => value.high) - result.sum(value => value.low)
         <= days.sum(day => day.without_note)
       and every at, day in days { result[at].low >= terms.cost(day.removed) }
+  }
+
+  // The high figure loses more than the stated cost only once the notes so far are used up.
+  claim if are_notes_sound {
+    every at in 0..days.size { is_excused(result[..at + 1], days[..at + 1]) }
   }
 
   // Most departments have none, and needn't pay for following their units.

@@ -34,6 +34,7 @@ pub type Event =
   | deliver(Note)
   | deliver_elsewhere(Note)
   | deliver_and_lose_note(Note)
+  | pass_on_and_lose_note(Department, Item, Few)
   | sell_by_item(Department, Basket, Margin)
   | sell(Department, Basket, Margin)
   | take_away(Department, Basket)
@@ -201,6 +202,26 @@ fn World.deliver_and_lose_note(edit self, note: Note) {
   }))
 }
 
+// Goods at half the most that anything costs go straight on to the lock-up, at their true cost.
+fn World.pass_on_and_lose_note(edit self, department: Department, item: Item, quantity: Few) {
+  estimate = Estimate { department: department.title, up_to: Money(quantity * 2) }
+  @enter(:missing_note(MissingNote {
+    supplier: "Bell",
+    number: "{@stored.size}",
+    day: samples.day(@today),
+    time: @now(),
+    lines: [estimate],
+  }))
+
+  @enter(:removal(Removal {
+    department: department.title,
+    reference: "{@stored.size}",
+    day: samples.day(@today),
+    time: @now(),
+    lines: [Goods { item: @spelled(item), quantity, unit_cost: 2 }],
+  }))
+}
+
 fn World.sell(edit self, department: Department, basket: Basket, margin: Margin, keeps_roll: Bool) {
   var lines = List<Sold>()
   for (item, wanted) in basket {
@@ -318,6 +339,7 @@ fn World.happen(edit self, event: Event) {
     :deliver(note) => @deliver(note, :shop)
     :deliver_elsewhere(note) => @deliver(note, :elsewhere)
     :deliver_and_lose_note(note) => @deliver_and_lose_note(note)
+    :pass_on_and_lose_note(department, item, few) => @pass_on_and_lose_note(department, item, few)
     :sell_by_item(department, basket, margin) => @sell(department, basket, margin, true)
     :sell(department, basket, margin) => @sell(department, basket, margin, false)
     :take_away(department, basket) => @take_away(department, basket, 4)
