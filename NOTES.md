@@ -45,9 +45,9 @@
 - An item that no count or note has priced is costed by markup.
 - A removal is valued at its stated cost, but at no less than the least that the item has cost. An
   item's removals together are valued at no less than the cheapest units that had come in by then,
-  each taken once. What that adds comes off the high figure only as far as it's more than the missing
-  notes so far, since cheaper goods may have come on those. The book shows the rest as
-  `removed_in_doubt`, and a missing note's `at_stake` doesn't include it.
+  each taken once. All that's added to the stated cost comes off the high figure only as far as it's
+  more than the missing notes so far, since cheaper goods may have come on those. The book shows the
+  rest as `removed_in_doubt`, and a missing note's `at_stake` doesn't include it.
 - Goods that come to the shop from the family's own lock-up are entered as a delivery. Goods that
   were carried out during the fire are entered as salvage.
 - A department's stock is never below zero, and an excluded amount takes nothing from another

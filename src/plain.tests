@@ -40,12 +40,15 @@ fn Working.costs(self, item: Str) -> List<Int> {
 }
 
 fn Working.remove(edit self, lines: [Goods], figure: Figure) {
+  var added = 0  // to what was stated
   @units.sort()
   for goods in lines {
     item = goods.item.lower_ascii()
-    stated = goods.quantity * max(goods.unit_cost.units, @costs(item).min() else 0)
+    stated = goods.quantity * goods.unit_cost.units
+    raised = max(stated, goods.quantity * (@costs(item).min() else 0))
     @cents -= stated
-    @valued.get_or_insert(item, 0) += stated
+    added += raised - stated
+    @valued.get_or_insert(item, 0) += raised
     for _ in 0..goods.quantity {
       cheapest = @units.remove(@units.find_where(unit => unit.0 == item) else break)
       @least_removed.get_or_insert(item, 0) += cheapest.1
@@ -54,11 +57,13 @@ fn Working.remove(edit self, lines: [Goods], figure: Figure) {
 
   for item, least in @least_removed {
     short = max(least - @valued[item], 0)
-    excused = if figure is :high { min(short, @excusable) } else { 0 }
     @valued[item] += short
-    @excusable -= excused
-    @cents -= short - excused
+    added += short
   }
+
+  excused = if figure is :high { min(added, @excusable) } else { 0 }
+  @excusable -= excused
+  @cents -= added - excused
 }
 
 // `papers` are all that mention the department.

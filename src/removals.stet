@@ -82,11 +82,10 @@ fn Shelves.receive(edit self, lines: [Goods]) {
   }
 }
 
-// Returns what a day's removals are stated to be worth, and how far that falls short. It's only
-// made up once they're all in, so the order of their lines doesn't matter.
-fn Shelves.remove(edit self, lines: [Goods]) -> (Money, Money) {
-  claim result.0 >= terms.cost(lines) and result.1 >= 0
-  claim @have_lost(old self, lines, result.0 + result.1)
+// Returns what a day's removals are worth by the papers that survive. A shortfall is only made up
+// once they're all in, so the order of their lines doesn't matter.
+fn Shelves.remove(edit self, lines: [Goods]) -> Money {
+  claim result >= terms.cost(lines) and @have_lost(old self, lines, result)
   claim every key: Text { @undervalued(key) <= max((old self).undervalued(key), 0) }
 
   var stated: Money = 0, shortfall: Money = 0
@@ -108,7 +107,7 @@ fn Shelves.remove(edit self, lines: [Goods]) -> (Money, Money) {
     shortfall += @shelf_for(goods).make_up()
   }
 
-  (stated, shortfall)
+  stated + shortfall
 }
 
 pub spec fn arrived(counted: [Goods], days: [Movements]) -> [Goods] {
@@ -182,6 +181,7 @@ pub fn values(counted: [Goods], days: [Movements]) -> List<Range> {
         and removed.sum(value => value.high) - removed.sum(value => value.low) + excusable
           == days[..at].sum(each => each.without_note)
         and every i in 0..at { removed[i].low >= terms.cost(days[i].removed) }
+        and every i in 0..at { is_excused(removed[..i + 1], days[..i + 1]) }
     }
 
     spec at_dawn = shelves
@@ -189,11 +189,12 @@ pub fn values(counted: [Goods], days: [Movements]) -> List<Range> {
     excusable += day.without_note
 
     spec stocked = shelves
-    (stated, shortfall) = shelves.remove(day.removed)
-    excused = min(shortfall, excusable)
+    worth = shelves.remove(day.removed)
+    stated = day.removed.sum(goods => goods.unit_cost * goods.quantity)
+    excused = min(worth - stated, excusable)
     excusable -= excused
-    removed.push(between(stated + shortfall - excused, stated + shortfall))
-    proof one_more_day(at_dawn, stocked, shelves, stated + shortfall, counted, days[..at + 1])
+    removed.push(between(worth - excused, worth))
+    proof one_more_day(at_dawn, stocked, shelves, worth, counted, days[..at + 1])
   }
 
   proof value_is_within_limit(shelves, counted, days)
