@@ -1,6 +1,6 @@
 import keys
 import server/scenarios { kill, start }
-import ./records { Delivery }
+import ./records { Count, Delivery }
 import ./samples { count, delivery, markup, note, sale, salvage, takings, tea }
 import ./scenes { Case, open_case, with_server }
 
@@ -74,5 +74,22 @@ test "the missing records of all departments are ranked together" {
     expect report.json_at("missing.1.find")
       == `{"kind":"item_sales","from":"2027-02-06","to":"2027-02-06"}`
     expect report.json_at("missing.1.at_stake") == "20.00"
+  })
+}
+
+test "a record that can't move the loss doesn't come before one that can" {
+  with_server(() => {
+    case = burned_shop()
+    hardware = Count { department: "Hardware", day: samples.day(5), lines: [tea(500, 10)] }
+    _ = case.file(:count(hardware))
+    _ = case.exclude(`{"department": "Hardware", "amount": 5000, "reason": "Not covered"}`)
+    report = case.report()
+    expect report.json_at("loss") == `{"low":800.00,"high":820.00}`
+    expect report.text_at("missing.0.department") == "Grocery"
+    expect report.json_at("missing.1.at_stake") == "0.00"
+
+    _ = case.file(salvage("B", 815))
+    expect case.report().json_at("loss") == `{"low":0.00,"high":5.00}`
+    expect case.report().json_at("missing.0.at_stake") == "5.00"
   })
 }
