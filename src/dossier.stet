@@ -96,6 +96,16 @@ proof fn amounts_add_up(exclusions: [Exclusion], department: Str) {
     == exclusions.sum(each => amount_in_force(each, department))
 }
 
+// A count, or a delivery that nobody has entered, could move the figures outside their range.
+spec fn is_within_range(gap: Gap, figures: Assessment) -> Bool {
+  if gap.find is :count | :deliveries(_) { return true }
+  gap.at_stake is some(amount)
+    and amount <= figures.loss.high - figures.loss.low
+    and any shown in figures.departments {
+      shown.department == gap.department and amount <= shown.claimable.high - shown.claimable.low
+    }
+}
+
 pub fn Dossier.report(self) -> Report {
   // Every exclusion is shown whole, with its reason, whether or not it's been lifted.
   claim result.exclusions == @exclusions
@@ -117,6 +127,9 @@ pub fn Dossier.report(self) -> Report {
 
   // The lots that are listed add up to the salvage that comes off.
   claim result.salvage_lots.sum(lot => lot.value) == result.figures.value.salvage
+
+  // No more is said to rest on a missing record than the range that's left to settle.
+  claim every gap in result.missing { is_within_range(gap, result.figures.value) }
 
   var salvage_lots = List<Lot>(), left_out = List<Omission>()
   for filed in @records {
