@@ -89,8 +89,9 @@ removals and sales up to the fire, all at cost.
 - Removed goods cost what the family states, but no less than as many of the item's cheapest units.
 
 Excluded amounts come off their departments, and salvage comes off the total. `missing` ranks what to
-look for by `at_stake`: how much of the range rests on it or, for `deliveries`, how much more went out
-than came in. It's null for a missing count, which has no limit and comes first.
+look for by `at_stake`: how much of the range rests on it, once exclusions and salvage are off, or for
+`deliveries`, how much more went out than came in. It's null for a missing count, which has no limit
+and comes first.
 
 ## What's proved, and what isn't
 The proofs start from a claim's rows as they were read from the database, and end at the report
@@ -126,7 +127,8 @@ it off again.
 - Each department loses just the amounts that are in force against it, down to zero.
 
 **The range.** The low figure is never above the high one or below zero. Takings are turned into cost
-to the cent, rounded outward.
+to the cent, rounded outward. No more is said to rest on a missing record than the width of the range,
+or of its department's, unless it's a count or `deliveries`.
 
 **Checked on every write,** by the database: no two standing records have the same identity, and no
 record or exclusion is deleted or reworded. It's proved that notes with the same supplier and number

@@ -187,7 +187,7 @@ pub spec fn is_written(book: Book, records: [Filed], department: Str, shop: Shop
 // `records` are those that may count. With no count among them, the book starts empty, on the day
 // of the department's first record.
 pub fn roll_forward(department: Str, records: [Filed], shop: Shop) -> Book {
-  claim result.stock.low >= 0
+  claim result.department == department and result.stock.low >= 0
 
   claim is_written(result, records, department, shop)
 

@@ -106,6 +106,23 @@ spec fn is_within_range(gap: Gap, figures: Assessment) -> Bool {
     }
 }
 
+// Exclusions and salvage may have narrowed the range that the stock books left.
+fn ranked_gaps(figures: Assessment) -> List<Gap> {
+  proved require every shown in figures.departments {
+    every gap in shown.gaps { gap.department == shown.department }
+  }
+
+  claim every gap in result { is_within_range(gap, figures) }
+
+  var gaps = List<Gap>()
+  for shown in figures.departments {
+    width = min(shown.claimable.width(), figures.loss.width())
+    for gap in shown.gaps { gaps.push(gap.within(width)) }
+  }
+
+  missing.most_at_stake_first(gaps)
+}
+
 pub fn Dossier.report(self) -> Report {
   // Every exclusion is shown whole, with its reason, whether or not it's been lifted.
   claim result.exclusions == @exclusions
@@ -152,7 +169,7 @@ pub fn Dossier.report(self) -> Report {
     amounts_add_up(@exclusions, shown.department)
   }
 
-  gaps = missing.most_at_stake_first(figures.departments.flat_map(each => each.gaps))
+  gaps = ranked_gaps(figures)
   Report {
     figures: Flat(figures),
     missing: gaps.first_items(max_gaps_shown),

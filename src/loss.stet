@@ -78,6 +78,7 @@ pub spec fn is_worked_out(
 ) -> Bool {
   book.roll_forward(shown.department, records, shop) returns _
     and shown.stock == book.roll_forward(shown.department, records, shop).stock
+    and every gap in shown.gaps { gap.department == shown.department }
     and shown.excluded == amount_against(shown.department, disallowed)
     and shown.claimable.low == max(shown.stock.low - shown.excluded, 0)
     and shown.claimable.high == max(shown.stock.high - shown.excluded, 0)

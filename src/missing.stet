@@ -22,8 +22,16 @@ pub Paper is Json { tag = :member("kind") }
 pub data Gap { department: Text, find: Paper, at_stake: Money? }
 pub Gap is Json { writes_null = true }
 
+// Most records could only narrow a range, so no more than its width hangs on one.
+pub fn Gap.within(self, width: Money) -> Gap {
+  if @find is :count | :deliveries(_) { return self }
+  Gap { ..self, at_stake: min(@at_stake else width, width) }
+}
+
 // `records` are those that the book was written from.
 pub fn gaps_in(book: Book, records: [Filed]) -> List<Gap> {
+  claim every gap in result { gap.department == book.department }
+
   var gaps = List<Gap>()
   department = book.department
   if book.count is none {
@@ -32,9 +40,8 @@ pub fn gaps_in(book: Book, records: [Filed]) -> List<Gap> {
     gaps.push(Gap { department, find: :deliveries(days), at_stake: amount })
   }
 
-  // These could only narrow the range, so no more than all of it hangs on one.
   for (find, doubt) in lost_takings(book) + lost_notes(book, records) + money_only(book) {
-    gaps.push(Gap { department, find, at_stake: min(doubt, book.stock.width()) })
+    gaps.push(Gap { department, find, at_stake: doubt })
   }
 
   gaps
