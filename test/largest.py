@@ -1,9 +1,11 @@
 #!/usr/bin/env python3
 """Fills a claim to its quota through the built program, with the largest numbers that fit, in 50
 departments that were last counted ten years ago. Then fills another with one item at 130,000
-prices, and removes all but one unit of it. Each loss has to come back exact."""
+prices, and removes all but one unit of it. Then fills one with missing notes that each name every
+department. Each loss has to come back exact."""
 import datetime
 import decimal
+import itertools
 import json
 import os
 import subprocess
@@ -55,6 +57,15 @@ def days_before(days):
     return str(FIRE - datetime.timedelta(days))
 
 
+def fill(family, claim, record_at):
+    """Enters records until the claim is full, and returns how many it took."""
+    for n in itertools.count():
+        status, reply = call(family, "POST", f"{claim}/records", record_at(n))
+        if status != 201:
+            assert (status, reply.get("code")) == (409, "quota"), (status, reply, n)
+            return n
+
+
 def run():
     (_, family), (adjuster_id, adjuster) = new_token("ann"), new_token("bo")
     shop = {"shop": "Emporium", "fire": {"day": str(FIRE), "time": "23:00"}, "departments": DEPARTMENTS}
@@ -69,14 +80,10 @@ def run():
         {"department": DEPARTMENTS[n % 50], "item": f"é{n}", "quantity": QUANTITY, "unit_cost": UNIT_COST}
         for n in range(10_000)
     ]
-    notes = 0
-    while True:
-        note = {"kind": "delivery", "supplier": "S", "number": str(notes), "day": days_before(notes + 1)}
-        status, reply = call(family, "POST", f"{claim}/records", note | {"lines": lines})
-        if status != 201:
-            break
-        notes += 1
-    assert (status, reply["code"]) == (409, "quota") and notes >= 19, (status, reply, notes)
+    notes = fill(family, claim, lambda n: {
+        "kind": "delivery", "supplier": "S", "number": str(n), "day": days_before(n + 1), "lines": lines,
+    })
+    assert notes >= 19, notes
 
     exclusion = {"department": "D0", "amount": 0.01, "reason": "é" * 1000}
     for _ in range(1000):
@@ -110,11 +117,29 @@ def remove_nearly_everything():
     assert report["loss"] == {"low": 0, "high": 129_999}, report["loss"]
 
 
+def lose_every_note():
+    _, family = new_token("di")
+    shop = {"shop": "Arcade", "fire": {"day": str(FIRE), "time": "23:00"}, "departments": DEPARTMENTS}
+    claim = "/claims/" + must(family, "POST", "/claims", shop)["id"]
+    lines = [{"department": department, "up_to": 1} for department in DEPARTMENTS]
+    notes = fill(family, claim, lambda n: {
+        "kind": "missing_note", "supplier": "S" * 100, "number": f"{n:0100}", "day": days_before(1),
+        "lines": lines,
+    })
+
+    report = must(family, "GET", f"{claim}/loss")
+    assert report["loss"] == {"low": 0, "high": 50 * notes}, report["loss"]
+
+    # Each department also lacks its count and its takings.
+    assert len(report["missing"]) == 100 and report["missing_count"] == 50 * (notes + 2)
+
+
 server = subprocess.Popen([os.environ["PROGRAM"]], env=os.environ | {"ADMIN_TOKEN": ADMIN})
 try:
     wait_until_up()
     run()
     remove_nearly_everything()
+    lose_every_note()
 finally:
     server.terminate()
     server.wait()
