@@ -130,6 +130,9 @@ pub fn assess(shop: Shop, records: [Filed], disallowed: [Disallowed]) -> Assessm
   claim result.salvage == records.sum(filed => salvage_value(filed))
   claim is_totaled(result, shop, for_book(records, shop.fire), disallowed)
 
+  // However many records there are, it holds only the gaps that a report might show.
+  claim every shown in result.departments { shown.gaps.size <= 101 }
+
   departments = roll_departments(shop, stock_records(records, shop.fire), disallowed)
   stock = total(departments.map(each => each.stock))
   claimable = total(departments.map(each => each.claimable))

@@ -2,7 +2,7 @@
 """Fills a claim to its quota through the built program, with the largest numbers that fit, in 50
 departments that were last counted ten years ago. Then fills another with one item at 130,000
 prices, and removes all but one unit of it. Then fills one with missing notes that each name every
-department. Each loss has to come back exact."""
+department, and one with each other kind of record that has lines. Each loss has to come back exact."""
 import datetime
 import decimal
 import itertools
@@ -134,12 +134,29 @@ def lose_every_note():
     assert len(report["missing"]) == 100 and report["missing_count"] == 50 * (notes + 2)
 
 
+def fill_with_short_lines(kind, fields, line):
+    """Short lines, each of a new item, take the most memory for their share of the quota."""
+    _, family = new_token(kind)
+    shop = {"shop": "Bazaar", "fire": {"day": str(FIRE), "time": "23:00"}, "departments": ["D"]}
+    claim = "/claims/" + must(family, "POST", "/claims", shop)["id"]
+    fill(family, claim, lambda n: {
+        "kind": kind, "day": days_before(n + 1), **fields(str(n)),
+        "lines": [line | {"item": f"{n * 10_000 + i:x}", "quantity": 1} for i in range(10_000)],
+    })
+    assert must(family, "GET", f"{claim}/loss")["loss"] == {"low": 0, "high": 0}
+    assert must(family, "GET", f"{claim}/book?department=D")["stock"] == {"low": 0, "high": 0}
+
+
 server = subprocess.Popen([os.environ["PROGRAM"]], env=os.environ | {"ADMIN_TOKEN": ADMIN})
 try:
     wait_until_up()
     run()
     remove_nearly_everything()
     lose_every_note()
+    fill_with_short_lines("count", lambda _: {"department": "D"}, {"unit_cost": 0})
+    fill_with_short_lines("delivery", lambda n: {"supplier": "S", "number": n}, {"department": "D", "unit_cost": 0})
+    fill_with_short_lines("removal", lambda n: {"department": "D", "reference": n}, {"unit_cost": 0})
+    fill_with_short_lines("item_sales", lambda n: {"department": "D", "reference": n}, {"amount": 0})
 finally:
     server.terminate()
     server.wait()
