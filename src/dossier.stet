@@ -62,8 +62,6 @@ pub fn of(take shop: Shop, take stored: List<Stored>, take exclusions: List<Excl
   Dossier { shop, records, exclusions }
 }
 
-const max_gaps_shown = 100
-
 pub data Lot { record: Int, department: Text, lot: Text, value: Money }
 pub data Omission { record: Int, because: LeftOut }
 
@@ -109,7 +107,7 @@ spec fn is_within_range(gap: Gap, figures: Assessment) -> Bool {
 // Exclusions and salvage may have narrowed the range that the stock books left.
 fn ranked_gaps(figures: Assessment) -> List<Gap> {
   proved require every shown in figures.departments {
-    every gap in shown.gaps { gap.department == shown.department }
+    every gap in shown.gaps.kept { gap.department == shown.department }
   }
 
   claim every gap in result { is_within_range(gap, figures) }
@@ -117,7 +115,7 @@ fn ranked_gaps(figures: Assessment) -> List<Gap> {
   var gaps = List<Gap>()
   for shown in figures.departments {
     width = min(shown.claimable.width(), figures.loss.width())
-    for gap in shown.gaps { gaps.push(gap.within(width)) }
+    for gap in shown.gaps.kept { gaps.push(gap.within(width)) }
   }
 
   missing.most_at_stake_first(gaps)
@@ -172,8 +170,8 @@ pub fn Dossier.report(self) -> Report {
   gaps = ranked_gaps(figures)
   Report {
     figures: Flat(figures),
-    missing: gaps.first_items(max_gaps_shown),
-    missing_count: gaps.size,
+    missing: gaps.first_items(missing.max_shown),
+    missing_count: figures.departments.sum(each => each.gaps.count),
     salvage_lots,
     left_out,
     exclusions: @exclusions,

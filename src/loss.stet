@@ -5,7 +5,7 @@ import json { Json }
 import time { Date, TimeOfDay }
 import ./book { Book, Entry, Opening }
 import ./evidence { Filed }
-import ./missing { Gap }
+import ./missing { Gaps }
 import ./money { Markups, Money, Range, between, exactly }
 import ./papers { Movements }
 import ./records { Amount, Goods, ItemSales, Sold, Takings }
@@ -22,7 +22,7 @@ pub data Department {
   stock: Range,
   excluded: Money,
   claimable: Range,  // An exclusion can take all of its department's stock, but no other's.
-  gaps: List<Gap> = [],
+  gaps: Gaps = Gaps {},
 }
 
 pub Department is Json { skip gaps }
@@ -78,7 +78,8 @@ pub spec fn is_worked_out(
 ) -> Bool {
   book.roll_forward(shown.department, records, shop) returns _
     and shown.stock == book.roll_forward(shown.department, records, shop).stock
-    and every gap in shown.gaps { gap.department == shown.department }
+    and every gap in shown.gaps.kept { gap.department == shown.department }
+    and shown.gaps.kept.size <= missing.max_shown + 1
     and shown.excluded == amount_against(shown.department, disallowed)
     and shown.claimable.low == max(shown.stock.low - shown.excluded, 0)
     and shown.claimable.high == max(shown.stock.high - shown.excluded, 0)
@@ -131,7 +132,7 @@ pub fn assess(shop: Shop, records: [Filed], disallowed: [Disallowed]) -> Assessm
   claim is_totaled(result, shop, for_book(records, shop.fire), disallowed)
 
   // However many records there are, it holds only the gaps that a report might show.
-  claim every shown in result.departments { shown.gaps.size <= 101 }
+  claim every shown in result.departments { shown.gaps.kept.size <= 101 }
 
   departments = roll_departments(shop, stock_records(records, shop.fire), disallowed)
   stock = total(departments.map(each => each.stock))

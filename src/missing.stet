@@ -22,6 +22,12 @@ pub Paper is Json { tag = :member("kind") }
 pub data Gap { department: Text, find: Paper, at_stake: Money? }
 pub Gap is Json { writes_null = true }
 
+pub const max_shown = 100
+
+// A department's gaps. A full claim may have too many to hold, so `kept` has just those that a
+// report might show.
+pub data Gaps { kept: List<Gap> = [], count: Int = 0 }
+
 // Most records could only narrow a range, so no more than its width hangs on one.
 pub fn Gap.within(self, width: Money) -> Gap {
   if @find is :count | :deliveries(_) { return self }
@@ -29,8 +35,9 @@ pub fn Gap.within(self, width: Money) -> Gap {
 }
 
 // `records` are those that the book was written from.
-pub fn gaps_in(book: Book, records: [Filed]) -> List<Gap> {
-  claim every gap in result { gap.department == book.department }
+pub fn gaps_in(book: Book, records: [Filed]) -> Gaps {
+  claim every gap in result.kept { gap.department == book.department }
+  claim result.kept.size <= max_shown + 1
 
   var gaps = List<Gap>()
   department = book.department
@@ -40,11 +47,14 @@ pub fn gaps_in(book: Book, records: [Filed]) -> List<Gap> {
     gaps.push(Gap { department, find: :deliveries(days), at_stake: amount })
   }
 
-  for (find, doubt) in lost_takings(book) + lost_notes(book, records) + money_only(book) {
+  var doubts = lost_takings(book) + lost_notes(book, records) + money_only(book)
+  count = gaps.size + doubts.size
+  doubts.sort_by(((_, doubt)) => -doubt)
+  for (find, doubt) in doubts.first_items(max_shown) {
     gaps.push(Gap { department, find, at_stake: doubt })
   }
 
-  gaps
+  Gaps { kept: gaps, count }
 }
 
 pub fn most_at_stake_first(gaps: [Gap]) -> List<Gap> {

@@ -5,7 +5,7 @@ import ./samples { count, day, delivery, markup, missing_note, sale, takings, te
 fn wanted(records: [Record]) -> List<(Paper, Money?)> {
   filed = samples.standing(records)
   rolled = book.roll_forward("Grocery", filed, samples.corner_stores())
-  most_at_stake_first(gaps_in(rolled, filed)).map(gap => (gap.find, gap.at_stake))
+  most_at_stake_first(gaps_in(rolled, filed).kept).map(gap => (gap.find, gap.at_stake))
 }
 
 fn days(from: Int, to: Int) -> Days { Days { from: day(from), to: day(to) } }
@@ -57,4 +57,10 @@ test "selling more than there was points to a delivery, even if a later one hide
     takings(6, 0),
   ])
   expect found == [(:deliveries(days(5, 5)), 20)]
+}
+
+test "of too many gaps, those with the most at stake are kept" {
+  notes = List.filled_by(150, i => missing_note("{i}", 6, Money(i + 1)))
+  found = wanted([count(5, []), takings(6, 0)] + notes)
+  expect found.map(each => each.1 else 0) == List.filled_by(100, i => Money(150 - i))
 }
