@@ -1,5 +1,7 @@
 import ./records { Delivered, Delivery, Record }
-import ./samples { count, delivery, markup, missing_note, note, removal, sale, takings, tea }
+import ./samples {
+  count, count_at, delivery, markup, missing_note, note, removal, sale, takings, tea,
+}
 
 fn book_of(records: [Record], department: Str = "Grocery") -> Book {
   roll_forward(department, samples.standing(records), samples.corner_stores())
@@ -32,6 +34,13 @@ test "the last count already has all that happened up to the close of its day" {
     takings(6, 0),
   ]) == exactly(100)
   expect stock_of([count(6, [tea(50, 2)])]) == exactly(100)
+}
+
+test "what happens after a morning count moves the stock" {
+  morning = count_at(6, 8, [tea(500, 2)])
+  expect stock_of([morning, takings(6, 0), removal(6, tea(500, 2))]) == exactly(0)
+  expect stock_of([morning, takings(6, 0), delivery("1", 6, tea(100, 2))]) == exactly(1200)
+  expect stock_of([morning, takings(6, 30), sale(6, "Tea", 10, 30)]) == exactly(980)
 }
 
 test "a sold item cost what it had cost by that day" {

@@ -46,6 +46,10 @@ pub fn count(on: Int, take lines: List<Goods>) -> Record {
   :count(Count { department: "Grocery", day: day(on), time: usual_time(on), lines })
 }
 
+pub fn count_at(on: Int, hour: Int, take lines: List<Goods>) -> Record {
+  :count(Count { department: "Grocery", day: day(on), time: at(hour), lines })
+}
+
 pub fn note(number: Str, on: Int, goods: Goods) -> Delivery {
   Goods { item, quantity, unit_cost } = goods
   lines: List<Delivered> = [Delivered { department: "Grocery", item, quantity, unit_cost }]
