@@ -40,6 +40,7 @@ pub type Event =
   | take_away(Department, Basket)
   | take_away_and_understate(Department, Basket, Cost)
   | count_elsewhere(Department)
+  | count_while_open(Department)
   | close(Till)
   | close_and_count(Department)
   | fire_while_open(Till)
@@ -51,6 +52,7 @@ pub type Event =
 type Counter {
   shelves: Map<Item, Deque<Int>> = Map(),  // The cost of each unit, oldest first.
   papered: List<(Item, Int)> = [],         // The costs on its last count and on notes since.
+  counted_on: Int? = none,
   till: Money = 0,
   has_roll: Bool = false,
   is_till_read: Bool = false,
@@ -77,7 +79,7 @@ pub fn trade(events: [Event]) -> World {
       world.shelve(Line { department, item, quantity: 9, cost: 2 + Int(department) })
     }
 
-    world.count(department)
+    world.count(department, none)
     for margin in [department.least_margin, department.least_margin + 25] {
       world.enter(:markup(PastMarkup {
         department: department.title,
@@ -134,7 +136,11 @@ fn World.unshelve(edit self, department: Department, item: Item, wanted: Few) ->
   costs
 }
 
-fn World.count(edit self, department: Department) {
+// The service takes one count of a department in a day.
+fn World.count(edit self, department: Department, time: TimeOfDay?) {
+  if @counters[Int(department)].counted_on == @today { return }
+  @counters[Int(department)].counted_on = @today
+
   var units = List<(Item, Int)>()
   for item, costs in @counters[Int(department)].shelves {
     units.extend(costs.map(cost => (item, cost)))
@@ -147,12 +153,7 @@ fn World.count(edit self, department: Department) {
   })
 
   @counters[Int(department)].papered = units
-  @enter(:count(Count {
-    department: department.title,
-    day: samples.day(@today),
-    time: @now(),
-    lines,
-  }))
+  @enter(:count(Count { department: department.title, day: samples.day(@today), time, lines }))
 }
 
 fn World.deliver(edit self, note: Note, place: Place) {
@@ -284,7 +285,7 @@ fn World.read_till(edit self, department: Department, fate: Till) {
 
 fn World.close(edit self, fate: Till, counted: Department?) {
   for department in Department.all { @read_till(department, fate) }
-  if counted is some(department) { @count(department) }
+  if counted is some(department) { @count(department, @now()) }
   for edit counter in @counters {
     (counter.till, counter.has_roll, counter.is_till_read) = (0, false, false)
   }
@@ -351,6 +352,7 @@ fn World.happen(edit self, event: Event) {
       place: :elsewhere,
       lines: [samples.tea(99, 7)],
     }))
+    :count_while_open(department) => @count(department, @now())
     :close(fate) => @close(fate, none)
     :close_and_count(department) => @close(:kept, department)
     :fire_while_open(fate) => if @fire is none {
