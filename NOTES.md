@@ -15,9 +15,9 @@
 - **How far may a missing note explain a cheap removal?** Up to its own amount, since otherwise a note
   for a penny could hide any removal. Until the note is found, the high figure may be too low if its
   goods really cost less than half as much as the others, and were removed.
-- **Can a count be from the middle of a day?** It's taken to be from the close, whatever its `time`.
-  So goods that are removed after a morning count on the day of the fire stay in the loss, unless
-  that count is dated the day before.
+- **Which side of a count is a paper from the same day, if either has no time?** It's taken to be in
+  the count. So an untimed removal after a morning count stays in the loss, and an untimed delivery is
+  left out, until it's entered with its time. On the day of the fire, everything has one.
 
 ## Rules that must always hold
 1. Goods that were delivered after the fire, held elsewhere or taken away before it never enter the
@@ -31,8 +31,11 @@
    adjuster excludes them.
 
 ## Other rules
-- A count stands for the close of its day, so one that was taken before opening is dated the day
-  before. Records up to that day are in the count already, and don't move the stock.
+- A count stands for its `time`, or with none for the close of its day. Records up to that moment are
+  in the count already, and don't move the stock.
+- If a count has a time, its day's takings may be from either side of it. The high figure loses only
+  the later till rolls. The low one loses all but the earlier rolls, or none of the takings if their
+  own time is no later than the count's.
 - With no count, a department starts empty on the day of its first record, so both figures may be
   too low.
 - With no markup, takings may have cost anything from nothing up to their own amount.

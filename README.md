@@ -81,6 +81,7 @@ has two decimal places, and quantities are whole. A `place` is `shop`, the defau
 ## How the loss is worked out
 Each department starts from its last count in the shop, and gains its deliveries and loses its
 removals and sales up to the fire, all at cost.
+- A count with a `time` is followed by the rest of its own day. One with none is from the close.
 - An item that was sold cost between the least and the most that it had cost since the count.
 - The rest of a day's takings is turned into cost at the lowest and the highest past markup.
 - Missing takings lie between the quietest and the busiest recorded day of trade. For the day of the
@@ -113,8 +114,10 @@ state them, in the words that src/terms.stet defines.
   rolls and takings. Each cent of those is costed by item or by markup, and never by both.
 - One more sale, on a till roll and in its day's takings, takes no more than the cost of its goods
   off the loss. It takes off all of that, unless a figure reaches zero, or the low one already
-  supposes that everything was sold. That's for a sale since the count, of items whose cost is known,
-  which doesn't change what other days' missing takings are estimated at.
+  supposes that everything was sold. That's for a sale after the count's day, of items whose cost is
+  known, which doesn't change what other days' missing takings are estimated at.
+- On the count's own day, till rolls from before it are taken out of the takings, and later ones are
+  costed as on any other day.
 
 **Salvage.** A lot takes exactly its value off both figures, down to zero, and the lots that are
 listed add up to what comes off. Sales and removals after the fire change nothing, so they can't take
@@ -135,11 +138,11 @@ record or exclusion is deleted or reworded. It's proved that notes with the same
 have the same identity. That case and spacing are ignored is only tested.
 
 **Only tested:**
-- That the range holds the true loss, against a simulated shop with two departments, recounts, closed
-  days, salvage, voids, exclusions and a fire at any moment. That shop's markups are within its past
-  ones, its lost takings are like a day that survives, and goods on its lost notes cost what another
-  paper says and at least half the most. Where it understates a removal, only the high figure is
-  tested. Both figures are also compared, to the cent, with a plain working.
+- That the range holds the true loss, against a simulated shop with two departments, closed days,
+  salvage, voids, exclusions, and recounts and a fire at any moment. That shop's markups are within
+  its past ones, and its lost takings are like a day that survives. Goods on its lost notes cost at
+  least half the most, and if they're sold, what another paper says. Where it understates a removal,
+  only the high figure is tested. Both figures are also compared, to the cent, with a plain working.
 - Saving and loading a claim, the refusals and the JSON, against plain lists of what was granted.
 - Ranking the missing records.
 - Who may see and do what. Every route is tried as another claim's people, as the other side and as

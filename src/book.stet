@@ -1,6 +1,6 @@
 // Writes a department's stock book again, from its last count to the fire. All stock is at cost.
 import json { Json }
-import time { Date }
+import time { Date, TimeOfDay }
 import ./evidence { Filed }
 import ./money { Markups, Money, Range, between, exactly }
 import ./papers { DayPapers, Movements }
@@ -8,7 +8,7 @@ import ./prices
 import ./records { Goods }
 import ./removals
 import ./sales { Sales }
-import ./shop { Shop, Weekday }
+import ./shop { Day, Shop, Weekday }
 import ./terms
 
 // Where a day's takings come from. They're `unknown` if there's no day to estimate them by.
@@ -22,12 +22,12 @@ pub data Entry {
   removed: Money,
   removed_in_doubt: Money,  // The part of `removed` that only comes off the low figure.
   takings_are: Source,
-  takings: Range,
+  takings: Range,  // On the day of the count, it's the part that may have come after it.
   sales: Sales,
   balance: Range,  // At the close of the day. It's below zero if more has gone out than came in.
 }
 
-pub data Opening { record: Int, day: Date, value: Money }
+pub data Opening { record: Int, day: Day, time: TimeOfDay?, value: Money }
 
 pub data Book {
   department: Text,
@@ -42,30 +42,49 @@ pub data Book {
 
 pub Book is Json
 
+// Whether `takings` are what can have come since the count, of a day's `low` to `high`.
+spec fn is_rest(takings: Range, low: Money, high: Money, early: [Money]?) -> Bool {
+  before = early else return takings.low == low and takings.high == high
+  takings.low == 0 and takings.high == max(high - before.sum(), 0)
+}
+
+pub spec fn is_closed(day: Date, has_sales: Bool, early: [Money]?, shop: Shop) -> Bool {
+  shop.closed_on.has(Weekday.all[day.weekday() - 1])
+    and not has_sales
+    and (early else []).is_empty()
+}
+
 pub spec fn are_takings(
   source: Source,
   takings: Range,
   day: Date,
   recorded: Money?,
   has_sales: Bool,
+  early: [Money]?,
   usual: Range?,
   shop: Shop,
 ) -> Bool {
   if recorded is some(amount) {
-    return source is :recorded and takings.low == amount and takings.high == amount
+    return source is :recorded and is_rest(takings, amount, amount, early)
   }
 
-  if not has_sales and shop.closed_on.has(Weekday.all[day.weekday() - 1]) {
-    return source is :closed and takings.low == 0 and takings.high == 0
+  if is_closed(day, has_sales, early, shop) {
+    return source is :closed and is_rest(takings, 0, 0, early)
   }
 
-  range = usual else return source is :unknown and takings.low == 0 and takings.high == 0
+  range = usual else return source is :unknown and is_rest(takings, 0, 0, early)
   source is :estimated
-    and takings.high == range.high
-    and takings.low == if day == shop.fire.day { 0 } else { range.low }
+    and is_rest(takings, if day == shop.fire.day { 0 } else { range.low }, range.high, early)
 }
 
-fn takings_of(day: Date, papers: DayPapers, usual: Range?, shop: Shop) -> (Source, Range) {
+// On the day of the count, `early` is what's known to have been taken before it.
+fn takings_of(
+  day: Date,
+  papers: DayPapers,
+  early: [Money]?,
+  usual: Range?,
+  shop: Shop,
+) -> (Source, Range) {
   proved require usual is none or (usual?.low else 0) > 0
   claim are_takings(
     result.0,
@@ -73,12 +92,28 @@ fn takings_of(day: Date, papers: DayPapers, usual: Range?, shop: Shop) -> (Sourc
     day,
     papers.takings,
     not papers.sold.is_empty(),
+    early,
     usual,
     shop,
   )
 
-  if papers.takings is some(amount) { return (:recorded, exactly(amount)) }
-  if shop.closed_on.has(Weekday.all[day.weekday() - 1]) and papers.sold.is_empty() {
+  has_sales = not papers.sold.is_empty() or not (early else []).is_empty()
+  (source, whole) = whole_takings(day, papers.takings, has_sales, usual, shop)
+  before = early else return (source, whole)
+
+  // Nothing says which side of the count the rest was taken on.
+  (source, between(0, max(whole.high - before.sum(), 0)))
+}
+
+fn whole_takings(
+  day: Date,
+  recorded: Money?,
+  has_sales: Bool,
+  usual: Range?,
+  shop: Shop,
+) -> (Source, Range) {
+  if recorded is some(amount) { return (:recorded, exactly(amount)) }
+  if shop.closed_on.has(Weekday.all[day.weekday() - 1]) and not has_sales {
     return (:closed, exactly(0))
   }
 
@@ -109,6 +144,7 @@ pub spec fn is_entered(
       entry.day,
       recorded,
       not rolls.is_empty(),
+      terms.taken_early(records, department, entry.day),
       usual,
       shop,
     )
@@ -195,7 +231,8 @@ pub fn roll_forward(department: Str, records: [Filed], shop: Shop) -> Book {
   sorted = papers.of_department(department, records, shop.fire)
   var known = prices.empty(), opening: Opening? = none
   if sorted.count is some(count) {
-    opening = Opening { record: count.record, day: count.day, value: known.receive(count.lines) }
+    value = known.receive(count.lines)
+    opening = Opening { record: count.record, day: count.when.day, time: count.when.time, value }
   }
 
   dates = sorted.book_days(shop.fire)
@@ -225,10 +262,11 @@ pub fn roll_forward(department: Str, records: [Filed], shop: Shop) -> Book {
     invariant balance.high == high_after(counted_value, days)
 
     today = sorted.days.get(day) else no_papers
-    prove papers.is_gathered(today, records, department, day)
+    prove papers.is_gathered(today, terms.since_count(records, department), department, day)
     delivered = known.receive(today.moved.delivered)
     prove known.arrived == terms.arrived(records, department, dates[..at + 1])
-    (takings_are, takings) = takings_of(day, today, sorted.usual_takings, shop)
+    early = sorted.taken_early_on(day)
+    (takings_are, takings) = takings_of(day, today, early, sorted.usual_takings, shop)
     sold = known.sales_of(takings, today.sold, sorted.markups)
     balance = balance.plus(between(delivered, delivered + today.moved.without_note))
       .minus(removed[at])
@@ -258,7 +296,7 @@ pub fn roll_forward(department: Str, records: [Filed], shop: Shop) -> Book {
   Book {
     department,
     count: opening,
-    before_count: sorted.before_count(),
+    before_count: sorted.before_count,
     usual_takings: sorted.usual_takings,
     markups: sorted.markups,
     markup_records: sorted.markup_records,

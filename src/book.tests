@@ -1,4 +1,4 @@
-import ./records { Delivered, Delivery, Record }
+import ./records { Delivered, Delivery, ItemSales, Record, Takings }
 import ./samples {
   count, count_at, delivery, markup, missing_note, note, removal, sale, takings, tea,
 }
@@ -33,7 +33,7 @@ test "the last count already has all that happened up to the close of its day" {
     takings(5, 30),
     takings(6, 0),
   ]) == exactly(100)
-  expect stock_of([count(6, [tea(50, 2)])]) == exactly(100)
+  expect stock_of([count(6, [tea(50, 2)]), takings(6, 30)]) == exactly(100)
 }
 
 test "what happens after a morning count moves the stock" {
@@ -41,6 +41,27 @@ test "what happens after a morning count moves the stock" {
   expect stock_of([morning, takings(6, 0), removal(6, tea(500, 2))]) == exactly(0)
   expect stock_of([morning, takings(6, 0), delivery("1", 6, tea(100, 2))]) == exactly(1200)
   expect stock_of([morning, takings(6, 30), sale(6, "Tea", 10, 30)]) == exactly(980)
+}
+
+test "a paper from the count's day is in the count, unless its time is later" {
+  evening = count_at(6, each(18, 20), [tea(500, 2)])
+  book = book_of([evening, takings(6, 90), delivery("1", 6, tea(9, 2)), removal(6, tea(5, 2))])
+  expect book.stock == exactly(1000) and book.before_count == [3, 4]
+
+  untimed = delivery("1", 5, tea(9, 2))
+  expect stock_of([count_at(5, 8, [tea(500, 2)]), untimed, takings(5, 0), takings(6, 0)])
+    == exactly(1000)
+}
+
+test "takings may be from either side of a count, but a sale from before it isn't deducted again" {
+  whole_day = Takings { department: "Grocery", day: samples.day(5), amount: 300 }
+  records: List<Record> = [count_at(5, 12, [tea(500, 2)]), markup(50), takings(6, 0)]
+  expect stock_of(records + [:takings(whole_day)]) == between(800, 1000)
+
+  :item_sales(roll) = sale(5, "Tea", 10, 30) else panic("that's a sale")
+  early = Record.item_sales(ItemSales { ..roll, time: samples.at(9) })
+  expect stock_of(records + [:takings(whole_day), early]) == between(820, 1000)
+  expect stock_of(records + [takings(4, 300), early]) == between(820, 1000)
 }
 
 test "a sold item cost what it had cost by that day" {
@@ -73,7 +94,7 @@ test "a sale on a closed day shows that the shop was open" {
 }
 
 test "with no takings to go by, everything may have been sold" {
-  expect stock_of([count(1, [tea(50, 2)])]) == between(0, 100)
+  expect stock_of([count(each(1, 6), [tea(50, 2)])]) == between(0, 100)
 }
 
 test "with no count, the book starts empty" {

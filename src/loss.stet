@@ -8,7 +8,7 @@ import ./evidence { Filed }
 import ./missing { Gaps }
 import ./money { Markups, Money, Range, between, exactly }
 import ./papers { Movements }
-import ./records { Amount, Goods, ItemSales, Sold, Takings }
+import ./records { Amount, Goods, ItemSales, Sold, Takings, When }
 import ./removals
 import ./shop { Fire, Shop, Weekday }
 import ./terms
@@ -265,8 +265,12 @@ spec fn needs_no_estimate(records: [Filed], department: Str, shop: Shop) -> Bool
     if terms.has_begun(records, department, day)
         and day <= shop.fire.day
         and terms.takings_on(records, department, day).is_empty() {
-      shop.closed_on.has(Weekday.all[day.weekday() - 1])
-        and terms.sold_on(records, department, day).is_empty()
+      book.is_closed(
+        day,
+        not terms.sold_on(records, department, day).is_empty(),
+        terms.taken_early(records, department, day),
+        shop,
+      )
     }
   }
 }
@@ -309,7 +313,7 @@ spec fn takes_off(
 
 // One more sale, which is on a till roll and also in its day's takings, takes only the cost of its
 // own goods off the loss. It takes off all of that, unless a figure reaches zero.
-// - It's a sale since the count, of items whose cost is known.
+// - It's a sale since the day of the count, of items whose cost is known.
 // - It mustn't change what missing takings are estimated at, which would rightly move other days.
 pub proof fn sale_is_deducted_once(
   shop: Shop,
@@ -339,6 +343,7 @@ pub proof fn sale_is_deducted_once(
   require every i, name in shop.departments { (name == sale.department) == (i == which) }
   require terms.are_book_days(days, records, sale.department, shop.fire)
     and days.get(on) == sale.day
+  require terms.is_past_count(records, sale.department, sale.day)
 
   spec arrived = terms.arrived(records, sale.department, days[..on + 1])
 

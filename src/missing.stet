@@ -4,6 +4,7 @@ import time { Date }
 import ./book { Book, Entry }
 import ./evidence { Filed }
 import ./money { Money }
+import ./records { When }
 
 pub data Days { from: Date, to: Date }
 pub data Note { record: Int, supplier: Text, number: Text, day: Date }
@@ -97,7 +98,11 @@ fn lost_takings(book: Book) -> List<(Paper, Money)> {
 fn lost_notes(book: Book, records: [Filed]) -> List<(Paper, Money)> {
   records.filter_map(filed => {
     :missing_note(note) = filed.record else return none
-    if book.count is some(count) and note.day <= count.day { return none }
+    came = When { day: note.day, time: note.time }
+    if book.count is some(count) and not came.is_after(When { day: count.day, time: count.time }) {
+      return none
+    }
+
     lines = note.lines.filter(line => line.department == book.department)
     if lines.is_empty() { return none }
 

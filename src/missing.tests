@@ -1,6 +1,6 @@
 import ./book
 import ./records { Record }
-import ./samples { count, day, delivery, markup, missing_note, sale, takings, tea }
+import ./samples { count, count_at, day, delivery, markup, missing_note, sale, takings, tea }
 
 fn wanted(records: [Record]) -> List<(Paper, Money?)> {
   filed = samples.standing(records)
@@ -32,6 +32,14 @@ test "what would narrow the range most comes first" {
     (:delivery_note(Note { record: 8, supplier: "Bell & Sons", number: "17", day: day(3) }), 200),
     (:takings(days(3, 3)), 140),
     (:item_sales(days(2, 5)), 80),
+  ]
+}
+
+test "what's missing from the day of the count matters only if it came later" {
+  expect wanted([count_at(6, 20, [tea(50, 2)]), missing_note("1", 6, 30), takings(6, 9)]).is_empty()
+  expect wanted([count_at(6, 8, [tea(50, 2)]), missing_note("1", 6, 30)]).map(each => each.0) == [
+    :takings(days(6, 6)),
+    :delivery_note(Note { record: 2, supplier: "Bell & Sons", number: "1", day: day(6) }),
   ]
 }
 

@@ -1,8 +1,9 @@
 // A slow, plain working of a loss, in cents, from the words of README.md and NOTES.md. It follows
 // each unit by itself, and calls none of the code that works out a loss.
+import time { TimeOfDay }
 import ./dossier { Stored }
 import ./exclusions { Exclusion }
-import ./records { Goods, Record, Sold }
+import ./records { Goods, Record, Sold, When }
 import ./shop { Shop }
 
 pub type Figure = low | high
@@ -69,6 +70,7 @@ fn Working.remove(edit self, lines: [Goods], figure: Figure) {
 // `papers` are all that mention the department.
 fn stock_of(department: Str, papers: [Record], shop: Shop, figure: Figure) -> Int {
   var work = Working {}, markups = List<Int>(), whole_days = List<Int>()
+  var counted: When? = none
   var first_day = papers.filter_map(paper => paper.when()?.day).min() else return 0
   for paper in papers.sorted_by(paper => paper.when()?.day else shop.fire.day) {
     if paper is :markup(past) { markups.push(past.percent.units) }
@@ -82,13 +84,23 @@ fn stock_of(department: Str, papers: [Record], shop: Shop, figure: Figure) -> In
         work.receive(goods.item, goods.quantity, goods.unit_cost.units)
       }
 
-      first_day = sheet.day.plus_days(1) else panic("that's a date")
+      counted = paper.when()
+      first_day =
+        sheet.day.plus_days(if sheet.time is none { 1 } else { 0 }) else panic("that's a date")
     }
   }
 
   for day in first_day.through(shop.fire.day) {
     var removed = List<Goods>(), sold = List<Sold>(), in_till: Int? = none
+    count_time: TimeOfDay? = if counted?.day == day { counted?.time } else { none }
+    var early = List<Int>()  // Money that was taken before the count.
     for paper in papers.filter(paper => paper.when()?.day == day) {
+      if count_time is some(mark) and (paper.when()?.time else mark) <= mark {
+        if paper is :item_sales(roll) { early.extend(roll.lines.map(line => line.amount.units)) }
+        :takings(took) = paper else continue
+        if took.time is not none { early.push(took.amount.units) }
+      }
+
       match paper {
         :delivery(note) => for line in note.lines {
           if line.department == department {
@@ -109,7 +121,7 @@ fn stock_of(department: Str, papers: [Record], shop: Shop, figure: Figure) -> In
 
     work.remove(removed, figure)
 
-    if in_till is none and day.weekday() == 7 and sold.is_empty() { continue }
+    if in_till is none and day.weekday() == 7 and sold.is_empty() and early.is_empty() { continue }
     guess = if figure is :low {
       whole_days.max()
     } else if day == shop.fire.day {
@@ -118,7 +130,10 @@ fn stock_of(department: Str, papers: [Record], shop: Shop, figure: Figure) -> In
       whole_days.min()
     }
 
-    var rest = max(in_till else guess else 0, sold.sum(line => line.amount.units))
+    var taken = (in_till else guess else 0) - early.sum()
+    if count_time is not none and figure is :high { taken = 0 }
+
+    var rest = max(taken, sold.sum(line => line.amount.units))
     for line in sold {
       known = work.costs(line.item)
       work.cents -= line.quantity

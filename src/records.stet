@@ -19,7 +19,7 @@ pub type Place = shop | elsewhere
 
 pub data Goods { item: Name, quantity: Quantity, unit_cost: UnitCost }
 
-// All of a department's stock in one place, at the close of a day.
+// All of a department's stock in one place, at its `time` or else at the close of its day.
 pub data Count {
   department: Name,
   day: Day,
@@ -94,6 +94,12 @@ pub Record is Json { tag = :member("kind") }
 
 pub data When { day: Day, time: TimeOfDay? }
 
+// On one day, that's only known if both have a time.
+pub fn When.is_after(self, other: When) -> Bool {
+  if @day != other.day { return @day > other.day }
+  @time is some(mine) and other.time is some(theirs) and mine > theirs
+}
+
 pub fn Record.when(self) -> When? {
   match self {
     :count(count) => When { day: count.day, time: count.time }
@@ -116,6 +122,19 @@ pub fn Record.departments(self) -> Set<Text> {
     :takings(takings) => Set.of([takings.department])
     :markup(markup) => Set.of([markup.department])
     :salvage(salvage) => Set.of([salvage.department])
+  }
+}
+
+pub fn Record.is_about(self, department: Str) -> Bool {
+  match self {
+    :count(count) => count.department == department
+    :delivery(note) => note.lines.any(line => line.department == department)
+    :missing_note(note) => note.lines.any(line => line.department == department)
+    :removal(removal) => removal.department == department
+    :item_sales(sales) => sales.department == department
+    :takings(takings) => takings.department == department
+    :markup(markup) => markup.department == department
+    :salvage(salvage) => salvage.department == department
   }
 }
 

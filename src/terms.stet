@@ -1,10 +1,10 @@
 // The terms that claims use for what a department's records say. Each is read straight from the
 // list of records, and shares nothing with the code that sorts them out. None of this is ever run.
-import time { Date }
+import time { Date, TimeOfDay }
 import unicode
 import ./evidence { Filed }
 import ./money { Markups, Money, Percent, Range }
-import ./records { Count, Delivered, Estimate, Goods, Sold }
+import ./records { Count, Delivered, Estimate, Goods, Sold, When }
 import ./sales { Sales }
 import ./shop { Fire }
 
@@ -75,29 +75,78 @@ pub spec fn is_about(filed: Filed, department: Str, day: Date) -> Bool {
   }
 }
 
+spec fn is_later(day: Date, time: TimeOfDay?, count: When) -> Bool {
+  day > count.day
+    or (day == count.day and time is some(clock) and count.time is some(mark) and clock > mark)
+}
+
+// Whether a count already shows what a record says. One that has a time may have come partway
+// through its day's takings.
+pub spec fn is_in_count(filed: Filed, last: When?) -> Bool {
+  count = last else return false
+  match filed.record {
+    :count(_) => true
+    :delivery(note) => not is_later(note.day, note.time, count)
+    :missing_note(note) => not is_later(note.day, note.time, count)
+    :removal(removal) => not is_later(removal.day, removal.time, count)
+    :item_sales(roll) => not is_later(roll.day, roll.time, count)
+    :takings(takings) =>
+      takings.day < count.day or (takings.day == count.day and count.time is none)
+    :markup(_) | :salvage(_) => false
+  }
+}
+
+// The money that a record shows to have been taken on the day of a count, and before it.
+pub spec fn taken_early_by(filed: Filed, department: Str, last: When?) -> [Money] {
+  count = last else return []
+  match filed.record {
+    :item_sales(roll) if not is_later(roll.day, roll.time, count) =>
+      sold_by(filed, department, count.day).map(sold => sold.amount)
+    :takings(takings)
+      if takings.time is not none and not is_later(takings.day, takings.time, count) =>
+        taken_by(filed, department, count.day)
+    else => []
+  }
+}
+
 // ## All of the records
 
+pub spec fn since(records: [Filed], count: When?) -> [Filed] {
+  records.filter(filed => not is_in_count(filed, count))
+}
+
+pub spec fn since_count(records: [Filed], department: Str) -> [Filed] {
+  since(records, counted_at(records, department))
+}
+
 pub spec fn delivered_on(records: [Filed], department: Str, day: Date) -> [Goods] {
-  records.flat_map(filed => delivered_by(filed, department, day))
+  since_count(records, department).flat_map(filed => delivered_by(filed, department, day))
 }
 
 pub spec fn estimated_on(records: [Filed], department: Str, day: Date) -> Money {
   claim result >= 0
 
-  records.sum(filed => estimated_by(filed, department, day))
+  since_count(records, department).sum(filed => estimated_by(filed, department, day))
 }
 
 pub spec fn removed_on(records: [Filed], department: Str, day: Date) -> [Goods] {
-  records.flat_map(filed => removed_by(filed, department, day))
+  since_count(records, department).flat_map(filed => removed_by(filed, department, day))
 }
 
 pub spec fn sold_on(records: [Filed], department: Str, day: Date) -> [Sold] {
-  records.flat_map(filed => sold_by(filed, department, day))
+  since_count(records, department).flat_map(filed => sold_by(filed, department, day))
 }
 
 // The database lets no more than one of these stand.
 pub spec fn takings_on(records: [Filed], department: Str, day: Date) -> [Money] {
-  records.flat_map(filed => taken_by(filed, department, day))
+  since_count(records, department).flat_map(filed => taken_by(filed, department, day))
+}
+
+// It's none unless this is the day of the count.
+pub spec fn taken_early(records: [Filed], department: Str, day: Date) -> [Money]? {
+  count = counted_at(records, department)
+  if count?.day != day { return none }
+  records.flat_map(filed => taken_early_by(filed, department, count))
 }
 
 pub spec fn whole_days(records: [Filed], department: Str, fire: Fire) -> [Money] {
@@ -128,6 +177,11 @@ pub spec fn last_count(records: [Filed], department: Str) -> Count? {
   latest(counts(records, department))
 }
 
+pub spec fn counted_at(records: [Filed], department: Str) -> When? {
+  count = last_count(records, department) else return none
+  When { day: count.day, time: count.time }
+}
+
 pub spec fn counted(records: [Filed], department: Str) -> [Goods] {
   count = last_count(records, department) else return []
   count.lines
@@ -142,9 +196,17 @@ pub spec fn has_record(records: [Filed], department: Str, day: Date) -> Bool {
   any filed in records { is_about(filed, department, day) }
 }
 
+pub spec fn is_past_count(records: [Filed], department: Str, day: Date) -> Bool {
+  count = last_count(records, department) else return true
+  count.day < day
+}
+
 // Whether a stock book has begun by this day.
 pub spec fn has_begun(records: [Filed], department: Str, day: Date) -> Bool {
-  if last_count(records, department) is some(count) { return count.day < day }
+  if last_count(records, department) is some(count) {
+    return count.day < day or (count.day == day and count.time is not none)
+  }
+
   any earlier: Date { earlier <= day and has_record(records, department, earlier) }
 }
 

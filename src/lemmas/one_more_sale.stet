@@ -17,6 +17,7 @@ spec fn has_same_goods(a: [Filed], b: [Filed], department: Str, day: Date) -> Bo
     and terms.delivered_on(a, department, day) == terms.delivered_on(b, department, day)
     and terms.estimated_on(a, department, day) == terms.estimated_on(b, department, day)
     and terms.removed_on(a, department, day) == terms.removed_on(b, department, day)
+    and terms.taken_early(a, department, day) == terms.taken_early(b, department, day)
 }
 
 spec fn has_same_till(a: [Filed], b: [Filed], department: Str, day: Date) -> Bool {
@@ -26,6 +27,7 @@ spec fn has_same_till(a: [Filed], b: [Filed], department: Str, day: Date) -> Boo
 
 spec fn has_sale(a: [Filed], b: [Filed], department: Str, day: Date, lines: [Sold]) -> Bool {
   is_permutation(terms.sold_on(b, department, day), terms.sold_on(a, department, day) + lines)
+    and terms.taken_early(a, department, day) is none
     and terms.takings_on(a, department, day).last() is some(was)
     and terms.takings_on(b, department, day).last() is some(now)
     and now == was + lines.sum(sold => sold.amount)
@@ -68,19 +70,20 @@ proof fn same_takings(
   after: Entry,
   recorded: Money?,
   has_sales: Bool,
+  early: [Money]?,
   usual: Range?,
   new_usual: Range?,
   shop: Shop,
 ) {
   require book.are_takings(
-    before.takings_are, before.takings, before.day, recorded, has_sales, usual, shop,
+    before.takings_are, before.takings, before.day, recorded, has_sales, early, usual, shop,
   )
   require book.are_takings(
-    after.takings_are, after.takings, before.day, recorded, has_sales, new_usual, shop,
+    after.takings_are, after.takings, before.day, recorded, has_sales, early, new_usual, shop,
   )
   require usual == new_usual
     or recorded is not none
-    or (not has_sales and shop.closed_on.has(Weekday.all[before.day.weekday() - 1]))
+    or book.is_closed(before.day, has_sales, early, shop)
   claim after.takings == before.takings and after.takings_are == before.takings_are
 }
 
@@ -280,6 +283,7 @@ proof fn stock_falls(
         after.days[i],
         terms.takings_on(a, department, date).last(),
         not terms.sold_on(a, department, date).is_empty(),
+        terms.taken_early(a, department, date),
         before.usual_takings,
         after.usual_takings,
         shop,
@@ -324,6 +328,7 @@ proof fn terms_differ(
   require is_sale(took, raised, roll, sale)
   require a == earlier + [took] + later and adds(earlier + [raised] + later, roll, at, b)
   require terms.takings_on(a, sale.department, sale.day).size == 1
+  require terms.is_past_count(a, sale.department, sale.day)
   claim differ_by_sale(
     a,
     b,
@@ -338,6 +343,11 @@ proof fn terms_differ(
   prove terms.counts(a, department)
     == terms.counts(middle, department)
     == terms.counts(b, department)
+  prove terms.counts(earlier + later, department) == terms.counts(a, department)
+  prove every filed in [took, raised, roll] {
+    is_past_count(filed, terms.counted_at(a, department), department)
+  }
+
   prove terms.markups(a, department)
     == terms.markups(middle, department)
     == terms.markups(b, department)
@@ -363,16 +373,26 @@ proof fn terms_differ(
     insertion(middle[..at], roll, middle[at..], department, day)
   }
 
-  prove has_sale(a, b, sale.department, sale.day, sale.lines) by {
-    insertion(earlier, took, later, sale.department, sale.day)
-    insertion(earlier, raised, later, sale.department, sale.day)
-    insertion(middle[..at], roll, middle[at..], sale.department, sale.day)
+  prove if department == sale.department { has_sale(a, b, department, sale.day, sale.lines) } by {
+    insertion(earlier, took, later, department, sale.day)
+    insertion(earlier, raised, later, department, sale.day)
+    insertion(middle[..at], roll, middle[at..], department, sale.day)
+  }
+}
+
+spec fn is_past_count(filed: Filed, count: When?, department: Str) -> Bool {
+  last = count else return true
+  match filed.record {
+    :takings(took) => took.department != department or last.day < took.day
+    :item_sales(roll) => roll.department != department or last.day < roll.day
+    else => false
   }
 }
 
 // What a till roll or a day's takings adds to the terms, wherever it's filed.
 proof fn insertion(earlier: [Filed], extra: Filed, later: [Filed], department: Str, day: Date) {
   require extra.record is :takings(_) | :item_sales(_)
+  require is_past_count(extra, terms.counted_at(earlier + later, department), department)
 
   spec without = earlier + later
   spec with_it = earlier + [extra] + later
@@ -381,18 +401,32 @@ proof fn insertion(earlier: [Filed], extra: Filed, later: [Filed], department: S
   claim terms.delivered_on(with_it, department, day) == terms.delivered_on(without, department, day)
   claim terms.estimated_on(with_it, department, day) == terms.estimated_on(without, department, day)
   claim terms.removed_on(with_it, department, day) == terms.removed_on(without, department, day)
-  claim terms.sold_on(without, department, day)
-    == terms.sold_on(earlier, department, day) + terms.sold_on(later, department, day)
+  claim terms.taken_early(with_it, department, day) == terms.taken_early(without, department, day)
+
+  spec count = terms.counted_at(without, department)
+  spec sold_earlier =
+    terms.since(earlier, count).flat_map(each => terms.sold_by(each, department, day))
+  spec sold_later = terms.since(later, count).flat_map(each => terms.sold_by(each, department, day))
+  claim terms.sold_on(without, department, day) == sold_earlier + sold_later
   claim terms.sold_on(with_it, department, day)
-    == terms.sold_on(earlier, department, day)
-      + terms.sold_by(extra, department, day)
-      + terms.sold_on(later, department, day)
-  claim terms.takings_on(without, department, day)
-    == terms.takings_on(earlier, department, day) + terms.takings_on(later, department, day)
+    == sold_earlier + terms.sold_by(extra, department, day) + sold_later
+
+  spec taken_earlier =
+    terms.since(earlier, count).flat_map(each => terms.taken_by(each, department, day))
+  spec taken_later =
+    terms.since(later, count).flat_map(each => terms.taken_by(each, department, day))
+  claim terms.takings_on(without, department, day) == taken_earlier + taken_later
   claim terms.takings_on(with_it, department, day)
-    == terms.takings_on(earlier, department, day)
-      + terms.taken_by(extra, department, day)
-      + terms.takings_on(later, department, day)
+    == taken_earlier + terms.taken_by(extra, department, day) + taken_later
+
+  prove terms.counts(with_it, department) == terms.counts(without, department)
+  prove terms.since(without, count) == terms.since(earlier, count) + terms.since(later, count)
+  prove terms.since(with_it, count)
+    == terms.since(earlier, count) + terms.since([extra], count) + terms.since(later, count)
+  prove terms.since([extra], count) == if terms.is_in_count(extra, count) { [] } else { [extra] }
+  prove if terms.is_in_count(extra, count) {
+    terms.sold_by(extra, department, day) == [] and terms.taken_by(extra, department, day) == []
+  }
 }
 
 proof fn sale_reaches_the_book(
@@ -417,6 +451,7 @@ proof fn sale_reaches_the_book(
   spec b = for_book(with_it, fire)
 
   require terms.takings_on(a, sale.department, sale.day).size == 1
+  require terms.is_past_count(a, sale.department, sale.day)
 
   claim differ_by_sale(
     a,
