@@ -580,6 +580,5 @@ proof fn loss_falls(
     first,
     book.roll_forward(sale.department, b, shop),
   )
-  prove amount_against(sale.department, disallowed) >= 0
   one_department_falls(before.departments, after.departments, which)
 }

@@ -24,7 +24,6 @@ proof fn stock_is_what_stayed(
 
   spec values = removals.values(counted, moved)
 
-  prove every day in moved { day.without_note >= 0 }
   sales_only_lower(counted, rolled.days, moved, values)
 }
 
