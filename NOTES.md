@@ -14,10 +14,28 @@
   from its count, and units that were sold still count as ones that might have been removed.
 - **How far may a missing note explain a cheap removal?** Up to its own amount, since otherwise a note
   for a penny could hide any removal. Until the note is found, the high figure may be too low if its
-  goods really cost less than half as much as the others, and were removed.
+  goods really cost less than half as much as the others, and were removed. It's also too low if they
+  were cheaper at all and were sold by item, since a missing note doesn't change what a sale cost.
 - **Which side of a count is a paper from the same day, if either has no time?** It's taken to be in
   the count. So an untimed removal after a morning count stays in the loss, and an untimed delivery is
   left out, until it's entered with its time. On the day of the fire, everything has one.
+- **If more went out than came in, does that come off later deliveries?** It does, in both figures, in
+  case a paper is misdated. So the high figure can be less than a delivery that came just before the
+  fire, above all with no count. The report asks for the `deliveries` or the count. The alternative is
+  to stop the high balance at zero each day.
+- **Should sold units be followed, as removed ones are?** They aren't, so the range is wider than it
+  need be. After one free sample, that item's sales take nothing off the high figure.
+- **Are sales of an excluded delivery's goods excluded with it?** No, so they come off other goods,
+  and the family loses their cost twice unless the adjuster excludes the till roll and takings too.
+- **How much history makes an estimate?** Any. One day's takings, or one markup, gives a range with no
+  width, however many days it stands for. The alternative is a least margin on each side.
+- **When was the till read on the day of the fire?** Takings that are timed before the fire are taken
+  to be the whole day's, even a noon reading. Those timed after it are left out and estimated, even if
+  nothing was sold in between.
+- **Is "DN-17" the same note as "DN 17" or "DN 017"?** No. Only case and spaces are ignored, so a note
+  that's retyped in another way counts twice, until it's voided or excluded.
+- **Are staff trusted not to be a family?** Yes. A staff account that opens a claim can choose its
+  adjuster, and any staff can join a claim or replace its people's tokens.
 
 ## Rules that must always hold
 1. Goods that were delivered after the fire, held elsewhere or taken away before it never enter the
@@ -67,6 +85,7 @@
 - Any of a claim's adjusters may lift any of its exclusions. Staff don't see a claim unless they're
   on it, and nobody is on both sides at once.
 - A report shows the 100 missing records that matter most, and `missing_count` says how many there are.
+  A missing note is listed, ranked and counted once for each of its departments.
 - An account may open a claim while it's on fewer than 100. A claim has up to 50 departments, 1,000
   exclusions, and 50,000 records of 16 MB in all, counting those that were lifted or voided.
 - A record has up to 10,000 lines and 4 MB, and is from at most ten years before the fire. A quantity

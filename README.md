@@ -101,13 +101,17 @@ state them, in the words that src/terms.stet defines.
 
 **Goods that weren't there.**
 - A delivery or a count that's marked as elsewhere, or dated at or after the fire, changes no figure.
-  Nor does a voided or an excluded record. No other record from before the fire is left out.
+  Nor does a voided or an excluded record. No other record from before the fire is left out, though
+  one that's already in the last count doesn't move the stock again.
 - Whatever cost is stated for a removal since the last count, no line of that count or of a later note
   is in the loss for more units than the removals have left of its item. So an item that was all
   taken away, under the same name, adds nothing. Missing notes can raise the high figure above that
   limit, by at most twice their own amount.
-- That limit is for each line, and is loose if an item came in many small lots. That removals are
-  valued at just the cheapest units, and never at too much, is only tested.
+- That limit is for each line, and is loose if an item came in many small lots. It ignores sales, so
+  if some of an item was sold and the rest was removed at too low a cost, part of it can stay in the
+  loss. That removals are valued at just the cheapest units, and never at too much, is only tested.
+- The high figure loses more than a removal's stated cost only once the missing notes so far have
+  excused as much as their own amount.
 
 **Item sales.**
 - A stock book has each day from the count to the fire once, with that day's own deliveries, till
@@ -144,6 +148,7 @@ have the same identity. That case and spacing are ignored is only tested.
   least half the most, and if they're sold, what another paper says. Where it understates a removal,
   only the high figure is tested. Both figures are also compared, to the cent, with a plain working.
 - Saving and loading a claim, the refusals and the JSON, against plain lists of what was granted.
-- Ranking the missing records.
+- Finding and ranking the missing records, and which records a stock book lists behind each day.
+- That a claim at its quota gets an answer, whichever kind of lines it's filled with.
 - Who may see and do what. Every route is tried as another claim's people, as the other side and as
   someone who has left, and outsiders' replies are compared with and without a claim's papers.
