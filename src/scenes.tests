@@ -44,12 +44,12 @@ pub const corner_shop: Str = """
    "closed_on": ["sunday"], "departments": ["Grocery", "Hardware"]}
   """
 
-// A claim for the corner shop, with a client for each side.
+// A claim, with a client for each side.
 pub data Case { path: Text, family: TestClient, adjuster: TestClient }
 
-pub fn open_case(name: Str = "ann") -> Case {
+pub fn open_case(name: Str = "ann", shop: Str = corner_shop) -> Case {
   (family, adjuster) = (add_person(name), add_person("{name}'s adjuster"))
-  id = family.client.post("/claims", corner_shop.replace("Corner", name)).text_at("id")
+  id = family.client.post("/claims", shop.replace("Corner", name)).text_at("id")
   expect admin().put("/claims/{id}/parties/{adjuster.id}", `{"side": "adjuster"}`).status() == 204
   Case { path: "/claims/{id}", family: family.client, adjuster: adjuster.client }
 }

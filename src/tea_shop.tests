@@ -1,0 +1,88 @@
+// Worked cases, through the routes. The tea shop opens every day, and burned on 2026-11-07 at
+// 14:30. A day is one of that month, and Tea costs 2.00.
+import keys
+import time { Date, TimeOfDay }
+import server/scenarios
+import ./records {
+  Amount, Count, Delivered, Delivery, Estimate, MissingNote, Quantity, Record, Takings,
+}
+import ./samples { at, markup, salvage, tea }
+import ./scenes { Case, open_case, with_server }
+
+with scenarios
+with Keys, keys.KeyChecks = scenes.test_keys()
+
+const tea_shop: Str = """
+  \{"shop": "Tea Shop", "fire": \{"day": "2026-11-07", "time": "14:30"}, "departments": ["Grocery"]}
+  """
+
+fn november(day: Int) -> Date { samples.day(day - 92) }
+
+fn count(on: Int, time: TimeOfDay? = none) -> Record {
+  :count(Count { department: "Grocery", day: november(on), time, lines: [tea(500, 2)] })
+}
+
+fn takings(on: Int, amount: Amount, time: TimeOfDay? = none) -> Record {
+  :takings(Takings { department: "Grocery", day: november(on), time, amount })
+}
+
+fn note(number: Str, quantity: Quantity = 100) -> Delivery {
+  line = Delivered { department: "Grocery", item: "Tea", quantity, unit_cost: 2 }
+  Delivery { supplier: "Bell", number, day: november(6), lines: [line] }
+}
+
+fn lost_note(number: Str, lines: [(Str, Amount)]) -> MissingNote {
+  estimates = lines.map(((department, up_to)) => Estimate { department, up_to })
+  MissingNote { supplier: "Bell", number, day: november(6), lines: estimates }
+}
+
+fn counted() -> List<Record> { [count(5), markup(50)] }
+fn quiet() -> List<Record> { [takings(6, 0), takings(7, 0, at(14))] }
+
+fn claim_with(records: [Record]) -> Case {
+  case = open_case(shop: tea_shop)
+  for record in records { expect case.file(record).status() == 201 }
+  case
+}
+
+fn range(low: Int, high: Int) -> Text { "\{\"low\":{low}.00,\"high\":{high}.00}" }
+
+fn expect_loss(case: Case, low: Int, high: Int) {
+  expect case.report().json_at("loss") == range(low, high)
+}
+
+fn expect_duplicate(case: Case, record: Record) {
+  reply = case.file(record)
+  expect reply.status() == 409 and reply.text_at("code") == "duplicate"
+}
+
+test "a retyped note or lot counts once" {
+  with_server(() => {
+    case = claim_with(counted() + quiet() + [:delivery(note("DN 17"))])
+    expect_duplicate(case, :delivery(note("DN-17")))
+    expect_duplicate(case, :delivery(note("#dn 017.")))
+    expect_loss(case, 1200, 1200)
+    expect case.file(:delivery(note("DN 170"))).status() == 201
+    expect_loss(case, 1400, 1400)
+
+    id = case.file(salvage("A-1", 60)).int_at("id")
+    expect_duplicate(case, salvage("A1", 60))
+    expect_loss(case, 1340, 1340)
+    expect case.report().text_at("salvage_lots.0.lot") == "A-1"
+    expect case.family.get("{case.path}/records/{id}").text_at("record.lot") == "A-1"
+  })
+}
+
+test "a retyped note voids its estimate, and can't get round an exclusion" {
+  with_server(() => {
+    estimate = MissingNote { ..lost_note("DN-17", [("Grocery", 300)]), supplier: "Bell & Co." }
+    found = Delivery { ..note("DN 17"), supplier: "Bell & Co" }
+    case = claim_with(counted() + quiet() + [:missing_note(estimate), :delivery(found)])
+    expect case.report().json_at("left_out") == `[{"record":5,"because":"voided"}]`
+    expect_loss(case, 1200, 1200)
+
+    expect case.exclude(`{"record": 6, "reason": "Not signed for"}`).status() == 201
+    expect_duplicate(case, :delivery(Delivery { ..found, number: "DN.17" }))
+    expect_loss(case, 1000, 1000)
+  })
+}
