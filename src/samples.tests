@@ -7,7 +7,7 @@ import ./records {
   Amount, Count, Delivered, Delivery, Estimate, Goods, ItemSales, MissingNote, PastMarkup, Quantity,
   Record, Removal, Salvage, Sold, Takings, UnitCost,
 }
-import ./shop { Day, Fire, Shop }
+import ./shop { Day, Fire, Name, Shop }
 
 pub fn day(number: Int) -> Day {
   Date { year: 2027, month: 1, day: 31 }.plus_days(number) else panic("that's a date")
@@ -100,4 +100,19 @@ pub fn markup(percent: Markup) -> Record {
 
 pub fn salvage(lot: Str, value: Amount, department: Str = "Grocery") -> Record {
   :salvage(Salvage { department, lot, description: "Smoke damaged", value })
+}
+
+// Returns a paper for each place that a label can go. No two of them are copies.
+pub fn labeled(label: Name) -> List<Record> {
+  (department, lines) = ("Grocery", [Estimate { department: "Grocery", up_to: 1 }].list())
+  [
+    delivery(label, 2, tea(1, 1)),
+    :delivery(Delivery { ..note("No. 12", 2, tea(1, 1)), supplier: label }),
+    :missing_note(MissingNote { supplier: "Cole 3", number: label, day: day(2), lines }),
+    :missing_note(MissingNote { supplier: label, number: "No. 45", day: day(2), lines }),
+    :removal(Removal { department, reference: label, day: day(2), lines: [] }),
+    :item_sales(ItemSales { department, reference: label, day: day(2), lines: [] }),
+    :markup(PastMarkup { department, period: label, percent: 50 }),
+    salvage(label, 1),
+  ]
 }
