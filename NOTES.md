@@ -32,8 +32,6 @@
 - **When was the till read on the day of the fire?** Takings that are timed before the fire are taken
   to be the whole day's, even a noon reading. Those timed after it are left out and estimated, even if
   nothing was sold in between.
-- **Is "DN-17" the same note as "DN 17" or "DN 017"?** No. Only case and spaces are ignored, so a note
-  that's retyped in another way counts twice, until it's voided or excluded.
 - **Are staff trusted not to be a family?** Yes. A staff account that opens a claim can choose its
   adjuster, and any staff can join a claim or replace its people's tokens.
 
@@ -43,7 +41,7 @@
 2. A sale that's known by item is never deducted again through the day's takings.
 3. Salvage reduces the claim exactly once.
 4. Every exclusion by an adjuster stays visible, with its reason.
-5. The same delivery note never counts twice.
+5. One paper counts once, however it's punctuated.
 6. The low figure is never above the high one, and neither is below zero.
 7. Only a claim's own family and adjuster see it. Only the family enters records, and only the
    adjuster excludes them.
@@ -76,11 +74,15 @@
 - An excluded delivery is treated as never having happened. Sales and salvage of its goods still come
   off, unless they're excluded too.
 - A department is named exactly as it was declared, and can't be renamed or removed. Items are
-  matched without regard to case. Suppliers, numbers, references, periods and lots also ignore spaces.
+  matched without regard to case, but their spaces and punctuation count.
+- In a supplier, number, reference, period or lot, accents count, and a number that's all zeros is 0,
+  so "A0" isn't "A". Two that are nothing but punctuation are the same.
+- Copies that were both entered while punctuation still told them apart both stand, until they're
+  voided or excluded. A new record is matched against each.
 - The date of the fire and the closed days can't be changed. A wrong one needs a new claim.
 - A second copy of a paper gets 409 `duplicate` until the first is voided. A supplier's number that
   comes round again needs something added, such as its year.
-- A delivery note voids the `missing_note` that has its supplier and number, even an excluded one.
+- A delivery note voids any `missing_note` that has its supplier and number, even an excluded one.
   Otherwise an excluded record can't be voided or entered again.
 - Any of a claim's adjusters may lift any of its exclusions. Staff don't see a claim unless they're
   on it, and nobody is on both sides at once.

@@ -6,7 +6,8 @@ the loss, the evidence behind them, and the missing records that matter most.
 
 ## Running it
 It needs Postgres 14 or later. `stet release` builds it in out/. Its settings are DATABASE_URL,
-ADMIN_TOKEN (16 bytes or more), and optionally HOST, PORT (8080) and HOSTS, its own host names.
+ADMIN_TOKEN (16 bytes or more), and optionally HOST, PORT (8080) and HOSTS, its own host names. Stop
+an older build before you start this one, or it could let a retyped paper in.
 
 With the server running on an empty database, and ADMIN_TOKEN set in your shell:
 
@@ -78,6 +79,11 @@ has two decimal places, and quantities are whole. A `place` is `shop`, the defau
 | `markup`, on cost | `department`, `period`, `percent` | department and period |
 | `salvage` | `department`, `lot`, `description`, `value` (what it's worth now) | lot |
 
+Suppliers, numbers, references, periods and lots are shown as they were typed, but are matched without
+their case, spaces, punctuation, symbols and invisible characters, and then without the leading zeros
+of each run of digits. So "DN 17" and "#dn-017" are one note. So are "1-23" and "12-3": if those are
+different papers, add a letter to one.
+
 ## How the loss is worked out
 Each department starts from its last count in the shop, and gains its deliveries and loses its
 removals and sales up to the fire, all at cost.
@@ -139,7 +145,8 @@ or of its department's, unless it's a count or `deliveries`.
 
 **Checked on every write,** by the database: no two standing records have the same identity, and no
 record or exclusion is deleted or reworded. It's proved that notes with the same supplier and number
-have the same identity. That case and spacing are ignored is only tested.
+have the same identity. That it ignores how they're typed is only tested. So is matching a new record
+against those that an older build saved, which the server does and not the database.
 
 **Only tested:**
 - That the range holds the true loss, against a simulated shop with two departments, closed days,

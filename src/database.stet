@@ -1,4 +1,5 @@
 // The tables. `stet test` checks every statement in the program against them.
+import sql
 import server/db
 import server/db_rules
 import server/idempotency_sql
@@ -112,5 +113,29 @@ pub Migrations is db.Schema {
           old.reason, old.made_by, old.made_at)
         """,
     ),
+    // An old identity includes its labels' punctuation and zeros. Those records keep it, since two
+    // that stand may now be copies. An older build wouldn't recognize a new one.
+    db.step(
+      "mark_old_identities",
+      "alter table record add has_old_identity boolean not null default true",
+    ).block_rollback(),
+    db.step(
+      "index_old_identities",
+      """
+        create index concurrently if not exists record_by_digits
+        on record (claim_id, {identity_digits}) where has_old_identity
+        """,
+    ),
   ]
 }
+
+// The digits from 1 to 9 in a record's identity, which are the same however it was typed.
+pub const identity_digits: Sql = """
+  regexp_replace(
+    coalesce(
+      (body->>'supplier') || (body->>'number'),
+      body->>'lot',
+      (body->>'department') || (body->>'period'),
+      (body->>'department') || (body->>'day') || coalesce(body->>'reference', '')),
+    '[^1-9]', '', 'g')
+  """

@@ -12,6 +12,7 @@ import server/row
 import server/verbs { Verbs }
 import ./access { Exclusions, Family, Party }
 import ./claims
+import ./database
 import ./evidence { Status }
 import ./records { Record, Remark }
 import ./shop { Shop }
@@ -86,28 +87,44 @@ fn file_record(family: Family, edit tx: Tx, record: Record) -> Created<Added> {
 
   id = next_id(edit tx, family, json.encode(record).size)
   tx.execute("""
-    insert into {access.records_to_file(family)} (id, identity, body, entered_by)
-    values ({id}, {identity}, {json.AsText(record)}, {family.party.account})
+    insert into {access.records_to_file(family)} (id, identity, has_old_identity, body, entered_by)
+    values ({id}, {identity}, false, {json.AsText(record)}, {family.party.account})
     """)
   Created(Added { id })
 }
 
+data Heading is Row { id: Int, body: json.AsText<Record> }  // A record without its lines.
+
+// Returns the copies of a paper among the records whose saved identity is out of date. An index
+// finds the few that have the same digits, and their identities are worked out again.
+fn old_copies(edit tx: Tx, party: Party, record: Record) -> List<Int> {
+  identity = record.identity()
+  digits = identity.join("").bytes.filter(c => c is '1'..='9').utf8_lossy()
+  similar = tx.all<Heading>("""
+    select id, jsonb_set(body, array['lines'], '[]', false) as body from {access.records_of(party)}
+    where has_old_identity and {database.identity_digits} = {digits}
+    """)
+  similar.filter(each => each.body.value.identity() == identity).map(each => each.id)
+}
+
 data Twin is Row { id: Int, is_missing_note: Bool }
 
-// Refuses a second copy of a paper, but lets a real note take the place of its estimate.
+// Refuses another copy of a paper, but lets a real note take the place of its estimates.
 fn make_way(edit tx: Tx, family: Family, record: Record, identity: [u8]) {
-  copies = access.records_of(family.party).where("identity = {identity}")
-  standing = tx.one<Twin>("""
+  old_ids = old_copies(edit tx, family.party, record)
+  copies = access.records_of(family.party).where("identity = {identity} or id = any({old_ids})")
+  standing = tx.all<Twin>("""
     select id, (body->>'kind' = 'missing_note') is true as is_missing_note
-    from {copies} where voided_at is null
+    from {copies} where voided_at is null order by id
     """)
 
-  if standing is some(twin) {
-    if not (twin.is_missing_note and record is :delivery(_)) {
-      fail error.conflict("that's already entered, as record {twin.id}", code: "duplicate")
-    }
+  if standing.first_where(twin => not (twin.is_missing_note and record is :delivery(_)))
+      is some(twin) {
+    fail error.conflict("that's already entered, as record {twin.id}", code: "duplicate")
+  }
 
-    mark_voided(edit tx, family, twin.id, "The note was found.")
+  for estimate in standing {
+    mark_voided(edit tx, family, estimate.id, "The note was found.")
   }
 
   // That's the one way to void an excluded record, so it mustn't let the estimate come back.

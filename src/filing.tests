@@ -3,7 +3,7 @@ import keys
 import tasks
 import server/scenarios
 import server/test_db
-import ./records { Delivery }
+import ./records { Delivery, Record }
 import ./samples {
   count, delivery, markup, missing_note, note, removal, sale, salvage, takings, tea,
 }
@@ -114,17 +114,17 @@ test "the database refuses to lose, rewrite, revive or double a record" {
 }
 
 // If this fails, papers that are already on file could be entered again. It needs a migration.
-test "each kind's identity is saved as it always has been" {
+test "each kind's identity is saved in a fixed form" {
   with_server(() => {
     case = open_case()
     for (record, identity) in [
       (count(2, []), `["count","Grocery","2027-02-02","shop"]`),
-      (delivery("DN 17", 2, tea(1, 1)), `["note","bell&sons","dn17"]`),
-      (missing_note("É 18", 2, 1), `["note","bell&sons","é18"]`),
-      (removal(2, tea(1, 1)), `["removal","Grocery","2027-02-02","lock-up"]`),
+      (delivery("DN 17", 2, tea(1, 1)), `["note","bellsons","dn17"]`),
+      (missing_note("É 18", 2, 1), `["note","bellsons","é18"]`),
+      (removal(2, tea(1, 1)), `["removal","Grocery","2027-02-02","lockup"]`),
       (sale(2, "Roll 1", 1, 1), `["item_sales","Grocery","2027-02-02","roll1"]`),
       (takings(2, 1), `["takings","Grocery","2027-02-02"]`),
-      (markup(25), `["markup","Grocery","ayearat25.00"]`),
+      (markup(25), `["markup","Grocery","ayearat2500"]`),
       (salvage("Lot A", 1), `["salvage","lota"]`),
     ] {
       id = case.file(record).int_at("id")
@@ -132,5 +132,68 @@ test "each kind's identity is saved as it always has been" {
         == [[codec.hex(sha256.sha256(identity))]]
       expect case.file(record).text_at("code") == "duplicate"
     }
+  })
+}
+
+// Saves a record as an older build did, with an identity that no new record has.
+fn file_as_before(record: Record) {
+  tamper("""
+    with counted as (update claim set record_count = record_count + 1 returning id, record_count)
+    insert into record (claim_id, id, identity, body, entered_by)
+    select id, record_count, int8send(record_count), {json.AsText(record)}, 2 from counted
+    """)
+}
+
+test "a new record is matched against those with an old identity" {
+  with_server(() => {
+    case = open_case()
+    for record in samples.labeled("É-0107/b") + [count(2, []), takings(2, 1)] {
+      file_as_before(record)
+    }
+
+    for at, record in samples.labeled("#e\u{301} 1.07B") + [count(2, []), takings(2, 5)] {
+      expect case.file(record).text_at("error") == "that's already entered, as record {at + 1}"
+    }
+
+    // These have the same digits from 1 to 9.
+    for record in samples.labeled("É-017/b") + samples.labeled("É-0107/c") {
+      expect case.file(record).status() == 201
+    }
+
+    expect open_case("bo").file(takings(2, 1)).status() == 201
+  })
+}
+
+test "two old copies both stand, and each keeps a third out until it's voided" {
+  with_server(() => {
+    case = open_case()
+    for number in ["DN 17", "DN-17"] { file_as_before(delivery(number, 6, tea(100, 2))) }
+    expect case.report().json_at("loss.high") == "400.00"
+
+    third = delivery("DN.17", 6, tea(100, 2))
+    expect case.void(1).status() == 204
+    expect case.exclude(`{"record": 2, "reason": "Not signed for"}`).status() == 201
+    expect case.file(third).text_at("error") == "that's already entered, as record 2"
+    expect case.lift(1).status() == 204 and case.void(2).status() == 204
+    expect tasks.map_index(3, _ => case.file(third).status()).sorted() == [201, 409, 409]
+    expect case.report().json_at("loss.high") == "200.00"
+  })
+}
+
+test "a note voids all of its old estimates, and an excluded one can't come back" {
+  with_server(() => {
+    case = open_case()
+    for number in ["DN-17", "DN/17"] { file_as_before(missing_note(number, 6, 50)) }
+    file_as_before(delivery("#DN17", 6, tea(1, 1)))
+    expect case.exclude(`{"record": 2, "reason": "No paper"}`).status() == 201
+
+    found = delivery("DN 17", 6, tea(10, 2))
+    expect case.file(found).text_at("error") == "that's already entered, as record 3"
+    expect case.report().json_at("loss.high") == "51.00"
+
+    expect case.void(3).status() == 204 and case.file(found).int_at("id") == 4
+    expect case.report().json_at("loss.high") == "20.00"
+    expect case.void(4).status() == 204
+    expect case.file(missing_note("dn 017", 6, 50)).text_at("code") == "excluded"
   })
 }

@@ -138,18 +138,45 @@ pub fn Record.is_about(self, department: Str) -> Bool {
   }
 }
 
-// Returns a label in a form that ignores case and spacing, so that "DN 17" and "dn17" are the same.
-pub fn label_key(label: Str) -> Text {
-  var key = ""
-  for letter in unicode.name_key(label).chars {
-    if not letter.is_space() { key.push_char(letter) }
+// Returns a label without its punctuation, symbols, spaces and invisible characters.
+fn letters_and_numbers(label: Str) -> Text {
+  var kept = "", is_in_symbol = false
+  for c in label.chars {
+    category = unicode.category(c)
+    if c.is_space() or category is :control | :format or unicode.is_default_ignorable(c) {
+      continue
+    }
+
+    // A mark belongs to what it follows, as the stroke of a "≠" does if it's typed apart.
+    is_mark = category is :nonspacing_mark | :spacing_mark | :enclosing_mark
+    if not is_mark { is_in_symbol = unicode.is_punctuation_or_symbol(c) }
+    if not is_in_symbol { kept.push_char(c) }
   }
 
-  key
+  kept
 }
 
-// Two records with the same identity are copies of one paper, and only one of them may stand. This
-// is saved with each record, so a change to it needs a migration.
+// A number that's all zeros keeps one.
+fn without_leading_zeros(text: Str) -> Text {
+  var kept = "", is_in_number = false, ends_in_leading_zero = false
+  for c in text.chars {
+    digit = unicode.digit_value(c)
+    if ends_in_leading_zero and digit is not none { _ = kept.pop() }
+    ends_in_leading_zero = digit == 0 and (ends_in_leading_zero or not is_in_number)
+    is_in_number = digit is not none
+    kept.push_char(c)
+  }
+
+  kept
+}
+
+// Returns a label in a form that ignores how it was typed, so "DN 17" and "#dn-017" are the same.
+pub fn label_key(label: Str) -> Text {
+  without_leading_zeros(unicode.name_key(letters_and_numbers(label)))
+}
+
+// Two records with the same identity are copies of one paper, and only one of them may be entered.
+// This is saved with each record, so a change to it needs a migration.
 pub fn Record.identity(self) -> List<Text> {
   match self {
     :count(count) => ["count", count.department, "{count.day}", count.place.name]

@@ -12,6 +12,11 @@ test "a note is known by its supplier and number, however they're typed" {
     != identity
 }
 
+// Zeros are only leading once the punctuation has gone.
+expect label_key("1-23") == label_key("12-3") and label_key("1-023") == "1023"
+expect label_key("A 00") == "a0" and label_key("007 B 0100") == "7b100"
+expect label_key("A=\u{338}1") == label_key("A≠1") and label_key("क़ि-1") != label_key("क-1")
+
 expect takings(2, 10).identity() == takings(2, 20).identity()
 expect takings(2, 10).identity() != takings(3, 10).identity()
 expect salvage("A", 10).identity() == salvage("a", 20, "Hardware").identity()
