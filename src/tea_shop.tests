@@ -86,3 +86,32 @@ test "a retyped note voids its estimate, and can't get round an exclusion" {
     expect_loss(case, 1000, 1000)
   })
 }
+
+// Tea for 1000 comes half an hour before the fire, on a day when nothing is sold.
+fn last_delivery() -> List<Record> {
+  [
+    :delivery(Delivery { ..note("1", 500), day: november(7), time: at(14) }),
+    takings(7, 0, at(14, 29)),
+  ]
+}
+
+test "with no count, earlier takings don't take a delivery out of the high figure" {
+  with_server(() => {
+    case = claim_with(last_delivery() + [markup(50), takings(6, 1500)])
+    expect_loss(case, 0, 1000)
+    expect case.report().text_at("missing.0.find.kind") == "count"
+  })
+}
+
+test "a shortfall stops at zero in the high balance, and still points to a delivery" {
+  with_server(() => {
+    case = claim_with(counted() + last_delivery() + [takings(6, 3000)])
+    expect_loss(case, 0, 1000)
+    book = case.family.get("{case.path}/book?department=Grocery")
+    expect book.json_at("days.0.balance") == range(-1000, 0)
+    expect book.json_at("days.1.balance") == range(0, 1000)
+    expect case.report().json_at("missing.0.find")
+      == `{"kind":"deliveries","from":"2026-11-06","to":"2026-11-06"}`
+    expect case.report().json_at("missing.0.at_stake") == "1000.00"
+  })
+}
