@@ -151,14 +151,14 @@ pub spec fn is_entered(
     and terms.is_costed(entry.sales, entry.takings, rolls, arrived, markups)
 }
 
+// The most that a day can have added to the stock.
+pub spec fn high_gain(day: Entry) -> Money {
+  day.delivered + day.without_note - (day.removed - day.removed_in_doubt) - day.sales.cost.low
+}
+
 // The balance after some entries. Each thing in them is added or taken off once.
 pub spec fn high_after(opening: Money, entries: [Entry]) -> Money {
-  opening + entries.sum(
-    day => day.delivered
-      + day.without_note
-      - (day.removed - day.removed_in_doubt)
-      - day.sales.cost.low
-  )
+  opening + entries.sum(day => high_gain(day))
 }
 
 pub spec fn low_after(opening: Money, entries: [Entry]) -> Money {
@@ -226,6 +226,11 @@ pub fn roll_forward(department: Str, records: [Filed], shop: Shop) -> Book {
   claim result.department == department and result.stock.low >= 0
 
   claim is_written(result, records, department, shop)
+
+  // Whatever went out before a day, the high figure has all that's been gained from that day on.
+  claim every first in 0..result.days.size {
+    result.stock.high >= result.days[first..].sum(day => high_gain(day))
+  }
 
   spec counted_value = terms.cost(terms.counted(records, department))
   sorted = papers.of_department(department, records, shop.fire)
