@@ -19,10 +19,6 @@
 - **Which side of a count is a paper from the same day, if either has no time?** It's taken to be in
   the count. So an untimed removal after a morning count stays in the loss, and an untimed delivery is
   left out, until it's entered with its time. On the day of the fire, everything has one.
-- **If more went out than came in, does that come off later deliveries?** It does, in both figures, in
-  case a paper is misdated. So the high figure can be less than a delivery that came just before the
-  fire, above all with no count. The report asks for the `deliveries` or the count. The alternative is
-  to stop the high balance at zero each day.
 - **Should sold units be followed, as removed ones are?** They aren't, so the range is wider than it
   need be. After one free sample, that item's sales take nothing off the high figure.
 - **Are sales of an excluded delivery's goods excluded with it?** No, so they come off other goods,
@@ -45,6 +41,8 @@
 6. The low figure is never above the high one, and neither is below zero.
 7. Only a claim's own family and adjuster see it. Only the family enters records, and only the
    adjuster excludes them.
+8. Sales and removals on earlier days never take anything off a later day's delivery in the high
+   figure.
 
 ## Other rules
 - A count stands for its `time`, or with none for the close of its day. Records up to that moment are

@@ -94,6 +94,9 @@ removals and sales up to the fire, all at cost.
   fire they may be nothing.
 - A missing note adds to the high figure alone.
 - Removed goods cost what the family states, but no less than as many of the item's cheapest units.
+- If more went out than came in, the high balance stops at zero at the close of that day, and the low
+  one carries the shortfall on. So a misdated paper can raise the high figure: if a delivery is dated
+  after the sale of its goods, they stay in. Check the dates whenever `missing` asks for `deliveries`.
 
 Excluded amounts come off their departments, and salvage comes off the total. `missing` ranks what to
 look for by `at_stake`: how much of the range rests on it, once exclusions and salvage are off, or for

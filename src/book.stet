@@ -24,7 +24,7 @@ pub data Entry {
   takings_are: Source,
   takings: Range,  // On the day of the count, it's the part that may have come after it.
   sales: Sales,
-  balance: Range,  // At the close of the day. It's below zero if more has gone out than came in.
+  balance: Range,  // At the close of the day. Only the low one can be below zero.
 }
 
 pub data Opening { record: Int, day: Day, time: TimeOfDay?, value: Money }
@@ -158,7 +158,8 @@ pub spec fn high_gain(day: Entry) -> Money {
 
 // The balance after some entries. Each thing in them is added or taken off once.
 pub spec fn high_after(opening: Money, entries: [Entry]) -> Money {
-  opening + entries.sum(day => high_gain(day))
+  day = entries.last() else return opening
+  max(high_after(opening, entries[..entries.size - 1]) + high_gain(day), 0)
 }
 
 pub spec fn low_after(opening: Money, entries: [Entry]) -> Money {
@@ -276,6 +277,9 @@ pub fn roll_forward(department: Str, records: [Filed], shop: Shop) -> Book {
     balance = balance.plus(between(delivered, delivered + today.moved.without_note))
       .minus(removed[at])
       .minus(sold.cost)
+
+    // Goods can't have left before they came, so a shortfall isn't carried to the next day.
+    balance = between(balance.low, max(balance.high, 0))
 
     // Anything at all may have been sold.
     if takings_are is :unknown { balance = between(min(balance.low, 0), balance.high) }

@@ -102,9 +102,17 @@ test "with no count, the book starts empty" {
   expect stock_of([delivery("1", 6, tea(50, 2)), takings(6, 0)]) == exactly(100)
 }
 
-test "stock is never below zero, though the book shows the shortfall" {
+test "stock is never below zero, though the low balance shows the shortfall" {
   book = book_of([count(5, [tea(5, 2)]), takings(6, 30), markup(0)])
-  expect book.stock == exactly(0) and book.days[0].balance == exactly(-20)
+  expect book.stock == exactly(0) and book.days[0].balance == between(-20, 0)
+}
+
+test "what goes out comes off that day's delivery in the high figure, but not off a later one" {
+  out = each(takings(5, 60), removal(5, tea(30, 2)), sale(5, "Tea", 30, 90))
+  records = [count(4, [tea(5, 2)]), markup(0), takings(6, 0), out]
+  expect stock_of(records.list() + [delivery("1", 5, tea(50, 2))]).high == 50
+  expect stock_of(records.list() + [delivery("1", 6, tea(50, 2))]).high == 100
+  expect stock_of(records.list() + [missing_note("1", 6, 100)]).high == 100
 }
 
 test "each department takes its own lines of a note" {

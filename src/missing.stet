@@ -62,11 +62,19 @@ pub fn most_at_stake_first(gaps: [Gap]) -> List<Gap> {
   gaps.sorted_by(gap => (gap.at_stake is not none, -(gap.at_stake else 0)))
 }
 
-// Returns the days up to the book's worst one, if even the high balance is then below zero.
+// Returns the days up to the one when the most had gone out beyond all that can have come in. The
+// high balance doesn't show that, since it stops at zero.
 fn shortfall(book: Book) -> (Days, Money)? {
-  worst = try book.days.min_by(entry => entry.balance.high)
-  if worst.balance.high >= 0 { return none }
-  (Days { from: book.days[0].day, to: worst.day }, -worst.balance.high)
+  var left = book.count?.value else 0, worst: (Days, Money)? = none
+  for entry in book.days {
+    left += entry.delivered + entry.without_note
+    left -= entry.removed - entry.removed_in_doubt + entry.sales.cost.low
+    if -left > (worst?.1 else 0) {
+      worst = (Days { from: book.days[0].day, to: entry.day }, -left)
+    }
+  }
+
+  worst
 }
 
 // How uncertain the cost is of what a day didn't sell by item.

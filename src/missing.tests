@@ -1,6 +1,8 @@
 import ./book
 import ./records { Record }
-import ./samples { count, count_at, day, delivery, markup, missing_note, sale, takings, tea }
+import ./samples {
+  count, count_at, day, delivery, markup, missing_note, removal, sale, takings, tea,
+}
 
 fn wanted(records: [Record]) -> List<(Paper, Money?)> {
   filed = samples.standing(records)
@@ -65,6 +67,24 @@ test "selling more than there was points to a delivery, even if a later one hide
     takings(6, 0),
   ])
   expect found == [(:deliveries(days(5, 5)), 20)]
+}
+
+test "shortfalls add up, less what came between them, until the first of the worst days" {
+  records: List<Record> = [
+    count(1, [tea(5, 2)]),
+    markup(0),
+    takings(2, 30),
+    delivery("1", 3, tea(2, 2)),
+    missing_note("2", 3, 1),
+    takings(3, 0),
+    removal(4, tea(4, 2)),
+    takings(4, 7),
+    takings(5, 0),
+    delivery("3", 6, tea(50, 2)),
+    takings(6, 0),
+  ]
+  expect wanted(records)[0] == (:deliveries(days(2, 4)), 30)
+  expect wanted([count(5, [tea(5, 2)]), markup(0), takings(6, 10)]).is_empty()
 }
 
 test "of too many gaps, those with the most at stake are kept" {

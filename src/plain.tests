@@ -120,6 +120,7 @@ fn stock_of(department: Str, papers: [Record], shop: Shop, figure: Figure) -> In
     }
 
     work.remove(removed, figure)
+    if figure is :high { work.cents = max(work.cents, 0) }
 
     if in_till is none and day.weekday() == 7 and sold.is_empty() and early.is_empty() { continue }
     guess = if figure is :low {
@@ -147,6 +148,8 @@ fn stock_of(department: Str, papers: [Record], shop: Shop, figure: Figure) -> In
     } else if markups.max() is some(highest) {
       work.cents -= rest * 10_000 / (10_000 + highest)
     }
+
+    if figure is :high { work.cents = max(work.cents, 0) }
   }
 
   max(work.cents, 0)
