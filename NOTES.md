@@ -65,6 +65,10 @@
   each taken once. All that's added to the stated cost comes off the high figure only as far as it's
   more than the missing notes so far, since cheaper goods may have come on those. The book shows the
   rest as `removed_in_doubt`, and a missing note's `at_stake` doesn't include it.
+- A removal may be valued at more than all that had come in of its item. That excess makes up for
+  later removals of the item that are stated too low, but in the high figure not once it's been dropped
+  by a stop at zero, since rule 1 comes first. The high balance then falls by more than the later day's
+  `removed`. Missing notes excuse that too.
 - Goods that come to the shop from the family's own lock-up are entered as a delivery. Goods that
   were carried out during the fire are entered as salvage.
 - A department's stock is never below zero, and an excluded amount takes nothing from another

@@ -6,7 +6,7 @@ import ./money { Markups, Money, Range, between, exactly }
 import ./papers { DayPapers, Movements }
 import ./prices
 import ./records { Goods }
-import ./removals
+import ./removals { Leeway, Removed }
 import ./sales { Sales }
 import ./shop { Day, Shop, Weekday }
 import ./terms
@@ -21,11 +21,14 @@ pub data Entry {
   without_note: Money,
   removed: Money,
   removed_in_doubt: Money,  // The part of `removed` that only comes off the low figure.
+  leeway: Leeway = Leeway {},
   takings_are: Source,
   takings: Range,  // On the day of the count, it's the part that may have come after it.
   sales: Sales,
   balance: Range,  // At the close of the day. Only the low one can be below zero.
 }
+
+pub Entry is Json { skip leeway }
 
 pub data Opening { record: Int, day: Day, time: TimeOfDay?, value: Money }
 
@@ -156,10 +159,16 @@ pub spec fn high_gain(day: Entry) -> Money {
   day.delivered + day.without_note - (day.removed - day.removed_in_doubt) - day.sales.cost.low
 }
 
+// `dropped` is the part of the unbacked removals that didn't come off, as the balance was at zero.
+pub spec data High { balance: Money, dropped: Money }
+
 // The balance after some entries. Each thing in them is added or taken off once.
-pub spec fn high_after(opening: Money, entries: [Entry]) -> Money {
-  day = entries.last() else return opening
-  max(high_after(opening, entries[..entries.size - 1]) + high_gain(day), 0)
+pub spec fn high_after(opening: Money, entries: [Entry]) -> High {
+  day = entries.last() else return High { balance: opening, dropped: 0 }
+  was = high_after(opening, entries[..entries.size - 1])
+  kept = min(was.dropped, day.leeway.unbacked + day.leeway.excusable)
+  left = was.balance + high_gain(day) - (was.dropped - kept)
+  High { balance: max(left, 0), dropped: max(kept, min(kept - left, day.leeway.unbacked)) }
 }
 
 pub spec fn low_after(opening: Money, entries: [Entry]) -> Money {
@@ -190,8 +199,9 @@ pub spec fn has_removals(entries: [Entry], counted: [Goods], moved: [Movements])
   removals.values(counted, moved) returns _
     and removals.values(counted, moved).size == entries.size
     and every at, entry in entries {
-      entry.removed == removals.values(counted, moved)[at].high
-        and entry.removed - entry.removed_in_doubt == removals.values(counted, moved)[at].low
+      entry.removed == removals.values(counted, moved)[at].value.high
+        and entry.removed - entry.removed_in_doubt == removals.values(counted, moved)[at].value.low
+        and entry.leeway == removals.values(counted, moved)[at].leeway
     }
 }
 
@@ -218,7 +228,18 @@ pub spec fn is_written(book: Book, records: [Filed], department: Str, shop: Shop
         and has_removals(book.days, counted, moved)
     }
     and book.stock.low == max(low_after(terms.cost(counted), book.days), 0)
-    and book.stock.high == max(high_after(terms.cost(counted), book.days), 0)
+    and book.stock.high == high_after(terms.cost(counted), book.days).balance
+}
+
+// Returns the high balance at a day's close. A shortfall is dropped, since goods can't have left
+// before they came. But an unbacked removal that was `dropped` in that way can't also make up for a
+// later one that's stated too low, or that one's goods would stay in the loss.
+fn stop_at_zero(high: Money, leeway: Leeway, edit dropped: Money) -> Money {
+  still_due = max(dropped - leeway.unbacked - leeway.excusable, 0)
+  dropped -= still_due
+  shortfall = max(still_due - high, 0)
+  dropped += min(shortfall, max(leeway.unbacked - dropped, 0))
+  high - still_due + shortfall
 }
 
 // `records` are those that may count. With no count among them, the book starts empty, on the day
@@ -229,8 +250,14 @@ pub fn roll_forward(department: Str, records: [Filed], shop: Shop) -> Book {
   claim is_written(result, records, department, shop)
 
   // Whatever went out before a day, the high figure has all that's been gained from that day on.
+  // Only a removal from that day on can take off more, and only after an unbacked one.
   claim every first in 0..result.days.size {
-    result.stock.high >= result.days[first..].sum(day => high_gain(day))
+    if result.days[..first].all(entry => entry.leeway.unbacked == 0)
+        or result.days[first..].all(
+          entry => terms.removed_on(records, department, entry.day).is_empty()
+        ) {
+      result.stock.high >= result.days[first..].sum(day => high_gain(day))
+    }
   }
 
   spec counted_value = terms.cost(terms.counted(records, department))
@@ -248,7 +275,7 @@ pub fn roll_forward(department: Str, records: [Filed], shop: Shop) -> Book {
   removed = removals.values(sorted.count?.lines else [], moved)
 
   no_papers = DayPapers {}
-  var days = List<Entry>(), balance = exactly(opening?.value else 0)
+  var days = List<Entry>(), balance = exactly(opening?.value else 0), dropped: Money = 0
   for at, day in dates {
     invariant days.size == at and every i in 0..at { days[i].day == dates[i] }
     invariant known.arrived == terms.arrived(records, department, dates[..at])
@@ -265,7 +292,9 @@ pub fn roll_forward(department: Str, records: [Filed], shop: Shop) -> Book {
     }
 
     invariant balance.low == low_after(counted_value, days)
-    invariant balance.high == high_after(counted_value, days)
+    invariant balance.high == high_after(counted_value, days).balance
+    invariant dropped == high_after(counted_value, days).dropped
+    invariant dropped >= 0 and balance.low + dropped <= balance.high
 
     today = sorted.days.get(day) else no_papers
     prove papers.is_gathered(today, terms.since_count(records, department), department, day)
@@ -274,12 +303,11 @@ pub fn roll_forward(department: Str, records: [Filed], shop: Shop) -> Book {
     early = sorted.taken_early_on(day)
     (takings_are, takings) = takings_of(day, today, early, sorted.usual_takings, shop)
     sold = known.sales_of(takings, today.sold, sorted.markups)
+    Removed { value, leeway } = removed[at]
     balance = balance.plus(between(delivered, delivered + today.moved.without_note))
-      .minus(removed[at])
+      .minus(value)
       .minus(sold.cost)
-
-    // Goods can't have left before they came, so a shortfall isn't carried to the next day.
-    balance = between(balance.low, max(balance.high, 0))
+    balance = between(balance.low, stop_at_zero(balance.high, leeway, edit dropped))
 
     // Anything at all may have been sold.
     if takings_are is :unknown { balance = between(min(balance.low, 0), balance.high) }
@@ -289,8 +317,9 @@ pub fn roll_forward(department: Str, records: [Filed], shop: Shop) -> Book {
       records: today.records,
       delivered,
       without_note: today.moved.without_note,
-      removed: removed[at].high,
-      removed_in_doubt: removed[at].width(),
+      removed: value.high,
+      removed_in_doubt: value.width(),
+      leeway,
       takings_are,
       takings,
       sales: sold,

@@ -28,10 +28,14 @@ data Working {
   least_removed: Map<Text, Int> = Map(),
   valued: Map<Text, Int> = Map(),
   excusable: Int = 0,
+  came_in: Map<Text, Int> = Map(),
+  unbacked: Map<Text, Int> = Map(),
+  dropped: Int = 0,  // The part of that which never came off the high figure.
 }
 
 fn Working.receive(edit self, item: Str, quantity: Int, cost: Int) {
   @cents += quantity * cost
+  @came_in.get_or_insert(item.lower_ascii(), 0) += quantity * cost
   @prices.push((item.lower_ascii(), cost))
   for _ in 0..quantity { @units.push((item.lower_ascii(), cost)) }
 }
@@ -65,6 +69,25 @@ fn Working.remove(edit self, lines: [Goods], figure: Figure) {
   excused = if figure is :high { min(added, @excusable) } else { 0 }
   @excusable -= excused
   @cents -= added - excused
+
+  for item, valued in @valued {
+    unspent = min(@unbacked.get(item) else 0, valued - (@least_removed.get(item) else 0))
+    @unbacked[item] = max(unspent, valued - (@came_in.get(item) else 0))
+  }
+
+  if @dropped > @unbacked.values().sum() + @excusable {
+    @cents -= @dropped - @unbacked.values().sum() - @excusable
+    @dropped = @unbacked.values().sum() + @excusable
+  }
+}
+
+fn Working.stop_at_zero(edit self) {
+  if @cents >= 0 { return }
+  if @dropped < @unbacked.values().sum() {
+    @dropped = min(@dropped - @cents, @unbacked.values().sum())
+  }
+
+  @cents = 0
 }
 
 // `papers` are all that mention the department.
@@ -120,7 +143,7 @@ fn stock_of(department: Str, papers: [Record], shop: Shop, figure: Figure) -> In
     }
 
     work.remove(removed, figure)
-    if figure is :high { work.cents = max(work.cents, 0) }
+    if figure is :high { work.stop_at_zero() }
 
     if in_till is none and day.weekday() == 7 and sold.is_empty() and early.is_empty() { continue }
     guess = if figure is :low {
@@ -149,7 +172,7 @@ fn stock_of(department: Str, papers: [Record], shop: Shop, figure: Figure) -> In
       work.cents -= rest * 10_000 / (10_000 + highest)
     }
 
-    if figure is :high { work.cents = max(work.cents, 0) }
+    if figure is :high { work.stop_at_zero() }
   }
 
   max(work.cents, 0)

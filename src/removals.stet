@@ -16,9 +16,12 @@ fn is_cheaper(a: Lot, b: Lot) -> Bool { a.unit_cost < b.unit_cost }
 // removal took, so it's taken to be the cheapest. Sales are left out for the same reason.
 type Shelf {
   lots: Heap<Lot> = Heap(),
+  held: Money = 0,  // What the lots cost.
   least_cost: Money? = none,
   undervalued: Money = 0,  // What the removed units cost, less what they've been valued at.
+  unbacked: Money = 0,  // What they were valued at beyond all that had come in. It isn't in that.
 }
+  claim @held == @lots.items().sum(lot => lot.unit_cost * lot.quantity)
 
 fn Shelf.receive(edit self, goods: Goods) {
   claim @units() == (old self).units() + goods.quantity and @undervalued == old @undervalued
@@ -28,6 +31,7 @@ fn Shelf.receive(edit self, goods: Goods) {
   }
 
   @lots.push(Lot { quantity: goods.quantity, unit_cost: goods.unit_cost }, is_cheaper)
+  @held += goods.unit_cost * goods.quantity
   @least_cost = min(@least_cost else goods.unit_cost, goods.unit_cost)
 }
 
@@ -41,7 +45,7 @@ fn Shelf.remove(edit self, goods: Goods) -> Money {
   var wanted: Int = goods.quantity
   while wanted > 0 {
     invariant wanted >= 0 and @units() - wanted == (old self).units() - goods.quantity
-    invariant @cost() + @undervalued == (old self).cost() + old @undervalued
+    invariant @cost() + @undervalued == (old self).cost() + old @undervalued and @held == @cost()
     invariant every most in 0..=100_000 { @capped(most) <= (old self).capped(most) }
 
     lot = @lots.pop(is_cheaper) else break
@@ -50,6 +54,7 @@ fn Shelf.remove(edit self, goods: Goods) -> Money {
       @lots.push(Lot { ..lot, quantity: lot.quantity - taken }, is_cheaper)
     }
 
+    @held -= lot.unit_cost * taken
     @undervalued += lot.unit_cost * taken
     wanted -= taken
   }
@@ -59,14 +64,17 @@ fn Shelf.remove(edit self, goods: Goods) -> Money {
   stated
 }
 
-// Returns how far the removals so far fall short of the least that they can have cost.
-fn Shelf.make_up(edit self) -> Money {
-  shortfall = max(@undervalued, 0)
-  @undervalued -= shortfall
-  shortfall
+// Returns how far the removals so far fall short of the least that they can have cost, and the
+// change in `unbacked`, which is used to make that up first.
+fn Shelf.make_up(edit self) -> (Money, Money) {
+  (under, over) = (max(@undervalued, 0), max(-@undervalued - @held, 0))
+  used = min(under, @unbacked)
+  @undervalued += over - under
+  @unbacked += over - used
+  (under - used, over - used)
 }
 
-type Shelves { items: Map<Text, Shelf> = Map() }
+type Shelves { items: Map<Text, Shelf> = Map(), unbacked: Money = 0 }
 
 fn Shelves.shelf_for(edit self, goods: Goods) -> edit Shelf {
   @items.get_or_insert(unicode.name_key(goods.item), Shelf {})
@@ -104,7 +112,9 @@ fn Shelves.remove(edit self, lines: [Goods]) -> Money {
       @undervalued(key) <= max((old self).undervalued(key), 0) or terms.units(lines[at..], key) > 0
     }
 
-    shortfall += @shelf_for(goods).make_up()
+    (short, change) = @shelf_for(goods).make_up()
+    shortfall += short
+    @unbacked += change
   }
 
   stated + shortfall
@@ -134,29 +144,37 @@ pub spec fn most_left(counted: [Goods], days: [Movements]) -> Money {
   )
 }
 
+// How far later removals could be stated too low, and the high figure not lose the difference.
+// - `unbacked` is what earlier ones were valued at, beyond all that had come in of their items.
+// - `excusable` is what the missing notes so far haven't yet excused.
+pub data Leeway { unbacked: Money = 0, excusable: Money = 0 } where unbacked >= 0
+
+pub data Removed { value: Range, leeway: Leeway }  // The leeway is at the close of the day.
+
 // Whether the last of these days' removals is at its stated cost in the high figure, or else no
 // missing note has anything left to excuse it with.
-spec fn is_excused(values: [Range], days: [Movements]) -> Bool {
-  values.last() is some(last)
+spec fn is_excused(removed: [Removed], days: [Movements]) -> Bool {
+  removed.last() is some(last)
     and days.last() is some(day)
-    and (last.low == terms.cost(day.removed)
-      or values.sum(value => value.high) - values.sum(value => value.low)
+    and (last.value.low == terms.cost(day.removed)
+      or removed.sum(each => each.value.high) - removed.sum(each => each.value.low)
         == days.sum(each => each.without_note))
 }
 
 // Returns the value of each day's removals. It's a range only if they were stated too low for the
 // papers that survive, and cheaper goods may have come on a note that's missing. Such a note
 // excuses no more than its own amount, or one for a penny could hide any removal.
-pub fn values(counted: [Goods], days: [Movements]) -> List<Range> {
+pub fn values(counted: [Goods], days: [Movements]) -> List<Removed> {
   claim result.size == days.size
 
   // No more stays in stock than the units that weren't removed, and no stated cost is lowered.
   spec are_notes_sound = every day in days { day.without_note >= 0 }
   claim if are_notes_sound {
-    terms.cost(arrived(counted, days)) - result.sum(value => value.high) <= most_left(counted, days)
-      and result.sum(value => value.high) - result.sum(value => value.low)
+    terms.cost(arrived(counted, days)) - result.sum(each => each.value.high)
+        <= most_left(counted, days)
+      and result.sum(each => each.value.high) - result.sum(each => each.value.low)
         <= days.sum(day => day.without_note)
-      and every at, day in days { result[at].low >= terms.cost(day.removed) }
+      and every at, day in days { result[at].value.low >= terms.cost(day.removed) }
   }
 
   // The high figure loses more than the stated cost only once the notes so far are used up.
@@ -167,20 +185,20 @@ pub fn values(counted: [Goods], days: [Movements]) -> List<Range> {
   // Most departments have none, and needn't pay for following their units.
   if days.all(day => day.removed.is_empty()) {
     proof all_is_left(counted, days)
-    return List.filled(days.size, exactly(0))
+    return List.filled(days.size, Removed { value: exactly(0), leeway: Leeway {} })
   }
 
-  var shelves = Shelves {}, excusable: Money = 0, removed = List<Range>()
+  var shelves = Shelves {}, excusable: Money = 0, removed = List<Removed>()
   shelves.receive(counted)
   for at, day in days {
     invariant removed.size == at and shelves.are_after(counted, days[..at])
     invariant if are_notes_sound {
       excusable >= 0
         and shelves.value()
-          == terms.cost(arrived(counted, days[..at])) - removed.sum(value => value.high)
-        and removed.sum(value => value.high) - removed.sum(value => value.low) + excusable
+          == terms.cost(arrived(counted, days[..at])) - removed.sum(each => each.value.high)
+        and removed.sum(each => each.value.high) - removed.sum(each => each.value.low) + excusable
           == days[..at].sum(each => each.without_note)
-        and every i in 0..at { removed[i].low >= terms.cost(days[i].removed) }
+        and every i in 0..at { removed[i].value.low >= terms.cost(days[i].removed) }
         and every i in 0..at { is_excused(removed[..i + 1], days[..i + 1]) }
     }
 
@@ -193,7 +211,8 @@ pub fn values(counted: [Goods], days: [Movements]) -> List<Range> {
     stated = day.removed.sum(goods => goods.unit_cost * goods.quantity)
     excused = min(worth - stated, excusable)
     excusable -= excused
-    removed.push(between(worth - excused, worth))
+    leeway = Leeway { unbacked: shelves.unbacked, excusable }
+    removed.push(Removed { value: between(worth - excused, worth), leeway })
     proof one_more_day(at_dawn, stocked, shelves, worth, counted, days[..at + 1])
   }
 

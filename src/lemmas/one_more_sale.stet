@@ -117,8 +117,8 @@ proof fn balances_fall(
   }
 
   spec fall = book.low_after(opening, before) - book.low_after(opening, after)
-  claim book.high_after(opening, after)
-    == book.high_after(opening, before) - if on < before.size { least } else { 0 }
+  claim book.high_after(opening, after).balance
+    == book.high_after(opening, before).balance - if on < before.size { least } else { 0 }
   claim 0 <= fall <= if on < before.size { most } else { 0 }
   claim if on < before.size and every entry in before { entry.takings_are is not :unknown } {
     fall == most

@@ -36,14 +36,20 @@ spec fn is_moved(entry: Entry, moved: Movements, value: Range) -> Bool {
     and entry.sales.cost.low >= 0
 }
 
-proof fn sales_only_lower(counted: [Goods], entries: [Entry], moved: [Movements], values: [Range]) {
+proof fn sales_only_lower(
+  counted: [Goods],
+  entries: [Entry],
+  moved: [Movements],
+  values: [removals.Removed],
+) {
   require entries.size == moved.size == values.size
-  require every i in 0..moved.size { is_moved(entries[i], moved[i], values[i]) }
+  require every i in 0..moved.size { is_moved(entries[i], moved[i], values[i].value) }
 
   spec came_in = terms.cost(removals.arrived(counted, moved))
-  claim book.low_after(terms.cost(counted), entries) <= came_in - values.sum(value => value.high)
-  claim book.high_after(terms.cost(counted), entries)
-    <= came_in + moved.sum(day => day.without_note) - values.sum(value => value.low)
+  claim book.low_after(terms.cost(counted), entries)
+    <= came_in - values.sum(each => each.value.high)
+  claim book.high_after(terms.cost(counted), entries).balance
+    <= came_in + moved.sum(day => day.without_note) - values.sum(each => each.value.low)
 
   if moved.size > 0 {
     spec last = moved.size - 1
