@@ -115,3 +115,17 @@ test "a shortfall stops at zero in the high balance, and still points to a deliv
     expect case.report().json_at("missing.0.at_stake") == "1000.00"
   })
 }
+
+test "takings that are timed at the minute of the fire count, and a delivery doesn't" {
+  with_server(() => {
+    too_late = Delivery { ..note("1"), day: november(7), time: at(14, 30) }
+    case =
+      claim_with(counted() + [takings(6, 150), takings(7, 600, at(14, 30)), :delivery(too_late)])
+    expect case.report().json_at("left_out") == `[{"record":5,"because":"after_fire"}]`
+    expect_loss(case, 500, 500)
+
+    expect case.void(4).status() == 204 and case.file(takings(7, 600, at(14, 31))).status() == 201
+    expect case.report().json_at("left_out.2") == `{"record":6,"because":"after_fire"}`
+    expect_loss(case, 800, 900)
+  })
+}
