@@ -17,14 +17,21 @@ spec fn is_early(day: Date, time: TimeOfDay?, fire: Fire) -> Bool {
   day < fire.day or (day == fire.day and time is some(clock) and clock < fire.time)
 }
 
+spec fn is_by_the_minute(day: Date, time: TimeOfDay?, fire: Fire) -> Bool {
+  day < fire.day
+    or (day == fire.day
+      and time is some(clock)
+      and clock.hour * 60 + clock.minute <= fire.time.hour * 60 + fire.time.minute)
+}
+
 spec fn was_in_shop(record: Record, fire: Fire) -> Bool {
   match record {
     :count(count) => count.place is :shop and is_early(count.day, count.time, fire)
     :delivery(note) => note.place is :shop and is_early(note.day, note.time, fire)
     :missing_note(note) => is_early(note.day, note.time, fire)
     :removal(removal) => is_early(removal.day, removal.time, fire)
-    :item_sales(sales) => is_early(sales.day, sales.time, fire)
-    :takings(takings) => is_early(takings.day, takings.time, fire)
+    :item_sales(sales) => is_by_the_minute(sales.day, sales.time, fire)
+    :takings(takings) => is_by_the_minute(takings.day, takings.time, fire)
     :markup(_) | :salvage(_) => true
   }
 }

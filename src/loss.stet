@@ -154,6 +154,30 @@ spec fn is_late(day: Date, time: TimeOfDay?, fire: Fire) -> Bool {
   day > fire.day or (day == fire.day and time is some(clock) and clock >= fire.time)
 }
 
+spec fn is_past_the_minute(day: Date, time: TimeOfDay?, fire: Fire) -> Bool {
+  day > fire.day
+    or (day == fire.day
+      and time is some(clock)
+      and clock.hour * 60 + clock.minute > fire.time.hour * 60 + fire.time.minute)
+}
+
+// No paper of any kind that's timed after the minute of the fire changes a figure.
+pub proof fn nothing_enters_after_the_minute(
+  shop: Shop,
+  disallowed: [Disallowed],
+  without: [Filed],
+  extra: Filed,
+  at: Int,
+  with_it: [Filed],
+) {
+  require adds(without, extra, at, with_it)
+  require extra.record.when() is some(when) and is_past_the_minute(when.day, when.time, shop.fire)
+  claim if assess(shop, without, disallowed) returns before
+      and assess(shop, with_it, disallowed) returns after {
+    after == before
+  }
+}
+
 // Goods that weren't in the shop when it burned change no figure, not even through their prices.
 pub proof fn absent_goods_never_enter(
   shop: Shop,
@@ -207,8 +231,8 @@ pub proof fn nothing_leaves_after_the_fire(
 ) {
   require adds(without, extra, at, with_it)
   require match extra.record {
-    :item_sales(sales) => is_late(sales.day, sales.time, shop.fire)
-    :takings(takings) => is_late(takings.day, takings.time, shop.fire)
+    :item_sales(sales) => is_past_the_minute(sales.day, sales.time, shop.fire)
+    :takings(takings) => is_past_the_minute(takings.day, takings.time, shop.fire)
     :removal(removal) => is_late(removal.day, removal.time, shop.fire)
     else => false
   }
