@@ -25,9 +25,6 @@
   and the family loses their cost twice unless the adjuster excludes the till roll and takings too.
 - **How much history makes an estimate?** Any. One day's takings, or one markup, gives a range with no
   width, however many days it stands for. The alternative is a least margin on each side.
-- **When was the till read on the day of the fire?** Takings that are timed before the fire are taken
-  to be the whole day's, even a noon reading. Those timed after it are left out and estimated, even if
-  nothing was sold in between.
 - **Are staff trusted not to be a family?** Yes. A staff account that opens a claim can choose its
   adjuster, and any staff can join a claim or replace its people's tokens.
 
@@ -43,6 +40,7 @@
    adjuster excludes them.
 8. Sales and removals on earlier days never take anything off a later day's delivery in the high
    figure.
+9. No paper that's timed after the fire's minute enters a figure.
 
 ## Other rules
 - A count stands for its `time`, or with none for the close of its day. Records up to that moment are
@@ -50,6 +48,10 @@
 - If a count has a time, its day's takings may be from either side of it. The high figure loses only
   the later till rolls. The low one loses all but the earlier rolls, or none of the takings if their
   own time is no later than the count's.
+- Takings that count on the day of the fire are taken to be the whole day's, even a noon reading. Those
+  that are timed after its minute are left out and estimated, even if nothing was sold in between.
+- Seconds don't matter to whether takings and item sales are from the fire's minute. Any other paper
+  counts only if it's from before the fire's exact time.
 - With no count, a department starts empty on the day of its first record, so both figures may be
   too low.
 - With no markup, takings may have cost anything from nothing up to their own amount.

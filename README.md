@@ -68,6 +68,10 @@ The lists of claims and records come in pages: pass a page's `next` as `?after=`
 Days and times are by the shop's clock. A record from the day of the fire also needs a `time`. Money
 has two decimal places, and quantities are whole. A `place` is `shop`, the default, or `elsewhere`.
 
+For the day of the fire, enter all that was taken before it, with the fire's own time, whenever the
+till was read. Takings and item sales from that very minute count. Other kinds from then, and anything
+later, are left out as `after_fire`.
+
 | `kind` | Fields | There's one for each |
 |-|-|-|
 | `count` | `department`, `day`, `place`, `lines` of `item`, `quantity`, `unit_cost` | department, day and place |
@@ -110,8 +114,9 @@ state them, in the words that src/terms.stet defines.
 
 **Goods that weren't there.**
 - A delivery or a count that's marked as elsewhere, or dated at or after the fire, changes no figure.
-  Nor does a voided or an excluded record. No other record from before the fire is left out, though
-  one that's already in the last count doesn't move the stock again.
+  Nor does a voided or an excluded record, or any paper from after the fire's minute. No other record
+  from before the fire is left out, and nor are takings and item sales from its minute, though one
+  that's already in the last count doesn't move the stock again.
 - Whatever cost is stated for a removal since the last count, no line of that count or of a later note
   is in the loss for more units than the removals have left of its item. So an item that was all
   taken away, under the same name, adds nothing. Missing notes can raise the high figure above that
@@ -133,8 +138,8 @@ state them, in the words that src/terms.stet defines.
   costed as on any other day.
 
 **Salvage.** A lot takes exactly its value off both figures, down to zero, and the lots that are
-listed add up to what comes off. Sales and removals after the fire change nothing, so they can't take
-it off again.
+listed add up to what comes off. Removals from the fire on, and sales after its minute, change
+nothing, so they can't take it off again.
 
 **Exclusions.**
 - The report shows every exclusion with its reason, whether or not it's been lifted.

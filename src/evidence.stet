@@ -48,14 +48,22 @@ pub fn Filed.left_out(self, fire: Fire) -> LeftOut? {
     :standing => {}
   }
 
-  if @record.when() is some(when) and not is_before_fire(when, fire) { return :after_fire }
+  if is_after_fire(@record, fire) { return :after_fire }
   if is_elsewhere(@record) { return :held_elsewhere }
   none
 }
 
-fn is_before_fire(when: When, fire: Fire) -> Bool {
-  if when.day != fire.day { return when.day < fire.day }
-  when.time is some(time) and time < fire.time
+fn is_after_fire(record: Record, fire: Fire) -> Bool {
+  when = record.when() else return false
+  if when.day != fire.day { return when.day > fire.day }
+  time = when.time else return true
+
+  // All that was taken up to the fire is entered with the fire's own time.
+  if record is :takings(_) | :item_sales(_) {
+    return (time.hour, time.minute) > (fire.time.hour, fire.time.minute)
+  }
+
+  time >= fire.time
 }
 
 fn is_elsewhere(record: Record) -> Bool {

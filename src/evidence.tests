@@ -1,4 +1,4 @@
-import ./records { Delivery }
+import ./records { Delivery, ItemSales, Takings }
 import ./samples { at, day, delivery, fire, note, removal, salvage, takings, tea }
 
 fn verdict(record: Record, status: Status = :standing) -> LeftOut? {
@@ -11,6 +11,24 @@ test "on the day of the fire, the time decides" {
   expect verdict(:delivery(Delivery { ..on_the_day, time: each(at(22, 30), at(23)) }))
     == :after_fire
   expect verdict(:delivery(Delivery { ..on_the_day, time: none })) == :after_fire
+}
+
+test "takings and item sales count to the end of the fire's minute, whatever its second" {
+  last_moment = TimeOfDay { ..at(22, 30), second: 59, ms: 999 }
+  blaze = Fire { ..fire(), time: each(at(22, 30), at(22, 30).plus(20s), last_moment) }
+  :item_sales(roll) = samples.sale(6, "Tea", 1, 3) else panic("that's a sale")
+  for (time, counts) in [
+    (at(21, 45), true),
+    (at(22, 30), true),
+    (last_moment, true),
+    (at(22, 31), false),
+    (at(23, 10), false),
+  ] {
+    took = Takings { department: "Grocery", day: day(6), time, amount: 3 }
+    record = each(Record.takings(took), Record.item_sales(ItemSales { ..roll, time }))
+    expect Filed { id: 1, status: :standing, record }.left_out(blaze)
+      == if counts { none } else { LeftOut.after_fire }
+  }
 }
 
 test "on any other day, the time doesn't matter" {

@@ -18,6 +18,11 @@ fn counts_toward_loss(stored: Stored, exclusions: [Exclusion], shop: Shop) -> Bo
   if record is :count(sheet) and sheet.place is :elsewhere { return false }
   if record is :delivery(note) and note.place is :elsewhere { return false }
   when = record.when() else return true
+  if record is :takings(_) | :item_sales(_) and when.time is some(clock) {
+    return (when.day, clock.ms_since_midnight() / 60_000)
+      <= (shop.fire.day, shop.fire.time.ms_since_midnight() / 60_000)
+  }
+
   (when.day, when.time else shop.fire.time) < (shop.fire.day, shop.fire.time)
 }
 

@@ -113,6 +113,13 @@ fn World.now(self) -> TimeOfDay {
   TimeOfDay.of(9 + @second / 3600, @second / 60 % 60, @second % 60) else panic("that's a time")
 }
 
+// What the till takes after the fire isn't from the same minute, which would count.
+fn World.wait_for_till(edit self) {
+  if @fire is some(fire) and fire.day == samples.day(@today) {
+    @second = max(@second, (fire.time.hour - 9) * 3600 + (fire.time.minute + 1) * 60)
+  }
+}
+
 fn World.enter(edit self, take record: Record, is_voided: Bool = false) {
   @stored.push(Stored { id: @stored.size + 1, is_voided, body: json.AsText(record) })
   @second += 1
@@ -236,6 +243,7 @@ fn World.sell(edit self, department: Department, basket: Basket, margin: Margin,
 
   if not keeps_roll or lines.is_empty() { return }
   @counters[Int(department)].has_roll = true
+  @wait_for_till()
   @enter(:item_sales(ItemSales {
     department: department.title,
     reference: "{@stored.size}",
@@ -277,6 +285,7 @@ fn World.read_till(edit self, department: Department, fate: Till) {
   // no roll, nothing would show that the shop had opened on a Sunday.
   is_lost = fate is :lost and till > 0 and (has_roll or not is_sunday)
   day = samples.day(if is_lost { -10 - @stored.size } else { @today })
+  @wait_for_till()
   @enter(:takings(Takings { department: department.title, day, time: @now(), amount: till }))
 
   // Whatever the till takes later is entered too.
@@ -356,7 +365,13 @@ fn World.happen(edit self, event: Event) {
     :close(fate) => @close(fate, none)
     :close_and_count(department) => @close(:kept, department)
     :fire_while_open(fate) => if @fire is none {
-      for department in Department.all { @read_till(department, fate) }
+      // The takings are entered with the time of the fire.
+      second = copy @second
+      for department in Department.all {
+        @read_till(department, fate)
+        @second = second
+      }
+
       @burn()
     }
     :salvage(department, value) => {
