@@ -4,7 +4,7 @@ import keys
 import time { Date, TimeOfDay }
 import server/scenarios
 import ./records {
-  Amount, Count, Delivered, Delivery, Estimate, MissingNote, Quantity, Record, Takings,
+  Amount, Count, Delivered, Delivery, Estimate, MissingNote, Quantity, Record, Removal, Takings,
 }
 import ./samples { at, markup, salvage, tea }
 import ./scenes { Case, open_case, with_server }
@@ -127,5 +127,36 @@ test "takings that are timed at the minute of the fire count, and a delivery doe
     expect case.void(4).status() == 204 and case.file(takings(7, 600, at(14, 31))).status() == 201
     expect case.report().json_at("left_out.2") == `{"record":6,"because":"after_fire"}`
     expect_loss(case, 800, 900)
+  })
+}
+
+fn cautions(case: Case) -> Text { case.report().json_at("departments.0.cautions") }
+
+test "a figure that rests on one markup, or one day's takings, has a caution" {
+  with_server(() => {
+    case = claim_with(counted() + [takings(6, 150), takings(7, 600, at(14, 30))])
+    expect cautions(case) == `["one_markup"]`
+    expect case.void(4).status() == 204 and case.file(takings(7, 600, at(14, 31))).status() == 201
+    expect cautions(case) == `["one_markup","one_takings"]`
+  })
+}
+
+test "an untimed removal on the day of a morning count has a caution, until it's given a time" {
+  with_server(() => {
+    removal = Removal {
+      department: "Grocery",
+      reference: "Van",
+      day: november(5),
+      lines: [tea(500, 2)],
+    }
+
+    case = claim_with([:removal(removal), count(5, at(8)), markup(50), takings(5, 0)] + quiet())
+    expect_loss(case, 1000, 1000)
+    expect cautions(case) == `["untimed_paper"]`
+
+    expect case.void(1).status() == 204
+    expect case.file(:removal(Removal { ..removal, time: at(12) })).status() == 201
+    expect_loss(case, 0, 0)
+    expect cautions(case) == "[]"
   })
 }
