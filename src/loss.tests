@@ -1,6 +1,6 @@
 import ./dossier { Stored }
 import ./plain
-import ./records { Delivery, Record }
+import ./records { Delivery, MissingNote, Record, Removal }
 import ./samples { count, delivery, markup, note, removal, sale, salvage, takings, tea }
 import ./trading { Event, World }
 
@@ -96,5 +96,46 @@ test "the range is no wider than a plain working makes it" (events: List<Event>,
       == plain.work_out(world.shop(), stored, world.exclusions, :low)
     expect (found.departments.map(each => each.stock.high.units), found.loss.high.units)
       == plain.work_out(world.shop(), stored, world.exclusions, :high)
+  }
+}
+
+// Returns a paper as a family might have entered it, with no time unless one is demanded.
+fn without_time(record: Record, fire: Fire) -> Record {
+  if record.when()?.day == fire.day { return record }
+  match record {
+    :delivery(note) => :delivery(Delivery { ..note, time: none })
+    :missing_note(note) => :missing_note(MissingNote { ..note, time: none })
+    :removal(gone) => :removal(Removal { ..gone, time: none })
+    :item_sales(roll) => :item_sales(ItemSales { ..roll, time: none })
+    else => record
+  }
+}
+
+type Lack = second_markup | times
+
+fn lacking(lack: Lack, world: World) -> List<Stored> {
+  match lack {
+    :second_markup => world.stored.filter(
+      each => not (each.body.value is :markup(past) and past.period is "50" | "125")
+    )
+    :times => world.stored.map(each => Stored {
+      ..each,
+      body: json.AsText(without_time(each.body.value, world.shop().fire)),
+    })
+  }
+}
+
+test "a range that misses the truth for want of a second markup or a time has a caution" (
+  events: List<Event>,
+  lack: Lack,
+) {
+  world = trading.trade(events)
+  found = reported(world, lacking(lack, world))
+  for at, department in trading.Department.all {
+    (shown, truth) = (found.departments[at], world.stock_at_fire(department))
+    if truth > shown.stock.high or (world.is_honest and truth < shown.stock.low) {
+      expect json.encode(shown)
+        .contains(if lack is :times { "untimed_paper" } else { "one_markup" })
+    }
   }
 }
