@@ -58,7 +58,7 @@ A request has a bearer token, and a write may have an `idempotency-key`. A refus
 | `POST /claims/:c/records/:id/void` | family | Voids one, with a `reason` |
 | `POST /claims/:c/exclusions` | adjuster | Excludes a `record`, or an `amount` of a `department`, with a `reason` |
 | `POST /claims/:c/exclusions/:id/lift` | adjuster | Lifts an exclusion, with a `reason` |
-| `GET /claims/:c/loss` | both sides | The figures, missing records, salvage, records left out, and exclusions |
+| `GET /claims/:c/loss` | both sides | The figures, cautions, missing records, salvage, records left out, and exclusions |
 | `GET /claims/:c/book?department=` | both sides | A department's stock book, day by day, with the records behind each day |
 | `GET /claims/:c`, and below it `/parties`, `/records`, `/records/:id`, `/exclusions` | both sides | What was entered |
 
@@ -106,6 +106,15 @@ Excluded amounts come off their departments, and salvage comes off the total. `m
 look for by `at_stake`: how much of the range rests on it, once exclusions and salvage are off, or for
 `deliveries`, how much more went out than came in. It's null for a missing count, which has no limit
 and comes first.
+
+Each department has a list of `cautions`, which say that its range may miss the truth. They change no
+figure, and records that are left out raise none.
+
+| Caution | What it means | What to do |
+|-|-|-|
+| `one_markup` | Some takings may be costed by markup, and all the markups are the same | Enter other periods' markups, above all the lowest and the highest, or the till rolls |
+| `one_takings` | Some day's takings are estimated, and the quietest and busiest recorded days took the same | Enter the missing takings, or those of more days, even from before the count |
+| `untimed_paper` | The last count has a time, and a delivery, missing note, removal or till roll from that day has none, so it's taken to be in the count | Void that paper, and enter it again with its time. The book lists it in `before_count` |
 
 ## What's proved, and what isn't
 The proofs start from a claim's rows as they were read from the database, and end at the report
@@ -164,6 +173,8 @@ against those that an older build saved, which the server does and not the datab
   only the high figure is tested. Both figures are also compared, to the cent, with a plain working.
 - Saving and loading a claim, the refusals and the JSON, against plain lists of what was granted.
 - Finding and ranking the missing records, and which records a stock book lists behind each day.
+- Which cautions are raised. If that shop is left with one markup, or with no times on its papers, a
+  range that misses its true stock has the caution for that.
 - That a claim at its quota gets an answer, whichever kind of lines it's filled with.
 - Who may see and do what. Every route is tried as another claim's people, as the other side and as
   someone who has left, and outsiders' replies are compared with and without a claim's papers.

@@ -4,6 +4,7 @@ part lemmas/one_more_sale, lemmas/removed_goods
 import json { Json }
 import time { Date, TimeOfDay }
 import ./book { Book, Entry, Opening }
+import ./cautions { Caution }
 import ./evidence { Filed }
 import ./missing { Gaps }
 import ./money { Markups, Money, Range, between, exactly }
@@ -22,6 +23,7 @@ pub data Department {
   stock: Range,
   excluded: Money,
   claimable: Range,  // An exclusion can take all of its department's stock, but no other's.
+  cautions: List<Caution>,
   gaps: Gaps = Gaps {},
 }
 
@@ -66,7 +68,8 @@ fn roll_department(
   excluded = disallowed.sum(each => if each.department == name { each.amount } else { 0 })
   claimable = stock.minus(exactly(excluded)).at_least(0)
   gaps = missing.gaps_in(rolled, records)
-  Department { department: name, count, stock, excluded, claimable, gaps }
+  doubts = cautions.about(rolled, records)
+  Department { department: name, count, stock, excluded, claimable, cautions: doubts, gaps }
 }
 
 // Whether a department's figures are its book's stock, less what's excluded from it.

@@ -1,0 +1,77 @@
+import ./loss
+import ./records { Count, Delivery, PastMarkup }
+import ./samples {
+  count, count_at, delivery, markup, missing_note, note, removal, sale, takings, tea,
+}
+
+fn of_departments(filed: [Filed]) -> List<List<Caution>> {
+  loss.assess(samples.corner_stores(), filed, []).departments.map(each => each.cautions)
+}
+
+fn raised(records: [Record]) -> List<Caution> { of_departments(samples.standing(records))[0] }
+
+test "one markup is a caution only if some takings may be costed by it" {
+  day = [count(5, [tea(50, 2)]), takings(6, 30)].list()
+  same_again = Record.markup(PastMarkup { department: "Grocery", period: "2024", percent: 50 })
+  expect raised(day + [markup(50)]) == [:one_markup]
+  expect raised(day + [markup(50), same_again]) == [:one_markup]
+  expect raised(day + [markup(50), sale(6, "Rice", 10, 30)]) == [:one_markup]
+
+  expect raised(day).is_empty()
+  expect raised(day + [markup(50), markup(50.01)]).is_empty()
+  expect raised(day + [markup(50), sale(6, "Tea", 10, 30)]).is_empty()
+  expect raised([count(5, [tea(50, 2)]), markup(50)]).is_empty()
+
+  // The day of the fire may have taken nothing, but it may not.
+  expect raised([count(5, [tea(50, 2)]), markup(50), takings(3, 10), takings(4, 20)])
+    == [:one_markup]
+}
+
+test "one day's takings is a caution only if another day is estimated by it" {
+  counted = [count(3, [tea(50, 2)]), takings(4, 10)].list()
+  expect raised(counted + [takings(6, 99)]) == [:one_takings]
+  expect raised(counted + [takings(5, each(0, 10))]) == [:one_takings]
+
+  expect raised(counted + [takings(each(1, 5), 10.01)]).is_empty()
+  expect raised(counted + [takings(5, 10), takings(6, 10)]).is_empty()
+  expect raised([count(3, [tea(50, 2)])]).is_empty()
+}
+
+fn papers_on(on: Int) -> List<Record> {
+  [
+    delivery("1", on, tea(1, 2)),
+    missing_note("2", on, 9),
+    removal(on, tea(1, 2)),
+    sale(on, "Tea", 1, 3),
+  ]
+}
+
+test "an untimed paper is a caution only on the day of the last count, if that has a time" {
+  (morning, kind) = (count_at(4, 8, [tea(50, 2)]), each(0..4))
+  paper = papers_on(4)[kind]
+  expect raised([morning, paper]) == [:untimed_paper]
+
+  expect raised([morning, papers_on(each(3, 5))[kind]]).is_empty()
+  expect raised([count(4, [tea(50, 2)]), paper]).is_empty()
+  expect raised([morning, count_at(5, 8, []), paper]).is_empty()
+  expect raised([morning, takings(4, 0)]).is_empty()
+  expect raised([morning, :delivery(Delivery { ..note("1", 4, tea(1, 2)), time: samples.at(7) })])
+    .is_empty()
+}
+
+test "cautions come in order, and only from a department's own records that count" {
+  hardware = Count { department: "Hardware", day: samples.day(4), time: samples.at(8), lines: [] }
+  elsewhere = Delivery { ..note("2", 4, tea(1, 2)), place: :elsewhere }
+  var filed = samples.standing([
+    markup(50),
+    takings(5, 30),
+    delivery("1", 4, tea(1, 2)),
+    count_at(4, 8, [tea(50, 2)]),
+    :count(hardware),
+    :delivery(elsewhere),
+  ])
+  expect of_departments(filed) == [[:one_markup, :one_takings, :untimed_paper], []]
+
+  for edit struck in filed[..3] { struck.status = each(:voided, :excluded) }
+  expect of_departments(filed) == [[], []]
+}
