@@ -1,5 +1,6 @@
 // Worked cases, through the routes. The tea shop opens every day, and burned on 2026-11-07 at
 // 14:30. A day is one of that month, and Tea costs 2.00.
+import json
 import keys
 import time { Date, TimeOfDay }
 import server/scenarios
@@ -157,6 +158,34 @@ test "an untimed removal on the day of a morning count has a caution, until it's
     expect case.void(1).status() == 204
     expect case.file(:removal(Removal { ..removal, time: at(12) })).status() == 201
     expect_loss(case, 0, 0)
+    expect cautions(case) == "[]"
+  })
+}
+
+test "a missing note has all of its lines for a department at stake, and no others" {
+  with_server(() => {
+    case = claim_with(counted() + quiet())
+    expect case.family.post("{case.path}/departments", `{"name": "Hardware"}`).status() == 204
+    for lost in [
+      lost_note("9", [("Hardware", 500), ("Grocery", 30), ("Grocery", 40)]),
+      lost_note("10", [("Grocery", 200)]),
+    ] {
+      expect case.file(:missing_note(lost)).status() == 201
+    }
+
+    report = json.parse(case.report().body)
+    gaps = report.at("missing").items().filter(gap => gap.at("department").text() == "Grocery")
+    expect gaps.map(gap => (gap.at("find").at("number").text(), gap.at("at_stake").json()))
+      == [("10", "200.00"), ("9", "70.00")]
+  })
+}
+
+test "a missing markup has the most that may be costed by markup at stake" {
+  with_server(() => {
+    case = claim_with([count(3), takings(4, 100), takings(5, 200), takings(7, 0, at(14))])
+    expect_loss(case, 500, 1000)
+    expect case.report().json_at("missing.0")
+      == `{"department":"Grocery","find":{"kind":"markup"},"at_stake":500.00}`
     expect cautions(case) == "[]"
   })
 }
