@@ -133,16 +133,24 @@ state them, in the words that src/terms.stet defines.
 - That limit is for each line, and is loose if an item came in many small lots. It ignores sales, so
   if some of an item was sold and the rest was removed at too low a cost, part of it can stay in the
   loss. That removals are valued at just the cheapest units, and never at too much, is only tested.
-- The high figure loses more than a removal's stated cost only once the missing notes so far have
-  excused as much as their own amount.
+- The high figure values a removal at more than its stated cost only once the missing notes so far
+  have excused as much as their own amount. That they also excuse what's due after a stop at zero
+  (NOTES.md) is only tested.
+
+**Later deliveries.** A book's high balance is never below zero. From any day on, a department's high
+stock is at least what came in, less what was sold and removed in those same days, whatever went out
+earlier. That leaves out one case, which is only tested: an earlier removal was valued at more than all
+that had come in of its item, and there's a later removal too. Telling which removals those are is also
+only tested.
 
 **Item sales.**
 - A stock book has each day from the count to the fire once, with that day's own deliveries, till
   rolls and takings. Each cent of those is costed by item or by markup, and never by both.
 - One more sale, on a till roll and in its day's takings, takes no more than the cost of its goods
-  off the loss. It takes off all of that, unless a figure reaches zero, or the low one already
-  supposes that everything was sold. That's for a sale after the count's day, of items whose cost is
-  known, which doesn't change what other days' missing takings are estimated at.
+  off the loss. It takes off all of that, unless a figure reaches zero, the high balance does on that
+  day or a later one, or the low one already supposes that everything was sold. That's for a sale after
+  the count's day, of items whose cost is known, which doesn't change what other days' missing takings
+  are estimated at.
 - On the count's own day, till rolls from before it are taken out of the takings, and later ones are
   costed as on any other day.
 
@@ -170,7 +178,8 @@ against those that an older build saved, which the server does and not the datab
   salvage, voids, exclusions, and recounts and a fire at any moment. That shop's markups are within
   its past ones, and its lost takings are like a day that survives. Goods on its lost notes cost at
   least half the most, and if they're sold, what another paper says. Where it understates a removal,
-  only the high figure is tested. Both figures are also compared, to the cent, with a plain working.
+  only the high figure is tested. Both figures are also compared, to the cent, with a plain working,
+  and so are those of drawn papers that don't agree with each other.
 - Saving and loading a claim, the refusals and the JSON, against plain lists of what was granted.
 - Finding and ranking the missing records, and which records a stock book lists behind each day.
 - Which cautions are raised. If that shop is left with one markup, or with no times on its papers, a

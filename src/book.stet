@@ -1,4 +1,6 @@
 // Writes a department's stock book again, from its last count to the fire. All stock is at cost.
+part lemmas/later_gains
+
 import json { Json }
 import time { Date, TimeOfDay }
 import ./evidence { Filed }
@@ -164,6 +166,10 @@ pub spec data High { balance: Money, dropped: Money }
 
 // The balance after some entries. Each thing in them is added or taken off once.
 pub spec fn high_after(opening: Money, entries: [Entry]) -> High {
+  claim result.balance >= min(opening, 0) and result.dropped >= 0
+  claim result.dropped
+    <= if entries.last() is some(day) { day.leeway.unbacked + day.leeway.excusable } else { 0 }
+
   day = entries.last() else return High { balance: opening, dropped: 0 }
   was = high_after(opening, entries[..entries.size - 1])
   kept = min(was.dropped, day.leeway.unbacked + day.leeway.excusable)
@@ -223,6 +229,9 @@ pub spec fn is_written(book: Book, records: [Filed], department: Str, shop: Shop
         shop,
       )
     }
+    and every at, entry in book.days {
+      entry.balance.high == high_after(terms.cost(counted), book.days[..at + 1]).balance
+    }
     and any moved: List<Movements> {
       are_movements(moved, records, department, book.dates())
         and has_removals(book.days, counted, moved)
@@ -252,10 +261,10 @@ pub fn roll_forward(department: Str, records: [Filed], shop: Shop) -> Book {
   // Whatever went out before a day, the high figure has all that's been gained from that day on.
   // Only a removal from that day on can take off more, and only after an unbacked one.
   claim every first in 0..result.days.size {
-    if result.days[..first].all(entry => entry.leeway.unbacked == 0)
-        or result.days[first..].all(
-          entry => terms.removed_on(records, department, entry.day).is_empty()
-        ) {
+    if every i in 0..first { result.days[i].leeway.unbacked == 0 }
+        or every i in first..result.days.size {
+          terms.removed_on(records, department, result.days[i].day).is_empty()
+        } {
       result.stock.high >= result.days[first..].sum(day => high_gain(day))
     }
   }
@@ -294,6 +303,10 @@ pub fn roll_forward(department: Str, records: [Filed], shop: Shop) -> Book {
     invariant balance.low == low_after(counted_value, days)
     invariant balance.high == high_after(counted_value, days).balance
     invariant dropped == high_after(counted_value, days).dropped
+    invariant every i in 0..at {
+      days[i].balance.high == high_after(counted_value, days[..i + 1]).balance
+    }
+
     invariant dropped >= 0 and balance.low + dropped <= balance.high
 
     today = sorted.days.get(day) else no_papers
@@ -331,6 +344,14 @@ pub fn roll_forward(department: Str, records: [Filed], shop: Shop) -> Book {
 
   prove days.map(entry => entry.day) == dates
   prove has_removals(days, terms.counted(records, department), moved)
+  prove every first in 0..days.size { keeps_gains(counted_value, days, first) } by {
+    gains_are_kept(counted_value, days, first)
+  }
+
+  prove every i in 0..days.size {
+    is_calm(days, i) or not terms.removed_on(records, department, days[i].day).is_empty()
+  }
+
   Book {
     department,
     count: opening,

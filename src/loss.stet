@@ -319,9 +319,15 @@ spec fn is_sale(took: Filed, raised: Filed, roll: Filed, sale: ItemSales) -> Boo
     and now.amount == was.amount + sale.lines.sum(sold => sold.amount)
 }
 
+// Whether the high balance is zero at the close of day number `first`, or of a later one.
+spec fn runs_out(rolled: Book, first: Int) -> Bool {
+  any at, entry in rolled.days { at >= first and entry.balance.high == 0 }
+}
+
 // Whether the high figure falls by `least` and the low one by `most`. A figure may fall by less
 // only if it, or the figure of department `which`, reaches zero. So may the low one if nothing
-// bounds the missing takings, since it then supposes that everything was sold.
+// bounds the missing takings, since it then supposes that everything was sold. So may the high
+// one if its balance `has_run_out` since the sale.
 spec fn takes_off(
   before: Assessment,
   after: Assessment,
@@ -329,17 +335,18 @@ spec fn takes_off(
   least: Money,
   most: Money,
   is_bounded: Bool,
+  has_run_out: Bool,
 ) -> Bool {
   left = after.departments.get(which)?.claimable else return false
   (low_fall, high_fall) = (before.loss.low - after.loss.low, before.loss.high - after.loss.high)
   0 <= low_fall <= most
     and 0 <= high_fall <= least
-    and (high_fall == least or left.high == 0 or after.loss.high == 0)
+    and (high_fall == least or left.high == 0 or after.loss.high == 0 or has_run_out)
     and (low_fall == most or left.low == 0 or after.loss.low == 0 or not is_bounded)
 }
 
 // One more sale, which is on a till roll and also in its day's takings, takes only the cost of its
-// own goods off the loss. It takes off all of that, unless a figure reaches zero.
+// own goods off the loss. It takes off all of that, unless a figure or a high balance reaches zero.
 // - It's a sale since the day of the count, of items whose cost is known.
 // - It mustn't change what missing takings are estimated at, which would rightly move other days.
 pub proof fn sale_is_deducted_once(
@@ -389,6 +396,7 @@ pub proof fn sale_is_deducted_once(
       terms.most_cost(sale.lines, arrived),
       needs_no_estimate(records, sale.department, shop)
         or not terms.whole_days(records, sale.department, shop.fire).is_empty(),
+      runs_out(book.roll_forward(sale.department, for_book(with_it, shop.fire), shop), on),
     )
   } by {
     spec more = for_book(with_it, shop.fire)

@@ -94,13 +94,14 @@ fn Shelves.receive(edit self, lines: [Goods]) {
 // once they're all in, so the order of their lines doesn't matter.
 fn Shelves.remove(edit self, lines: [Goods]) -> Money {
   claim result >= terms.cost(lines) and @have_lost(old self, lines, result)
-  claim every key: Text { @undervalued(key) <= max((old self).undervalued(key), 0) }
+  claim every key: Text { @is_settled(key) or not (old self).is_settled(key) }
+  claim if lines.is_empty() { @unbacked == old @unbacked and result == 0 }
 
   var stated: Money = 0, shortfall: Money = 0
   for at, goods in lines {
     invariant stated >= terms.cost(lines[..at]) and @have_lost(old self, lines[..at], stated)
     invariant every key: Text {
-      @undervalued(key) == (old self).undervalued(key) or terms.units(lines[..at], key) > 0
+      @is_settled(key) == (old self).is_settled(key) or terms.units(lines[..at], key) > 0
     }
 
     stated += @shelf_for(goods).remove(goods)
@@ -109,7 +110,7 @@ fn Shelves.remove(edit self, lines: [Goods]) -> Money {
   for at, goods in lines {
     invariant shortfall >= 0 and @have_lost(old self, lines, stated + shortfall)
     invariant every key: Text {
-      @undervalued(key) <= max((old self).undervalued(key), 0) or terms.units(lines[at..], key) > 0
+      @is_settled(key) or not (old self).is_settled(key) or terms.units(lines[at..], key) > 0
     }
 
     (short, change) = @shelf_for(goods).make_up()
@@ -147,7 +148,7 @@ pub spec fn most_left(counted: [Goods], days: [Movements]) -> Money {
 // How far later removals could be stated too low, and the high figure not lose the difference.
 // - `unbacked` is what earlier ones were valued at, beyond all that had come in of their items.
 // - `excusable` is what the missing notes so far haven't yet excused.
-pub data Leeway { unbacked: Money = 0, excusable: Money = 0 } where unbacked >= 0
+pub data Leeway { unbacked: Money = 0, excusable: Money = 0 } where unbacked >= 0 and excusable >= 0
 
 pub data Removed { value: Range, leeway: Leeway }  // The leeway is at the close of the day.
 
@@ -161,6 +162,20 @@ spec fn is_excused(removed: [Removed], days: [Movements]) -> Bool {
         == days.sum(each => each.without_note))
 }
 
+pub spec fn leeway_after(removed: [Removed]) -> Leeway { removed.last()?.leeway else Leeway {} }
+
+// What came in, less the part of the removals' value that it backs.
+pub spec fn value_left(counted: [Goods], days: [Movements], removed: [Removed]) -> Money {
+  terms.cost(arrived(counted, days))
+    - removed.sum(each => each.value.high)
+    + leeway_after(removed).unbacked
+}
+
+// Whether a day that removes nothing leaves the leeway alone, except that a note may add to it.
+pub spec fn is_undisturbed(was: Leeway, now: Leeway) -> Bool {
+  now.unbacked == was.unbacked and now.excusable >= was.excusable
+}
+
 // Returns the value of each day's removals. It's a range only if they were stated too low for the
 // papers that survive, and cheaper goods may have come on a note that's missing. Such a note
 // excuses no more than its own amount, or one for a penny could hide any removal.
@@ -170,11 +185,20 @@ pub fn values(counted: [Goods], days: [Movements]) -> List<Removed> {
   // No more stays in stock than the units that weren't removed, and no stated cost is lowered.
   spec are_notes_sound = every day in days { day.without_note >= 0 }
   claim if are_notes_sound {
-    terms.cost(arrived(counted, days)) - result.sum(each => each.value.high)
-        <= most_left(counted, days)
-      and result.sum(each => each.value.high) - result.sum(each => each.value.low)
+    value_left(counted, days, result) <= most_left(counted, days)
+      and result.sum(each => each.value.high)
+          - result.sum(each => each.value.low)
+          + leeway_after(result).excusable
         <= days.sum(day => day.without_note)
       and every at, day in days { result[at].value.low >= terms.cost(day.removed) }
+  }
+
+  claim if are_notes_sound {
+    every at in 0..days.size {
+      value_left(counted, days[..at + 1], result[..at + 1]) >= 0
+        and (is_undisturbed(leeway_after(result[..at]), result[at].leeway)
+          or not days[at].removed.is_empty())
+    }
   }
 
   // The high figure loses more than the stated cost only once the notes so far are used up.
@@ -202,6 +226,15 @@ pub fn values(counted: [Goods], days: [Movements]) -> List<Removed> {
         and every i in 0..at { is_excused(removed[..i + 1], days[..i + 1]) }
     }
 
+    invariant leeway_after(removed) == Leeway { unbacked: shelves.unbacked, excusable }
+    invariant if are_notes_sound {
+      every i in 0..at {
+        value_left(counted, days[..i + 1], removed[..i + 1]) >= 0
+          and (is_undisturbed(leeway_after(removed[..i]), removed[i].leeway)
+            or not days[i].removed.is_empty())
+      }
+    }
+
     spec at_dawn = shelves
     shelves.receive(day.delivered)
     excusable += day.without_note
@@ -214,6 +247,7 @@ pub fn values(counted: [Goods], days: [Movements]) -> List<Removed> {
     leeway = Leeway { unbacked: shelves.unbacked, excusable }
     removed.push(Removed { value: between(worth - excused, worth), leeway })
     proof one_more_day(at_dawn, stocked, shelves, worth, counted, days[..at + 1])
+    proof value_is_within_limit(shelves, counted, days[..at + 1])
   }
 
   proof value_is_within_limit(shelves, counted, days)

@@ -94,6 +94,7 @@ spec fn costs_more(before: Entry, after: Entry, least: Money, most: Money) -> Bo
     and after.without_note == before.without_note
     and after.removed == before.removed
     and after.removed_in_doubt == before.removed_in_doubt
+    and after.leeway == before.leeway
     and after.takings_are == before.takings_are
     and after.sales.cost.low == before.sales.cost.low + least
     and after.sales.cost.high == before.sales.cost.high + most
@@ -107,7 +108,7 @@ proof fn balances_fall(
   least: Money,
   most: Money,
 ) {
-  require before.size == after.size and most >= 0 and on >= 0
+  require before.size == after.size and least >= 0 and most >= 0 and on >= 0
   require every i in 0..before.size {
     if i == on {
       costs_more(before[i], after[i], least, most)
@@ -117,8 +118,15 @@ proof fn balances_fall(
   }
 
   spec fall = book.low_after(opening, before) - book.low_after(opening, after)
-  claim book.high_after(opening, after).balance
-    == book.high_after(opening, before).balance - if on < before.size { least } else { 0 }
+  spec was = book.high_after(opening, before)
+  spec now = book.high_after(opening, after)
+  spec sold = if on < before.size { least } else { 0 }
+  claim now.balance <= was.balance and now.dropped >= was.dropped
+  claim was.balance - now.balance + now.dropped - was.dropped <= sold
+  claim if every i in on..after.size { book.high_after(opening, after[..i + 1]).balance > 0 } {
+    now.balance == was.balance - sold
+  }
+
   claim 0 <= fall <= if on < before.size { most } else { 0 }
   claim if on < before.size and every entry in before { entry.takings_are is not :unknown } {
     fall == most
@@ -126,6 +134,7 @@ proof fn balances_fall(
 
   if before.size > 0 {
     balances_fall(opening, before[..before.size - 1], after[..after.size - 1], on, least, most)
+    prove after[..after.size] == after
   }
 }
 
@@ -179,6 +188,7 @@ proof fn same_removals(
   spec is_same = every i in 0..before.days.size {
     after.days[i].removed == before.days[i].removed
       and after.days[i].removed_in_doubt == before.days[i].removed_in_doubt
+      and after.days[i].leeway == before.days[i].leeway
   }
 
   claim is_same
@@ -220,7 +230,8 @@ proof fn stock_falls(
 
   spec least = terms.least_cost(lines, arrived)
   spec most = terms.most_cost(lines, arrived)
-  claim after.stock.high == max(before.stock.high - least, 0) and least >= 0
+  claim before.stock.high - least <= after.stock.high <= before.stock.high
+  claim after.stock.high == before.stock.high - least or runs_out(after, on)
   claim before.stock.low - most <= after.stock.low <= before.stock.low
   claim if needs_no_estimate(a, department, shop)
       or not terms.whole_days(a, department, shop.fire).is_empty() {
@@ -541,6 +552,7 @@ proof fn loss_falls(
     terms.most_cost(sale.lines, arrived),
     needs_no_estimate(a, sale.department, shop)
       or not terms.whole_days(a, sale.department, shop.fire).is_empty(),
+    runs_out(book.roll_forward(sale.department, b, shop), on),
   )
 
   prove every i in 0..shop.departments.size {

@@ -27,12 +27,13 @@ proof fn stock_is_what_stayed(
   sales_only_lower(counted, rolled.days, moved, values)
 }
 
-spec fn is_moved(entry: Entry, moved: Movements, value: Range) -> Bool {
+spec fn is_moved(entry: Entry, moved: Movements, removed: removals.Removed) -> Bool {
   entry.delivered == terms.cost(moved.delivered)
     and entry.without_note == moved.without_note
     and moved.without_note >= 0
-    and entry.removed == value.high
-    and entry.removed - entry.removed_in_doubt == value.low
+    and entry.removed == removed.value.high
+    and entry.removed - entry.removed_in_doubt == removed.value.low
+    and entry.leeway == removed.leeway
     and entry.sales.cost.low >= 0
 }
 
@@ -43,16 +44,24 @@ proof fn sales_only_lower(
   values: [removals.Removed],
 ) {
   require entries.size == moved.size == values.size
-  require every i in 0..moved.size { is_moved(entries[i], moved[i], values[i].value) }
+  require every i in 0..moved.size { is_moved(entries[i], moved[i], values[i]) }
+  require every i in 0..moved.size {
+    removals.value_left(counted, moved[..i + 1], values[..i + 1]) >= 0
+  }
 
   spec came_in = terms.cost(removals.arrived(counted, moved))
+  spec high = book.high_after(terms.cost(counted), entries)
   claim book.low_after(terms.cost(counted), entries)
     <= came_in - values.sum(each => each.value.high)
-  claim book.high_after(terms.cost(counted), entries).balance
+  claim high.balance - high.dropped
     <= came_in + moved.sum(day => day.without_note) - values.sum(each => each.value.low)
+  claim moved.sum(day => day.without_note) - values.sum(each => each.value.low)
+    >= -values.sum(each => each.value.high)
 
   if moved.size > 0 {
     spec last = moved.size - 1
     sales_only_lower(counted, entries[..last], moved[..last], values[..last])
+    prove moved[..last + 1] == moved and values[..last + 1] == values
+    prove removals.value_left(counted, moved, values) >= 0
   }
 }

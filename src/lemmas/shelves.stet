@@ -25,18 +25,22 @@ spec fn Shelves.capped(self, key: Str, most: Int) -> Money {
   if @items.get(key) is some(shelf) { shelf.capped(most) } else { 0 }
 }
 
-spec fn Shelves.undervalued(self, key: Str) -> Money { @items.get(key)?.undervalued else 0 }
+// Whether an item's removals are valued at no less than its cheapest units, and no more than all.
+spec fn Shelves.is_settled(self, key: Str) -> Bool {
+  shelf = @items.get(key) else return true
+  -shelf.cost() <= shelf.undervalued <= 0
+}
 
 // What came in, less what the removals have been valued at.
 spec fn Shelves.value(self) -> Money {
-  @items.entry_list().sum(entry => entry.value.cost() + entry.value.undervalued)
+  @items.entry_list().sum(entry => entry.value.cost() + entry.value.undervalued) - @unbacked
 }
 
 // Whether the shelves hold just the units that are left after these days, out of those that came.
 spec fn Shelves.are_after(self, counted: [Goods], days: [Movements]) -> Bool {
   every key: Text {
     @units(key) == units_left(counted, days, key)
-      and @undervalued(key) <= 0
+      and @is_settled(key)
       and every most in 0..=100_000 {
         @capped(key, most) <= capped_cost(arrived(counted, days), key, most)
       }
@@ -44,9 +48,9 @@ spec fn Shelves.are_after(self, counted: [Goods], days: [Movements]) -> Bool {
 }
 
 spec fn Shelves.have_received(self, was: Shelves, lines: [Goods]) -> Bool {
-  @value() == was.value() + terms.cost(lines) and every key: Text {
+  @value() == was.value() + terms.cost(lines) and @unbacked == was.unbacked and every key: Text {
     @units(key) == was.units(key) + terms.units(lines, key)
-      and @undervalued(key) == was.undervalued(key)
+      and (@is_settled(key) or not was.is_settled(key))
       and every most in 0..=100_000 {
         @capped(key, most) == was.capped(key, most) + capped_cost(lines, key, most)
       }
@@ -75,7 +79,7 @@ proof fn one_more_day(
 
   require at_dawn.are_after(counted, earlier) and stocked.have_received(at_dawn, day.delivered)
   require at_dusk.have_lost(stocked, day.removed, valued_at)
-  require every key: Text { at_dusk.undervalued(key) <= max(stocked.undervalued(key), 0) }
+  require every key: Text { at_dusk.is_settled(key) or not stocked.is_settled(key) }
 
   claim arrived(counted, days) == arrived(counted, earlier) + day.delivered
   claim at_dusk.are_after(counted, days)
@@ -126,10 +130,12 @@ spec fn is_among(entries: [MapEntry<Text, Shelf>], key: Str) -> Bool {
 
 proof fn value_is_within_limit(shelves: Shelves, counted: [Goods], days: [Movements]) {
   require shelves.are_after(counted, days)
-  claim shelves.value() <= most_left(counted, days)
+  claim 0 <= shelves.value() + shelves.unbacked <= most_left(counted, days)
 
   spec lines = arrived(counted, days)
   spec entries = shelves.items.entry_list()
+
+  prove every entry in entries { entry.value.cost() + entry.value.undervalued >= 0 }
 
   // No lot is larger than all of its item's units, so capping the lots at that changes nothing.
   prove every entry in entries {
