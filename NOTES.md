@@ -1,32 +1,7 @@
 # Notes
 
 ## Open questions about the spec
-- **Are takings kept by department?** They're taken to be, as a till's department keys give them. A
-  shop with only one total for the day is entered as one department. No total is split by guesswork.
-- **Is the loss at cost or at the selling price?** At cost, in one currency, with no tax, policy
-  limit or allowance for theft. An adjuster can take such an allowance off as an exclusion.
-- **What does an adjuster exclude?** Either a record, such as a disputed note, or an amount of one
-  department's stock, such as goods that the policy doesn't cover.
-- **Who chooses the adjuster?** The staff who run the service, and never the family.
-- **Which units did a removal take, if the item has had several prices?** The stated cost is believed
-  whenever the cheapest units could bear it out. So if dearer ones really left, the difference stays
-  in both figures, until the adjuster excludes it. The same goes for an item that's named differently
-  from its count, and units that were sold still count as ones that might have been removed.
-- **How far may a missing note explain a cheap removal?** Up to its own amount, since otherwise a note
-  for a penny could hide any removal. Until the note is found, the high figure may be too low if its
-  goods really cost less than half as much as the others, and were removed. It's also too low if they
-  were cheaper at all and were sold by item, since a missing note doesn't change what a sale cost.
-- **Which side of a count is a paper from the same day, if either has no time?** It's taken to be in
-  the count. So an untimed removal after a morning count stays in the loss, and an untimed delivery is
-  left out, until it's entered with its time. On the day of the fire, everything has one.
-- **Should sold units be followed, as removed ones are?** They aren't, so the range is wider than it
-  need be. After one free sample, that item's sales take nothing off the high figure.
-- **Are sales of an excluded delivery's goods excluded with it?** No, so they come off other goods,
-  and the family loses their cost twice unless the adjuster excludes the till roll and takings too.
-- **How much history makes an estimate?** Any. One day's takings, or one markup, gives a range with no
-  width, however many days it stands for. The alternative is a least margin on each side.
-- **Are staff trusted not to be a family?** Yes. A staff account that opens a claim can choose its
-  adjuster, and any staff can join a claim or replace its people's tokens.
+None.
 
 ## Rules that must always hold
 1. Goods that were delivered after the fire, held elsewhere or taken away before it never enter the
@@ -43,8 +18,12 @@
 9. No paper that's timed after the fire's minute enters a figure.
 
 ## Other rules
+- The loss is at cost, in one currency, with no tax, policy limit or allowance for theft. An adjuster
+  can take such an allowance off as an exclusion.
+- Takings are kept by department. A shop with only one total for the day is entered as one department,
+  and no total is split by guesswork.
 - A count stands for its `time`, or with none for the close of its day. Records up to that moment are
-  in the count already, and don't move the stock.
+  in the count already, and don't move the stock. So is a paper from its day, if either has no time.
 - If a count has a time, its day's takings may be from either side of it. The high figure loses only
   the later till rolls. The low one loses all but the earlier rolls, or none of the takings if their
   own time is no later than the count's.
@@ -54,6 +33,8 @@
   counts only if it's from before the fire's exact time.
 - With no count, a department starts empty on the day of its first record, so both figures may be
   too low.
+- Any history makes an estimate. One day's takings, or one markup, gives a range with no width, however
+  many days it stands for, and only a caution says so.
 - With no markup, takings may have cost anything from nothing up to their own amount.
 - With no day of trade to estimate missing takings by, the low figure supposes that all the stock
   was sold, and the high figure that none was.
@@ -63,12 +44,20 @@
   takings of 0, as is the day of a fire that came before opening. Zeros aren't used in estimates, and
   nor is the day of the fire. Takings from before the count are.
 - If a day's item sales come to more than its takings, the items are believed.
+- Sold units aren't followed, as removed ones are. So after one free sample, that item's sales take
+  nothing off the high figure.
 - An item that no count or note has priced is costed by markup.
 - A removal is valued at its stated cost, but at no less than the least that the item has cost. An
   item's removals together are valued at no less than the cheapest units that had come in by then,
   each taken once. All that's added to the stated cost comes off the high figure only as far as it's
   more than the missing notes so far, since cheaper goods may have come on those. The book shows the
   rest as `removed_in_doubt`, and a missing note's `at_stake` doesn't include it.
+- A removal's stated cost is believed whenever the cheapest units could bear it out, even ones that
+  were sold, or if its item is named differently from its count. If dearer ones really left, the
+  difference stays in both figures until the adjuster excludes it.
+- A missing note excuses a cheap removal only up to its own amount, and doesn't change what a sale
+  cost. So until it's found, the high figure may be too low if its goods cost less than half as much as
+  the others and were removed, or were cheaper at all and were sold by item.
 - A removal may be valued at more than all that had come in of its item. That excess makes up for
   later removals of the item that are stated too low, but in the high figure not once it's been dropped
   by a stop at zero, since rule 1 comes first. The high balance then falls by more than the later day's
@@ -77,6 +66,7 @@
   were carried out during the fire are entered as salvage.
 - A department's stock is never below zero, and an excluded amount takes nothing from another
   department. Salvage comes off in full, whichever department it's from.
+- An adjuster excludes either a record or an amount of one department's stock.
 - An excluded delivery is treated as never having happened. Sales and salvage of its goods still come
   off, unless they're excluded too.
 - A department is named exactly as it was declared, and can't be renamed or removed. Items are
@@ -90,6 +80,8 @@
   comes round again needs something added, such as its year.
 - A delivery note voids any `missing_note` that has its supplier and number, even an excluded one.
   Otherwise an excluded record can't be voided or entered again.
+- Staff choose the adjuster, and never the family. Staff are trusted: one who opens a claim can choose
+  its adjuster, and any can join a claim or replace its people's tokens.
 - Any of a claim's adjusters may lift any of its exclusions. Staff don't see a claim unless they're
   on it, and nobody is on both sides at once.
 - A report shows the 100 missing records that matter most, and `missing_count` says how many there are.

@@ -107,6 +107,10 @@ look for by `at_stake`: how much of the range rests on it, once exclusions and s
 `deliveries`, how much more went out than came in. It's null for a missing count, which has no limit
 and comes first.
 
+If a note's goods really came and were partly sold, an adjuster should exclude an amount, and not the
+note. An excluded note never happened, so its sales would come off other goods, and the family would
+lose their cost twice.
+
 Each department has a list of `cautions`, which say that its range may miss the truth. They change no
 figure, and records that are left out raise none.
 
