@@ -450,8 +450,6 @@ pub proof fn removed_goods_never_enter(
       and figures.loss.low <= figures.departments.sum(each => each.claimable.low)
       and figures.loss.high <= figures.departments.sum(each => each.claimable.high)
   } by {
-    spec found = assess(shop, all, disallowed)
-    prove is_worked_out(found.departments[which], shop, records, disallowed)
     stock_is_what_stayed(
       records,
       department,

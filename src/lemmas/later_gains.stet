@@ -28,12 +28,7 @@ proof fn gains_are_kept(opening: Money, entries: [Entry], first: Int) {
   if entries.size > 0 {
     spec earlier = entries[..entries.size - 1]
     gains_are_kept(opening, earlier, min(first, earlier.size))
-    if first < entries.size {
-      prove entries[first..] == earlier[first..] + [entries[earlier.size]]
-      prove every i in first..earlier.size { is_calm(earlier, i) == is_calm(entries, i) }
-    } else {
-      nothing_is_dropped(opening, entries)
-    }
+    if first == entries.size { nothing_is_dropped(opening, entries) }
   }
 }
 

@@ -134,7 +134,6 @@ proof fn balances_fall(
 
   if before.size > 0 {
     balances_fall(opening, before[..before.size - 1], after[..after.size - 1], on, least, most)
-    prove after[..after.size] == after
   }
 }
 
@@ -559,7 +558,6 @@ proof fn loss_falls(
     i == which or after.departments[i].claimable == before.departments[i].claimable
   } by {
     spec name = shop.departments[i]
-    prove before.departments[i].department == name and after.departments[i].department == name
     if i != which {
       stock_falls(
         a,

@@ -135,8 +135,6 @@ proof fn value_is_within_limit(shelves: Shelves, counted: [Goods], days: [Moveme
   spec lines = arrived(counted, days)
   spec entries = shelves.items.entry_list()
 
-  prove every entry in entries { entry.value.cost() + entry.value.undervalued >= 0 }
-
   // No lot is larger than all of its item's units, so capping the lots at that changes nothing.
   prove every entry in entries {
     entry.value.cost() + entry.value.undervalued
