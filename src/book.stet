@@ -22,8 +22,8 @@ pub data Entry {
   delivered: Money,
   without_note: Money,
   removed: Money,
-  removed_in_doubt: Money,  // The part of `removed` that only comes off the low figure.
-  leeway: Leeway = Leeway {},
+  removed_in_doubt: Money,     // The part of `removed` that only comes off the low figure.
+  leeway: Leeway = Leeway {},  // What `stop_at_zero` went by.
   takings_are: Source,
   takings: Range,  // On the day of the count, it's the part that may have come after it.
   sales: Sales,

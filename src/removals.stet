@@ -18,8 +18,11 @@ type Shelf {
   lots: Heap<Lot> = Heap(),
   held: Money = 0,  // What the lots cost.
   least_cost: Money? = none,
-  undervalued: Money = 0,  // What the removed units cost, less what they've been valued at.
-  unbacked: Money = 0,  // What they were valued at beyond all that had come in. It isn't in that.
+
+  // What the removed units cost, less what they've been valued at. Any part of that value that's
+  // beyond all that had come in is moved to `unbacked`.
+  undervalued: Money = 0,
+  unbacked: Money = 0,
 }
   claim @held == @lots.items().sum(lot => lot.unit_cost * lot.quantity)
 
@@ -193,6 +196,7 @@ pub fn values(counted: [Goods], days: [Movements]) -> List<Removed> {
       and every at, day in days { result[at].value.low >= terms.cost(day.removed) }
   }
 
+  // Whatever is removed beyond all that came in is unbacked, and only a removal uses up leeway.
   claim if are_notes_sound {
     every at in 0..days.size {
       value_left(counted, days[..at + 1], result[..at + 1]) >= 0
