@@ -93,33 +93,36 @@ fn file_record(family: Family, edit tx: Tx, record: Record) -> Created<Added> {
   Created(Added { id })
 }
 
-data Heading is Row { id: Int, body: json.AsText<Record> }  // A record without its lines.
+// A record on file, without its lines.
+data Twin is Row { id: Int, is_voided: Bool, body: json.AsText<Record> }
+
+const twin_columns: Sql =
+  "id, voided_at is not null as is_voided, jsonb_set(body, array['lines'], '[]', false) as body"
 
 // Returns the copies of a paper among the records whose saved identity is out of date. An index
 // finds the few that have the same digits, and their identities are worked out again.
-fn old_copies(edit tx: Tx, party: Party, record: Record) -> List<Int> {
+fn old_copies(edit tx: Tx, party: Party, record: Record) -> List<Twin> {
   identity = record.identity()
   digits = identity.join("").bytes.filter(c => c is '1'..='9').utf8_lossy()
-  similar = tx.all<Heading>("""
-    select id, jsonb_set(body, array['lines'], '[]', false) as body from {access.records_of(party)}
+  similar = tx.all<Twin>("""
+    select {twin_columns} from {access.records_of(party)}
     where has_old_identity and {database.identity_digits} = {digits}
     """)
-  similar.filter(each => each.body.value.identity() == identity).map(each => each.id)
+  similar.filter(each => each.body.value.identity() == identity).sorted_by(each => each.id)
 }
-
-data Twin is Row { id: Int, is_missing_note: Bool }
 
 // Refuses another copy of a paper, but lets a real note take the place of its estimates.
 fn make_way(edit tx: Tx, family: Family, record: Record, identity: [u8]) {
-  old_ids = old_copies(edit tx, family.party, record)
-  copies = access.records_of(family.party).where("identity = {identity} or id = any({old_ids})")
-  standing = tx.all<Twin>("""
-    select id, (body->>'kind' = 'missing_note') is true as is_missing_note
-    from {copies} where voided_at is null order by id
-    """)
+  // These are two statements since, with an `or`, Postgres may read all of the claim's records.
+  on_file = access.records_of(family.party)
+  older = old_copies(edit tx, family.party, record)
+  standing = older.filter(twin => not twin.is_voided) + tx.all<Twin>(
+    "select {twin_columns} from {on_file} where identity = {identity} and voided_at is null"
+  )
 
-  if standing.first_where(twin => not (twin.is_missing_note and record is :delivery(_)))
-      is some(twin) {
+  if standing.first_where(
+    twin => not (twin.body.value is :missing_note(_) and record is :delivery(_))
+  ) is some(twin) {
     fail error.conflict("that's already entered, as record {twin.id}", code: "duplicate")
   }
 
@@ -129,6 +132,8 @@ fn make_way(edit tx: Tx, family: Family, record: Record, identity: [u8]) {
 
   // That's the one way to void an excluded record, so it mustn't let the estimate come back.
   if record is :missing_note(_) {
+    old_ids = older.map(twin => twin.id)
+    copies = on_file.where("identity = {identity} or id = any({old_ids})")
     excluded = tx.one<Int>(
       "select id from {copies} where id in (select record_id from {in_force(family.party)}) limit 1"
     )
