@@ -37,9 +37,7 @@ None.
   many days it stands for, and only a caution says so.
 - With no markup, takings may have cost anything from nothing up to their own amount.
 - With no day of trade to estimate missing takings by, the low figure supposes that all the stock
-  was sold, and the high figure that none was.
-- With no day of trade to estimate by, missing takings aren't costed at all, so they raise neither
-  `one_markup` nor `one_takings`.
+  was sold, and the high figure that none was. Those days raise neither `one_markup` nor `one_takings`.
 - A day in `closed_on` needs no takings, unless something was sold on it. A holiday is entered as
   takings of 0, as is the day of a fire that came before opening. Zeros aren't used in estimates, and
   nor is the day of the fire. Takings from before the count are.

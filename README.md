@@ -122,8 +122,8 @@ figure, and records that are left out raise none.
 
 ## What's proved, and what isn't
 The proofs start from a claim's rows as they were read from the database, and end at the report
-before it's written as JSON. They hold whenever it gives an answer. src/loss.stet and src/dossier.stet
-state them, in the words that src/terms.stet defines.
+before it's written as JSON. They hold whenever it gives an answer. src/loss.stet, src/book.stet and
+src/dossier.stet state them, in the words that src/terms.stet defines.
 
 **Goods that weren't there.**
 - A delivery or a count that's marked as elsewhere, or dated at or after the fire, changes no figure.
@@ -172,8 +172,8 @@ nothing, so they can't take it off again.
 to the cent, rounded outward. No more is said to rest on a missing record than the width of the range,
 or of its department's, unless it's a count or `deliveries`.
 
-**Checked on every write,** by the database: no two standing records have the same identity, and no
-record or exclusion is deleted or reworded. It's proved that notes with the same supplier and number
+**Checked on every write,** by the database: no two standing records have the same saved identity, and
+no record or exclusion is deleted or reworded. It's proved that notes with the same supplier and number
 have the same identity. That it ignores how they're typed is only tested. So is matching a new record
 against those that an older build saved, which the server does and not the database.
 
