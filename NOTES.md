@@ -16,12 +16,21 @@ None.
 8. Sales and removals on earlier days never take anything off a later day's delivery in the high
    figure.
 9. No paper that's timed after the fire's minute enters a figure.
+10. A total's shares add up to exactly its rest, so no cent is deducted twice or lost.
+11. A sale that's known by item, or a day's recorded takings, is never deducted again through a total.
+12. A total that disagrees or is left out changes no figure.
 
 ## Other rules
 - The loss is at cost, in one currency, with no tax, policy limit or allowance for theft. An adjuster
   can take such an allowance off as an exclusion.
-- Takings are kept by department. A shop with only one total for the day is entered as one department,
-  and no total is split by guesswork.
+- Takings are kept by department and day. Money that's only known for several of either is entered as
+  a total, and what the other papers don't explain is shared out among its open days.
+- A share counts as its own day's sales, for rule 8 too, though the money may have been taken earlier.
+- A total with no open day shares out nothing, whatever its `unbanked`.
+- A total's `source` is only shown, since one statement may give several totals. Two totals clash
+  by their departments and days alone, even if one is from after the fire.
+- A total that ends on the day of the fire is taken to cover that whole day, as takings are.
+- A book lists a total in `before_count` if it would list takings from the total's last day there.
 - A count stands for its `time`, or with none for the close of its day. Records up to that moment are
   in the count already, and don't move the stock. So is a paper from its day, if either has no time.
 - If a count has a time, its day's takings may be from either side of it. The high figure loses only
@@ -31,8 +40,8 @@ None.
   that are timed after its minute are left out and estimated, even if nothing was sold in between.
 - Seconds don't matter to whether takings and item sales are from the fire's minute. Any other paper
   counts only if it's from before the fire's exact time.
-- With no count, a department starts empty on the day of its first record, so both figures may be
-  too low.
+- With no count, a department starts empty on the day of its first record or its first share, so both
+  figures may be too low. A total that gives it no share doesn't start it.
 - Any history makes an estimate. One day's takings, or one markup, gives a range with no width, however
   many days it stands for, and only a caution says so.
 - With no markup, takings may have cost anything from nothing up to their own amount.
@@ -40,7 +49,7 @@ None.
   was sold, and the high figure that none was. Those days raise neither `one_markup` nor `one_takings`.
 - A day in `closed_on` needs no takings, unless something was sold on it. A holiday is entered as
   takings of 0, as is the day of a fire that came before opening. Zeros aren't used in estimates, and
-  nor is the day of the fire. Takings from before the count are.
+  nor are shares or the day of the fire. Takings from before the count are.
 - If a day's item sales come to more than its takings, the items are believed.
 - Sold units aren't followed, as removed ones are. So after one free sample, that item's sales take
   nothing off the high figure.
