@@ -133,3 +133,9 @@ test "a book says which records came before its count, and what its estimates go
   expect book.before_count == [1, 4, 5]
   expect book.usual_takings == between(30, 50)
 }
+
+test "a total is before the count only if all of its days are" {
+  totals = [samples.total(1, 2, 0), samples.total(3, 4, 0), samples.total(1, 2, 0, ["Hardware"])]
+  expect book_of(totals.list() + [count(4, [])]).before_count == [1, 2]
+  expect book_of(totals.list() + [each(count(3, []), count_at(4, 8, []))]).before_count == [1]
+}

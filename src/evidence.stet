@@ -32,6 +32,7 @@ spec fn was_in_shop(record: Record, fire: Fire) -> Bool {
     :removal(removal) => is_early(removal.day, removal.time, fire)
     :item_sales(sales) => is_by_the_minute(sales.day, sales.time, fire)
     :takings(takings) => is_by_the_minute(takings.day, takings.time, fire)
+    :takings_total(total) => is_by_the_minute(total.to, total.time, fire)
     :markup(_) | :salvage(_) => true
   }
 }
@@ -59,7 +60,7 @@ fn is_after_fire(record: Record, fire: Fire) -> Bool {
   time = when.time else return true
 
   // All that was taken up to the fire is entered with the fire's own time.
-  if record is :takings(_) | :item_sales(_) {
+  if record is :takings(_) | :takings_total(_) | :item_sales(_) {
     return (time.hour, time.minute) > (fire.time.hour, fire.time.minute)
   }
 
@@ -70,7 +71,7 @@ fn is_elsewhere(record: Record) -> Bool {
   match record {
     :count(count) => count.place is :elsewhere
     :delivery(note) => note.place is :elsewhere
-    :missing_note(_) | :removal(_) | :item_sales(_) | :takings(_) | :markup(_) | :salvage(_) =>
-      false
+    :missing_note(_) | :removal(_) | :item_sales(_) | :takings(_) | :takings_total(_) => false
+    :markup(_) | :salvage(_) => false
   }
 }

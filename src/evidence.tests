@@ -1,4 +1,4 @@
-import ./records { Delivery, ItemSales, Takings }
+import ./records { Delivery, ItemSales, Takings, TakingsTotal }
 import ./samples { at, day, delivery, fire, note, removal, salvage, takings, tea }
 
 fn verdict(record: Record, status: Status = :standing) -> LeftOut? {
@@ -13,7 +13,7 @@ test "on the day of the fire, the time decides" {
   expect verdict(:delivery(Delivery { ..on_the_day, time: none })) == :after_fire
 }
 
-test "takings and item sales count to the end of the fire's minute, whatever its second" {
+test "takings, totals and item sales count to the end of the fire's minute, whatever its second" {
   last_moment = TimeOfDay { ..at(22, 30), second: 59, ms: 999 }
   blaze = Fire { ..fire(), time: each(at(22, 30), at(22, 30).plus(20s), last_moment) }
   :item_sales(roll) = samples.sale(6, "Tea", 1, 3) else panic("that's a sale")
@@ -25,7 +25,11 @@ test "takings and item sales count to the end of the fire's minute, whatever its
     (at(23, 10), false),
   ] {
     took = Takings { department: "Grocery", day: day(6), time, amount: 3 }
-    record = each(Record.takings(took), Record.item_sales(ItemSales { ..roll, time }))
+    record = each(
+      Record.takings(took),
+      Record.takings_total(TakingsTotal { ..samples.statement(1, 6, 3), time }),
+      Record.item_sales(ItemSales { ..roll, time }),
+    )
     expect Filed { id: 1, status: :standing, record }.left_out(blaze)
       == if counts { none } else { LeftOut.after_fire }
   }
@@ -41,6 +45,7 @@ expect verdict(:delivery(Delivery { ..note("1", 2, tea(1, 1)), place: :elsewhere
   == :held_elsewhere
 
 expect verdict(takings(7, 10)) == :after_fire
+expect verdict(samples.total(1, 7, 10)) == :after_fire
 expect verdict(removal(7, tea(1, 1))) == :after_fire
 expect verdict(salvage("A", 10)) is none
 expect verdict(salvage("A", 10), :voided) == :voided

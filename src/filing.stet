@@ -46,8 +46,9 @@ fn check_fits(shop: Shop, record: Record) {
   for name in departments { check_department(shop, name) }
 
   when = record.when() else return
+  first_day = if record is :takings_total(total) { total.from } else { when.day }
   error.check(
-    time.days_between(when.day, shop.fire.day) <= max_days_back,
+    time.days_between(first_day, shop.fire.day) <= max_days_back,
     "a record can't be from more than ten years before the fire",
   )
   error.check(

@@ -5,7 +5,7 @@ import server/scenarios
 import server/test_db
 import ./records { Delivery, Record }
 import ./samples {
-  count, delivery, markup, missing_note, note, removal, sale, salvage, takings, tea,
+  count, delivery, markup, missing_note, note, removal, sale, salvage, takings, tea, total,
 }
 import ./scenes { Case, open_case, tamper, with_server }
 
@@ -36,6 +36,37 @@ test "a record has to fit the shop and its fire" {
     expect case.file(:delivery(Delivery { ..note("1", 2, tea(1, 1)), lines: [] })).status() == 400
     expect case.file(takings(6 - 3654, 1)).status() == 400
     expect case.file(takings(6 - 3653, 1)).status() == 201
+  })
+}
+
+const statement: Str = """
+  \{"kind": "takings_total", "departments": ["Hardware", "Grocery"], "from": "2027-02-01",
+   "to": "2027-02-05", "amount": 900, "source": "Statement 41"}
+  """
+
+test "a total is filed only if each of its fields is good" {
+  with_server(() => {
+    case = open_case()
+    for (good, bad) in [
+      (`["Hardware", "Grocery"]`, "[]"),
+      ("Hardware", "Grocery"),
+      ("Hardware", "Toys"),
+      ("2027-02-01", "2027-02-06"),
+      ("2027-02-01", "{samples.day(6 - 3654)}"),
+      ("2027-02-05", "2027-02-06"),
+      ("900", "-1"),
+      ("900", `900, "unbanked": -1`),
+      ("900", `900, "unbanked": 1000000000.01`),
+      ("Statement 41", " "),
+      (`, "source": "Statement 41"`, ""),
+    ] {
+      expect case.family.post("{case.path}/records", statement.replace(good, bad)).status() == 400
+    }
+
+    expect case.family.post("{case.path}/records", statement).int_at("id") == 1
+    expect case.adjuster.get("{case.path}/records/1").json_at("record.unbanked") == "0.00"
+    expect case.file(total(6 - 3653, 0, 1)).status() == 201
+    expect case.file(total(6, 6, 1)).status() == 201
   })
 }
 
@@ -124,6 +155,10 @@ test "each kind's identity is saved in a fixed form" {
       (removal(2, tea(1, 1)), `["removal","Grocery","2027-02-02","lockup"]`),
       (sale(2, "Roll 1", 1, 1), `["item_sales","Grocery","2027-02-02","roll1"]`),
       (takings(2, 1), `["takings","Grocery","2027-02-02"]`),
+      (
+        total(2, 3, 1, ["Hardware", "Grocery"]),
+        `["takings_total","2027-02-02","2027-02-03","Grocery","Hardware"]`,
+      ),
       (markup(25), `["markup","Grocery","ayearat2500"]`),
       (salvage("Lot A", 1), `["salvage","lota"]`),
     ] {

@@ -27,6 +27,7 @@ fn set_up_customer(name: Str) -> Customer {
   case = open_case(name)
   _ = case.file(samples.salvage("{name}'s lot", 10))
   _ = case.file(samples.delivery("{name}'s note", 2, samples.tea(10, 2)))
+  _ = case.file(samples.total(2, 3, 10, ["Grocery", "Hardware"]))
   _ = case.family.get(
     "{case.path}/records?after={case.family.get("{case.path}/records?limit=1").text_at("next")}"
   )
@@ -65,21 +66,26 @@ fn set_up_customer(name: Str) -> Customer {
 
 // The access test sends a count again with one word changed, as a control, and can't judge a route
 // that then refuses it as a duplicate. So in its database no count is ever found to have a twin.
-const counts_have_no_twins: Sql = """
+// It sends a total again too, so each of those is voided as it's filed.
+const repeats_have_no_twins: Sql = """
   create function forget_identity() returns trigger language plpgsql as $$
     begin new.identity = int8send(new.id); return new; end $$;
   create trigger forget_identity before insert on record
-    for each row when (new.body->>'kind' = 'count') execute function forget_identity()
+    for each row when (new.body->>'kind' = 'count') execute function forget_identity();
+  create function void_at_once() returns trigger language plpgsql as $$
+    begin new.voided_by = 1; new.voided_at = now(); new.void_reason = 'Sent again'; return new; end $$;
+  create trigger void_at_once before insert on record
+    for each row when (new.body->>'kind' = 'takings_total') execute function void_at_once()
   """
 
-fn with_repeatable_counts(scene: fn()) {
-  scenes.with_prepared_server([counts_have_no_twins], scene)
+fn with_repeatable_records(scene: fn()) {
+  scenes.with_prepared_server([repeats_have_no_twins], scene)
 }
 
 // This finds each route by itself, and fails if one claim's people can see or change another's.
 test "each route keeps claims apart" {
   set_time_limit(5m)
-  access_test.run(with_repeatable_counts, set_up_customer, read_rows: test_db.rows)
+  access_test.run(with_repeatable_records, set_up_customer, read_rows: test_db.rows)
 }
 
 test "another claim's id is only a word in a count, and the next count that day is a duplicate" {

@@ -78,7 +78,7 @@ fn is_in_count(filed: Filed, last: When?) -> Bool {
   when = filed.record.when() else return false
   match filed.record {
     :count(_) => true
-    :takings(_) if when.day == count.day => count.time is none
+    :takings(_) | :takings_total(_) if when.day == count.day => count.time is none
     else => not when.is_after(count)
   }
 }
@@ -248,7 +248,7 @@ fn Papers.add(edit self, department: Str, filed: Filed) {
     :takings(takings) => if takings.department == department {
       @day_of(takings.day, filed.id).takings = takings.amount
     }
-    :count(_) | :markup(_) | :salvage(_) => {}
+    :count(_) | :takings_total(_) | :markup(_) | :salvage(_) => {}
   }
 }
 

@@ -143,7 +143,7 @@ fn stock_of(department: Str, papers: [Record], shop: Shop, figure: Figure) -> In
         :removal(removal) => removed.extend(removal.lines)
         :item_sales(roll) => sold.extend(roll.lines)
         :takings(took) => in_till = took.amount.units
-        :count(_) | :markup(_) | :salvage(_) => {}
+        :count(_) | :takings_total(_) | :markup(_) | :salvage(_) => {}
       }
     }
 

@@ -75,6 +75,20 @@ pub data ItemSales {
 // All that a department took in a day, including the sales that are known by item.
 pub data Takings { department: Name, day: Day, time: TimeOfDay? = none, amount: Amount }
 
+pub type Departments = List<Name>
+  where not it.is_empty() and Set.of(it).size == it.size, "must have one or more, without repeats"
+
+// All that some departments took on a run of days, as a bank statement shows it.
+pub data TakingsTotal {
+  departments: Departments,
+  from: Day,
+  to: Day,
+  time: TimeOfDay? = none,
+  amount: Amount,
+  unbanked: Amount = 0,  // The most that was taken besides, such as wages paid from the till.
+  source: Name,
+} where from <= to, "can't end before it begins"
+
 pub data PastMarkup { department: Name, period: Name, percent: Markup }
 
 // A lot of goods that came through the fire, and what it's worth now.
@@ -87,6 +101,7 @@ pub type Record =
   | removal(Removal)
   | item_sales(ItemSales)
   | takings(Takings)
+  | takings_total(TakingsTotal)
   | markup(PastMarkup)
   | salvage(Salvage)
 
@@ -108,6 +123,7 @@ pub fn Record.when(self) -> When? {
     :removal(removal) => When { day: removal.day, time: removal.time }
     :item_sales(sales) => When { day: sales.day, time: sales.time }
     :takings(takings) => When { day: takings.day, time: takings.time }
+    :takings_total(total) => When { day: total.to, time: total.time }
     :markup(_) | :salvage(_) => none
   }
 }
@@ -120,6 +136,7 @@ pub fn Record.departments(self) -> Set<Text> {
     :removal(removal) => Set.of([removal.department])
     :item_sales(sales) => Set.of([sales.department])
     :takings(takings) => Set.of([takings.department])
+    :takings_total(total) => Set.of(total.departments)
     :markup(markup) => Set.of([markup.department])
     :salvage(salvage) => Set.of([salvage.department])
   }
@@ -133,6 +150,7 @@ pub fn Record.is_about(self, department: Str) -> Bool {
     :removal(removal) => removal.department == department
     :item_sales(sales) => sales.department == department
     :takings(takings) => takings.department == department
+    :takings_total(total) => total.departments.any(name => name == department)
     :markup(markup) => markup.department == department
     :salvage(salvage) => salvage.department == department
   }
@@ -195,6 +213,8 @@ pub fn Record.identity(self) -> List<Text> {
       label_key(sales.reference),
     ]
     :takings(takings) => ["takings", takings.department, "{takings.day}"]
+    :takings_total(total) =>
+      ["takings_total", "{total.from}", "{total.to}"].list() + total.departments.sorted()
     :markup(markup) => ["markup", markup.department, label_key(markup.period)]
     :salvage(salvage) => ["salvage", label_key(salvage.lot)]
   }

@@ -4,8 +4,8 @@ import time { Date, TimeOfDay }
 import ./evidence { Filed }
 import ./money { Markup }
 import ./records {
-  Amount, Count, Delivered, Delivery, Estimate, Goods, ItemSales, MissingNote, PastMarkup, Quantity,
-  Record, Removal, Salvage, Sold, Takings, UnitCost,
+  Amount, Count, Delivered, Delivery, Departments, Estimate, Goods, ItemSales, MissingNote,
+  PastMarkup, Quantity, Record, Removal, Salvage, Sold, Takings, TakingsTotal, UnitCost,
 }
 import ./shop { Day, Fire, Name, Shop }
 
@@ -92,6 +92,21 @@ pub fn sale(on: Int, item: Str, quantity: Quantity, amount: Amount) -> Record {
 
 pub fn takings(on: Int, amount: Amount) -> Record {
   :takings(Takings { department: "Grocery", day: day(on), time: usual_time(on), amount })
+}
+
+pub fn statement(from: Int, to: Int, amount: Amount) -> TakingsTotal {
+  TakingsTotal {
+    departments: ["Grocery"],
+    from: day(from),
+    to: day(to),
+    time: usual_time(to),
+    amount,
+    source: "Statement 41",
+  }
+}
+
+pub fn total(from: Int, to: Int, amount: Amount, departments: Departments = ["Grocery"]) -> Record {
+  :takings_total(TakingsTotal { ..statement(from, to, amount), departments })
 }
 
 pub fn markup(percent: Markup) -> Record {
