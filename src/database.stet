@@ -126,8 +126,18 @@ pub Migrations is db.Schema {
         on record (claim_id, {identity_digits}) where has_old_identity
         """,
     ),
+    // An older build couldn't read a claim that has a total.
+    db.step(
+      "index_totals",
+      """
+        create index concurrently if not exists total_by_days
+        on record (claim_id, (body->>'to'), (body->>'from')) where {is_total_on_file}
+        """,
+    ).block_rollback(),
   ]
 }
+
+pub const is_total_on_file: Sql = "body->>'kind' = 'takings_total' and voided_at is null"
 
 // The digits from 1 to 9 in a record's identity, which are the same however it was typed.
 pub const identity_digits: Sql = """

@@ -14,7 +14,7 @@ import ./access { Exclusions, Family, Party }
 import ./claims
 import ./database
 import ./evidence { Status }
-import ./records { Record, Remark }
+import ./records { Record, Remark, TakingsTotal }
 import ./shop { Shop }
 
 pub fn add_routes(edit router: http.Router<Text>) {
@@ -83,6 +83,7 @@ pub data Added is Json { id: Int }
 fn file_record(family: Family, edit tx: Tx, record: Record) -> Created<Added> {
   check_fits(claims.shop_of(edit tx, family.party), record)
 
+  if record is :takings_total(total) { check_no_overlap(edit tx, family.party, total) }
   identity = sha256.sha256(json.encode(record.identity()))
   make_way(edit tx, family, record, identity)
 
@@ -92,6 +93,23 @@ fn file_record(family: Family, edit tx: Tx, record: Record) -> Created<Added> {
     values ({id}, {identity}, false, {json.AsText(record)}, {family.party.account})
     """)
   Created(Added { id })
+}
+
+// Two totals that shared a department and a day would both deduct its takings.
+fn check_no_overlap(edit tx: Tx, party: Party, total: TakingsTotal) {
+  (from, to) = ("{total.from}", "{total.to}")
+  other = tx.one<Int>("""
+    select id from {access.records_of(party)}
+    where {database.is_total_on_file} and body->>'to' >= {from} and body->>'from' <= {to}
+      and body->'departments' ?| {total.departments}::text[]
+    order by body->>'to' limit 1
+    """)
+  if other is some(id) {
+    fail error.conflict(
+      "record {id} already covers one of those departments on one of those days",
+      code: "duplicate",
+    )
+  }
 }
 
 // A record on file, without its lines.

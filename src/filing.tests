@@ -70,6 +70,35 @@ test "a total is filed only if each of its fields is good" {
   })
 }
 
+test "a total can't share a department and a day with another, until that one is voided" {
+  with_server(() => {
+    case = open_case()
+    expect case.file(total(-1, 3, 10)).int_at("id") == 1
+    for (from, to) in [(-1, 3), (-9, -1), (3, 9), (1, 1), (-400, 400)] {
+      reply = case.file(total(from, to, 20, ["Hardware", "Grocery"]))
+      expect reply.status() == 409 and reply.text_at("code") == "duplicate"
+    }
+
+    for apart in [total(-1, 3, 10, ["Hardware"]), total(-9, -2, 10), total(4, 9, 10)] {
+      expect case.file(apart).status() == 201
+    }
+
+    expect open_case("bo").file(total(1, 1, 10)).status() == 201
+
+    // The one that it meets is from after the fire.
+    expect case.file(total(5, 5, 10)).text_at("error").starts_with("record 4 ")
+    expect case.void(4).status() == 204 and case.file(total(5, 5, 10)).status() == 201
+  })
+}
+
+test "when relatives file totals that overlap at once, one is entered" {
+  with_server(() => {
+    case = open_case()
+    statuses = tasks.map_index(3, n => case.file(total(n, n + 2, 10)).status())
+    expect statuses.sorted() == [201, 409, 409]
+  })
+}
+
 test "when relatives file the same paper at once, it's entered once" {
   with_server(() => {
     case = open_case()
