@@ -11,6 +11,7 @@ import ./money { Markups, Money, Range, between, exactly }
 import ./papers { Movements }
 import ./records { Amount, Goods, ItemSales, Sold, Takings, When }
 import ./removals
+import ./sharing { Split, Total }
 import ./shop { Fire, Shop, Weekday }
 import ./terms
 
@@ -35,6 +36,7 @@ pub data Assessment {
   claimable: Range,
   salvage: Money,
   departments: List<Department>,
+  totals: List<Total>,
 }
 
 pub Assessment is Json
@@ -137,12 +139,21 @@ pub fn assess(shop: Shop, records: [Filed], disallowed: [Disallowed]) -> Assessm
   // However many records there are, it holds only the gaps that a report might show.
   claim every shown in result.departments { shown.gaps.kept.size <= 101 }
 
-  departments = roll_departments(shop, stock_records(records, shop.fire), disallowed)
+  counting = stock_records(records, shop.fire)
+  splits = sharing.share_out(counting, shop)
+  departments = roll_departments(shop, counting, disallowed)
   stock = total(departments.map(each => each.stock))
   claimable = total(departments.map(each => each.claimable))
   salvage = records.sum(filed => salvage_value(filed))
   loss = claimable.minus(exactly(salvage)).at_least(0)
-  Assessment { loss, stock, claimable, salvage, departments }
+  Assessment {
+    loss,
+    stock,
+    claimable,
+    salvage,
+    departments,
+    totals: splits.map(each => each.total),
+  }
 }
 
 // ## What must never happen

@@ -67,3 +67,16 @@ pub fn cost_of_takings(takings: Range, markups: Markups?) -> Range {
 fn without_markup(price: Money, markup: Markup, rounding: Round) -> Money {
   price.mul_div(10_000, 10_000 + markup.units, rounding) else panic("a cost is at most its price")
 }
+
+// Splits an amount by some weights. Each part is rounded down, and the spare cents go one each to
+// the first parts.
+pub fn apportion(amount: Money, weights: [Int]) -> List<Money> {
+  require amount >= 0 and not weights.is_empty() and every weight in weights { weight > 0 }
+
+  whole = weights.sum()
+  rounded = weights.map(
+    weight => amount.units.mul_div(weight, whole, :floor) else panic("a part is at most the whole")
+  )
+  spare = amount.units - rounded.sum()
+  List.filled_by(weights.size, at => Money.units(rounded[at] + if at < spare { 1 } else { 0 }))
+}

@@ -20,3 +20,12 @@ test "takings too large to multiply in 64 bits still have a cost" {
   markups = Markups { lowest: 0, highest: 100 }
   expect cost_of_takings(takings, markups) == between(45_000_000_000_000_000, takings.high)
 }
+
+expect apportion(450.02, [1, 1, 1]) == [150.01, 150.01, 150]
+expect apportion(0, [3, 1]) == [0, 0]
+
+// The first part gets the spare cent, though it lost nothing by rounding.
+expect apportion(0.10, [3, 1, 2]) == [0.06, 0.01, 0.03]
+
+expect apportion(2_000_000_000, [100_000_000_000, 100_000_000_000, 1])
+  == [1_000_000_000, 1_000_000_000, 0]

@@ -1,7 +1,7 @@
 import keys
 import server/scenarios { kill, start }
 import ./records { Count, Delivery }
-import ./samples { count, delivery, markup, note, sale, salvage, takings, tea }
+import ./samples { count, delivery, markup, note, sale, salvage, takings, tea, total }
 import ./scenes { Case, open_case, with_server }
 
 with scenarios
@@ -91,5 +91,22 @@ test "a record that can't move the loss doesn't come before one that can" {
     _ = case.file(salvage("B", 815))
     expect case.report().json_at("loss") == `{"low":0.00,"high":5.00}`
     expect case.report().json_at("missing.0.at_stake") == "5.00"
+  })
+}
+
+test "a report lists the totals that count, by record number" {
+  with_server(() => {
+    case = burned_shop()
+    expect case.report().json_at("totals") == "[]"
+    for record in [total(6, 6, 179), total(1, 2, 50), total(3, 3, 1), total(7, 8, 1)] {
+      expect case.file(record).status() == 201
+    }
+
+    expect case.void(11).status() == 204
+    expect case.report().int_at("totals.size") == 2
+    expect case.report().json_at("totals.0")
+      == `{"record":9,"known":180.00,"agrees":false,"shared":{"low":0.00,"high":0.00}}`
+    expect case.report().json_at("totals.1")
+      == `{"record":10,"known":0.00,"agrees":true,"shared":{"low":50.00,"high":50.00}}`
   })
 }
