@@ -10,11 +10,12 @@ import ./prices
 import ./records { Goods }
 import ./removals { Leeway, Removed }
 import ./sales { Sales }
+import ./sharing { Share }
 import ./shop { Day, Shop, Weekday }
 import ./terms
 
 // Where a day's takings come from. They're `unknown` if there's no day to estimate them by.
-pub type Source = recorded | closed | estimated | unknown
+pub type Source = recorded | shared | closed | estimated | unknown
 
 pub data Entry {
   day: Date,
@@ -64,6 +65,7 @@ pub spec fn are_takings(
   takings: Range,
   day: Date,
   recorded: Money?,
+  shared: Range?,
   has_sales: Bool,
   early: [Money]?,
   usual: Range?,
@@ -71,6 +73,10 @@ pub spec fn are_takings(
 ) -> Bool {
   if recorded is some(amount) {
     return source is :recorded and is_rest(takings, amount, amount, early)
+  }
+
+  if shared is some(share) {
+    return source is :shared and is_rest(takings, share.low, share.high, early)
   }
 
   if is_closed(day, has_sales, early, shop) {
@@ -96,6 +102,7 @@ fn takings_of(
     result.1,
     day,
     papers.takings,
+    papers.shared,
     not papers.sold.is_empty(),
     early,
     usual,
@@ -103,7 +110,7 @@ fn takings_of(
   )
 
   has_sales = not papers.sold.is_empty() or not (early else []).is_empty()
-  (source, whole) = whole_takings(day, papers.takings, has_sales, usual, shop)
+  (source, whole) = whole_takings(day, papers, has_sales, usual, shop)
   before = early else return (source, whole)
 
   // Nothing says which side of the count the rest was taken on.
@@ -112,12 +119,13 @@ fn takings_of(
 
 fn whole_takings(
   day: Date,
-  recorded: Money?,
+  papers: DayPapers,
   has_sales: Bool,
   usual: Range?,
   shop: Shop,
 ) -> (Source, Range) {
-  if recorded is some(amount) { return (:recorded, exactly(amount)) }
+  if papers.takings is some(amount) { return (:recorded, exactly(amount)) }
+  if papers.shared is some(share) { return (:shared, share) }
   if shop.closed_on.has(Weekday.all[day.weekday() - 1]) and not has_sales {
     return (:closed, exactly(0))
   }
@@ -134,6 +142,7 @@ pub spec fn is_entered(
   entry: Entry,
   arrived: [Goods],
   records: [Filed],
+  shares: [Share],
   department: Str,
   usual: Range?,
   markups: Markups?,
@@ -148,6 +157,7 @@ pub spec fn is_entered(
       entry.takings,
       entry.day,
       recorded,
+      terms.shared_on(shares, entry.day),
       not rolls.is_empty(),
       terms.taken_early(records, department, entry.day),
       usual,
@@ -213,9 +223,15 @@ pub spec fn has_removals(entries: [Entry], counted: [Goods], moved: [Movements])
 
 // Whether a book has each day once, each day has its own records and no others, and the stock is
 // the count with all of those days' gains and losses.
-pub spec fn is_written(book: Book, records: [Filed], department: Str, shop: Shop) -> Bool {
+pub spec fn is_written(
+  book: Book,
+  records: [Filed],
+  shares: [Share],
+  department: Str,
+  shop: Shop,
+) -> Bool {
   counted = terms.counted(records, department)
-  terms.are_book_days(book.dates(), records, department, shop.fire)
+  terms.are_book_days(book.dates(), records, shares, department, shop.fire)
     and terms.spans(book.usual_takings, terms.whole_days(records, department, shop.fire))
     and terms.spans_markups(book.markups, terms.markups(records, department))
     and every at, entry in book.days {
@@ -223,6 +239,7 @@ pub spec fn is_written(book: Book, records: [Filed], department: Str, shop: Shop
         entry,
         terms.arrived(records, department, book.dates()[..at + 1]),
         records,
+        shares,
         department,
         book.usual_takings,
         book.markups,
@@ -251,12 +268,12 @@ fn stop_at_zero(high: Money, leeway: Leeway, edit dropped: Money) -> Money {
   high - still_due + shortfall
 }
 
-// `records` are those that may count. With no count among them, the book starts empty, on the day
-// of the department's first record.
-pub fn roll_forward(department: Str, records: [Filed], shop: Shop) -> Book {
+// `records` are those that may count, and `shares` are the department's own. With no count, the
+// book starts empty, on the day of its first record or share.
+pub fn roll_forward(department: Str, records: [Filed], shares: [Share], shop: Shop) -> Book {
   claim result.department == department and result.stock.low >= 0
 
-  claim is_written(result, records, department, shop)
+  claim is_written(result, records, shares, department, shop)
 
   // Whatever went out before a day, the high figure has all that's been gained from that day on.
   // Only a removal from that day on can take off more, and only after an unbacked one.
@@ -270,7 +287,7 @@ pub fn roll_forward(department: Str, records: [Filed], shop: Shop) -> Book {
   }
 
   spec counted_value = terms.cost(terms.counted(records, department))
-  sorted = papers.of_department(department, records, shop.fire)
+  sorted = papers.of_department(department, records, shares, shop.fire)
   var known = prices.empty(), opening: Opening? = none
   if sorted.count is some(count) {
     value = known.receive(count.lines)
@@ -278,7 +295,7 @@ pub fn roll_forward(department: Str, records: [Filed], shop: Shop) -> Book {
   }
 
   dates = sorted.book_days(shop.fire)
-  prove terms.are_book_days(dates, records, department, shop.fire)
+  prove terms.are_book_days(dates, records, shares, department, shop.fire)
   moved = sorted.movements(dates)
   prove are_movements(moved, records, department, dates)
   removed = removals.values(sorted.count?.lines else [], moved)
@@ -293,6 +310,7 @@ pub fn roll_forward(department: Str, records: [Filed], shop: Shop) -> Book {
         days[i],
         terms.arrived(records, department, dates[..i + 1]),
         records,
+        shares,
         department,
         sorted.usual_takings,
         sorted.markups,

@@ -4,7 +4,9 @@ import ./samples {
 }
 
 fn book_of(records: [Record], department: Str = "Grocery") -> Book {
-  roll_forward(department, samples.standing(records), samples.corner_stores())
+  (filed, shop) = (samples.standing(records), samples.corner_stores())
+  splits = sharing.share_out(filed, shop)
+  roll_forward(department, filed, sharing.shares_for(department, splits), shop)
 }
 
 fn stock_of(records: [Record]) -> Range { book_of(records).stock }
@@ -138,4 +140,30 @@ test "a total is before the count only if all of its days are" {
   totals = [samples.total(1, 2, 0), samples.total(3, 4, 0), samples.total(1, 2, 0, ["Hardware"])]
   expect book_of(totals.list() + [count(4, [])]).before_count == [1, 2]
   expect book_of(totals.list() + [each(count(3, []), count_at(4, 8, []))]).before_count == [1]
+}
+
+test "a share of nothing replaces an estimate, and no share is used for another day's" {
+  book = book_of([
+    count(2, [tea(50, 2)]),
+    takings(3, 10),
+    samples.total(3, 4, 10),
+    samples.total(5, 5, 70),
+  ])
+  expect book.days.map(entry => entry.takings_are) == [:recorded, :shared, :shared, :estimated]
+  expect book.days.map(entry => entry.takings)
+    == [exactly(10), exactly(0), exactly(70), between(0, 10)]
+  expect book_of([samples.total(5, 5, 70)]).days[1].takings_are is :unknown
+}
+
+test "a share on the day of a count may be from either side of it, less the earlier till rolls" {
+  :item_sales(roll) = sale(6, "Tea", 10, 30) else panic("that's a sale")
+  early = Record.item_sales(ItemSales { ..roll, time: samples.at(9) })
+  records: List<Record> = [count_at(6, 20, [tea(500, 2)]), markup(50), samples.total(6, 6, 300)]
+  expect stock_of(records) == between(800, 1000)
+  expect stock_of(records + [early]) == between(820, 1000)
+}
+
+test "a total doesn't start a book on a day that has no share" {
+  expect book_of([samples.total(0, 2, 10)]).days[0].day == samples.day(1)
+  expect book_of([samples.total(1, 5, 10), takings(5, 20)]).days[0].day == samples.day(5)
 }

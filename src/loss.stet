@@ -11,7 +11,7 @@ import ./money { Markups, Money, Range, between, exactly }
 import ./papers { Movements }
 import ./records { Amount, Goods, ItemSales, Sold, Takings, When }
 import ./removals
-import ./sharing { Split, Total }
+import ./sharing { Share, Split, Total }
 import ./shop { Fire, Shop, Weekday }
 import ./terms
 
@@ -63,15 +63,22 @@ fn roll_department(
   name: Str,
   shop: Shop,
   records: [Filed],
+  splits: [Split],
   disallowed: [Disallowed],
 ) -> Department {
-  rolled = book.roll_forward(name, records, shop)
+  rolled = book.roll_forward(name, records, sharing.shares_for(name, splits), shop)
   Book { count, stock, .. } = rolled
   excluded = disallowed.sum(each => if each.department == name { each.amount } else { 0 })
   claimable = stock.minus(exactly(excluded)).at_least(0)
   gaps = missing.gaps_in(rolled, records)
   doubts = cautions.about(rolled, records)
   Department { department: name, count, stock, excluded, claimable, cautions: doubts, gaps }
+}
+
+// A department's shares of all the totals among some records.
+spec fn shares_in(records: [Filed], department: Str, shop: Shop) -> [Share] {
+  if not (sharing.share_out(records, shop) returns _) { return [] }
+  terms.shares_for(sharing.share_out(records, shop), department)
 }
 
 // Whether a department's figures are its book's stock, less what's excluded from it.
@@ -81,8 +88,10 @@ pub spec fn is_worked_out(
   records: [Filed],
   disallowed: [Disallowed],
 ) -> Bool {
-  book.roll_forward(shown.department, records, shop) returns _
-    and shown.stock == book.roll_forward(shown.department, records, shop).stock
+  shares = shares_in(records, shown.department, shop)
+  sharing.share_out(records, shop) returns _
+    and book.roll_forward(shown.department, records, shares, shop) returns _
+    and shown.stock == book.roll_forward(shown.department, records, shares, shop).stock
     and every gap in shown.gaps.kept { gap.department == shown.department }
     and shown.gaps.kept.size <= missing.max_shown + 1
     and shown.excluded == amount_against(shown.department, disallowed)
@@ -90,7 +99,14 @@ pub spec fn is_worked_out(
     and shown.claimable.high == max(shown.stock.high - shown.excluded, 0)
 }
 
-fn roll_departments(shop: Shop, records: [Filed], disallowed: [Disallowed]) -> List<Department> {
+fn roll_departments(
+  shop: Shop,
+  records: [Filed],
+  splits: [Split],
+  disallowed: [Disallowed],
+) -> List<Department> {
+  proved require sharing.share_out(records, shop) returns _
+    and splits == sharing.share_out(records, shop)
   claim result.size == shop.departments.size
   claim every at, shown in result {
     shown.department == shop.departments[at] and is_worked_out(shown, shop, records, disallowed)
@@ -98,7 +114,7 @@ fn roll_departments(shop: Shop, records: [Filed], disallowed: [Disallowed]) -> L
 
   var departments = List<Department>()
   for name in shop.departments {
-    departments.push(roll_department(name, shop, records, disallowed))
+    departments.push(roll_department(name, shop, records, splits, disallowed))
   }
 
   departments
@@ -141,7 +157,7 @@ pub fn assess(shop: Shop, records: [Filed], disallowed: [Disallowed]) -> Assessm
 
   counting = stock_records(records, shop.fire)
   splits = sharing.share_out(counting, shop)
-  departments = roll_departments(shop, counting, disallowed)
+  departments = roll_departments(shop, counting, splits, disallowed)
   stock = total(departments.map(each => each.stock))
   claimable = total(departments.map(each => each.claimable))
   salvage = records.sum(filed => salvage_value(filed))
@@ -297,12 +313,13 @@ proof fn only_standing_is_read(records: [Filed], fire: Fire) {
 
 // ## A sale that's known by item
 
-// Whether every day that the shop was open has its takings.
-spec fn needs_no_estimate(records: [Filed], department: Str, shop: Shop) -> Bool {
+// Whether every day that the shop was open has its takings, or a share.
+spec fn needs_no_estimate(records: [Filed], shares: [Share], department: Str, shop: Shop) -> Bool {
   every day: Date {
-    if terms.has_begun(records, department, day)
+    if terms.has_begun(records, shares, department, day)
         and day <= shop.fire.day
-        and terms.takings_on(records, department, day).is_empty() {
+        and terms.takings_on(records, department, day).is_empty()
+        and terms.shared_on(shares, day) is none {
       book.is_closed(
         day,
         not terms.sold_on(records, department, day).is_empty(),
@@ -359,7 +376,8 @@ spec fn takes_off(
 // One more sale, which is on a till roll and also in its day's takings, takes only the cost of its
 // own goods off the loss. It takes off all of that, unless a figure or a high balance reaches zero.
 // - It's a sale since the day of the count, of items whose cost is known.
-// - It mustn't change what missing takings are estimated at, which would rightly move other days.
+// - It mustn't change what missing takings are estimated at, or any share of a total, since those
+//   would rightly move other days.
 pub proof fn sale_is_deducted_once(
   shop: Shop,
   disallowed: [Disallowed],
@@ -383,10 +401,11 @@ pub proof fn sale_is_deducted_once(
 
   // The sale's department is number `which`, and its day is number `on` in that one's book.
   spec records = for_book(without, shop.fire)
+  spec shares = shares_in(records, sale.department, shop)
 
   require 0 <= which < shop.departments.size
   require every i, name in shop.departments { (name == sale.department) == (i == which) }
-  require terms.are_book_days(days, records, sale.department, shop.fire)
+  require terms.are_book_days(days, records, shares, sale.department, shop.fire)
     and days.get(on) == sale.day
   require terms.is_past_count(records, sale.department, sale.day)
 
@@ -394,7 +413,11 @@ pub proof fn sale_is_deducted_once(
 
   require terms.takings_on(records, sale.department, sale.day).size == 1
   require terms.paid_by_item(sale.lines, arrived) == sale.lines.sum(sold => sold.amount)
-  require needs_no_estimate(records, sale.department, shop)
+  require every name in shop.departments {
+    shares_in(for_book(with_it, shop.fire), name, shop) == shares_in(records, name, shop)
+  }
+
+  require needs_no_estimate(records, shares, sale.department, shop)
     or has_same_estimates(records, for_book(with_it, shop.fire), sale.department, shop.fire)
 
   claim if assess(shop, without, disallowed) returns before
@@ -405,9 +428,9 @@ pub proof fn sale_is_deducted_once(
       which,
       terms.least_cost(sale.lines, arrived),
       terms.most_cost(sale.lines, arrived),
-      needs_no_estimate(records, sale.department, shop)
+      needs_no_estimate(records, shares, sale.department, shop)
         or not terms.whole_days(records, sale.department, shop.fire).is_empty(),
-      runs_out(book.roll_forward(sale.department, for_book(with_it, shop.fire), shop), on),
+      runs_out(book.roll_forward(sale.department, for_book(with_it, shop.fire), shares, shop), on),
     )
   } by {
     spec more = for_book(with_it, shop.fire)
@@ -449,8 +472,9 @@ pub proof fn removed_goods_never_enter(
 
   spec department = shop.departments[which]
   spec records = for_book(all, shop.fire)
+  spec shares = shares_in(records, department, shop)
 
-  require terms.are_book_days(days, records, department, shop.fire)
+  require terms.are_book_days(days, records, shares, department, shop.fire)
   require book.are_movements(moved, records, department, days)
 
   spec limit = removals.most_left(terms.counted(records, department), moved)
@@ -463,9 +487,10 @@ pub proof fn removed_goods_never_enter(
   } by {
     stock_is_what_stayed(
       records,
+      shares,
       department,
       shop,
-      book.roll_forward(department, records, shop),
+      book.roll_forward(department, records, shares, shop),
       days,
       moved,
     )

@@ -89,7 +89,7 @@ fn lost_takings(book: Book) -> List<(Paper, Money)> {
   for entry in book.days {
     match entry.takings_are {
       :closed => {}
-      :recorded => is_in_run = false
+      :recorded | :shared => is_in_run = false
       :estimated | :unknown => {
         if not is_in_run { runs.push((Days { from: entry.day, to: entry.day }, 0)) }
         is_in_run = true
@@ -126,7 +126,9 @@ fn money_only(book: Book) -> List<(Paper, Money)> {
     return if unexplained > 0 { [(:markup, unexplained)] } else { [] }
   }
 
-  days = book.days.filter(entry => entry.takings_are is :recorded and doubt_of(entry, book) > 0)
+  days = book.days.filter(
+    entry => entry.takings_are is :recorded | :shared and doubt_of(entry, book) > 0
+  )
   if days.is_empty() { return [] }
   span = Days { from: days[0].day, to: days[days.size - 1].day }
   [(:item_sales(span), days.sum(entry => doubt_of(entry, book)))]

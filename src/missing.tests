@@ -6,7 +6,7 @@ import ./samples {
 
 fn wanted(records: [Record]) -> List<(Paper, Money?)> {
   filed = samples.standing(records)
-  rolled = book.roll_forward("Grocery", filed, samples.corner_stores())
+  rolled = book.roll_forward("Grocery", filed, [], samples.corner_stores())
   most_at_stake_first(gaps_in(rolled, filed).kept).map(gap => (gap.find, gap.at_stake))
 }
 

@@ -3,6 +3,7 @@ import time { Date }
 import ./evidence { Filed }
 import ./money { Markups, Money, Range }
 import ./records { Count, Delivery, Goods, MissingNote, Sold, When }
+import ./sharing { Share }
 import ./shop { Fire }
 import ./terms
 
@@ -20,6 +21,7 @@ pub data DayPapers {
   moved: Movements = Movements {},
   sold: List<Sold> = [],
   takings: Money? = none,
+  shared: Range? = none,  // What a total makes its takings.
 }
 
 pub data Papers {
@@ -96,7 +98,7 @@ fn taken_early_by(filed: Filed, department: Str, last: When?) -> List<Money> {
   }
 }
 
-pub fn of_department(department: Str, records: [Filed], fire: Fire) -> Papers {
+pub fn of_department(department: Str, records: [Filed], shares: [Share], fire: Fire) -> Papers {
   spec counted_at = terms.counted_at(records, department)
   claim every day: Date {
     is_gathered(result.on(day), terms.since(records, counted_at), department, day)
@@ -104,9 +106,12 @@ pub fn of_department(department: Str, records: [Filed], fire: Fire) -> Papers {
 
   claim every day: Date {
     if counted_at is none {
-      result.days.has(day) == terms.has_record(records, department, day)
+      result.days.has(day)
+        == (terms.has_record(records, department, day) or terms.shared_on(shares, day) is not none)
     }
   }
+
+  claim every day: Date { result.on(day).shared == terms.shared_on(shares, day) }
 
   claim is_count(result.count, terms.last_count(records, department))
   claim result.taken_early
@@ -142,7 +147,16 @@ pub fn of_department(department: Str, records: [Filed], fire: Fire) -> Papers {
     }
   }
 
+  papers.add_shares(shares)
   papers
+}
+
+fn Papers.add_shares(edit self, shares: [Share]) {
+  for share in shares {
+    edit papers = @day_of(share.till.day, share.record)
+    papers.records.sort()
+    papers.shared = share.takings
+  }
 }
 
 spec fn gains(was: DayPapers, now: DayPapers, filed: Filed, department: Str, day: Date) -> Bool {
@@ -260,7 +274,8 @@ pub spec fn Papers.has_begun(self, day: Date) -> Bool {
   any earlier: Date { earlier <= day and @days.has(earlier) }
 }
 
-// Returns the days from the count to the fire. With no count, they start at the first record.
+// Returns the days from the count to the fire. With no count, they start at the first record
+// or share.
 pub fn Papers.book_days(self, fire: Fire) -> List<Date> {
   claim result.strictly_sorted((a, b) => a < b)
   claim every day: Date { result.has(day) == (@has_begun(day) and day <= fire.day) }

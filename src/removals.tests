@@ -9,7 +9,7 @@ import ./samples { count, delivery, markup, missing_note, removal, sale, takings
 fn book_with(more: List<Record>) -> book.Book {
   var records: List<Record> = [count(4, [tea(500, 2)]), delivery("1", 5, tea(1, 0))]
   records.append(more + [takings(5, 0), takings(6, 0)])
-  book.roll_forward("Grocery", samples.standing(records), samples.corner_stores())
+  book.roll_forward("Grocery", samples.standing(records), [], samples.corner_stores())
 }
 
 fn stock_with(more: List<Record>) -> Range { book_with(more).stock }
@@ -70,12 +70,12 @@ test "goods that came cheaper on a missing note, and left again, take nothing of
     removal(6, tea(100, 1.50)),
     takings(6, 0),
   ]
-  expect book.roll_forward("Grocery", samples.standing(records), samples.corner_stores()).stock
+  expect book.roll_forward("Grocery", samples.standing(records), [], samples.corner_stores()).stock
     == between(800, 1000)
 }
 
 fn high_of(records: [Record]) -> Money {
-  book.roll_forward("Grocery", samples.standing(records), samples.corner_stores()).stock.high
+  book.roll_forward("Grocery", samples.standing(records), [], samples.corner_stores()).stock.high
 }
 
 // The first tea to be removed is on no paper, so the book runs short by 1000 once the rice is sold.
@@ -155,7 +155,7 @@ test "papers that don't agree give the figures of the plain working" (scraps: Li
   records = with_markup(scraps)
   stored = records.map(record => Stored { id: 0, is_voided: false, body: json.AsText(record) })
   shop = samples.corner_stores()
-  stock = book.roll_forward("Grocery", samples.standing(records), shop).stock
+  stock = book.roll_forward("Grocery", samples.standing(records), [], shop).stock
   expect stock.low.units == plain.work_out(shop, stored, [], :low).1
   expect stock.high.units == plain.work_out(shop, stored, [], :high).1
 }

@@ -10,6 +10,7 @@ import ./dossier { Dossier, Report, Stored }
 import ./exclusions
 import ./filing
 import ./loss
+import ./sharing
 
 pub fn add_routes(edit router: http.Router<Text>) {
   // Reading a full claim takes longer than a request is usually given.
@@ -46,7 +47,9 @@ fn show_book(party: Party, request: http.Request, which: WhichBook) -> Book {
   on_file = read_dossier(party)
   shop = on_file.shop
   filing.check_department(shop, which.department)
-  request.compute(
-    () => book.roll_forward(which.department, loss.stock_records(on_file.records, shop.fire), shop)
-  )
+  request.compute(() => {
+    records = loss.stock_records(on_file.records, shop.fire)
+    splits = sharing.share_out(records, shop)
+    book.roll_forward(which.department, records, sharing.shares_for(which.department, splits), shop)
+  })
 }

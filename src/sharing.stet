@@ -65,3 +65,9 @@ pub fn share_out(records: [Filed], shop: Shop) -> List<Split> {
     split(filed.id, total, on_paper, shop)
   })
 }
+
+pub fn shares_for(department: Str, splits: [Split]) -> List<Share> {
+  from splits
+
+  splits.flat_map(each => each.shares.filter(share => share.till.department == department))
+}

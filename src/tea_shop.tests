@@ -3,9 +3,11 @@
 import json
 import keys
 import time { Date, TimeOfDay }
-import server/scenarios
+import server/scenarios { Reply }
+import ./money { Money }
 import ./records {
-  Amount, Count, Delivered, Delivery, Estimate, MissingNote, Quantity, Record, Removal, Takings,
+  Amount, Count, Delivered, Delivery, Estimate, Goods, ItemSales, MissingNote, PastMarkup, Quantity,
+  Record, Removal, Sold, Takings, TakingsTotal,
 }
 import ./samples { at, markup, salvage, tea }
 import ./scenes { Case, open_case, with_server }
@@ -40,8 +42,8 @@ fn lost_note(number: Str, lines: [(Str, Amount)]) -> MissingNote {
 fn counted() -> List<Record> { [count(5), markup(50)] }
 fn quiet() -> List<Record> { [takings(6, 0), takings(7, 0, at(14))] }
 
-fn claim_with(records: [Record]) -> Case {
-  case = open_case(shop: tea_shop)
+fn claim_with(records: [Record], shop: Str = tea_shop) -> Case {
+  case = open_case(shop: shop)
   for record in records { expect case.file(record).status() == 201 }
   case
 }
@@ -187,5 +189,188 @@ test "a missing markup has the most that may be costed by markup at stake" {
     expect case.report().json_at("missing.0")
       == `{"department":"Grocery","find":{"kind":"markup"},"at_stake":500.00}`
     expect cautions(case) == "[]"
+  })
+}
+
+// ## Totals from the bank
+
+fn statement(from: Int, to: Int, amount: Amount) -> TakingsTotal {
+  TakingsTotal {
+    departments: ["Grocery"],
+    from: november(from),
+    to: november(to),
+    time: if to == 7 { at(14, 30) } else { none },
+    amount,
+    source: "Statement 41",
+  }
+}
+
+fn total(from: Int, to: Int, amount: Amount) -> Record {
+  :takings_total(statement(from, to, amount))
+}
+
+fn markups() -> List<Record> { [markup(25), markup(50)] }
+
+fn full_count() -> Record {
+  :count(Count { department: "Grocery", day: november(2), lines: [tea(1000, 2)] })
+}
+
+// These are records 1 to 5, and give 920 to 1500.
+fn usual() -> List<Record> { markups() + [full_count(), takings(3, 150), takings(4, 300)] }
+
+fn expect_total(case: Case, record: Int, known: Int, agrees: Bool, low: Int, high: Int) {
+  expect case.report().json_at("totals")
+    == "[\{\"record\":{record},\"known\":{known}.00,\"agrees\":{agrees},\"shared\":{range(low, high)}}]"
+}
+
+fn Case.book(self, department: Str = "Grocery") -> Reply {
+  @family.get("{@path}/book?department={department}")
+}
+
+// Returns each shared day of a book, with the least and the most that it took.
+fn shared_days(book: Reply) -> List<(Int, Money, Money)> {
+  days = json.parse(book.body)
+  days.at("days")
+    .items()
+    .filter(day => day.at("takings_are").text() == "shared")
+    .map(
+      day => (
+        day.at("day").decode<Date>().day,
+        day.at("takings").at("low").decode<Money>(),
+        day.at("takings").at("high").decode<Money>(),
+      )
+    )
+}
+
+test "a total stands in for the takings that burned, and what wasn't banked widens them" {
+  with_server(() => {
+    case = claim_with(usual())
+    expect_loss(case, 920, 1500)
+    expect case.file(total(3, 7, 1350)).status() == 201
+    expect_loss(case, 920, 1100)
+    expect_total(case, 6, 450, true, 900, 900)
+    expect shared_days(case.book()) == [(5, 300, 300), (6, 300, 300), (7, 300, 300)]
+    expect case.book().json_at("days.1.records") == "[5]"
+    expect case.book().json_at("days.2.records") == "[6]"
+    expect case.book().json_at("usual_takings") == range(150, 300)
+    expect cautions(case) == "[]"
+    expect case.report().int_at("missing.size") == 1
+    expect case.report().json_at("missing.0.find")
+      == `{"kind":"item_sales","from":"2026-11-03","to":"2026-11-07"}`
+    expect case.report().json_at("missing.0.at_stake") == "180.00"
+
+    wages_paid = TakingsTotal { ..statement(3, 7, 1350), unbanked: 150 }
+    expect case.void(6).status() == 204 and case.file(:takings_total(wages_paid)).status() == 201
+    expect shared_days(case.book()) == [(5, 300, 350), (6, 300, 350), (7, 300, 350)]
+    expect_loss(case, 800, 1100)
+  })
+}
+
+test "a till roll or takings that turn up later come out of the total's shares" {
+  with_server(() => {
+    lines: List<Sold> = [Sold { item: "Tea", quantity: 50, amount: 180 }]
+    roll = ItemSales { department: "Grocery", reference: "Roll 1", day: november(5), lines }
+    case = claim_with(usual() + [total(3, 7, 1350), :item_sales(roll)])
+    expect_total(case, 6, 630, true, 720, 720)
+    expect shared_days(case.book()) == [(5, 420, 420), (6, 240, 240), (7, 240, 240)]
+    expect case.book().json_at("days.2.records") == "[6,7]"
+    expect_loss(case, 964, 1120)
+
+    expect case.file(takings(5, 300)).status() == 201
+    expect_total(case, 6, 750, true, 600, 600)
+    expect shared_days(case.book()) == [(6, 300, 300), (7, 300, 300)]
+    expect_loss(case, 964, 1120)
+  })
+}
+
+test "a total that disagrees, or has nothing to share, changes no figure" {
+  with_server(() => {
+    case = claim_with(usual())
+    for (record, agrees) in [
+      (total(3, 7, 400), false),
+      (total(3, 4, 500), false),
+      (total(3, 4, 450), true),
+    ] {
+      id = case.file(record).int_at("id")
+      expect_total(case, id, 450, agrees, 0, 0)
+      expect_loss(case, 920, 1500)
+      expect case.void(id).status() == 204
+    }
+  })
+}
+
+test "an excluded total still keeps another out, and excluded takings leave their day open" {
+  with_server(() => {
+    case = claim_with(usual() + [total(3, 7, 1350)])
+    expect_duplicate(case, total(6, 6, 300))
+
+    expect case.exclude(`{"record": 6, "reason": "Not this shop's account"}`).status() == 201
+    expect_loss(case, 920, 1500)
+    expect case.report().json_at("totals") == "[]"
+    expect_duplicate(case, total(6, 6, 300))
+
+    expect case.lift(1).status() == 204
+    expect case.exclude(`{"record": 5, "reason": "From memory"}`).status() == 201
+    expect_total(case, 6, 150, true, 1200, 1200)
+    expect shared_days(case.book()) == [(4, 300, 300), (5, 300, 300), (6, 300, 300), (7, 300, 300)]
+    expect_loss(case, 920, 1100)
+  })
+}
+
+test "a total is dated by its last day" {
+  with_server(() => {
+    case = claim_with(usual())
+    backward = json.encode(total(4, 4, 1)).replace(`"from":"2026-11-04"`, `"from":"2026-11-05"`)
+    expect case.family.post("{case.path}/records", backward).status() == 400
+    untimed = case.file(:takings_total(TakingsTotal { ..statement(3, 7, 1350), time: none }))
+    expect untimed.status() == 400 and untimed.text_at("code") == "time_needed"
+
+    expect case.file(total(3, 8, 1350)).status() == 201
+    expect case.report().json_at("left_out") == `[{"record":6,"because":"after_fire"}]`
+    expect_loss(case, 920, 1500)
+  })
+}
+
+test "a total for two departments is split by their average takings" {
+  with_server(() => {
+    department = "Hardware"
+    lines: List<Goods> = [Goods { item: "Nails", quantity: 1000, unit_cost: 1 }]
+    both = TakingsTotal { ..statement(3, 7, 1800), departments: ["Grocery", department] }
+    case = claim_with(
+      usual() + [
+        :count(Count { department, day: november(2), lines }),
+        :markup(PastMarkup { department, period: "2025", percent: 100 }),
+        :takings(Takings { department, day: november(3), amount: 50 }),
+        :takings(Takings { department, day: november(4), amount: 100 }),
+        :takings_total(both),
+      ],
+      tea_shop.replace(`"Grocery"`, `"Grocery", "Hardware"`),
+    )
+
+    expect_total(case, 10, 600, true, 1200, 1200)
+    expect shared_days(case.book()) == [(5, 300, 300), (6, 300, 300), (7, 300, 300)]
+    expect shared_days(case.book(department)) == [(5, 100, 100), (6, 100, 100), (7, 100, 100)]
+    expect_loss(case, 1695, 1875)
+    expect case.report().json_at("departments.1.claimable") == range(775, 775)
+  })
+}
+
+test "shares from before the count don't move the stock, and a closed day gets none" {
+  with_server(() => {
+    shop = tea_shop.replace(`"departments"`, `"closed_on": ["wednesday"], "departments"`)
+    case = claim_with(markups() + [full_count(), total(1, 7, 900)], shop)
+    expect_total(case, 4, 0, true, 900, 900)
+    expect shared_days(case.book()) == [(3, 150, 150), (5, 150, 150), (6, 150, 150), (7, 150, 150)]
+    expect_loss(case, 1520, 1600)
+  })
+}
+
+test "with no count, a book starts on its first shared day" {
+  with_server(() => {
+    case = claim_with(markups() + [:delivery(note("1", 500)), total(5, 7, 450.02)])
+    expect case.book().text_at("days.0.day") == "2026-11-05"
+    expect shared_days(case.book()) == [(5, 150.01, 150.01), (6, 150.01, 150.01), (7, 150, 150)]
+    expect case.book().json_at("days.0.balance.high") == "0.00"
+    expect case.report().json_at("loss") == `{"low":639.98,"high":800.00}`
   })
 }

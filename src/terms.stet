@@ -6,6 +6,7 @@ import ./evidence { Filed }
 import ./money { Markups, Money, Percent, Range }
 import ./records { Count, Delivered, Estimate, Goods, Sold, When }
 import ./sales { Sales }
+import ./sharing { Share, Split }
 import ./shop { Fire }
 
 // ## One record
@@ -202,19 +203,38 @@ pub spec fn is_past_count(records: [Filed], department: Str, day: Date) -> Bool 
   count.day < day
 }
 
+pub spec fn shares_for(splits: [Split], department: Str) -> [Share] {
+  splits.flat_map(each => each.shares.filter(share => share.till.department == department))
+}
+
+// The server lets only one total cover a department's day. `shares` are that department's.
+pub spec fn shared_on(shares: [Share], day: Date) -> Range? {
+  last = shares.last() else return none
+  if last.till.day == day { last.takings } else { shared_on(shares[..shares.size - 1], day) }
+}
+
 // Whether a stock book has begun by this day.
-pub spec fn has_begun(records: [Filed], department: Str, day: Date) -> Bool {
+pub spec fn has_begun(records: [Filed], shares: [Share], department: Str, day: Date) -> Bool {
   if last_count(records, department) is some(count) {
     return count.day < day or (count.day == day and count.time is not none)
   }
 
-  any earlier: Date { earlier <= day and has_record(records, department, earlier) }
+  any earlier: Date {
+    earlier <= day
+      and (has_record(records, department, earlier) or shared_on(shares, earlier) is not none)
+  }
 }
 
 // Whether these are the days of a stock book, each once and in order.
-pub spec fn are_book_days(days: [Date], records: [Filed], department: Str, fire: Fire) -> Bool {
+pub spec fn are_book_days(
+  days: [Date],
+  records: [Filed],
+  shares: [Share],
+  department: Str,
+  fire: Fire,
+) -> Bool {
   days.strictly_sorted((a, b) => a < b) and every day: Date {
-    days.has(day) == (has_begun(records, department, day) and day <= fire.day)
+    days.has(day) == (has_begun(records, shares, department, day) and day <= fire.day)
   }
 }
 

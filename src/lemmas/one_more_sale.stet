@@ -69,6 +69,7 @@ proof fn same_takings(
   before: Entry,
   after: Entry,
   recorded: Money?,
+  shared: Range?,
   has_sales: Bool,
   early: [Money]?,
   usual: Range?,
@@ -76,13 +77,15 @@ proof fn same_takings(
   shop: Shop,
 ) {
   require book.are_takings(
-    before.takings_are, before.takings, before.day, recorded, has_sales, early, usual, shop,
+    before.takings_are, before.takings, before.day, recorded, shared, has_sales, early, usual, shop,
   )
   require book.are_takings(
-    after.takings_are, after.takings, before.day, recorded, has_sales, early, new_usual, shop,
+    after.takings_are, after.takings, before.day, recorded, shared, has_sales, early, new_usual,
+    shop,
   )
   require usual == new_usual
     or recorded is not none
+    or shared is not none
     or book.is_closed(before.day, has_sales, early, shop)
   claim after.takings == before.takings and after.takings_are == before.takings_are
 }
@@ -140,6 +143,7 @@ proof fn balances_fall(
 proof fn same_days(
   a: [Filed],
   b: [Filed],
+  shares: [Share],
   department: Str,
   fire: Fire,
   first: [Date],
@@ -147,23 +151,29 @@ proof fn same_days(
 ) {
   require terms.counts(a, department) == terms.counts(b, department)
   require every each: Date { has_same_goods(a, b, department, each) }
-  require terms.are_book_days(first, a, department, fire)
-    and terms.are_book_days(second, b, department, fire)
+  require terms.are_book_days(first, a, shares, department, fire)
+    and terms.are_book_days(second, b, shares, department, fire)
   claim first == second
   claim every n in 0..=first.size {
     terms.arrived(a, department, first[..n]) == terms.arrived(b, department, first[..n])
   }
 
   prove every day: Date {
-    terms.has_begun(a, department, day) == terms.has_begun(b, department, day)
+    terms.has_begun(a, shares, department, day) == terms.has_begun(b, shares, department, day)
   }
 
   same_members_sorted(first, second, (x, y) => x < y)
 }
 
-proof fn no_day_is_unknown(records: [Filed], department: Str, shop: Shop, rolled: Book) {
-  require book.is_written(rolled, records, department, shop)
-  require needs_no_estimate(records, department, shop)
+proof fn no_day_is_unknown(
+  records: [Filed],
+  shares: [Share],
+  department: Str,
+  shop: Shop,
+  rolled: Book,
+) {
+  require book.is_written(rolled, records, shares, department, shop)
+  require needs_no_estimate(records, shares, department, shop)
     or not terms.whole_days(records, department, shop.fire).is_empty()
   claim every entry in rolled.days { entry.takings_are is not :unknown }
 
@@ -173,13 +183,14 @@ proof fn no_day_is_unknown(records: [Filed], department: Str, shop: Shop, rolled
 proof fn same_removals(
   a: [Filed],
   b: [Filed],
+  shares: [Share],
   department: Str,
   shop: Shop,
   before: Book,
   after: Book,
 ) {
-  require book.is_written(before, a, department, shop)
-    and book.is_written(after, b, department, shop)
+  require book.is_written(before, a, shares, department, shop)
+    and book.is_written(after, b, shares, department, shop)
   require terms.counts(a, department) == terms.counts(b, department)
     and before.dates() == after.dates()
   require every each: Date { has_same_goods(a, b, department, each) }
@@ -207,6 +218,7 @@ proof fn same_removals(
 proof fn stock_falls(
   a: [Filed],
   b: [Filed],
+  shares: [Share],
   department: Str,
   shop: Shop,
   day: Date,
@@ -216,10 +228,11 @@ proof fn stock_falls(
   before: Book,
   after: Book,
 ) {
-  require book.is_written(before, a, department, shop)
-    and book.is_written(after, b, department, shop)
+  require book.is_written(before, a, shares, department, shop)
+    and book.is_written(after, b, shares, department, shop)
   require differ_by_sale(a, b, department, day, lines)
-  require needs_no_estimate(a, department, shop) or has_same_estimates(a, b, department, shop.fire)
+  require needs_no_estimate(a, shares, department, shop)
+    or has_same_estimates(a, b, department, shop.fire)
   require on >= 0
     and (lines.is_empty()
       or (on < before.days.size
@@ -232,13 +245,13 @@ proof fn stock_falls(
   claim before.stock.high - least <= after.stock.high <= before.stock.high
   claim after.stock.high == before.stock.high - least or runs_out(after, on)
   claim before.stock.low - most <= after.stock.low <= before.stock.low
-  claim if needs_no_estimate(a, department, shop)
+  claim if needs_no_estimate(a, shares, department, shop)
       or not terms.whole_days(a, department, shop.fire).is_empty() {
     after.stock.low == max(before.stock.low - most, 0)
   }
 
-  same_days(a, b, department, shop.fire, before.dates(), after.dates())
-  same_removals(a, b, department, shop, before, after)
+  same_days(a, b, shares, department, shop.fire, before.dates(), after.dates())
+  same_removals(a, b, shares, department, shop, before, after)
   prove after.markups == before.markups
   prove if has_same_estimates(a, b, department, shop.fire) {
     after.usual_takings == before.usual_takings
@@ -259,6 +272,7 @@ proof fn stock_falls(
       before.days[i],
       so_far,
       a,
+      shares,
       department,
       before.usual_takings,
       before.markups,
@@ -268,13 +282,14 @@ proof fn stock_falls(
       after.days[i],
       so_far,
       b,
+      shares,
       department,
       after.usual_takings,
       before.markups,
       shop,
     )
     prove before.dates().has(date)
-    prove terms.has_begun(a, department, date) and date <= shop.fire.day
+    prove terms.has_begun(a, shares, department, date) and date <= shop.fire.day
     prove if i != on and not lines.is_empty() { date != day }
     if i == on and not lines.is_empty() {
       day_costs_more_by_the_sale(
@@ -292,6 +307,7 @@ proof fn stock_falls(
         before.days[i],
         after.days[i],
         terms.takings_on(a, department, date).last(),
+        terms.shared_on(shares, date),
         not terms.sold_on(a, department, date).is_empty(),
         terms.taken_early(a, department, date),
         before.usual_takings,
@@ -310,11 +326,11 @@ proof fn stock_falls(
     }
   }
 
-  prove if needs_no_estimate(a, department, shop)
+  prove if needs_no_estimate(a, shares, department, shop)
       or not terms.whole_days(a, department, shop.fire).is_empty() {
     every entry in before.days { entry.takings_are is not :unknown }
   } by {
-    no_day_is_unknown(a, department, shop, before)
+    no_day_is_unknown(a, shares, department, shop, before)
   }
 
   balances_fall(terms.cost(terms.counted(a, department)), before.days, after.days, on, least, most)
@@ -531,7 +547,12 @@ proof fn loss_falls(
   require is_totaled(before, shop, a, disallowed) and is_totaled(after, shop, b, disallowed)
   require before.salvage == after.salvage and 0 <= which < shop.departments.size
   require every i, name in shop.departments { (name == sale.department) == (i == which) }
-  require terms.are_book_days(days, a, sale.department, shop.fire) and days.get(on) == sale.day
+  require every name in shop.departments { shares_in(b, name, shop) == shares_in(a, name, shop) }
+
+  spec shares = shares_in(a, sale.department, shop)
+
+  require terms.are_book_days(days, a, shares, sale.department, shop.fire)
+    and days.get(on) == sale.day
   require every name: Text {
     differ_by_sale(a, b, name, sale.day, if name == sale.department { sale.lines } else { [] })
       and (name == sale.department or has_same_estimates(a, b, name, shop.fire))
@@ -540,7 +561,7 @@ proof fn loss_falls(
   spec arrived = terms.arrived(a, sale.department, days[..on + 1])
 
   require terms.paid_by_item(sale.lines, arrived) == sale.lines.sum(sold => sold.amount)
-  require needs_no_estimate(a, sale.department, shop)
+  require needs_no_estimate(a, shares, sale.department, shop)
     or has_same_estimates(a, b, sale.department, shop.fire)
 
   claim takes_off(
@@ -549,9 +570,9 @@ proof fn loss_falls(
     which,
     terms.least_cost(sale.lines, arrived),
     terms.most_cost(sale.lines, arrived),
-    needs_no_estimate(a, sale.department, shop)
+    needs_no_estimate(a, shares, sale.department, shop)
       or not terms.whole_days(a, sale.department, shop.fire).is_empty(),
-    runs_out(book.roll_forward(sale.department, b, shop), on),
+    runs_out(book.roll_forward(sale.department, b, shares, shop), on),
   )
 
   prove every i in 0..shop.departments.size {
@@ -562,25 +583,27 @@ proof fn loss_falls(
       stock_falls(
         a,
         b,
+        shares_in(a, name, shop),
         name,
         shop,
         sale.day,
         [],
         0,
         [],
-        book.roll_forward(name, a, shop),
-        book.roll_forward(name, b, shop),
+        book.roll_forward(name, a, shares_in(a, name, shop), shop),
+        book.roll_forward(name, b, shares_in(a, name, shop), shop),
       )
     }
   }
 
   prove before.departments[which].department == sale.department
     and after.departments[which].department == sale.department
-  spec first = book.roll_forward(sale.department, a, shop)
-  same_days(a, a, sale.department, shop.fire, days, first.dates())
+  spec first = book.roll_forward(sale.department, a, shares, shop)
+  same_days(a, a, shares, sale.department, shop.fire, days, first.dates())
   stock_falls(
     a,
     b,
+    shares,
     sale.department,
     shop,
     sale.day,
@@ -588,7 +611,7 @@ proof fn loss_falls(
     on,
     arrived,
     first,
-    book.roll_forward(sale.department, b, shop),
+    book.roll_forward(sale.department, b, shares, shop),
   )
   one_department_falls(before.departments, after.departments, which)
 }

@@ -4,14 +4,15 @@ part of loss
 
 proof fn stock_is_what_stayed(
   records: [Filed],
+  shares: [Share],
   department: Str,
   shop: Shop,
   rolled: Book,
   days: [Date],
   moved: List<Movements>,
 ) {
-  require book.is_written(rolled, records, department, shop)
-  require terms.are_book_days(days, records, department, shop.fire)
+  require book.is_written(rolled, records, shares, department, shop)
+  require terms.are_book_days(days, records, shares, department, shop.fire)
     and book.are_movements(moved, records, department, days)
 
   spec counted = terms.counted(records, department)
@@ -19,7 +20,7 @@ proof fn stock_is_what_stayed(
   claim rolled.stock.low <= limit
     and rolled.stock.high <= limit + 2 * moved.sum(day => day.without_note)
 
-  same_days(records, records, department, shop.fire, days, rolled.dates())
+  same_days(records, records, shares, department, shop.fire, days, rolled.dates())
   prove book.has_removals(rolled.days, counted, moved)
 
   spec values = removals.values(counted, moved)
