@@ -4,16 +4,17 @@ import time { Date }
 import ./book { Book }
 import ./evidence { Filed }
 import ./records { Record }
+import ./sharing { Share, Split }
 
-pub type Caution = one_markup | one_takings | untimed_paper
+pub type Caution = one_markup | one_takings | untimed_paper | split_total | total_disagrees
 pub Caution is Json
 
-// `records` are those that the book was written from.
-pub fn about(book: Book, records: [Filed]) -> List<Caution> {
-  Caution.all.filter(caution => caution.applies(book, records))
+// `records` and `splits` are those that the book was written from.
+pub fn about(book: Book, records: [Filed], splits: [Split]) -> List<Caution> {
+  Caution.all.filter(caution => caution.applies(book, records, splits))
 }
 
-fn Caution.applies(self, book: Book, records: [Filed]) -> Bool {
+fn Caution.applies(self, book: Book, records: [Filed], splits: [Split]) -> Bool {
   match self {
     :one_markup => book.markups is some(past)
       and past.lowest == past.highest
@@ -26,7 +27,21 @@ fn Caution.applies(self, book: Book, records: [Filed]) -> Bool {
       and records.any(
         filed => is_untimed_on(count.day, filed.record) and filed.record.is_about(book.department)
       )
+    :split_total => splits.any(split => is_partly_in(book, split.shares))
+    :total_disagrees => splits.any(
+      split => not split.total.agrees and split.departments.any(name => name == book.department)
+    )
   }
+}
+
+// Whether a book has some of a total's shares, while others may be in its count or another book.
+fn is_partly_in(book: Book, shares: [Share]) -> Bool {
+  first = book.days.first() else return false
+  shares.any(share => share.till.day >= first.day and share.till.department == book.department)
+    and shares.any(
+      share => share.till.department != book.department
+        or (book.count is some(count) and share.till.day <= count.day)
+    )
 }
 
 // Such a paper is taken to be in that day's count, though it may have come after it.

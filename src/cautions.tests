@@ -1,7 +1,7 @@
 import ./loss
 import ./records { Count, Delivery, PastMarkup }
 import ./samples {
-  count, count_at, delivery, markup, missing_note, note, removal, sale, takings, tea,
+  count, count_at, delivery, markup, missing_note, note, removal, sale, takings, tea, total,
 }
 
 fn of_departments(filed: [Filed]) -> List<List<Caution>> {
@@ -74,4 +74,30 @@ test "cautions come in order, and only from a department's own records that coun
 
   for edit struck in filed[..3] { struck.status = each(:voided, :excluded) }
   expect of_departments(filed) == [[], []]
+}
+
+test "a total is split only if a book has one of its shares, and may not have them all" {
+  (both, counted) = (total(3, 4, 50, ["Grocery", "Hardware"]), count(3, []))
+  expect of_departments(samples.standing([both])) == [[:split_total], [:split_total]]
+  expect raised([counted, total(each(1, 3), 4, 50)]) == [:split_total]
+  expect raised([count_at(3, 8, []), total(3, 3, 50)]) == [:split_total]
+
+  expect raised([total(1, 6, 50)]).is_empty()
+  expect raised([counted, total(1, 3, 50), total(4, 6, 50)]).is_empty()
+  expect raised([counted, total(3, 4, 50), takings(each(3, 4), 0)]).is_empty()
+  expect of_departments(samples.standing([both, takings(3, 0), takings(4, 0)])) == [[], []]
+  expect of_departments(samples.standing([both, count(4, [])])) == [[], [:split_total]]
+}
+
+test "a total that disagrees is a caution for each department that it names, if it counts" {
+  var filed =
+    samples.standing([total(1, 1, 5, ["Hardware", "Grocery"]), takings(1, 6), count(6, [])])
+  expect of_departments(filed).map(all => all.has(:total_disagrees)) == [true, true]
+  filed[0].status = each(:voided, :excluded)
+  expect of_departments(filed).map(all => all.has(:total_disagrees)) == [false, false]
+
+  expect of_departments(samples.standing([total(0, 0, 5), total(6, 7, 5, ["Hardware"])]))
+    == [[:total_disagrees], []]
+  expect raised([count(3, []), markup(0), total(0, 0, 5), total(3, 4, 5)])
+    == [:one_markup, :split_total, :total_disagrees]
 }

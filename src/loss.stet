@@ -71,7 +71,7 @@ fn roll_department(
   excluded = disallowed.sum(each => if each.department == name { each.amount } else { 0 })
   claimable = stock.minus(exactly(excluded)).at_least(0)
   gaps = missing.gaps_in(rolled, records)
-  doubts = cautions.about(rolled, records)
+  doubts = cautions.about(rolled, records, splits)
   Department { department: name, count, stock, excluded, claimable, cautions: doubts, gaps }
 }
 

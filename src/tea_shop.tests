@@ -294,6 +294,7 @@ test "a total that disagrees, or has nothing to share, changes no figure" {
       id = case.file(record).int_at("id")
       expect_total(case, id, 450, agrees, 0, 0)
       expect_loss(case, 920, 1500)
+      expect cautions(case) == if agrees { "[]" } else { `["total_disagrees"]` }
       expect case.void(id).status() == 204
     }
   })
@@ -352,6 +353,8 @@ test "a total for two departments is split by their average takings" {
     expect shared_days(case.book(department)) == [(5, 100, 100), (6, 100, 100), (7, 100, 100)]
     expect_loss(case, 1695, 1875)
     expect case.report().json_at("departments.1.claimable") == range(775, 775)
+    expect cautions(case) == `["split_total"]`
+    expect case.report().json_at("departments.1.cautions") == `["one_markup","split_total"]`
   })
 }
 
@@ -362,6 +365,7 @@ test "shares from before the count don't move the stock, and a closed day gets n
     expect_total(case, 4, 0, true, 900, 900)
     expect shared_days(case.book()) == [(3, 150, 150), (5, 150, 150), (6, 150, 150), (7, 150, 150)]
     expect_loss(case, 1520, 1600)
+    expect cautions(case) == `["split_total"]`
   })
 }
 
