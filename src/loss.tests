@@ -2,7 +2,7 @@ import ./dossier { Stored }
 import ./plain
 import ./records { Delivery, MissingNote, Record, Removal }
 import ./samples { count, delivery, markup, note, removal, sale, salvage, takings, tea }
-import ./trading { Event, World }
+import ./trading { Deposit, Event, World }
 
 // The shop has 880 to 900 of stock, before `more`.
 fn loss_with(more: List<Record>, disallowed: [Disallowed] = []) -> Range {
@@ -85,17 +85,40 @@ test "the range holds what was really in the shop, in whatever order papers turn
   expect reported(world, world.stored.reversed()).loss == found.loss
 }
 
+fn without(stored: [Stored], burned: [u8]) -> List<Stored> {
+  stored.filter(each => not burned.any(at => Int(at) % stored.size + 1 == each.id))
+}
+
 // The `burned` papers are taken out too, though one may be a count or the only markup.
-test "the range is no wider than a plain working makes it" (events: List<Event>, burned: List<u8>) {
+test "the range is no wider than a plain working makes it" (
+  events: List<Event>,
+  deposits: List<Deposit>,
+  burned: List<u8>,
+) {
   world = trading.trade(events)
-  rest =
-    world.stored.filter(each => not burned.any(at => Int(at) % world.stored.size + 1 == each.id))
-  for stored in [world.stored, rest] {
+  banked = world.banked(deposits)
+  (rest, banked_rest) = (without(world.stored, burned), without(banked, burned))
+  for stored in [world.stored, rest, banked, banked_rest] {
     found = reported(world, stored)
     expect (found.departments.map(each => each.stock.low.units), found.loss.low.units)
       == plain.work_out(world.shop(), stored, world.exclusions, :low)
     expect (found.departments.map(each => each.stock.high.units), found.loss.high.units)
       == plain.work_out(world.shop(), stored, world.exclusions, :high)
+  }
+}
+
+test "true totals agree, and the range still holds the truth unless one is split" (
+  events: List<Event>,
+  deposits: List<Deposit>,
+) {
+  world = trading.trade(events)
+  found = reported(world, world.banked(deposits))
+  expect found.totals.all(total => total.agrees)
+  for at, department in trading.Department.all {
+    shown = found.departments[at]
+    if shown.cautions.has(:split_total) { continue }
+    expect world.stock_at_fire(department) <= shown.stock.high
+    if world.is_honest { expect shown.stock.low <= world.stock_at_fire(department) }
   }
 }
 

@@ -1,9 +1,9 @@
 // A slow, plain working of a loss, in cents, from the words of README.md and NOTES.md. It follows
 // each unit by itself, and calls none of the code that works out a loss.
-import time { TimeOfDay }
+import time { Date, TimeOfDay }
 import ./dossier { Stored }
 import ./exclusions { Exclusion }
-import ./records { Goods, Record, Sold, When }
+import ./records { Goods, Record, Sold, TakingsTotal, When }
 import ./shop { Shop }
 
 pub type Figure = low | high
@@ -18,7 +18,7 @@ fn counts_toward_loss(stored: Stored, exclusions: [Exclusion], shop: Shop) -> Bo
   if record is :count(sheet) and sheet.place is :elsewhere { return false }
   if record is :delivery(note) and note.place is :elsewhere { return false }
   when = record.when() else return true
-  if record is :takings(_) | :item_sales(_) and when.time is some(clock) {
+  if record is :takings(_) | :takings_total(_) | :item_sales(_) and when.time is some(clock) {
     return (when.day, clock.ms_since_midnight() / 60_000)
       <= (shop.fire.day, shop.fire.time.ms_since_midnight() / 60_000)
   }
@@ -95,11 +95,72 @@ fn Working.stop_at_zero(edit self) {
   @cents = 0
 }
 
-// `papers` are all that mention the department.
-fn stock_of(department: Str, papers: [Record], shop: Shop, figure: Figure) -> Int {
+data OpenDay { department: Text, day: Date, weight: Int, cents: Int }
+
+fn average_of(department: Str, papers: [Record], shop: Shop) -> Int? {
+  var cents = 0, days = 0
+  for paper in papers {
+    :takings(took) = paper else continue
+    if took.department != department or took.day == shop.fire.day or took.amount == 0 { continue }
+    (cents, days) = (cents + took.amount.units, days + 1)
+  }
+
+  if days == 0 { none } else { cents / days }
+}
+
+fn deal(cents: Int, edit open: List<OpenDay>) {
+  whole = open.sum(each => each.weight)
+  var left = cents
+  for edit each in open {
+    each.cents += cents * each.weight / whole
+    left -= cents * each.weight / whole
+  }
+
+  for at in 0..left { open[at].cents += 1 }
+}
+
+// Returns a total's open days with their takings, which are the most for the low figure.
+fn share(total: TakingsTotal, papers: [Record], shop: Shop, figure: Figure) -> List<OpenDay> {
+  var known = 0, open = List<OpenDay>()
+  for day in total.from.through(total.to) {
+    for department in total.departments {
+      var in_till: Int? = none, sold = List<Int>()
+      for paper in papers.filter(paper => paper.when()?.day == day) {
+        if not paper.departments().has(department) { continue }
+        if paper is :takings(took) { in_till = took.amount.units }
+        if paper is :item_sales(roll) { sold.extend(roll.lines.map(line => line.amount.units)) }
+      }
+
+      known += max(in_till else 0, sold.sum())
+      if in_till is not none or (day.weekday() == 7 and sold.is_empty()) { continue }
+      weight = average_of(department, papers, shop) else -1
+      open.push(OpenDay { department, day, weight, cents: sold.sum() })
+    }
+  }
+
+  (least, most) = (total.amount.units - known, (total.amount + total.unbanked).units - known)
+  if most < 0 or open.is_empty() { return [] }
+  if open.any(each => each.weight == -1) {
+    for edit each in open { each.weight = 1 }
+  }
+
+  deal(max(least, 0), edit open)
+  if figure is :low { deal(most - max(least, 0), edit open) }
+  open
+}
+
+// `papers` are all that mention the department, but for totals, and `shared` are its own days.
+fn stock_of(
+  department: Str,
+  papers: [Record],
+  shared: [OpenDay],
+  shop: Shop,
+  figure: Figure,
+) -> Int {
   var work = Working {}, markups = List<Int>(), whole_days = List<Int>()
   var counted: When? = none
-  var first_day = papers.filter_map(paper => paper.when()?.day).min() else return 0
+  dated = papers.filter_map(paper => paper.when()?.day) + shared.map(each => each.day)
+  var first_day = dated.min() else return 0
   for paper in papers.sorted_by(paper => paper.when()?.day else shop.fire.day) {
     if paper is :markup(past) { markups.push(past.percent.units) }
     if paper is :takings(took) and took.day < shop.fire.day and took.amount > 0 {
@@ -120,6 +181,10 @@ fn stock_of(department: Str, papers: [Record], shop: Shop, figure: Figure) -> In
 
   for day in first_day.through(shop.fire.day) {
     var removed = List<Goods>(), sold = List<Sold>(), in_till: Int? = none
+    for each in shared {
+      if each.day == day { in_till = each.cents }
+    }
+
     count_time: TimeOfDay? = if counted?.day == day { counted?.time } else { none }
     var early = List<Int>()  // Money that was taken before the count.
     for paper in papers.filter(paper => paper.when()?.day == day) {
@@ -192,9 +257,15 @@ pub fn work_out(
 ) -> (List<Int>, Int) {
   papers =
     stored.filter(each => counts_toward_loss(each, exclusions, shop)).map(each => each.body.value)
+  var shared = List<OpenDay>()
+  for paper in papers {
+    if paper is :takings_total(total) { shared.append(share(total, papers, shop, figure)) }
+  }
+
   var stocks = List<Int>(), loss = 0
   for name in shop.departments {
-    stock = stock_of(name, papers.filter(paper => paper.departments().has(name)), shop, figure)
+    own = papers.filter(paper => paper.departments().has(name) and paper is not :takings_total(_))
+    stock = stock_of(name, own, shared.filter(each => each.department == name), shop, figure)
     in_force = exclusions.filter(each => each.department == name and each.lifted_at is none)
     loss += max(stock - in_force.sum(each => each.amount?.units else 0), 0)
     stocks.push(stock)

@@ -1,4 +1,9 @@
-import ./records { Amount, ItemSales, Record, Takings }
+import json
+import ./book
+import ./dossier { Stored }
+import ./loss
+import ./plain
+import ./records { Amount, Count, ItemSales, PastMarkup, Record, Sold, Takings }
 import ./samples { count, sale, statement, takings, total }
 
 // Returns what the report says of the first total, and the takings of each of its open days.
@@ -93,4 +98,110 @@ test "spare cents go to the earliest days, in the total's own order of departmen
   shares = share_out(filed, samples.corner_stores())[0].shares
   expect shares.filter(share => share.takings.low == 0).map(share => share.till)
     == [Till { department: "Grocery", day: samples.day(2) }]
+}
+
+// Papers from Saturday to the Wednesday after, which needn't agree with each other.
+type On = Int where -1 <= it <= 3
+type Cents = Int where 0 <= it <= 40
+type Which = grocery | hardware
+type Cover = one(Which) | both(Which)  // The second holds the one that's named first.
+
+type Scrap = took(Which, On, Cents) | sold(Which, On, Cents) | banked(Cover, On, On, Cents, Cents)
+
+fn Which.title(self) -> Name {
+  if self is :grocery { "Grocery" } else { "Hardware" }
+}
+
+fn Scrap.record(self) -> Record {
+  match self {
+    :took(which, on, cents) => :takings(Takings {
+      department: which.title(),
+      day: samples.day(on),
+      amount: Money.units(cents),
+    })
+    :sold(which, on, cents) => :item_sales(ItemSales {
+      department: which.title(),
+      reference: "1",
+      day: samples.day(on),
+      lines: [Sold { item: "Tea", quantity: 1, amount: Money.units(cents) }],
+    })
+    :banked(cover, a, b, cents, besides) => :takings_total(TakingsTotal {
+      ..statement(min(a, b), max(a, b), Money.units(cents * 3)),
+      unbanked: Money.units(besides),
+      departments: match cover {
+        :one(which) => [which.title()]
+        :both(:grocery) => ["Grocery", "Hardware"]
+        :both(:hardware) => ["Hardware", "Grocery"]
+      },
+    })
+  }
+}
+
+fn clash(a: Record, b: Record) -> Bool {
+  match (a, b) {
+    (:takings(_), :takings(_)) => a.identity() == b.identity()
+    (:takings_total(x), :takings_total(y)) =>
+      x.from <= y.to and y.from <= x.to and a.departments().has_any(b.departments())
+    else => false
+  }
+}
+
+// Leaves out those that the server would refuse as duplicates.
+fn entered(scraps: [Scrap]) -> List<Record> {
+  var records = List<Record>()
+  for record in scraps.map(scrap => scrap.record()) {
+    if not records.any(other => clash(record, other)) { records.push(record) }
+  }
+
+  records
+}
+
+test "the books take all that a total says, once, and leave recorded days alone" (
+  scraps: List<Scrap>,
+) {
+  (filed, shop) = (samples.standing(entered(scraps)), samples.corner_stores())
+  splits = share_out(filed, shop)
+  for split in splits.filter(each => not each.shares.is_empty()) {
+    :takings_total(bank) = filed[split.total.record - 1].record else panic("that's a total")
+    var deducted = exactly(0)
+    for name in bank.departments {
+      bare = book.roll_forward(name, filed, [], shop).days
+      for entry in book.roll_forward(name, filed, shares_for(name, splits), shop).days {
+        if not (bank.from <= entry.day <= bank.to) { continue }
+        deducted = deducted.plus(entry.sales.by_markup).plus(exactly(entry.sales.by_item))
+        was = bare.first_where(each => each.day == entry.day) else continue
+        if was.takings_are is :recorded { expect entry.sales == was.sales }
+      }
+    }
+
+    expect deducted == between(max(bank.amount, split.total.known), bank.amount + bank.unbanked)
+  }
+}
+
+// Each department has a markup, and Hardware a count at noon on some day.
+fn with_stock(scraps: [Scrap], counted_on: On) -> List<Record> {
+  (department, lines) = ("Hardware", [samples.tea(900, 0.01)].list())
+  entered(scraps) + [
+    samples.delivery("1", 2, samples.tea(900, 0.01)),
+    samples.markup(0),
+    :count(Count { department, day: samples.day(counted_on), time: samples.at(12), lines }),
+    :markup(PastMarkup { department, period: "2025", percent: 0 }),
+  ]
+}
+
+fn stocks(records: [Record]) -> List<Range> {
+  loss.assess(samples.corner_stores(), samples.standing(records), []).departments
+    .map(each => each.stock)
+}
+
+test "totals that needn't agree give the figures of the plain working, in any order" (
+  scraps: List<Scrap>,
+  counted_on: On,
+) {
+  (records, shop) = (with_stock(scraps, counted_on), samples.corner_stores())
+  stored = records.map(record => Stored { id: 0, is_voided: false, body: json.AsText(record) })
+  found = stocks(records)
+  expect found.map(each => each.low.units) == plain.work_out(shop, stored, [], :low).0
+  expect found.map(each => each.high.units) == plain.work_out(shop, stored, [], :high).0
+  expect stocks(records.reversed()) == found
 }

@@ -7,7 +7,7 @@ import ./exclusions { Exclusion }
 import ./money { Money, Percent }
 import ./records {
   Count, Delivered, Delivery, Estimate, Goods, ItemSales, MissingNote, PastMarkup, Place, Record,
-  Removal, Sold, Takings,
+  Removal, Sold, Takings, TakingsTotal,
 }
 import ./samples
 import ./shop { Fire, Shop }
@@ -54,6 +54,7 @@ type Counter {
   papered: List<(Item, Int)> = [],         // The costs on its last count and on notes since.
   counted_on: Int? = none,
   till: Money = 0,
+  taken: Map<Int, Money> = Map(),  // On each day, up to the fire.
   has_roll: Bool = false,
   is_till_read: Bool = false,
   stock_at_fire: Money = 0,
@@ -106,6 +107,38 @@ pub fn World.stock_at_fire(self, department: Department) -> Money {
 
 pub fn World.true_loss(self) -> Money {
   max(@counters.sum(each => max(each.stock_at_fire - each.excluded, 0)) - @salvaged, 0)
+}
+
+// A run of days that one department, or the whole shop, paid into the bank.
+pub data Deposit { days: Few, department: Department?, kept_back: Cost, slack: Cost }
+
+// Returns the papers, with a true total for each deposit. They follow on from the first count's
+// day.
+pub fn World.banked(self, deposits: [Deposit]) -> List<Stored> {
+  var stored = copy @stored, first = -2
+  fire = @shop().fire
+  for deposit in deposits {
+    days = List.filled_by(deposit.days, n => first + n).filter(day => samples.day(day) <= fire.day)
+    last = days.last() else break
+    departments = Department.all.filter(each => (deposit.department else each) == each)
+    taken = departments.sum(each => days.sum(day => @counters[Int(each)].taken.get(day) else 0))
+    total = TakingsTotal {
+      ..samples.statement(first, last, max(taken - Money(deposit.kept_back), 0)),
+      departments: departments.map(each => each.title),
+      time: fire.time,
+      unbanked: Money(deposit.kept_back + deposit.slack),
+    }
+
+    stored.push(Stored {
+      id: stored.size + 1,
+      is_voided: false,
+      body: json.AsText(:takings_total(total)),
+    })
+
+    first = last + 1
+  }
+
+  stored
 }
 
 // Each paper has its own second, and the first after the fire has the very second of the fire.
@@ -280,6 +313,7 @@ fn World.read_till(edit self, department: Department, fate: Till) {
   @counters[Int(department)].is_till_read = true
   is_sunday = @today.floor_mod(7) == 0
   if is_till_read or (is_sunday and till == 0 and not has_roll) { return }
+  if @fire is none { @counters[Int(department)].taken[@today] = till }
 
   // An estimate can only hold a day that's like one that survives, so an older one stands in. With
   // no roll, nothing would show that the shop had opened on a Sunday.
@@ -336,6 +370,7 @@ fn World.enter_falsely(edit self, struck: Struck) {
     samples.removal(@today, samples.tea(1, 7)),
     samples.sale(@today, "Tea", 1, 7),
     samples.takings(@today, 99),
+    samples.total(@today - 2, @today, 999),
     samples.markup(900),
     samples.salvage("Z", 7),
   ] {
