@@ -10,7 +10,7 @@ import ./prices
 import ./records { Goods }
 import ./removals { Leeway, Removed }
 import ./sales { Sales }
-import ./sharing { Share }
+import ./sharing { Share, Split }
 import ./shop { Day, Shop, Weekday }
 import ./terms
 
@@ -268,12 +268,12 @@ fn stop_at_zero(high: Money, leeway: Leeway, edit dropped: Money) -> Money {
   high - still_due + shortfall
 }
 
-// `records` are those that may count, and `shares` are the department's own. With no count, the
-// book starts empty, on the day of its first record or share.
-pub fn roll_forward(department: Str, records: [Filed], shares: [Share], shop: Shop) -> Book {
+// `records` are those that may count, and `splits` are their totals. With no count, the book starts
+// empty, on the day of the department's first record or share.
+pub fn roll_forward(department: Str, records: [Filed], splits: [Split], shop: Shop) -> Book {
   claim result.department == department and result.stock.low >= 0
 
-  claim is_written(result, records, shares, department, shop)
+  claim is_written(result, records, terms.shares_for(splits, department), department, shop)
 
   // Whatever went out before a day, the high figure has all that's been gained from that day on.
   // Only a removal from that day on can take off more, and only after an unbacked one.
@@ -287,6 +287,7 @@ pub fn roll_forward(department: Str, records: [Filed], shares: [Share], shop: Sh
   }
 
   spec counted_value = terms.cost(terms.counted(records, department))
+  shares = sharing.shares_for(department, splits)
   sorted = papers.of_department(department, records, shares, shop.fire)
   var known = prices.empty(), opening: Opening? = none
   if sorted.count is some(count) {

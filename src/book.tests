@@ -5,8 +5,7 @@ import ./samples {
 
 fn book_of(records: [Record], department: Str = "Grocery") -> Book {
   (filed, shop) = (samples.standing(records), samples.corner_stores())
-  splits = sharing.share_out(filed, shop)
-  roll_forward(department, filed, sharing.shares_for(department, splits), shop)
+  roll_forward(department, filed, sharing.share_out(filed, shop), shop)
 }
 
 fn stock_of(records: [Record]) -> Range { book_of(records).stock }

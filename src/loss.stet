@@ -66,7 +66,7 @@ fn roll_department(
   splits: [Split],
   disallowed: [Disallowed],
 ) -> Department {
-  rolled = book.roll_forward(name, records, sharing.shares_for(name, splits), shop)
+  rolled = book.roll_forward(name, records, splits, shop)
   Book { count, stock, .. } = rolled
   excluded = disallowed.sum(each => if each.department == name { each.amount } else { 0 })
   claimable = stock.minus(exactly(excluded)).at_least(0)
@@ -75,23 +75,16 @@ fn roll_department(
   Department { department: name, count, stock, excluded, claimable, cautions: doubts, gaps }
 }
 
-// A department's shares of all the totals among some records.
-spec fn shares_in(records: [Filed], department: Str, shop: Shop) -> [Share] {
-  if not (sharing.share_out(records, shop) returns _) { return [] }
-  terms.shares_for(sharing.share_out(records, shop), department)
-}
-
 // Whether a department's figures are its book's stock, less what's excluded from it.
 pub spec fn is_worked_out(
   shown: Department,
   shop: Shop,
   records: [Filed],
+  splits: [Split],
   disallowed: [Disallowed],
 ) -> Bool {
-  shares = shares_in(records, shown.department, shop)
-  sharing.share_out(records, shop) returns _
-    and book.roll_forward(shown.department, records, shares, shop) returns _
-    and shown.stock == book.roll_forward(shown.department, records, shares, shop).stock
+  book.roll_forward(shown.department, records, splits, shop) returns _
+    and shown.stock == book.roll_forward(shown.department, records, splits, shop).stock
     and every gap in shown.gaps.kept { gap.department == shown.department }
     and shown.gaps.kept.size <= missing.max_shown + 1
     and shown.excluded == amount_against(shown.department, disallowed)
@@ -105,11 +98,10 @@ fn roll_departments(
   splits: [Split],
   disallowed: [Disallowed],
 ) -> List<Department> {
-  proved require sharing.share_out(records, shop) returns _
-    and splits == sharing.share_out(records, shop)
   claim result.size == shop.departments.size
   claim every at, shown in result {
-    shown.department == shop.departments[at] and is_worked_out(shown, shop, records, disallowed)
+    shown.department == shop.departments[at]
+      and is_worked_out(shown, shop, records, splits, disallowed)
   }
 
   var departments = List<Department>()
@@ -133,10 +125,14 @@ pub spec fn is_totaled(
   figures: Assessment,
   shop: Shop,
   records: [Filed],
+  splits: [Split],
   disallowed: [Disallowed],
 ) -> Bool {
   figures.departments.map(each => each.department) == shop.departments
-    and every shown in figures.departments { is_worked_out(shown, shop, records, disallowed) }
+    and every shown in figures.departments {
+      is_worked_out(shown, shop, records, splits, disallowed)
+    }
+    and figures.totals == splits.map(each => each.total)
     and figures.claimable.low == figures.departments.sum(each => each.claimable.low)
     and figures.claimable.high == figures.departments.sum(each => each.claimable.high)
     and figures.loss.low == max(figures.claimable.low - figures.salvage, 0)
@@ -150,7 +146,10 @@ pub fn assess(shop: Shop, records: [Filed], disallowed: [Disallowed]) -> Assessm
   claim result.loss.low == max(result.claimable.low - result.salvage, 0)
   claim result.loss.high == max(result.claimable.high - result.salvage, 0)
   claim result.salvage == records.sum(filed => salvage_value(filed))
-  claim is_totaled(result, shop, for_book(records, shop.fire), disallowed)
+
+  spec for_books = for_book(records, shop.fire)
+  claim sharing.share_out(for_books, shop) returns _
+  claim is_totaled(result, shop, for_books, sharing.share_out(for_books, shop), disallowed)
 
   // However many records there are, it holds only the gaps that a report might show.
   claim every shown in result.departments { shown.gaps.kept.size <= 101 }
@@ -401,7 +400,9 @@ pub proof fn sale_is_deducted_once(
 
   // The sale's department is number `which`, and its day is number `on` in that one's book.
   spec records = for_book(without, shop.fire)
-  spec shares = shares_in(records, sale.department, shop)
+  spec splits = sharing.share_out(records, shop)
+  spec new_splits = sharing.share_out(for_book(with_it, shop.fire), shop)
+  spec shares = terms.shares_for(splits, sale.department)
 
   require 0 <= which < shop.departments.size
   require every i, name in shop.departments { (name == sale.department) == (i == which) }
@@ -414,7 +415,7 @@ pub proof fn sale_is_deducted_once(
   require terms.takings_on(records, sale.department, sale.day).size == 1
   require terms.paid_by_item(sale.lines, arrived) == sale.lines.sum(sold => sold.amount)
   require every name in shop.departments {
-    shares_in(for_book(with_it, shop.fire), name, shop) == shares_in(records, name, shop)
+    terms.shares_for(new_splits, name) == terms.shares_for(splits, name)
   }
 
   require needs_no_estimate(records, shares, sale.department, shop)
@@ -430,7 +431,10 @@ pub proof fn sale_is_deducted_once(
       terms.most_cost(sale.lines, arrived),
       needs_no_estimate(records, shares, sale.department, shop)
         or not terms.whole_days(records, sale.department, shop.fire).is_empty(),
-      runs_out(book.roll_forward(sale.department, for_book(with_it, shop.fire), shares, shop), on),
+      runs_out(
+        book.roll_forward(sale.department, for_book(with_it, shop.fire), new_splits, shop),
+        on,
+      ),
     )
   } by {
     spec more = for_book(with_it, shop.fire)
@@ -450,7 +454,9 @@ pub proof fn sale_is_deducted_once(
       )
     }
 
-    loss_falls(shop, disallowed, records, more, sale, which, days, on, first, second)
+    loss_falls(
+      shop, disallowed, records, more, splits, new_splits, sale, which, days, on, first, second,
+    )
   }
 }
 
@@ -472,7 +478,8 @@ pub proof fn removed_goods_never_enter(
 
   spec department = shop.departments[which]
   spec records = for_book(all, shop.fire)
-  spec shares = shares_in(records, department, shop)
+  spec splits = sharing.share_out(records, shop)
+  spec shares = terms.shares_for(splits, department)
 
   require terms.are_book_days(days, records, shares, department, shop.fire)
   require book.are_movements(moved, records, department, days)
@@ -490,7 +497,7 @@ pub proof fn removed_goods_never_enter(
       shares,
       department,
       shop,
-      book.roll_forward(department, records, shares, shop),
+      book.roll_forward(department, records, splits, shop),
       days,
       moved,
     )

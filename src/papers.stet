@@ -133,6 +133,7 @@ pub fn of_department(department: Str, records: [Filed], shares: [Share], fire: F
       }
     }
 
+    invariant every day: Date { papers.on(day).shared is none }
     invariant papers.taken_early
       == records[..at].flat_map(each => terms.taken_early_by(each, department, count))
     invariant terms.spans(papers.usual_takings, terms.whole_days(records[..at], department, fire))
@@ -151,8 +152,32 @@ pub fn of_department(department: Str, records: [Filed], shares: [Share], fire: F
   papers
 }
 
+spec fn gains_share(was: DayPapers, now: DayPapers, share: Range?) -> Bool {
+  now.moved == was.moved
+    and now.sold == was.sold
+    and now.takings == was.takings
+    and now.shared == (share else was.shared)
+}
+
 fn Papers.add_shares(edit self, shares: [Share]) {
-  for share in shares {
+  claim identical(self, Papers { ..old self, days: @days })
+  claim every day: Date {
+    gains_share((old self).on(day), @on(day), terms.shared_on(shares, day))
+  }
+
+  claim every day: Date {
+    @days.has(day) == ((old @days).has(day) or terms.shared_on(shares, day) is not none)
+  }
+
+  for at, share in shares {
+    invariant every day: Date {
+      gains_share((old self).on(day), @on(day), terms.shared_on(shares[..at], day))
+    }
+
+    invariant every day: Date {
+      @days.has(day) == ((old @days).has(day) or terms.shared_on(shares[..at], day) is not none)
+    }
+
     edit papers = @day_of(share.till.day, share.record)
     papers.records.sort()
     papers.shared = share.takings
@@ -166,6 +191,7 @@ spec fn gains(was: DayPapers, now: DayPapers, filed: Filed, department: Str, day
     and now.moved.removed == was.moved.removed + terms.removed_by(filed, department, day)
     and now.sold == was.sold + terms.sold_by(filed, department, day)
     and now.takings == (terms.taken_by(filed, department, day).last() else was.takings)
+    and now.shared == was.shared
 }
 
 spec fn first_lines(filed: Filed, count: Int) -> Filed {

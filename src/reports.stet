@@ -49,7 +49,6 @@ fn show_book(party: Party, request: http.Request, which: WhichBook) -> Book {
   filing.check_department(shop, which.department)
   request.compute(() => {
     records = loss.stock_records(on_file.records, shop.fire)
-    splits = sharing.share_out(records, shop)
-    book.roll_forward(which.department, records, sharing.shares_for(which.department, splits), shop)
+    book.roll_forward(which.department, records, sharing.share_out(records, shop), shop)
   })
 }

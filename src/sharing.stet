@@ -4,6 +4,7 @@ import ./evidence { Filed }
 import ./money { Money, Range, between, exactly }
 import ./records { Departments, TakingsTotal }
 import ./shop { Name, Shop }
+import ./terms
 import ./tills { Till, Tills }
 
 // What a report says of a total.
@@ -68,6 +69,7 @@ pub fn share_out(records: [Filed], shop: Shop) -> List<Split> {
 
 pub fn shares_for(department: Str, splits: [Split]) -> List<Share> {
   from splits
+  claim result == terms.shares_for(splits, department)
 
   splits.flat_map(each => each.shares.filter(share => share.till.department == department))
 }

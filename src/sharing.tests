@@ -166,7 +166,7 @@ test "the books take all that a total says, once, and leave recorded days alone"
     var deducted = exactly(0)
     for name in bank.departments {
       bare = book.roll_forward(name, filed, [], shop).days
-      for entry in book.roll_forward(name, filed, shares_for(name, splits), shop).days {
+      for entry in book.roll_forward(name, filed, splits, shop).days {
         if not (bank.from <= entry.day <= bank.to) { continue }
         deducted = deducted.plus(entry.sales.by_markup).plus(exactly(entry.sales.by_item))
         was = bare.first_where(each => each.day == entry.day) else continue

@@ -537,6 +537,8 @@ proof fn loss_falls(
   disallowed: [Disallowed],
   a: [Filed],
   b: [Filed],
+  splits: [Split],
+  new_splits: [Split],
   sale: ItemSales,
   which: Int,
   days: [Date],
@@ -544,12 +546,15 @@ proof fn loss_falls(
   before: Assessment,
   after: Assessment,
 ) {
-  require is_totaled(before, shop, a, disallowed) and is_totaled(after, shop, b, disallowed)
+  require is_totaled(before, shop, a, splits, disallowed)
+    and is_totaled(after, shop, b, new_splits, disallowed)
   require before.salvage == after.salvage and 0 <= which < shop.departments.size
   require every i, name in shop.departments { (name == sale.department) == (i == which) }
-  require every name in shop.departments { shares_in(b, name, shop) == shares_in(a, name, shop) }
+  require every name in shop.departments {
+    terms.shares_for(new_splits, name) == terms.shares_for(splits, name)
+  }
 
-  spec shares = shares_in(a, sale.department, shop)
+  spec shares = terms.shares_for(splits, sale.department)
 
   require terms.are_book_days(days, a, shares, sale.department, shop.fire)
     and days.get(on) == sale.day
@@ -572,7 +577,7 @@ proof fn loss_falls(
     terms.most_cost(sale.lines, arrived),
     needs_no_estimate(a, shares, sale.department, shop)
       or not terms.whole_days(a, sale.department, shop.fire).is_empty(),
-    runs_out(book.roll_forward(sale.department, b, shares, shop), on),
+    runs_out(book.roll_forward(sale.department, b, new_splits, shop), on),
   )
 
   prove every i in 0..shop.departments.size {
@@ -583,22 +588,22 @@ proof fn loss_falls(
       stock_falls(
         a,
         b,
-        shares_in(a, name, shop),
+        terms.shares_for(splits, name),
         name,
         shop,
         sale.day,
         [],
         0,
         [],
-        book.roll_forward(name, a, shares_in(a, name, shop), shop),
-        book.roll_forward(name, b, shares_in(a, name, shop), shop),
+        book.roll_forward(name, a, splits, shop),
+        book.roll_forward(name, b, new_splits, shop),
       )
     }
   }
 
   prove before.departments[which].department == sale.department
     and after.departments[which].department == sale.department
-  spec first = book.roll_forward(sale.department, a, shares, shop)
+  spec first = book.roll_forward(sale.department, a, splits, shop)
   same_days(a, a, shares, sale.department, shop.fire, days, first.dates())
   stock_falls(
     a,
@@ -611,7 +616,7 @@ proof fn loss_falls(
     on,
     arrived,
     first,
-    book.roll_forward(sale.department, b, shares, shop),
+    book.roll_forward(sale.department, b, new_splits, shop),
   )
   one_department_falls(before.departments, after.departments, which)
 }
