@@ -68,15 +68,59 @@ fn without_markup(price: Money, markup: Markup, rounding: Round) -> Money {
   price.mul_div(10_000, 10_000 + markup.units, rounding) else panic("a cost is at most its price")
 }
 
+pub spec fn rounded_down(amount: Money, weight: Int, whole: Int) -> Int {
+  if whole > 0 { (amount.units * weight).floor_div(whole) } else { 0 }
+}
+
+// The cents in part number `at` of an amount.
+pub spec fn part_of(amount: Money, weights: [Int], at: Int) -> Int {
+  spare = amount.units - weights.sum(weight => rounded_down(amount, weight, weights.sum()))
+  rounded_down(amount, weights.get(at) else 0, weights.sum()) + if at < spare { 1 } else { 0 }
+}
+
 // Splits an amount by some weights. Each part is rounded down, and the spare cents go one each to
 // the first parts.
 pub fn apportion(amount: Money, weights: [Int]) -> List<Money> {
   require amount >= 0 and not weights.is_empty() and every weight in weights { weight > 0 }
+  claim result.sum() == amount
+  claim result.size == weights.size
+  claim every at, part in result { part >= 0 and part.units == part_of(amount, weights, at) }
 
   whole = weights.sum()
   rounded = weights.map(
     weight => amount.units.mul_div(weight, whole, :floor) else panic("a part is at most the whole")
   )
   spare = amount.units - rounded.sum()
-  List.filled_by(weights.size, at => Money.units(rounded[at] + if at < spare { 1 } else { 0 }))
+  parts =
+    List.filled_by(weights.size, at => Money.units(rounded[at] + if at < spare { 1 } else { 0 }))
+  proof each_loses_under_a_cent(amount, weights, whole, rounded)
+  prove 0 <= spare <= weights.size
+  proof spare_cents_are_given(rounded, spare, parts)
+  parts
+}
+
+proof fn each_loses_under_a_cent(amount: Money, weights: [Int], whole: Int, rounded: [Int]) {
+  require whole > 0 and rounded.size == weights.size
+  require every at, weight in weights { rounded[at] == rounded_down(amount, weight, whole) }
+  claim rounded.sum() == weights.sum(weight => rounded_down(amount, weight, whole))
+  claim rounded.sum() * whole
+    <= amount.units * weights.sum()
+    <= (rounded.sum() + weights.size) * whole
+
+  if weights.size > 0 {
+    each_loses_under_a_cent(amount, weights[..weights.size - 1], whole, rounded[..weights.size - 1])
+  }
+}
+
+proof fn spare_cents_are_given(rounded: [Int], spare: Int, parts: [Money]) {
+  require spare >= 0 and parts.size == rounded.size
+  require every at, part in parts {
+    part.units == rounded[at] + if at < spare { 1 } else { 0 }
+  }
+
+  claim parts.sum().units == rounded.sum() + min(spare, parts.size)
+
+  if parts.size > 0 {
+    spare_cents_are_given(rounded[..parts.size - 1], spare, parts[..parts.size - 1])
+  }
 }

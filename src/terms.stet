@@ -4,10 +4,11 @@ import time { Date, TimeOfDay }
 import unicode
 import ./evidence { Filed }
 import ./money { Markups, Money, Percent, Range }
-import ./records { Count, Delivered, Estimate, Goods, Sold, When }
+import ./records { Count, Delivered, Estimate, Goods, Sold, TakingsTotal, When }
 import ./sales { Sales }
 import ./sharing { Share, Split }
-import ./shop { Fire }
+import ./shop { Fire, Shop, Weekday }
+import ./tills { Till }
 
 // ## One record
 
@@ -236,6 +237,62 @@ pub spec fn are_book_days(
   days.strictly_sorted((a, b) => a < b) and every day: Date {
     days.has(day) == (has_begun(records, shares, department, day) and day <= fire.day)
   }
+}
+
+// ## A total
+// These go by all the records, including those from before a count.
+
+pub spec fn all_takings(records: [Filed], till: Till) -> [Money] {
+  records.flat_map(filed => taken_by(filed, till.department, till.day))
+}
+
+pub spec fn all_sold(records: [Filed], till: Till) -> [Sold] {
+  records.flat_map(filed => sold_by(filed, till.department, till.day))
+}
+
+pub spec fn known_of(records: [Filed], till: Till) -> Money {
+  max(all_takings(records, till).last() else 0, all_sold(records, till).sum(sold => sold.amount))
+}
+
+pub spec fn is_open(records: [Filed], till: Till, shop: Shop) -> Bool {
+  is_closed = shop.closed_on.has(Weekday.all[till.day.weekday() - 1])
+  all_takings(records, till).is_empty() and not (is_closed and all_sold(records, till).is_empty())
+}
+
+// It's in cents, and is zero if there's no day to go by.
+pub spec fn average(records: [Filed], department: Str, fire: Fire) -> Int {
+  days = whole_days(records, department, fire)
+  if days.is_empty() { 0 } else { days.sum().units.floor_div(days.size) }
+}
+
+pub spec fn weights(records: [Filed], open: [Till], fire: Fire) -> [Int] {
+  if any till in open { whole_days(records, till.department, fire).is_empty() } {
+    return open.map(_ => 1)
+  }
+
+  open.map(till => average(records, till.department, fire))
+}
+
+pub spec fn covered_by(total: TakingsTotal) -> [Till] {
+  total.from.through(total.to)
+    .flat_map(day => total.departments.map(department => Till { department, day }))
+}
+
+pub spec fn known_in(total: TakingsTotal, records: [Filed]) -> Money {
+  covered_by(total).sum(till => known_of(records, till))
+}
+
+pub spec fn open_in(total: TakingsTotal, records: [Filed], shop: Shop) -> [Till] {
+  covered_by(total).filter(till => is_open(records, till, shop))
+}
+
+pub spec fn disagrees(total: TakingsTotal, records: [Filed], shop: Shop) -> Bool {
+  known_in(total, records) > total.amount + total.unbanked
+    or (known_in(total, records) < total.amount and open_in(total, records, shop).is_empty())
+}
+
+pub spec fn totals(records: [Filed]) -> [Filed] {
+  records.filter(filed => filed.record is :takings_total(_))
 }
 
 // ## Ranges
