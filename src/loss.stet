@@ -1,5 +1,5 @@
 // The loss of the whole shop: what was in its departments, less what was excluded or salvaged.
-part lemmas/one_more_sale, lemmas/removed_goods
+part lemmas/idle_total, lemmas/one_more_sale, lemmas/removed_goods
 
 import json { Json }
 import time { Date, TimeOfDay }
@@ -9,11 +9,12 @@ import ./evidence { Filed }
 import ./missing { Gaps }
 import ./money { Markups, Money, Range, between, exactly }
 import ./papers { Movements }
-import ./records { Amount, Goods, ItemSales, Sold, Takings, When }
+import ./records { Amount, Goods, ItemSales, Sold, Takings, TakingsTotal, When }
 import ./removals
 import ./sharing { Share, Split, Total }
 import ./shop { Fire, Shop, Weekday }
 import ./terms
+import ./tills { Till }
 
 // An amount of a department's stock that the adjuster has excluded.
 pub data Disallowed { department: Text, amount: Amount }
@@ -285,6 +286,66 @@ pub proof fn only_standing_records_count(
       and assess(shop, with_it, disallowed) returns after {
     after == before
   }
+}
+
+// A total that disagrees with the other records changes no figure, in any department.
+pub proof fn disagreeing_total_changes_nothing(
+  shop: Shop,
+  disallowed: [Disallowed],
+  without: [Filed],
+  extra: Filed,
+  at: Int,
+  with_it: [Filed],
+) {
+  require adds(without, extra, at, with_it)
+  require extra.record is :takings_total(total)
+    and terms.disagrees(total, for_book(without, shop.fire), shop)
+
+  claim if assess(shop, without, disallowed) returns before
+      and assess(shop, with_it, disallowed) returns after {
+    has_same_figures(before, after)
+  } by {
+    spec a = for_book(without, shop.fire)
+    spec b = for_book(with_it, shop.fire)
+    spec earlier = for_book(without[..at], shop.fire)
+    spec later = for_book(without[at..], shop.fire)
+    prove without == without[..at] + without[at..]
+    prove a == earlier + later
+    prove b == earlier + for_book([extra], shop.fire) + later
+    prove assess(shop, with_it, disallowed).salvage == assess(shop, without, disallowed).salvage
+    if is_for_book(extra, shop.fire) {
+      prove b == earlier + [extra] + later
+      spec splits = sharing.share_out(a, shop)
+      spec new_splits = sharing.share_out(b, shop)
+      no_share_changes(earlier, extra, later, a, b, splits, new_splits, shop)
+      prove every name: Text { reads_the_same(a, b, name, shop.fire) } by {
+        books_ignore_a_total(earlier, extra, later, name, shop.fire)
+      }
+
+      same_figures(
+        shop,
+        disallowed,
+        a,
+        b,
+        splits,
+        new_splits,
+        assess(shop, without, disallowed),
+        assess(shop, with_it, disallowed),
+      )
+    } else {
+      prove a == b
+    }
+  }
+}
+
+spec fn has_same_figures(before: Assessment, after: Assessment) -> Bool {
+  after.loss == before.loss
+    and after.claimable == before.claimable
+    and after.departments.size == before.departments.size
+    and every at, shown in after.departments {
+      shown.stock == before.departments[at].stock
+        and shown.claimable == before.departments[at].claimable
+    }
 }
 
 pub spec fn standing(records: [Filed]) -> [Filed] {

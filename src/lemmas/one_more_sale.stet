@@ -415,10 +415,11 @@ spec fn is_past_count(filed: Filed, count: When?, department: Str) -> Bool {
   }
 }
 
-// What a till roll or a day's takings adds to the terms, wherever it's filed.
+// What a till roll, a day's takings or a total adds to the terms, wherever it's filed.
 proof fn insertion(earlier: [Filed], extra: Filed, later: [Filed], department: Str, day: Date) {
-  require extra.record is :takings(_) | :item_sales(_)
-  require is_past_count(extra, terms.counted_at(earlier + later, department), department)
+  require extra.record is :takings(_) | :item_sales(_) | :takings_total(_)
+  require extra.record is :takings_total(_)
+    or is_past_count(extra, terms.counted_at(earlier + later, department), department)
 
   spec without = earlier + later
   spec with_it = earlier + [extra] + later
