@@ -122,7 +122,6 @@ fn split(record: Int, total: TakingsTotal, tills: Tills, shop: Shop) -> Split {
   covered = covered_by(total)
   known = covered.sum(till => tills.known(till))
   open = covered.filter(till => tills.is_open(till, shop))
-  prove known == terms.known_in(total, tills.records)
   prove open == terms.open_in(total, tills.records, shop)
   most = total.amount + total.unbanked
   agrees = known <= most and (known >= total.amount or not open.is_empty())

@@ -35,7 +35,6 @@ proof fn same_shares(
     same_rest(total, a, b, shop)
     spec open = terms.open_in(total, a, shop)
     prove terms.weights(a, open, shop.fire) == terms.weights(b, open, shop.fire)
-    prove after.total == before.total and after.shares.size == before.shares.size
     prove every i in 0..before.shares.size { after.shares[i] == before.shares[i] }
   }
 }
@@ -90,17 +89,11 @@ proof fn no_share_changes(
   }
 
   spec at = terms.totals(earlier).size
-  prove has_same_tills(a, b, shop.fire)
-  prove terms.totals(a) == terms.totals(earlier) + terms.totals(later)
-  prove terms.totals(b) == terms.totals(earlier) + [extra] + terms.totals(later)
   if extra.record is :takings_total(total) { same_rest(total, a, b, shop) }
-  prove sharing.is_split_of(after[at], extra, b, shop)
-  prove after[at].shares.is_empty()
   prove every i, split in before {
     after[if i < at { i } else { i + 1 }].shares == split.shares
   } by {
     spec moved = if i < at { i } else { i + 1 }
-    prove terms.totals(b)[moved] == terms.totals(a)[i]
     same_shares(split, after[moved], terms.totals(a)[i], a, b, shop)
   }
 }
@@ -158,7 +151,6 @@ proof fn same_figures(
     after.departments[i].stock == before.departments[i].stock
       and after.departments[i].claimable == before.departments[i].claimable
   } by {
-    prove before.departments[i].department == name and after.departments[i].department == name
     stock_falls(
       a,
       b,
@@ -173,6 +165,4 @@ proof fn same_figures(
       book.roll_forward(name, b, new_splits, shop),
     )
   }
-
-  one_department_falls(before.departments, after.departments, shop.departments.size)
 }
