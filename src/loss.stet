@@ -191,6 +191,20 @@ spec fn is_past_the_minute(day: Date, time: TimeOfDay?, fire: Fire) -> Bool {
       and clock.hour * 60 + clock.minute > fire.time.hour * 60 + fire.time.minute)
 }
 
+// The proofs below find this by themselves, but only after a long search.
+proof fn left_out_is_not_read(
+  without: [Filed],
+  extra: Filed,
+  at: Int,
+  with_it: [Filed],
+  fire: Fire,
+) {
+  require adds(without, extra, at, with_it) and extra.left_out(fire) is not none
+  claim with_it.filter(filed => is_for_book(filed, fire))
+    == without.filter(filed => is_for_book(filed, fire))
+  claim with_it.sum(filed => salvage_value(filed)) == without.sum(filed => salvage_value(filed))
+}
+
 // No paper of any kind that's timed after the minute of the fire changes a figure.
 pub proof fn nothing_enters_after_the_minute(
   shop: Shop,
@@ -205,6 +219,8 @@ pub proof fn nothing_enters_after_the_minute(
   claim if assess(shop, without, disallowed) returns before
       and assess(shop, with_it, disallowed) returns after {
     after == before
+  } by {
+    left_out_is_not_read(without, extra, at, with_it, shop.fire)
   }
 }
 
@@ -228,6 +244,8 @@ pub proof fn absent_goods_never_enter(
   claim if assess(shop, without, disallowed) returns before
       and assess(shop, with_it, disallowed) returns after {
     after == before
+  } by {
+    left_out_is_not_read(without, extra, at, with_it, shop.fire)
   }
 }
 
@@ -270,6 +288,8 @@ pub proof fn nothing_leaves_after_the_fire(
   claim if assess(shop, without, disallowed) returns before
       and assess(shop, with_it, disallowed) returns after {
     after == before
+  } by {
+    left_out_is_not_read(without, extra, at, with_it, shop.fire)
   }
 }
 
@@ -285,6 +305,8 @@ pub proof fn only_standing_records_count(
   claim if assess(shop, without, disallowed) returns before
       and assess(shop, with_it, disallowed) returns after {
     after == before
+  } by {
+    left_out_is_not_read(without, extra, at, with_it, shop.fire)
   }
 }
 
