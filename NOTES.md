@@ -30,7 +30,7 @@ None.
 - A total's `source` is only shown, since one statement may give several totals. Two totals clash
   by their departments and days alone, even if one is from after the fire.
 - A total that ends on the day of the fire is taken to cover that whole day, as takings are.
-- A book lists a total in `before_count` if it would list takings from the total's last day there.
+- A book lists a total in `before_count` only if the count already has all of its days.
 - A count stands for its `time`, or with none for the close of its day. Records up to that moment are
   in the count already, and don't move the stock. So is a paper from its day, if either has no time.
 - If a count has a time, its day's takings may be from either side of it. The high figure loses only

@@ -7,7 +7,7 @@ the loss, the evidence behind them, and the missing records that matter most.
 ## Running it
 It needs Postgres 14 or later. `stet release` builds it in out/. Its settings are DATABASE_URL,
 ADMIN_TOKEN (16 bytes or more), and optionally HOST, PORT (8080) and HOSTS, its own host names. Stop
-an older build before you start this one, or it could let a retyped paper in.
+an older build before you start this one, or it could let a retyped paper in, or fail on a total.
 
 With the server running on an empty database, and ADMIN_TOKEN set in your shell:
 
@@ -42,7 +42,16 @@ call $bo POST $claim/exclusions '{"department": "Grocery", "amount": 40, "reason
 call $ann GET $claim/loss
 ```
 
-The loss is 816.00 to 980.00, and the first thing to look for is the last day's takings.
+The loss is 816.00 to 980.00, and the first thing to look for is the last day's takings. If those
+burned, a bank statement can stand in for them:
+
+```sh
+enter '{"kind": "takings_total", "departments": ["Grocery"], "from": "2026-11-06", "to": "2026-11-07",
+  "time": "22:30", "amount": 330, "unbanked": 15, "source": "Statement 41"}'
+call $ann GET $claim/loss
+```
+
+That leaves 150.00 to 165.00 for the last day, and the loss is 828.00 to 880.00.
 
 ## Routes
 A request has a bearer token, and a write may have an `idempotency-key`. A refusal is
@@ -58,7 +67,7 @@ A request has a bearer token, and a write may have an `idempotency-key`. A refus
 | `POST /claims/:c/records/:id/void` | family | Voids one, with a `reason` |
 | `POST /claims/:c/exclusions` | adjuster | Excludes a `record`, or an `amount` of a `department`, with a `reason` |
 | `POST /claims/:c/exclusions/:id/lift` | adjuster | Lifts an exclusion, with a `reason` |
-| `GET /claims/:c/loss` | both sides | The figures, cautions, missing records, salvage, records left out, and exclusions |
+| `GET /claims/:c/loss` | both sides | The figures, cautions, totals, missing records, salvage, records left out, and exclusions |
 | `GET /claims/:c/book?department=` | both sides | A department's stock book, day by day, with the records behind each day |
 | `GET /claims/:c`, and below it `/parties`, `/records`, `/records/:id`, `/exclusions` | both sides | What was entered |
 
@@ -69,8 +78,8 @@ Days and times are by the shop's clock. A record from the day of the fire also n
 has two decimal places, and quantities are whole. A `place` is `shop`, the default, or `elsewhere`.
 
 For the day of the fire, enter all that was taken before it, with the fire's own time, whenever the
-till was read. Takings and item sales from that very minute count. Other kinds from then, and anything
-later, are left out as `after_fire`.
+till was read. Takings, totals and item sales from that very minute count. Other kinds from then, and
+anything later, are left out as `after_fire`.
 
 | `kind` | Fields | There's one for each |
 |-|-|-|
@@ -80,6 +89,7 @@ later, are left out as `after_fire`.
 | `removal`, goods that left unsold | `department`, `reference`, `day`, `lines` as a count's | department, day and reference |
 | `item_sales` | `department`, `reference`, `day`, `lines` of `item`, `quantity`, `amount` (the line's total) | department, day and reference |
 | `takings`, including any item sales | `department`, `day`, `amount` | department and day |
+| `takings_total`, from the bank | `departments`, `from`, `to`, `amount`, `unbanked`, `source` | department and day that it covers |
 | `markup`, on cost | `department`, `period`, `percent` | department and period |
 | `salvage` | `department`, `lot`, `description`, `value` (what it's worth now) | lot |
 
@@ -88,14 +98,37 @@ their case, spaces, punctuation, symbols and invisible characters, and then with
 of each run of digits. So "DN 17" and "#dn-017" are one note. So are "1-23" and "12-3": if those are
 different papers, add a letter to one.
 
+### Bank statements
+Enter a `takings_total` for each run of days that a statement lets you add up.
+- `from` and `to` are the first and last day on which the money was taken, and not when it was banked.
+  A total is dated by `to`, so one that ends on the day of the fire needs a `time`, and one that ends
+  later is left out.
+- `departments` are all those whose money is in it, and `amount` is all that they took on those days.
+  Don't take off the takings or till rolls that survive.
+- `unbanked`, if there was any, is the most that was taken besides, such as wages paid from the till.
+
+What's `known` is each covered day's takings, or its item sales if they're more or it has no takings.
+The rest, from `amount` up to `amount` plus `unbanked`, less what's known, is shared among the open
+days. Those have no takings, and aren't closed days with no item sales. Each weighs its department's
+average takings, or all weigh the same if one of their departments has none to go by. Shares are
+rounded down, and spare cents go to the earliest days, in the order of `departments`.
+
+**The split between days and departments is a guess.** Only the sum comes from the bank, and the range
+isn't widened for the guess. Short totals, for one department each, leave the least to it.
+
+The report's `totals` has each one that counts, with its `record`, what's `known`, whether it `agrees`
+with the other papers, and what was `shared`. In a book, an open day's `takings_are` is `shared`.
+
 ## How the loss is worked out
 Each department starts from its last count in the shop, and gains its deliveries and loses its
 removals and sales up to the fire, all at cost.
 - A count with a `time` is followed by the rest of its own day. One with none is from the close.
 - An item that was sold cost between the least and the most that it had cost since the count.
 - The rest of a day's takings is turned into cost at the lowest and the highest past markup.
-- Missing takings lie between the quietest and the busiest recorded day of trade. For the day of the
-  fire they may be nothing.
+- A day with a share of a total took that and its item sales, and is costed as recorded takings with no
+  time are.
+- Other missing takings lie between the quietest and the busiest recorded day of trade. For the day of
+  the fire they may be nothing.
 - A missing note adds to the high figure alone.
 - Removed goods cost what the family states, but no less than as many of the item's cheapest units.
 - If more went out than came in, the high balance stops at zero at the close of that day, and the low
@@ -119,17 +152,19 @@ figure, and records that are left out raise none.
 | `one_markup` | Some takings may be costed by markup, and all the markups are the same | Enter other periods' markups, above all the lowest and the highest, or the till rolls |
 | `one_takings` | Some day's takings are estimated, and the quietest and busiest recorded days took the same | Enter the missing takings, or those of more days, even from before the count |
 | `untimed_paper` | The last count has a time, and a delivery, missing note, removal or till roll from that day has none, so it's taken to be in the count | Void that paper, and enter it again with its time. The book lists it in `before_count` |
+| `split_total` | A day in the book is shared from a total whose open days are in several departments, or include one on or before the count's day. So it's a guess how much of that money moves this stock | Void the total, and enter one for each department, or for each side of the count, if the paying-in slips show that. Or enter the takings of the other departments, or of the days up to the count |
+| `total_disagrees` | A total that names the department is ignored. What's known is more than its `amount` plus `unbanked`, or is less than its `amount` with no day open | Find it in `totals`, and check its days, departments and `unbanked`, and the takings and till rolls in it. Void whichever is wrong, and enter it again. If the shop opened on a closed day, enter that day's takings |
 
 ## What's proved, and what isn't
 The proofs start from a claim's rows as they were read from the database, and end at the report
-before it's written as JSON. They hold whenever it gives an answer. src/loss.stet, src/book.stet and
-src/dossier.stet state them, in the words that src/terms.stet defines.
+before it's written as JSON. They hold whenever it gives an answer. src/loss.stet, src/book.stet,
+src/sharing.stet and src/dossier.stet state them, in the words that src/terms.stet defines.
 
 **Goods that weren't there.**
 - A delivery or a count that's marked as elsewhere, or dated at or after the fire, changes no figure.
   Nor does a voided or an excluded record, or any paper from after the fire's minute. No other record
-  from before the fire is left out, and nor are takings and item sales from its minute, though one
-  that's already in the last count doesn't move the stock again.
+  from before the fire is left out, and nor are takings, totals and item sales from its minute, though
+  one that's already in the last count doesn't move the stock again.
 - Whatever cost is stated for a removal since the last count, no line of that count or of a later note
   is in the loss for more units than the removals have left of its item. So an item that was all
   taken away, under the same name, adds nothing. Missing notes can raise the high figure above that
@@ -154,9 +189,21 @@ only tested.
   off the loss. It takes off all of that, unless a figure reaches zero, the high balance does on that
   day or a later one, or the low one already supposes that everything was sold. That's for a sale after
   the count's day, of items whose cost is known, which doesn't change what other days' missing takings
-  are estimated at.
+  are estimated at, or any share of a total.
 - On the count's own day, till rolls from before it are taken out of the takings, and later ones are
   costed as on any other day.
+
+**Totals.**
+- What's known, which days are open, whether a total agrees and each day's share are as given above, to
+  the cent, with each covered department and day taken once. The shares add up to exactly the rest, in
+  both figures.
+- What's known is taken out before anything is shared. An open day gets its own item sales back, once,
+  and a day with recorded takings gets no share.
+- A book costs a shared day as it does recorded takings, and estimates other days by recorded takings
+  alone. That no two totals cover one department's day is checked by the server when they're entered,
+  and is only tested.
+- A total that disagrees, or is voided, excluded or from after the fire's minute, changes no stock or
+  loss.
 
 **Salvage.** A lot takes exactly its value off both figures, down to zero, and the lots that are
 listed add up to what comes off. Removals from the fire on, and sales after its minute, change
@@ -183,11 +230,13 @@ against those that an older build saved, which the server does and not the datab
   its past ones, and its lost takings are like a day that survives. Goods on its lost notes cost at
   least half the most, and if they're sold, what another paper says. Where it understates a removal,
   only the high figure is tested. Both figures are also compared, to the cent, with a plain working,
-  and so are those of drawn papers that don't agree with each other.
+  and so are those of drawn papers that don't agree with each other. With that shop's true totals
+  added, each agrees, and a department's range still holds its stock unless it has `split_total`.
 - Saving and loading a claim, the refusals and the JSON, against plain lists of what was granted.
 - Finding and ranking the missing records, and which records a stock book lists behind each day.
 - Which cautions are raised. If that shop is left with one markup, or with no times on its papers, a
   range that misses its true stock has the caution for that.
-- That a claim at its quota gets an answer, whichever kind of lines it's filled with.
+- That a claim at its quota gets an answer, whichever kind of lines it's filled with, and so does one
+  whose every day is covered by totals.
 - Who may see and do what. Every route is tried as another claim's people, as the other side and as
   someone who has left, and outsiders' replies are compared with and without a claim's papers.
