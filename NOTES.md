@@ -1,13 +1,15 @@
 # Notes
 
 ## Open questions about the spec
-None.
+- Should the sale of a lot that's already entered as `salvage` take that record's place by itself? The
+  ticket doesn't say, and counting both would break rule 3. For now the sale is refused until the family
+  voids the salvage. Replacing it would let a sale's costs raise the loss, against rule 13.
 
 ## Rules that must always hold
 1. Goods that were delivered after the fire, held elsewhere or taken away before it never enter the
    loss.
 2. A sale that's known by item is never deducted again through the day's takings.
-3. Salvage reduces the claim exactly once.
+3. Salvage reduces the claim exactly once, whether a lot is valued or sold.
 4. Every exclusion by an adjuster stays visible, with its reason.
 5. One paper counts once, however it's punctuated.
 6. The low figure is never above the high one, and neither is below zero.
@@ -19,6 +21,8 @@ None.
 10. A total's shares add up to exactly its rest, so no cent is deducted twice or lost.
 11. A sale that's known by item, or a day's recorded takings, is never deducted again through a total.
 12. A total that disagrees or is left out changes no figure.
+13. The costs of selling one lot never raise the loss, or reduce what comes off for another lot.
+14. A salvage sale that's voided or excluded changes no figure.
 
 ## Other rules
 - The loss is at cost, in one currency, with no tax, policy limit or allowance for theft. An adjuster
@@ -73,6 +77,8 @@ None.
   were carried out during the fire are entered as salvage.
 - A department's stock is never below zero, and an excluded amount takes nothing from another
   department. Salvage comes off in full, whichever department it's from.
+- A lot has one record, either `salvage` or `salvage_sale`, whichever department it's put in. Another
+  of either kind gets 409 `duplicate` until that one is voided, so an excluded one keeps it out too.
 - An adjuster excludes either a record or an amount of one department's stock.
 - An excluded delivery is treated as never having happened. Sales and salvage of its goods still come
   off, unless they're excluded too.
