@@ -134,6 +134,8 @@ pub Migrations is db.Schema {
         on record (claim_id, (body->>'to'), (body->>'from')) where {is_total_on_file}
         """,
     ).block_rollback(),
+    // This changes no table, but an older build couldn't read a claim that has a salvage sale.
+    db.step("salvage_sales", "select 1 as salvage_sales").block_rollback(),
   ]
 }
 

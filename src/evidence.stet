@@ -33,7 +33,7 @@ spec fn was_in_shop(record: Record, fire: Fire) -> Bool {
     :item_sales(sales) => is_by_the_minute(sales.day, sales.time, fire)
     :takings(takings) => is_by_the_minute(takings.day, takings.time, fire)
     :takings_total(total) => is_by_the_minute(total.to, total.time, fire)
-    :markup(_) | :salvage(_) => true
+    :markup(_) | :salvage(_) | :salvage_sale(_) => true
   }
 }
 
@@ -72,6 +72,6 @@ fn is_elsewhere(record: Record) -> Bool {
     :count(count) => count.place is :elsewhere
     :delivery(note) => note.place is :elsewhere
     :missing_note(_) | :removal(_) | :item_sales(_) | :takings(_) | :takings_total(_) => false
-    :markup(_) | :salvage(_) => false
+    :markup(_) | :salvage(_) | :salvage_sale(_) => false
   }
 }

@@ -1,5 +1,5 @@
 import ./records { Delivery, ItemSales, Takings, TakingsTotal }
-import ./samples { at, day, delivery, fire, note, removal, salvage, takings, tea }
+import ./samples { at, day, delivery, fire, note, removal, salvage, salvage_sale, takings, tea }
 
 fn verdict(record: Record, status: Status = :standing) -> LeftOut? {
   Filed { id: 1, status, record }.left_out(fire())
@@ -49,4 +49,5 @@ expect verdict(samples.total(1, 7, 10)) == :after_fire
 expect verdict(removal(7, tea(1, 1))) == :after_fire
 expect verdict(salvage("A", 10)) is none
 expect verdict(salvage("A", 10), :voided) == :voided
+expect verdict(salvage_sale("A", 10)) is none
 expect verdict(delivery("1", 2, tea(1, 1)), :excluded) == :excluded

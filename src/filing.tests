@@ -5,7 +5,8 @@ import server/scenarios
 import server/test_db
 import ./records { Delivery, Record }
 import ./samples {
-  count, delivery, markup, missing_note, note, removal, sale, salvage, takings, tea, total,
+  count, delivery, markup, missing_note, note, removal, sale, salvage, salvage_sale, takings, tea,
+  total,
 }
 import ./scenes { Case, open_case, tamper, with_server }
 
@@ -96,6 +97,59 @@ test "when relatives file totals that overlap at once, one is entered" {
     case = open_case()
     statuses = tasks.map_index(3, n => case.file(total(n, n + 2, 10)).status())
     expect statuses.sorted() == [201, 409, 409]
+  })
+}
+
+const auction: Str = """
+  \{"kind": "salvage_sale", "department": "Grocery", "lot": "B", "buyer": "Hart Auctions",
+   "price": 300}
+  """
+
+test "only the family files a salvage sale, and only if each of its fields is good" {
+  with_server(() => {
+    case = open_case()
+    for (good, bad) in [
+      ("300", "-1"),
+      ("300", "1000000000.01"),
+      ("300", `300, "costs": -1`),
+      ("300", `300, "costs": 0.001`),
+      ("300", `300, "day": "2027-02-08"`),
+      ("price", "costs"),
+      ("Hart Auctions", " "),
+      (`"buyer": "Hart Auctions",`, ""),
+      (`"B"`, `""`),
+    ] {
+      expect case.family.post("{case.path}/records", auction.replace(good, bad)).status() == 400
+    }
+
+    unknown = case.file(salvage_sale("B", 300, department: "Drapery"))
+    expect unknown.status() == 400 and unknown.text_at("code") == "unknown_department"
+    expect case.adjuster.post("{case.path}/records", auction).status() == 403
+
+    expect case.family.post("{case.path}/records", auction).int_at("id") == 1
+    expect case.adjuster.get("{case.path}/records/1").json_at("record.costs") == "0.00"
+  })
+}
+
+test "a lot is valued or sold once, until that record is voided" {
+  with_server(() => {
+    case = open_case()
+    id = case.file(each(salvage("B-7", 60), salvage_sale("B-7", 100))).int_at("id")
+    again = each(salvage("b 007", 70, "Hardware"), salvage_sale("b 007", 200, 5, "Hardware"))
+    expect case.file(again).text_at("error") == "that's already entered, as record {id}"
+
+    expect case.exclude(`{"record": 1, "reason": "Not the shop's"}`).status() == 201
+    expect case.file(again).text_at("code") == "duplicate"
+    expect case.lift(1).status() == 204 and case.void(id).status() == 204
+    expect case.file(again).status() == 201
+  })
+}
+
+test "when relatives value and sell one lot at once, one record is entered" {
+  with_server(() => {
+    case = open_case()
+    records = [salvage_sale("B", 100), salvage("B", 60), salvage_sale("B", 200)]
+    expect tasks.map(records, record => case.file(record).status()).sorted() == [201, 409, 409]
   })
 }
 
@@ -190,6 +244,7 @@ test "each kind's identity is saved in a fixed form" {
       ),
       (markup(25), `["markup","Grocery","ayearat2500"]`),
       (salvage("Lot A", 1), `["salvage","lota"]`),
+      (salvage_sale("Lot B", 1), `["salvage","lotb"]`),
     ] {
       id = case.file(record).int_at("id")
       expect test_db.rows("select encode(identity, 'hex') from record where id = {id}")
@@ -225,6 +280,15 @@ test "a new record is matched against those with an old identity" {
     }
 
     expect open_case("bo").file(takings(2, 1)).status() == 201
+  })
+}
+
+test "a lot with an old identity keeps its sale out too" {
+  with_server(() => {
+    case = open_case()
+    file_as_before(salvage("B-7", 60))
+    expect case.file(salvage_sale("b 007", 100)).text_at("code") == "duplicate"
+    expect case.void(1).status() == 204 and case.file(salvage_sale("b 007", 100)).status() == 201
   })
 }
 

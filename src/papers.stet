@@ -288,7 +288,7 @@ fn Papers.add(edit self, department: Str, filed: Filed) {
     :takings(takings) => if takings.department == department {
       @day_of(takings.day, filed.id).takings = takings.amount
     }
-    :count(_) | :takings_total(_) | :markup(_) | :salvage(_) => {}
+    :count(_) | :takings_total(_) | :markup(_) | :salvage(_) | :salvage_sale(_) => {}
   }
 }
 

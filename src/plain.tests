@@ -208,7 +208,7 @@ fn stock_of(
         :removal(removal) => removed.extend(removal.lines)
         :item_sales(roll) => sold.extend(roll.lines)
         :takings(took) => in_till = took.amount.units
-        :count(_) | :takings_total(_) | :markup(_) | :salvage(_) => {}
+        :count(_) | :takings_total(_) | :markup(_) | :salvage(_) | :salvage_sale(_) => {}
       }
     }
 

@@ -94,6 +94,15 @@ pub data PastMarkup { department: Name, period: Name, percent: Markup }
 // A lot of goods that came through the fire, and what it's worth now.
 pub data Salvage { department: Name, lot: Name, description: Remark, value: Amount }
 
+// A whole lot that was sold after the fire.
+pub data SalvageSale {
+  department: Name,
+  lot: Name,
+  buyer: Name,
+  price: Amount,
+  costs: Amount = 0,  // What it cost the family to sell it, such as carting and commission.
+}
+
 pub type Record =
   | count(Count)
   | delivery(Delivery)
@@ -104,6 +113,7 @@ pub type Record =
   | takings_total(TakingsTotal)
   | markup(PastMarkup)
   | salvage(Salvage)
+  | salvage_sale(SalvageSale)
 
 pub Record is Json { tag = :member("kind") }
 
@@ -124,7 +134,7 @@ pub fn Record.when(self) -> When? {
     :item_sales(sales) => When { day: sales.day, time: sales.time }
     :takings(takings) => When { day: takings.day, time: takings.time }
     :takings_total(total) => When { day: total.to, time: total.time }
-    :markup(_) | :salvage(_) => none
+    :markup(_) | :salvage(_) | :salvage_sale(_) => none
   }
 }
 
@@ -139,6 +149,7 @@ pub fn Record.departments(self) -> Set<Text> {
     :takings_total(total) => Set.of(total.departments)
     :markup(markup) => Set.of([markup.department])
     :salvage(salvage) => Set.of([salvage.department])
+    :salvage_sale(sale) => Set.of([sale.department])
   }
 }
 
@@ -153,6 +164,7 @@ pub fn Record.is_about(self, department: Str) -> Bool {
     :takings_total(total) => total.departments.any(name => name == department)
     :markup(markup) => markup.department == department
     :salvage(salvage) => salvage.department == department
+    :salvage_sale(sale) => sale.department == department
   }
 }
 
@@ -217,17 +229,22 @@ pub fn Record.identity(self) -> List<Text> {
       ["takings_total", "{total.from}", "{total.to}"].list() + total.departments.sorted()
     :markup(markup) => ["markup", markup.department, label_key(markup.period)]
     :salvage(salvage) => ["salvage", label_key(salvage.lot)]
+    // A lot that was both valued and sold would come off the loss twice.
+    :salvage_sale(sale) => ["salvage", label_key(sale.lot)]
   }
 }
 
 // A note is the same paper as any other with its supplier and number, whatever day, place or lines
-// it's entered with, and so is its estimate. A lot is the same whichever department it's put in.
+// it's entered with, and so is its estimate. A lot is the same whichever department it's put in,
+// and whether it's valued or sold.
 pub proof fn copies_share_an_identity(a: Record, b: Record) {
   require match (a, b) {
     (:delivery(x), :delivery(y)) => x.supplier == y.supplier and x.number == y.number
     (:delivery(x), :missing_note(y)) => x.supplier == y.supplier and x.number == y.number
     (:missing_note(x), :missing_note(y)) => x.supplier == y.supplier and x.number == y.number
     (:salvage(x), :salvage(y)) => x.lot == y.lot
+    (:salvage(x), :salvage_sale(y)) => x.lot == y.lot
+    (:salvage_sale(x), :salvage_sale(y)) => x.lot == y.lot
     (:takings(x), :takings(y)) => x.department == y.department and x.day == y.day
     else => false
   }

@@ -5,7 +5,8 @@ import ./evidence { Filed }
 import ./money { Markup }
 import ./records {
   Amount, Count, Delivered, Delivery, Departments, Estimate, Goods, ItemSales, MissingNote,
-  PastMarkup, Quantity, Record, Removal, Salvage, Sold, Takings, TakingsTotal, UnitCost,
+  PastMarkup, Quantity, Record, Removal, Salvage, SalvageSale, Sold, Takings, TakingsTotal,
+  UnitCost,
 }
 import ./shop { Day, Fire, Name, Shop }
 
@@ -115,6 +116,15 @@ pub fn markup(percent: Markup) -> Record {
 
 pub fn salvage(lot: Str, value: Amount, department: Str = "Grocery") -> Record {
   :salvage(Salvage { department, lot, description: "Smoke damaged", value })
+}
+
+pub fn salvage_sale(
+  lot: Str,
+  price: Amount,
+  costs: Amount = 0,
+  department: Str = "Grocery",
+) -> Record {
+  :salvage_sale(SalvageSale { department, lot, buyer: "Hart Auctions", price, costs })
 }
 
 // Returns a paper for each place that a label can go. No two of them are copies.

@@ -73,7 +73,7 @@ pub spec fn is_about(filed: Filed, department: Str, day: Date) -> Bool {
     :removal(removal) => removal.day == day and removal.department == department
     :item_sales(roll) => roll.day == day and roll.department == department
     :takings(takings) => takings.day == day and takings.department == department
-    :takings_total(_) | :markup(_) | :salvage(_) => false
+    :takings_total(_) | :markup(_) | :salvage(_) | :salvage_sale(_) => false
   }
 }
 
@@ -95,7 +95,7 @@ pub spec fn is_in_count(filed: Filed, last: When?) -> Bool {
     :takings(takings) =>
       takings.day < count.day or (takings.day == count.day and count.time is none)
     :takings_total(total) => total.to < count.day or (total.to == count.day and count.time is none)
-    :markup(_) | :salvage(_) => false
+    :markup(_) | :salvage(_) | :salvage_sale(_) => false
   }
 }
 
