@@ -62,7 +62,17 @@ pub fn of(take shop: Shop, take stored: List<Stored>, take exclusions: List<Excl
   Dossier { shop, records, exclusions }
 }
 
-pub data Lot { record: Int, department: Text, lot: Text, value: Money }
+// Only a lot that was sold has a buyer, a price and costs.
+pub data Lot {
+  record: Int,
+  department: Text,
+  lot: Text,
+  value: Money,
+  buyer: Text? = none,
+  price: Money? = none,
+  costs: Money? = none,
+}
+
 pub data Omission { record: Int, because: LeftOut }
 
 pub data Report {
@@ -156,6 +166,16 @@ pub fn Dossier.report(self) -> Report {
         department: saved.department,
         lot: saved.lot,
         value: saved.value,
+      })
+    } else if filed.record is :salvage_sale(sale) {
+      salvage_lots.push(Lot {
+        record: filed.id,
+        department: sale.department,
+        lot: sale.lot,
+        value: sale.proceeds(),
+        buyer: sale.buyer,
+        price: sale.price,
+        costs: sale.costs,
       })
     }
   }

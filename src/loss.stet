@@ -43,12 +43,14 @@ pub data Assessment {
 pub Assessment is Json
 
 fn is_for_book(filed: Filed, fire: Fire) -> Bool {
-  filed.left_out(fire) is none and filed.record is not :salvage(_)
+  filed.left_out(fire) is none and filed.record is not :salvage(_) | :salvage_sale(_)
 }
 
 // The same rule for claims, so that a slip in the code's isn't in both.
 spec fn for_book(records: [Filed], fire: Fire) -> [Filed] {
-  records.filter(filed => filed.left_out(fire) is none and filed.record is not :salvage(_))
+  records.filter(
+    filed => filed.left_out(fire) is none and filed.record is not :salvage(_) | :salvage_sale(_)
+  )
 }
 
 // Returns the records that the stock books are written from. Salvage isn't among them.
@@ -57,7 +59,12 @@ pub fn stock_records(records: [Filed], fire: Fire) -> List<Filed> {
 }
 
 fn salvage_value(filed: Filed) -> Money {
-  if filed.status is :standing and filed.record is :salvage(lot) { lot.value } else { 0 }
+  if filed.status is not :standing { return 0 }
+  match filed.record {
+    :salvage(lot) => lot.value
+    :salvage_sale(sale) => sale.proceeds()
+    else => 0
+  }
 }
 
 fn roll_department(

@@ -1,7 +1,9 @@
 import ./dossier { Stored }
 import ./plain
 import ./records { Delivery, MissingNote, Record, Removal }
-import ./samples { count, delivery, markup, note, removal, sale, salvage, takings, tea }
+import ./samples {
+  count, delivery, markup, note, removal, sale, salvage, salvage_sale, takings, tea,
+}
 import ./trading { Deposit, Event, World }
 
 // The shop has 880 to 900 of stock, before `more`.
@@ -34,6 +36,15 @@ test "salvage counts in full, even from a department that had no stock on paper"
 test "salvage can't make the loss negative" {
   expect loss_with([salvage("A", 890)]) == between(0, 10)
   expect loss_with([salvage("A", 890), salvage("B", 890)]) == exactly(0)
+}
+
+test "a sale's proceeds come off in full, even from a department that had no stock on paper" {
+  expect loss_with([salvage_sale("A", 120, 20, "Hardware")]) == between(780, 800)
+}
+
+test "costs that eat up a lot's price take nothing from another lot" {
+  costly = salvage_sale("B", 40, each(40, 40.01, 1_000_000_000))
+  expect loss_with([salvage("A", 60), costly, salvage_sale("C", 40)]) == between(780, 800)
 }
 
 test "an excluded amount only comes out of its own department" {

@@ -103,6 +103,8 @@ pub data SalvageSale {
   costs: Amount = 0,  // What it cost the family to sell it, such as carting and commission.
 }
 
+pub fn SalvageSale.proceeds(self) -> Money { max(@price - @costs, 0) }
+
 pub type Record =
   | count(Count)
   | delivery(Delivery)
