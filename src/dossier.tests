@@ -3,7 +3,7 @@
 import keys
 import server/scenarios { Reply, kill, start }
 import ./records { Delivered, Delivery, Takings }
-import ./samples { count, delivery, missing_note, note, salvage, takings, tea }
+import ./samples { count, delivery, missing_note, note, salvage, salvage_sale, takings, tea }
 import ./scenes { Case, open_case, with_server }
 
 with scenarios
@@ -17,6 +17,8 @@ table Paper     | label: Str | grocery_low: Int | grocery_high: Int | hardware: 
   mixed_note    | "18"       | 4                | 4                 | 70            | 0
   lot           | "A"        | 0                | 0                 | 0             | 8
   relabeled_lot | "A"        | 0                | 0                 | 0             | 9
+  sold_lot      | "A"        | 0                | 0                 | 0             | 5
+  costly_lot    | "B"        | 0                | 0                 | 0             | 0
 }
 
 fn Paper.record(self) -> Record {
@@ -29,6 +31,8 @@ fn Paper.record(self) -> Record {
     :mixed_note => :delivery(Delivery { ..two_teas, lines: two_teas.lines + [nails] })
     :lot => salvage("A", 8)
     :relabeled_lot => salvage(" a", 9, "Hardware")
+    :sold_lot => salvage_sale("#A", 12, 7)
+    :costly_lot => salvage_sale("B", 4, 6)
   }
 }
 

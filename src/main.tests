@@ -28,6 +28,7 @@ fn set_up_customer(name: Str) -> Customer {
   _ = case.file(samples.salvage("{name}'s lot", 10))
   _ = case.file(samples.delivery("{name}'s note", 2, samples.tea(10, 2)))
   _ = case.file(samples.total(2, 3, 10, ["Grocery", "Hardware"]))
+  _ = case.file(samples.salvage_sale("{name}'s sold lot", 10, 2))
   _ = case.family.get(
     "{case.path}/records?after={case.family.get("{case.path}/records?limit=1").text_at("next")}"
   )

@@ -273,6 +273,9 @@ pub fn work_out(
 
   for paper in papers {
     if paper is :salvage(lot) { loss -= lot.value.units }
+    if paper is :salvage_sale(sale) and sale.price > sale.costs {
+      loss -= sale.price.units - sale.costs.units
+    }
   }
 
   (stocks, max(loss, 0))

@@ -45,6 +45,7 @@ pub type Event =
   | close_and_count(Department)
   | fire_while_open(Till)
   | salvage(Department, Few)
+  | sell_salvage(Department, Few, Cost)
   | enter_falsely(Struck)
   | exclude_and_lift
   | exclude_amount(Department, Few)
@@ -373,6 +374,7 @@ fn World.enter_falsely(edit self, struck: Struck) {
     samples.total(@today - 2, @today, 999),
     samples.markup(900),
     samples.salvage("Z", 7),
+    samples.salvage_sale("W", 9, 2),
   ] {
     @enter(record, struck is :voided)
     if struck is :excluded { @exclude(@stored.size, none, none, false) }
@@ -412,6 +414,10 @@ fn World.happen(edit self, event: Event) {
     :salvage(department, value) => {
       @salvaged += Money(value)
       @enter(samples.salvage("{@stored.size}", Money(value), department.title))
+    }
+    :sell_salvage(department, price, costs) => {
+      if price > costs { @salvaged += Money(price - costs) }
+      @enter(samples.salvage_sale("{@stored.size}", Money(price), Money(costs), department.title))
     }
     :enter_falsely(struck) => @enter_falsely(struck)
     :exclude_and_lift => {
