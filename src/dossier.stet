@@ -104,6 +104,28 @@ proof fn amounts_add_up(exclusions: [Exclusion], department: Str) {
     == exclusions.sum(each => amount_in_force(each, department))
 }
 
+spec fn as_lot(filed: Filed) -> Lot? {
+  if filed.status is not :standing { return none }
+  match filed.record {
+    :salvage(saved) => Lot {
+      record: filed.id,
+      department: saved.department,
+      lot: saved.lot,
+      value: saved.value,
+    }
+    :salvage_sale(sale) => Lot {
+      record: filed.id,
+      department: sale.department,
+      lot: sale.lot,
+      value: if sale.costs > sale.price { 0 } else { sale.price - sale.costs },
+      buyer: sale.buyer,
+      price: sale.price,
+      costs: sale.costs,
+    }
+    else => none
+  }
+}
+
 // A count, or a delivery that nobody has entered, could move the figures outside their range.
 spec fn is_within_range(gap: Gap, figures: Assessment) -> Bool {
   if gap.find is :count | :deliveries(_) { return true }
@@ -150,7 +172,8 @@ pub fn Dossier.report(self) -> Report {
       == any filed in @records { filed.id == id and filed.status is :excluded }
   }
 
-  // The lots that are listed add up to the salvage that comes off.
+  // Each standing lot is listed by its own record alone, and they add up to what comes off.
+  claim result.salvage_lots == @records.filter_map(as_lot)
   claim result.salvage_lots.sum(lot => lot.value) == result.figures.value.salvage
 
   // No more is said to rest on a missing record than the range that's left to settle.
@@ -217,6 +240,10 @@ pub proof fn lifted_exclusion_changes_nothing(
   claim if of(shop, stored, without).report() returns before
       and of(shop, stored, with_it).report() returns after {
     after.figures.value == before.figures.value
+  } by {
+    prove with_it.filter_map(to_take_off) == without.filter_map(to_take_off)
+    prove every id: Int { is_excluded(id, with_it) == is_excluded(id, without) }
+    prove of(shop, stored, with_it).records == of(shop, stored, without).records
   }
 }
 

@@ -509,6 +509,23 @@ proof fn sale_reaches_the_book(
   )
 }
 
+proof fn sale_leaves_the_salvage(
+  earlier: [Filed],
+  took: Filed,
+  raised: Filed,
+  later: [Filed],
+  roll: Filed,
+  sale: ItemSales,
+  at: Int,
+  without: [Filed],
+  with_it: [Filed],
+) {
+  require is_sale(took, raised, roll, sale)
+  require without == earlier + [took] + later
+    and adds(earlier + [raised] + later, roll, at, with_it)
+  claim with_it.sum(filed => salvage_value(filed)) == without.sum(filed => salvage_value(filed))
+}
+
 // ## The whole shop
 
 proof fn one_department_falls(before: [Department], after: [Department], which: Int) {
