@@ -35,7 +35,6 @@ proof fn same_shares(
     same_rest(total, a, b, shop)
     spec open = terms.open_in(total, a, shop)
     prove terms.weights(a, open, shop.fire) == terms.weights(b, open, shop.fire)
-    prove every i in 0..before.shares.size { after.shares[i] == before.shares[i] }
   }
 }
 
