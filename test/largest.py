@@ -4,67 +4,11 @@ departments that were last counted ten years ago. Then fills another with one it
 prices, and removes all but one unit of it. Then fills one with missing notes that each name every
 department, and one with each other kind of record that has lines. Then covers every day of every
 department with one total, and with a total for each day. Each loss has to come back exact."""
-import datetime
-import decimal
-import itertools
-import json
-import os
-import subprocess
 import time
-import urllib.error
-import urllib.request
 
-ADMIN = "a token for the largest claim"
-FIRE = datetime.date(2020, 6, 6)
+from served import ADMIN, FIRE, QUANTITY, UNIT_COST, call, days_before, fill, must, new_token, running
+
 DEPARTMENTS = [f"D{n}" for n in range(50)]
-QUANTITY, UNIT_COST = 100_000, 1_000_000
-
-
-def call(token, method, path, body=None):
-    request = urllib.request.Request(
-        os.environ["URL"] + path,
-        None if body is None else json.dumps(body).encode(),
-        {"authorization": f"Bearer {token}", "content-type": "application/json"},
-        method=method,
-    )
-    try:
-        reply = urllib.request.urlopen(request, timeout=60)
-    except urllib.error.HTTPError as refusal:
-        reply = refusal
-    return reply.status, json.loads(reply.read() or "null", parse_float=decimal.Decimal)
-
-
-def must(token, method, path, body=None):
-    status, reply = call(token, method, path, body)
-    assert status < 300, (method, path, status, reply)
-    return reply
-
-
-def wait_until_up():
-    for _ in range(300):
-        try:
-            return urllib.request.urlopen(os.environ["URL"] + "/healthz", timeout=5)
-        except OSError:
-            time.sleep(0.1)
-    raise SystemExit("the server didn't start")
-
-
-def new_token(name):
-    account = must(ADMIN, "POST", "/accounts", {"name": name, "role": "member"})["id"]
-    return account, must(ADMIN, "POST", f"/accounts/{account}/token")["token"]
-
-
-def days_before(days):
-    return str(FIRE - datetime.timedelta(days))
-
-
-def fill(family, claim, record_at):
-    """Enters records until the claim is full, and returns how many it took."""
-    for n in itertools.count():
-        status, reply = call(family, "POST", f"{claim}/records", record_at(n))
-        if status != 201:
-            assert (status, reply.get("code")) == (409, "quota"), (status, reply, n)
-            return n
 
 
 def run():
@@ -179,9 +123,7 @@ def bank_every_day(days_in_total):
     assert [day["takings_are"] for day in days] == ["shared"] * 3653
 
 
-server = subprocess.Popen([os.environ["PROGRAM"]], env=os.environ | {"ADMIN_TOKEN": ADMIN})
-try:
-    wait_until_up()
+with running():
     run()
     remove_nearly_everything()
     lose_every_note()
@@ -191,6 +133,3 @@ try:
     fill_with_short_lines("item_sales", lambda n: {"department": "D", "reference": n}, {"amount": 0})
     bank_every_day(3653)
     bank_every_day(1)
-finally:
-    server.terminate()
-    server.wait()
