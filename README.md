@@ -7,7 +7,8 @@ the loss, the evidence behind them, and the missing records that matter most.
 ## Running it
 It needs Postgres 14 or later. `stet release` builds it in out/. Its settings are DATABASE_URL,
 ADMIN_TOKEN (16 bytes or more), and optionally HOST, PORT (8080) and HOSTS, its own host names. Stop
-an older build before you start this one, or it could let a retyped paper in, or fail on a total.
+an older build before you start this one, or it could let a retyped paper in, or fail on a total or a
+salvage sale.
 
 With the server running on an empty database, and ADMIN_TOKEN set in your shell:
 
@@ -51,7 +52,16 @@ enter '{"kind": "takings_total", "departments": ["Grocery"], "from": "2026-11-06
 call $ann GET $claim/loss
 ```
 
-That leaves 150.00 to 165.00 for the last day, and the loss is 828.00 to 880.00.
+That leaves 150.00 to 165.00 for the last day, and the loss is 828.00 to 880.00. When some damaged
+goods are sold:
+
+```sh
+enter '{"kind": "salvage_sale", "department": "Grocery", "lot": "B", "buyer": "Hart Auctions",
+  "price": 300, "costs": 45.50}'
+call $ann GET $claim/loss
+```
+
+That takes off 254.50 more, and the loss is 573.50 to 625.50.
 
 ## Routes
 A request has a bearer token, and a write may have an `idempotency-key`. A refusal is
@@ -91,12 +101,23 @@ anything later, are left out as `after_fire`.
 | `takings`, including any item sales | `department`, `day`, `amount` | department and day |
 | `takings_total`, from the bank | `departments`, `from`, `to`, `amount`, `unbanked`, `source` | department and day that it covers |
 | `markup`, on cost | `department`, `period`, `percent` | department and period |
-| `salvage` | `department`, `lot`, `description`, `value` (what it's worth now) | lot |
+| `salvage` | `department`, `lot`, `description`, `value` (what it's worth now) | lot, valued or sold |
+| `salvage_sale`, a whole lot sold after the fire | `department`, `lot`, `buyer`, `price`, `costs` | lot, valued or sold |
 
 Suppliers, numbers, references, periods and lots are shown as they were typed, but are matched without
 their case, spaces, punctuation, symbols and invisible characters, and then without the leading zeros
 of each run of digits. So "DN 17" and "#dn-017" are one note. So are "1-23" and "12-3": if those are
 different papers, add a letter to one.
+
+### Salvage that's sold
+`price` is what the buyer paid, and `costs`, if there were any, are what it cost to sell the lot, such
+as carting and commission. The proceeds are the price less the costs, or zero if the costs are more.
+They're part of the report's `salvage`, and move no department's stock. In `salvage_lots` a sale's
+`value` is its proceeds, and it also has its `buyer`, `price` and `costs`.
+
+**If the lot is already entered as `salvage`, void that record first.** Until then its sale gets 409
+`duplicate`, since the lot would come off twice. If only part of a lot was sold, void it and enter the
+two parts as lots of their own.
 
 ### Bank statements
 Enter a `takings_total` for each run of days that a statement lets you add up.
@@ -205,9 +226,13 @@ only tested.
 - A total that disagrees, or is voided, excluded or from after the fire's minute, changes no stock or
   loss.
 
-**Salvage.** A lot takes exactly its value off both figures, down to zero, and the lots that are
-listed add up to what comes off. Removals from the fire on, and sales after its minute, change
-nothing, so they can't take it off again.
+**Salvage.**
+- A lot takes exactly its value off both figures, down to zero, or its proceeds if it's sold. Removals
+  from the fire on, and item sales and takings after its minute, change nothing, so they can't take it
+  off again.
+- Whatever a lot cost to sell, the loss is no more than without that sale, and no less comes off for
+  the other lots. A sale changes no department's figures, and if it's voided or excluded, none at all.
+- The report lists each standing lot once, as its own record gives it, and they add up to what comes off.
 
 **Exclusions.**
 - The report shows every exclusion with its reason, whether or not it's been lifted.
@@ -221,22 +246,23 @@ or of its department's, unless it's a count or `deliveries`.
 
 **Checked on every write,** by the database: no two standing records have the same saved identity, and
 no record or exclusion is deleted or reworded. It's proved that notes with the same supplier and number
-have the same identity. That it ignores how they're typed is only tested. So is matching a new record
-against those that an older build saved, which the server does and not the database.
+have the same identity, and so do a lot's salvage and its sales. That it ignores how they're typed is
+only tested. So is matching a new record against those that an older build saved, which the server does
+and not the database.
 
 **Only tested:**
-- That the range holds the true loss, against a simulated shop with two departments, closed days,
-  salvage, voids, exclusions, and recounts and a fire at any moment. That shop's markups are within
-  its past ones, and its lost takings are like a day that survives. Goods on its lost notes cost at
-  least half the most, and if they're sold, what another paper says. Where it understates a removal,
-  only the high figure is tested. Both figures are also compared, to the cent, with a plain working,
-  and so are those of drawn papers that don't agree with each other. With that shop's true totals
-  added, each agrees, and a department's range still holds its stock unless it has `split_total`.
+- That the range holds the true loss, against a simulated shop with two departments, closed days, valued
+  and sold salvage, voids, exclusions, and recounts and a fire at any moment. That shop's markups are
+  within its past ones, and its lost takings are like a day that survives. Goods on its lost notes cost
+  at least half the most, and if they're sold, what another paper says. Where it understates a removal,
+  only the high figure is tested. Both figures are also compared, to the cent, with a plain working, and
+  so are those of drawn papers that don't agree with each other. With that shop's true totals added,
+  each agrees, and a department's range still holds its stock unless it has `split_total`.
 - Saving and loading a claim, the refusals and the JSON, against plain lists of what was granted.
 - Finding and ranking the missing records, and which records a stock book lists behind each day.
 - Which cautions are raised. If that shop is left with one markup, or with no times on its papers, a
   range that misses its true stock has the caution for that.
 - That a claim at its quota gets an answer, whichever kind of lines it's filled with, and so does one
-  whose every day is covered by totals.
+  that's full of salvage sales, or whose every day is covered by totals.
 - Who may see and do what. Every route is tried as another claim's people, as the other side and as
   someone who has left, and outsiders' replies are compared with and without a claim's papers.
