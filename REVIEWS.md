@@ -1,0 +1,72 @@
+# Reviews
+
+## 2027-01-09, at a6f0a7f
+One small bug. Everything here was seen through the built program, on Postgres.
+
+"The tea shop" is the claim in TICKET.md's cases, whose loss is 920.00 to 1500.00. In every claim
+below, the fire is on 2026-11-07 and the markups are 25 and 50 percent.
+
+### Bug
+**1. A Turkish name that's retyped in capitals makes one paper count twice.** In the tea shop, enter
+note "17" from "Yıldız Gıda", for 100 Tea at 2.00 on the 6th. Then enter its duplicate from
+"YILDIZ GIDA".
+- The right answer is 409 `duplicate`, and a loss of 1120.00 to 1700.00. The names differ only in case,
+  README.md says that suppliers and lots are matched without it, and one paper counts once.
+- The program gave 201, and 1320.00 to 1900.00, with no caution. "İpek" and "ipek" do the same.
+- So does salvage: lot "Kırık 1", valued at 200, was then sold as "KIRIK 1" for 200. The loss was
+  520.00 to 1100.00, and should have stayed at 720.00 to 1300.00.
+
+I only saw this with ı and İ. "Weiß" and "WEISS" are matched, and so is a Greek final sigma.
+
+### For the owner to decide
+These follow README.md or NOTES.md, but could hurt someone. None of them raises a caution.
+
+1. **A noon reading on the day of the fire swallows the afternoon's till rolls.** Count 1000 Tea at 2.00
+   on the 6th, with the fire at 22:00. Takings of 150 at 12:00 give 1880.00 to 1900.00. A roll at 18:00,
+   of 50 Tea for 150, then makes it exactly 1900.00, with nothing `missing`. The papers show 1780.00 to
+   1800.00 at most. Should a sale that's timed after its day's takings raise a caution?
+2. **An excluded valuation keeps the real sale out.** In the tea shop, lot B is valued at 60, and the
+   adjuster excludes that. The family's sale of B for 300 gets 409 `duplicate`, and the void that
+   README.md asks for gets 409 `excluded`. Nothing comes off for B until the adjuster lifts the
+   exclusion, and neither refusal says to do that.
+3. **A label that's worded differently is another paper.** Salvage "B" and a sale of "Lot B", each for
+   200, take off 400. One note also counts twice as "2026/017" and "2026/17", as "DN 17" and "17", as
+   "Nº 17" and "N° 17", as "17" and the full-width "１７", or from "Bell & Sons" and "Bell and Sons".
+   An excluded note "1" comes back as "1a". Should a likely copy raise a caution?
+4. **A receipt that's also on a till roll comes off twice.** In the tea shop, a roll of 50 Tea for 150 on
+   the 3rd gives 940.00 to 1500.00. That sale's receipt, under its own reference, makes it 840.00 to
+   1400.00, though the items now come to twice the day's takings.
+5. **Goods that left the shop can stay in the loss.** With no other trade:
+   - 100 "Green tea" at 10.00 are counted, and removed as "Green-tea" at 0. Both figures are 1000.00.
+   - 100 Tea at 1.00 and 100 at 10.00 are counted. 100 are sold by item, and 100 are removed at 1.00.
+     None are left, but the loss is 0.00 to 900.00.
+   - 1000 Tea at 2.00 are counted in the shop, and the next day `elsewhere`, with no removal. Both
+     figures are 2000.00.
+6. **The high figure can be far too low while a note is missing.** 100 Tea at 10.00 are counted, 100 more
+   come at 1.00 on a missing note, and 100 are sold by item for 150. If the cheap ones were sold, 1000.00
+   burned. The loss is 0.00 to 100.00, and the note has only 100.00 at stake.
+7. **A count's second sheet can wipe out the first.** On the same day it gets 409 `duplicate`. Dated the
+   next day it's a whole new count, so 10 Jam at 1.00 on the 3rd take the tea shop's loss to 0.00.
+   `missing` then asks for `deliveries`. README.md doesn't say that a count must be entered whole.
+8. **A mistyped note takes an estimate away.** A missing note of 100 makes the tea shop's high
+   figure 1600.00. A delivery that's given its number by mistake voids it, even one from after the fire.
+   Once that's voided too, the figure is 1500.00 and the note isn't `missing`, until it's entered again.
+9. **Salvage of excluded goods comes off another department.** Add a department with 500.00 of stock to
+   the tea shop, and exclude all 500. Selling its lot for 200 makes the loss 720.00 to 1300.00.
+10. **Selling costs can still raise the loss, by way of a void.** Lot B, valued at 200, gives 720.00 to
+    1300.00. Voided, and sold for 200 with costs of 250, it gives 920.00 to 1500.00. This bears on the
+    open question in NOTES.md.
+
+### What else was tried, with nothing found
+- The ticket's seven cases, and README.md's walk-through.
+- Odd input: misspelled and repeated fields, nulls, fractions of a cent, NUL, half a surrogate pair, times
+  around midnight and the fire's minute, the years 1900 and 9999, and departments such as `NULL` and `a,b`.
+- 2,500 drawn shops from a simulation written for this review, with timed counts, removals, lost rolls and
+  takings, true totals and salvage sales. The range missed the truth in 46, and each had `split_total`.
+- Two servers on one database, with 150 rounds each of racing a lot's salvage against its sale, a void
+  against an exclusion, overlapping totals, and retries with one key. One write won each time.
+- Strangers, staff who aren't on the claim, an adjuster who has left, and another person's retry key.
+- Killing the server during writes. Every sale that it had accepted was there after the restart.
+- Records that were filed by the build at 50c47bd, and retyped after upgrading. Each kept its copy out.
+- 16 MB of lines together with a ten-year total for 50 departments and 1,000 lifted exclusions, and a
+  claim of 50,000 totals. Each report took under a second, and paging gave every record once.
