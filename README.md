@@ -181,38 +181,44 @@ The proofs start from a claim's rows as they were read from the database, and en
 before it's written as JSON. They hold whenever it gives an answer. src/loss.stet, src/book.stet,
 src/sharing.stet and src/dossier.stet state them, in the words that src/terms.stet defines.
 
-**Goods that weren't there.**
+**They're about records, and not the goods themselves.** The same goods count twice if they're entered
+under two labels, such as lots "B" and "Lot B", or on both a till roll and a receipt. Goods that left the
+shop unsold after its count stay in the loss until a removal is entered, even if they're counted elsewhere.
+
+**Records that are left out.**
 - A delivery or a count that's marked as elsewhere, or dated at or after the fire, changes no figure.
-  Nor does a voided or an excluded record, or any paper from after the fire's minute. No other record
-  from before the fire is left out, and nor are takings, totals and item sales from its minute, though
-  one that's already in the last count doesn't move the stock again.
-- Whatever cost is stated for a removal since the last count, no line of that count or of a later note
-  is in the loss for more units than the removals have left of its item. So an item that was all
-  taken away, under the same name, adds nothing. Missing notes can raise the high figure above that
-  limit, by at most twice their own amount.
-- That limit is for each line, and is loose if an item came in many small lots. It ignores sales, so
-  if some of an item was sold and the rest was removed at too low a cost, part of it can stay in the
-  loss. That removals are valued at just the cheapest units, and never at too much, is only tested.
-- The high figure values a removal at more than its stated cost only once the missing notes so far
-  have excused as much as their own amount. That they also excuse what's due after a stop at zero
-  (NOTES.md) is only tested.
+  Nor does a voided or an excluded record, or any paper from after the fire's minute. But entering any
+  note voids its `missing_note`, and leaving the note out doesn't bring that back.
+- No other record from before the fire is left out, and nor are takings, totals and item sales from its
+  minute. One that's already in the last count doesn't move the stock again.
+
+**Goods that were taken away.**
+- However low a removal's stated cost is, a department's figures have a ceiling. That's the cost of its
+  last count and later notes, with each line cut down to the units that removals have left of its item.
+  So an item that was all taken away, under the same name, adds nothing to it. Missing notes can take the
+  high figure above the ceiling, by at most twice their own amount.
+- The ceiling is loose if an item came in many small lots. It also ignores sales, so if some of an item
+  was sold and the rest was removed at too low a cost, part of it can stay in the loss. That removals are
+  valued at just the cheapest units, and never at too much, is only tested.
+- A removal that's stated too low may have been of cheap goods from a missing note. So the high figure
+  takes off more than the stated cost only once such differences have used up the missing notes so far.
+  That this also holds after the high balance has stopped at zero (NOTES.md) is only tested.
 
 **Later deliveries.** A book's high balance is never below zero. From any day on, a department's high
 stock is at least what came in, less what was sold and removed in those same days, whatever went out
-earlier. That leaves out one case, which is only tested: an earlier removal was valued at more than all
-that had come in of its item, and there's a later removal too. Telling which removals those are is also
-only tested.
+earlier. One case is only tested, and so is recognizing it: an earlier removal was valued at more than
+all that had come in of its item, and there's a later removal too.
 
 **Item sales.**
 - A stock book has each day from the count to the fire once, with that day's own deliveries, till
-  rolls and takings. Each cent of those is costed by item or by markup, and never by both.
-- One more sale, on a till roll and in its day's takings, takes no more than the cost of its goods
-  off the loss. It takes off all of that, unless a figure reaches zero, the high balance does on that
-  day or a later one, or the low one already supposes that everything was sold. That's for a sale after
-  the count's day, of items whose cost is known, which doesn't change what other days' missing takings
-  are estimated at, or any share of a total.
-- On the count's own day, till rolls from before it are taken out of the takings, and later ones are
-  costed as on any other day.
+  rolls and takings. Each cent of those sales is costed by item or by markup, and never by both.
+- Adding a sale to both a till roll and its day's takings takes no more than the cost of its goods off
+  the loss. That's proved for a sale after the count's day, of items whose cost is known, which changes
+  no other day's estimate and no share of a total.
+- Such a sale takes off all of that cost, unless a figure reaches zero, the high balance does on that
+  day or a later one, or the low figure already supposes that everything was sold.
+- If a count has a time, till rolls from earlier that day are taken out of the day's takings, and later
+  ones are costed as on any other day. The rest of those takings can only come off the low figure.
 
 **Totals.**
 - What's known, which days are open, whether a total agrees and each day's share are as given above, to
@@ -223,16 +229,18 @@ only tested.
 - A book costs a shared day as it does recorded takings, and estimates other days by recorded takings
   alone. That no two totals cover one department's day is checked by the server when they're entered,
   and is only tested.
-- A total that disagrees, or is voided, excluded or from after the fire's minute, changes no stock or
-  loss.
+- A total that disagrees, or is voided, excluded or from after the fire's minute, changes neither the
+  loss nor any department's stock.
 
 **Salvage.**
-- A lot takes exactly its value off both figures, down to zero, or its proceeds if it's sold. Removals
-  from the fire on, and item sales and takings after its minute, change nothing, so they can't take it
-  off again.
-- Whatever a lot cost to sell, the loss is no more than without that sale, and no less comes off for
-  the other lots. A sale changes no department's figures, and if it's voided or excluded, none at all.
-- The report lists each standing lot once, as its own record gives it, and they add up to what comes off.
+- A lot's record takes exactly its value off both figures, down to zero, or its proceeds if it's a sale.
+  Removals from the fire on, and item sales and takings after its minute, change nothing, so they can't
+  take it off again.
+- Whatever a lot cost to sell, the loss is no more than with no record of that lot, and no less comes
+  off for the other lots. The loss does rise if a valuation is voided for a sale with smaller proceeds.
+- A sale changes no department's figures, and if it's voided or excluded, no figure at all.
+- The report lists each lot's record once, unless it's voided or excluded, and their values add up to
+  its `salvage`.
 
 **Exclusions.**
 - The report shows every exclusion with its reason, whether or not it's been lifted.
@@ -240,15 +248,22 @@ only tested.
   there would be without that record, which is listed as excluded unless it's also been voided.
 - Each department loses just the amounts that are in force against it, down to zero.
 
-**The range.** The low figure is never above the high one or below zero. Takings are turned into cost
-to the cent, rounded outward. No more is said to rest on a missing record than the width of the range,
-or of its department's, unless it's a count or `deliveries`.
+**The range.**
+- The low figure is never above the high one or below zero.
+- Takings are turned into cost at the lowest and the highest markup, to the cent, rounded outward. With
+  no markup, they cost no more than their own amount. That the range then runs all the way from nothing
+  to that amount is only tested.
+- A missing record's `at_stake` is no more than the width of the range, or of its department's, unless
+  it's a count or `deliveries`.
 
-**Checked on every write,** by the database: no two standing records have the same saved identity, and
-no record or exclusion is deleted or reworded. It's proved that notes with the same supplier and number
-have the same identity, and so do a lot's salvage and its sales. That it ignores how they're typed is
-only tested. So is matching a new record against those that an older build saved, which the server does
-and not the database.
+**Copies of a paper.** Each record is saved with an identity, such as a note's supplier and number.
+- It's proved that notes with exactly the same supplier and number have the same identity. So do a lot's
+  salvage and its sales, and a department's takings for one day.
+- The database checks on every write that no two records have the same saved identity, unless one is
+  voided, and that no record or exclusion is deleted or reworded.
+- The rest is only tested: the other kinds' identities, ignoring how a label is typed, telling different
+  papers apart, and matching against records that an older build saved. The server does that last
+  check, and not the database.
 
 **Only tested:**
 - That the range holds the true loss, against a simulated shop with two departments, closed days, valued
@@ -260,6 +275,8 @@ and not the database.
   each agrees, and a department's range still holds its stock unless it has `split_total`.
 - Saving and loading a claim, the refusals and the JSON, against plain lists of what was granted.
 - Finding and ranking the missing records, and which records a stock book lists behind each day.
+- That `/book` shows the book that the loss was worked out from, and the report's `stock` for the whole
+  shop. That sum is only tried with one department.
 - Which cautions are raised. If that shop is left with one markup, or with no times on its papers, a
   range that misses its true stock has the caution for that.
 - That a claim at its quota gets an answer, whichever kind of lines it's filled with, and so does one
