@@ -70,3 +70,62 @@ These follow README.md or NOTES.md, but could hurt someone. None of them raises 
 - Records that were filed by the build at 50c47bd, and retyped after upgrading. Each kept its copy out.
 - 16 MB of lines together with a ten-year total for 50 departments and 1,000 lifted exclusions, and a
   claim of 50,000 totals. Each report took under a second, and paging gave every record once.
+
+## 2027-01-09, a second look, at 5ddc02e
+One more bug, which only affects claims from before an upgrade. The code is the same as above, and so
+are the tea shop, the fire and the markups. Everything was seen through the built program, on Postgres.
+
+### Bug
+**1. After an upgrade, a missing note that's been found gets 500.** With the build at 50c47bd, enter the
+tea shop, and a `missing_note` "17" from "Bell", for up to 300 on the 6th. The loss is 920.00 to 1800.00.
+Stop that build, and start this one on its database. Enter the `delivery` "17" from "Bell", for 100 Tea
+at 2.00 on the 6th.
+- The right answer is 201, with the estimate voided, and a loss of 1120.00 to 1700.00. NOTES.md says that
+  a note voids any `missing_note` with its supplier and number, and the old build gives just that.
+- The program gave 500 `it failed`, on every retry, and the loss stayed at 920.00 to 1800.00. Its log says
+  "it broke the rule record_is_only_voided".
+- The note goes in if the family first voids the estimate by hand, but nothing tells them to. If the
+  adjuster has excluded the estimate, that void gets 409 `excluded`, so they're stuck until it's lifted.
+
+"DN 17" fails too. Estimates that were entered as "DN-17" or "017", or from "Bell & Sons", are replaced
+as they should be.
+
+### For the owner to decide
+These follow README.md or NOTES.md, but could hurt someone. None of them raises a caution.
+
+1. **Goods that are counted by the case and sold singly wreck the figure.** Count 50 Tea at 48.00 on the
+   5th, in cases of 24, with takings of 90 on the 6th and 0 on the 7th. The loss is 2328.00 to 2340.00.
+   The 6th's till roll, which `missing` asks for, has 30 Tea for 90. That makes it exactly 960.00, with
+   nothing `missing`, where 2340.00 burned. Should a sale far below its cost raise a caution?
+2. **A different note can take an estimate away, with no refusal.** In the tea shop, Bell's missing note
+   "1/11", of up to 200, makes the high figure 1700.00. Bell's note "11/1", for 2.00, gets 201 and voids it
+   as "found", which leaves 1502.00. README.md says to add a letter, but here no 409 prompts that.
+3. **A lost note's number may be lost too.** Entered as "?", that estimate stays when the note turns up
+   as "17", for 200. The high figure is then 1900.00, and not 1700.00. A second "?" from Bell gets 409
+   `duplicate`, and any note of Bell's that's numbered "-" voids the first.
+4. **An exclusion can be shown as in force, and yet take nothing off.** In the tea shop:
+   - A note for 200 from the 1st, before the count, is excluded. The loss stays at 920.00 to 1500.00.
+   - A count of 5000 Tea on the 6th is excluded. The family enters it again for 00:00 on the 7th, and the
+     loss goes from 920.00 to 1500.00 up to 9760.00 to 10000.00.
+5. **An amount that's excluded twice comes off twice.** Send an exclusion of 500 twice, with the same
+   reason and no `idempotency-key`. Both get 201, and the tea shop's loss is 0.00 to 500.00. A reason may
+   also be just a zero-width space, so that the family sees none.
+6. **Goods that never came into the shop can come off its stock.** In the tea shop, a removal of 100 Jam at
+   3.00 makes the loss 620.00 to 1200.00, though no count or note has any Jam.
+7. **Some ordinary papers can't be entered.** A unit cost of 0.004, a quantity of 2.5, a refund's line of -3,
+   a clearance's markup of -10, and a department's count of 10,001 lines each get 400. README.md doesn't
+   say what to enter for them.
+8. **Staff who leave can keep a way in.** Any of them can get a token for account 1, the admin. It still
+   made a new staff account after their own token was replaced and ADMIN_TOKEN was changed. Replacing
+   account 1's token stops it, but no route lists the accounts or removes one.
+
+### What else was tried, with nothing found
+- Cutting the database's connections at random, while six callers retried 600 writes with their keys, and
+  read the loss. Each of the 751 failed writes got 503, each write counted once, and each report added up.
+- A key that's reused with another body, on another claim, after a refusal, and after leaving the claim.
+- 600 drawn claims with three departments. Entering the records in another order changed no figure, caution
+  or `at_stake`. The shop's `stock` was its departments' sum, and `/book` agreed with `/loss`. Each book
+  listed each of its records once (totals weren't checked), and each day of lost takings was in `missing`.
+- Full claims of sales and of removals at the largest cost, and of Greek, Vietnamese and Korean item names.
+  Each report took under 1.5 seconds. Eight reads of a full claim at once didn't hold up a small one.
+- Odd paths, ids, `after`, `limit` and `department` queries, and a shop that's closed on every day.
