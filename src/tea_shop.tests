@@ -451,3 +451,40 @@ test "an excluded sale is left out until that's lifted" {
     expect_loss(case, 720, 1300)
   })
 }
+
+// ## Till rolls that don't fit the other papers
+
+fn roll(on: Int, quantity: Quantity, amount: Amount) -> ItemSales {
+  lines: List<Sold> = [Sold { item: "Tea", quantity, amount }]
+  ItemSales { department: "Grocery", reference: "Roll 1", day: november(on), lines }
+}
+
+test "goods that are counted by the case and sold singly have a caution, until that's excluded" {
+  with_server(() => {
+    cases = Count { department: "Grocery", day: november(5), lines: [tea(50, 48)] }
+    case = claim_with(markups() + [:count(cases), takings(6, 90), takings(7, 0, at(14, 30))])
+    expect_loss(case, 2328, 2340)
+    expect cautions(case) == "[]"
+
+    expect case.file(:item_sales(roll(6, 30, 90))).status() == 201
+    expect_loss(case, 960, 960)
+    expect cautions(case) == `["below_cost"]`
+
+    expect case.exclude(`{"record": 6, "reason": "In packets"}`).status() == 201
+    expect_loss(case, 2328, 2340)
+    expect cautions(case) == "[]"
+  })
+}
+
+test "a sale at half its cost has no caution, and one for a cent less has" {
+  with_server(() => {
+    case = claim_with(usual() + [:item_sales(roll(3, 50, 50))])
+    expect case.report().json_at("loss") == `{"low":860.00,"high":1433.34}`
+    expect cautions(case) == "[]"
+
+    expect case.void(6).status() == 204
+      and case.file(:item_sales(roll(3, 50, 49.99))).status() == 201
+    expect case.report().json_at("loss") == `{"low":859.99,"high":1433.33}`
+    expect cautions(case) == `["below_cost"]`
+  })
+}
