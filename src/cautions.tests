@@ -1,5 +1,9 @@
+import time { TimeOfDay }
+import ./dossier { Stored }
 import ./loss
-import ./records { Count, Delivery, PastMarkup }
+import ./money { Money }
+import ./plain
+import ./records { Count, Delivered, Delivery, Goods, ItemSales, PastMarkup, Sold, Takings }
 import ./samples {
   count, count_at, delivery, markup, missing_note, note, removal, sale, takings, tea, total,
 }
@@ -100,4 +104,86 @@ test "a total that disagrees is a caution for each department that it names, if 
     == [[:total_disagrees], []]
   expect raised([count(3, []), markup(0), total(0, 0, 5), total(3, 4, 5)])
     == [:one_markup, :split_total, :total_disagrees]
+}
+
+// Papers that needn't agree with each other. Their times are around the fire's minute, and their
+// days around its day, so that they often meet.
+type Kind = count | delivery | roll | takings
+type Small = Int where 0 <= it <= 3
+type Line { is_rice: Bool, extra_units: Small, money: Small }
+type FewLines = List<Line> where 1 <= it.size <= 2
+
+table Stamp  | minute: Int | second: Int {
+  early      | 29          | 59
+  at_fire    | 30          | 0
+  seconds_on | 30          | 59
+  late       | 31          | 0
+}
+
+type Scrap { kind: Kind, which_day: Small, stamp: Stamp?, lines: FewLines, oddity: Oddity? }
+
+type Oddity = hardware | voided
+
+fn Scrap.record(self, number: Int) -> Record {
+  department = if @oddity is some(:hardware) { "Hardware" } else { "Grocery" }
+  day = samples.day([5, 6, 4, 7][@which_day])
+  time =
+    @stamp.map(stamp => TimeOfDay.of(22, stamp.minute, stamp.second) else panic("that's a time"))
+  goods = @lines.map(line => Goods {
+    item: if line.is_rice { "Rice" } else { "Tea" },
+    quantity: 1 + line.extra_units,
+    unit_cost: Money(line.money),
+  })
+
+  match @kind {
+    :count => :count(Count { department, day, time, lines: goods })
+    :delivery => :delivery(Delivery {
+      supplier: "Bell",
+      number: "{number}",
+      day,
+      time,
+      lines: goods.map(each => Delivered {
+        department,
+        item: each.item,
+        quantity: each.quantity,
+        unit_cost: each.unit_cost,
+      }),
+    })
+    :roll => :item_sales(ItemSales {
+      department,
+      reference: "{number}",
+      day,
+      time,
+      lines: goods.map(each => Sold {
+        item: each.item,
+        quantity: each.quantity,
+        amount: each.unit_cost,
+      }),
+    })
+    :takings =>
+      :takings(Takings { department, day, time, amount: goods.sum(each => each.unit_cost) })
+  }
+}
+
+// Leaves out a second count or takings for one day, which the server would refuse.
+fn entered(scraps: [Scrap]) -> List<Stored> {
+  var stored = List<Stored>(), taken = Set<List<Text>>()
+  for at, scrap in scraps {
+    (record, is_voided) = (scrap.record(at), scrap.oddity is some(:voided))
+    if is_voided or taken.add(record.identity()) {
+      stored.push(Stored { id: at + 1, is_voided, body: json.AsText(record) })
+    }
+  }
+
+  stored
+}
+
+test "drawn papers have the cautions about till rolls that a plain working gives" (
+  scraps: List<Scrap>,
+) {
+  (shop, stored) = (samples.corner_stores(), entered(scraps))
+  for shown in dossier.of(shop, stored, []).report().figures.value.departments {
+    names = shown.cautions.map(caution => caution.name).filter(name => name is "below_cost")
+    expect names == plain.roll_cautions(shown.department, shop, stored)
+  }
 }

@@ -145,7 +145,18 @@ fn without_time(record: Record, fire: Fire) -> Record {
   }
 }
 
-type Lack = second_markup | times
+// Returns a paper as a till would print it, if what's counted and delivered is a case of 24.
+fn sold_singly(record: Record) -> Record {
+  :item_sales(roll) = record else return record
+  lines = roll.lines.map(sold => Sold { ..sold, quantity: sold.quantity * 24 })
+  :item_sales(ItemSales { ..roll, lines })
+}
+
+table Lack      | caution: Str {
+  second_markup | "one_markup"
+  times         | "untimed_paper"
+  one_unit      | "below_cost"
+}
 
 fn lacking(lack: Lack, world: World) -> List<Stored> {
   match lack {
@@ -156,10 +167,12 @@ fn lacking(lack: Lack, world: World) -> List<Stored> {
       ..each,
       body: json.AsText(without_time(each.body.value, world.shop().fire)),
     })
+    :one_unit =>
+      world.stored.map(each => Stored { ..each, body: json.AsText(sold_singly(each.body.value)) })
   }
 }
 
-test "a range that misses the truth for want of a second markup or a time has a caution" (
+test "a range that misses the truth for want of a second markup, a time or one unit has a caution" (
   events: List<Event>,
   lack: Lack,
 ) {
@@ -168,8 +181,7 @@ test "a range that misses the truth for want of a second markup or a time has a 
   for at, department in trading.Department.all {
     (shown, truth) = (found.departments[at], world.stock_at_fire(department))
     if truth > shown.stock.high or (world.is_honest and truth < shown.stock.low) {
-      expect json.encode(shown)
-        .contains(if lack is :times { "untimed_paper" } else { "one_markup" })
+      expect shown.cautions.any(caution => caution.name == lack.caution)
     }
   }
 }

@@ -3,7 +3,7 @@
 import time { Date, TimeOfDay }
 import ./dossier { Stored }
 import ./exclusions { Exclusion }
-import ./records { Goods, Record, Sold, TakingsTotal, When }
+import ./records { Goods, ItemSales, Record, Sold, TakingsTotal, When }
 import ./shop { Shop }
 
 pub type Figure = low | high
@@ -24,6 +24,10 @@ fn counts_toward_loss(stored: Stored, exclusions: [Exclusion], shop: Shop) -> Bo
   }
 
   (when.day, when.time else shop.fire.time) < (shop.fire.day, shop.fire.time)
+}
+
+fn that_count(stored: [Stored], exclusions: [Exclusion], shop: Shop) -> List<Record> {
+  stored.filter(each => counts_toward_loss(each, exclusions, shop)).map(each => each.body.value)
 }
 
 data Working {
@@ -255,8 +259,7 @@ pub fn work_out(
   exclusions: [Exclusion],
   figure: Figure,
 ) -> (List<Int>, Int) {
-  papers =
-    stored.filter(each => counts_toward_loss(each, exclusions, shop)).map(each => each.body.value)
+  papers = that_count(stored, exclusions, shop)
   var shared = List<OpenDay>()
   for paper in papers {
     if paper is :takings_total(total) { shared.append(share(total, papers, shop, figure)) }
@@ -279,4 +282,52 @@ pub fn work_out(
   }
 
   (stocks, max(loss, 0))
+}
+
+// ## Cautions about till rolls
+
+// Whether a paper moves the stock, and isn't in the last count already.
+fn follows(paper: Record, counted: When?) -> Bool {
+  count = counted else return true
+  when = paper.when() else return false
+  if when.time is some(clock) and count.time is some(mark) {
+    return (when.day, clock) > (count.day, mark)
+  }
+
+  when.day > count.day
+}
+
+fn is_below_cost(roll: ItemSales, papers: [Record], count: Record?) -> Bool {
+  var work = Working {}
+  if count is some(:count(sheet)) {
+    for goods in sheet.lines { work.receive(goods.item, goods.quantity, goods.unit_cost.units) }
+  }
+
+  for paper in papers {
+    :delivery(note) = paper else continue
+    if note.day > roll.day { continue }
+    for line in note.lines {
+      if line.department == roll.department {
+        work.receive(line.item, line.quantity, line.unit_cost.units)
+      }
+    }
+  }
+
+  roll.lines.any(
+    line => work.costs(line.item).min() is some(least) and line.amount.units * 2 < least * line.quantity
+  )
+}
+
+// Returns the names of those that a department has.
+pub fn roll_cautions(department: Str, shop: Shop, stored: [Stored]) -> List<Str> {
+  papers = that_count(stored, [], shop).filter(paper => paper.departments().has(department))
+  count = papers.filter(paper => paper is :count(_)).sorted_by(paper => paper.when()?.day else shop.fire.day).pop()
+  since = papers.filter(paper => follows(paper, count?.when()))
+
+  var names = List<Str>()
+  if since.any(paper => paper is :item_sales(roll) and is_below_cost(roll, since, count)) {
+    names.push("below_cost")
+  }
+
+  names
 }
