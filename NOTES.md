@@ -23,6 +23,7 @@
 12. A total that disagrees or is left out changes no figure.
 13. The costs of selling one lot never raise the loss, or reduce what comes off for another lot.
 14. A salvage sale that's voided or excluded changes no figure.
+15. A caution never changes a figure.
 
 ## Other rules
 - The loss is at cost, in one currency, with no tax, policy limit or allowance for theft. An adjuster
@@ -57,7 +58,8 @@
 - If a day's item sales come to more than its takings, the items are believed.
 - Sold units aren't followed, as removed ones are. So after one free sample, that item's sales take
   nothing off the high figure.
-- An item that no count or note has priced is costed by markup.
+- An item that no count or note has priced is costed by markup, and never raises `below_cost`. A gift
+  or a clearance that's costed by item does.
 - A removal is valued at its stated cost, but at no less than the least that the item has cost. An
   item's removals together are valued at no less than the cheapest units that had come in by then,
   each taken once. All that's added to the stated cost comes off the high figure only as far as it's

@@ -87,6 +87,11 @@ The lists of claims and records come in pages: pass a page's `next` as `?after=`
 Days and times are by the shop's clock. A record from the day of the fire also needs a `time`. Money
 has two decimal places, and quantities are whole. A `place` is `shop`, the default, or `elsewhere`.
 
+**Enter an item's counts, notes, removals and sales in one unit.** If tea came in cases of 24 and was
+sold by the packet, enter it all in packets. Nothing says what a case holds, so a packet that's sold
+would come off as a whole case. The caution `below_cost` won't catch every mix-up. It misses goods that
+are counted singly and sold by the case, packs of two, and any mix-up in a removal.
+
 For the day of the fire, enter all that was taken before it, with the fire's own time, whenever the
 till was read. Takings, totals and item sales from that very minute count. Other kinds from then, and
 anything later, are left out as `after_fire`.
@@ -175,6 +180,12 @@ figure, and records that are left out raise none.
 | `untimed_paper` | The last count has a time, and a delivery, missing note, removal or till roll from that day has none, so it's taken to be in the count | Void that paper, and enter it again with its time. The book lists it in `before_count` |
 | `split_total` | A day in the book is shared from a total whose open days are in several departments, or include one on or before the count's day. So it's a guess how much of that money moves this stock | Void the total, and enter one for each department, or for each side of the count, if the paying-in slips show that. Or enter the takings of the other departments, or of the days up to the count |
 | `total_disagrees` | A total that names the department is ignored. What's known is more than its `amount` plus `unbanked`, or is less than its `amount` with no day open | Find it in `totals`, and check its days, departments and `unbanked`, and the takings and till rolls in it. Void whichever is wrong, and enter it again. If the shop opened on a closed day, enter that day's takings |
+| `below_cost` | A line of a till roll is costed by item, and its `amount` is less than half of the least that its goods are costed at. They may be counted by the case and sold singly | Find the day, as below. Void the papers that are in another unit, and enter them again in the till's. If the goods really went that cheaply, the figures stand |
+
+To find the day for `below_cost`, read the department's `/book`. Start with a day whose `sales.cost.low`
+is more than it took, though good sales can hide a cheap one, so any day with till rolls may be it. Open
+its `records` by `/records/:id`. Hold each line's `amount`, divided by its `quantity`, against the item's
+lowest `unit_cost` in the count and the notes up to that day.
 
 ## What's proved, and what isn't
 The proofs start from a claim's rows as they were read from the database, and end at the report
@@ -277,8 +288,8 @@ all that had come in of its item, and there's a later removal too.
 - Finding and ranking the missing records, and which records a stock book lists behind each day.
 - That `/book` shows the book that the loss was worked out from, and the report's `stock` for the whole
   shop. That sum is only tried with one department.
-- Which cautions are raised. If that shop is left with one markup, or with no times on its papers, a
-  range that misses its true stock has the caution for that.
+- Which cautions are raised. If that shop is left with one markup, has no times on its papers, or sells
+  singly from cases of 24, a range that misses its true stock has the caution for that.
 - That a claim at its quota gets an answer, whichever kind of lines it's filled with, and so does one
   that's full of salvage sales, or whose every day is covered by totals.
 - Who may see and do what. Every route is tried as another claim's people, as the other side and as

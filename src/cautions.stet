@@ -6,7 +6,14 @@ import ./evidence { Filed }
 import ./records { Record }
 import ./sharing { Share, Split }
 
-pub type Caution = one_markup | one_takings | untimed_paper | split_total | total_disagrees
+pub type Caution =
+  | one_markup
+  | one_takings
+  | untimed_paper
+  | split_total
+  | total_disagrees
+  | below_cost
+
 pub Caution is Json
 
 // `records` and `splits` are those that the book was written from.
@@ -31,6 +38,7 @@ fn Caution.applies(self, book: Book, records: [Filed], splits: [Split]) -> Bool 
     :total_disagrees => splits.any(
       split => not split.total.agrees and split.departments.any(name => name == book.department)
     )
+    :below_cost => book.days.any(entry => entry.sales.has_line_below_cost)
   }
 }
 

@@ -106,6 +106,16 @@ test "a total that disagrees is a caution for each department that it names, if 
     == [:one_markup, :split_total, :total_disagrees]
 }
 
+test "each line is held against the least that its item had cost by that day" {
+  counted = [count(3, [tea(50, 4)]), takings(4, 90), takings(5, 90), takings(6, 90)].list()
+  cheap = sale(5, "TEA", 10, 19.99)
+  expect raised(counted + [cheap, sale(5, "Tea", 1, 70)]) == [:below_cost]
+  expect raised(counted + [cheap, delivery("1", each(3, 6), tea(1, 1))]) == [:below_cost]
+
+  expect raised(counted + [cheap, delivery("1", each(4, 5), tea(1, 1))]).is_empty()
+  expect raised(counted + [sale(each(3, 7), "Tea", 10, 0), sale(5, "Rice", 10, 0)]).is_empty()
+}
+
 // Papers that needn't agree with each other. Their times are around the fire's minute, and their
 // days around its day, so that they often meet.
 type Kind = count | delivery | roll | takings

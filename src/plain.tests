@@ -300,7 +300,9 @@ fn follows(paper: Record, counted: When?) -> Bool {
 fn is_below_cost(roll: ItemSales, papers: [Record], count: Record?) -> Bool {
   var work = Working {}
   if count is some(:count(sheet)) {
-    for goods in sheet.lines { work.receive(goods.item, goods.quantity, goods.unit_cost.units) }
+    for goods in sheet.lines {
+      work.receive(goods.item, goods.quantity, goods.unit_cost.units)
+    }
   }
 
   for paper in papers {
@@ -314,14 +316,18 @@ fn is_below_cost(roll: ItemSales, papers: [Record], count: Record?) -> Bool {
   }
 
   roll.lines.any(
-    line => work.costs(line.item).min() is some(least) and line.amount.units * 2 < least * line.quantity
+    line => work.costs(line.item).min() is some(least)
+      and line.amount.units * 2 < least * line.quantity
   )
 }
 
 // Returns the names of those that a department has.
 pub fn roll_cautions(department: Str, shop: Shop, stored: [Stored]) -> List<Str> {
   papers = that_count(stored, [], shop).filter(paper => paper.departments().has(department))
-  count = papers.filter(paper => paper is :count(_)).sorted_by(paper => paper.when()?.day else shop.fire.day).pop()
+  count = papers
+    .filter(paper => paper is :count(_))
+    .sorted_by(paper => paper.when()?.day else shop.fire.day)
+    .pop()
   since = papers.filter(paper => follows(paper, count?.when()))
 
   var names = List<Str>()
