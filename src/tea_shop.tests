@@ -5,6 +5,7 @@ import keys
 import time { Date, TimeOfDay }
 import server/scenarios { Reply }
 import ./money { Money }
+import ./old_builds { Build, upgrade }
 import ./records {
   Amount, Count, Delivered, Delivery, Estimate, Goods, ItemSales, MissingNote, PastMarkup, Quantity,
   Record, Removal, Sold, Takings, TakingsTotal,
@@ -486,5 +487,23 @@ test "a sale at half its cost has no caution, and one for a cent less has" {
       and case.file(:item_sales(roll(3, 50, 49.99))).status() == 201
     expect case.report().json_at("loss") == `{"low":859.99,"high":1433.33}`
     expect cautions(case) == `["below_cost"]`
+  })
+}
+
+// ## Claims from before an upgrade
+
+test "a note that's found after an upgrade voids its estimate, even an excluded one" {
+  build = each(Build.all)
+  build.with_claim(tea_shop, () => {
+    build.save(usual() + [:missing_note(lost_note("17", [("Grocery", 300)]))])
+    case = upgrade()
+    expect_loss(case, 920, 1800)
+    if each(false, true) {
+      expect case.exclude(`{"record": 6, "reason": "No paper"}`).status() == 201
+    }
+
+    expect case.file(:delivery(note("17"))).status() == 201
+    expect_loss(case, 1120, 1700)
+    expect case.report().json_at("left_out") == `[{"record":6,"because":"voided"}]`
   })
 }
