@@ -3,12 +3,13 @@ import keys
 import tasks
 import server/scenarios
 import server/test_db
-import ./records { Delivery, Record }
+import ./old_builds { Build, upgrade }
+import ./records { Delivery, MissingNote, Record }
 import ./samples {
   count, delivery, markup, missing_note, note, removal, sale, salvage, salvage_sale, takings, tea,
   total,
 }
-import ./scenes { Case, open_case, tamper, with_server }
+import ./scenes { Case, corner_shop, open_case, tamper, with_server }
 
 with scenarios
 with Keys, keys.KeyChecks = scenes.test_keys()
@@ -323,5 +324,55 @@ test "a note voids all of its old estimates, and an excluded one can't come back
     expect case.report().json_at("loss.high") == "20.00"
     expect case.void(4).status() == 204
     expect case.file(missing_note("dn 017", 6, 50)).text_at("code") == "excluded"
+  })
+}
+
+// Returns each kind of paper for each pair of spellings, as it was first typed and as it's retyped.
+fn retypings(spellings: [Str]) -> List<(Record, Record)> {
+  var pairs = List<(Record, Record)>()
+  for first in spellings {
+    for second in spellings {
+      again = samples.labeled("{second}x{pairs.size + 1}")
+      for at, paper in samples.labeled("{first}x{pairs.size + 1}") {
+        pairs.push((paper, again[at]))
+      }
+    }
+  }
+
+  pairs
+}
+
+fn expect_found_note_to_replace(case: Case, id: Int, estimate: MissingNote, is_excluded: Bool) {
+  if is_excluded {
+    expect case.exclude(json.object().int("record", id).text("reason", "No paper").finish())
+        .status()
+      == 201
+  }
+
+  found =
+    Record.delivery(Delivery { ..note(estimate.number, 2, tea(1, 1)), supplier: estimate.supplier })
+  note_id = case.file(found).int_at("id")
+  expect case.family.get("{case.path}/records/{id}").text_at("void_reason") == "The note was found."
+  expect case.file(found).text_at("error") == "that's already entered, as record {note_id}"
+
+  expect case.void(note_id).status() == 204
+  expect case.file(:missing_note(estimate)).status() == if is_excluded { 409 } else { 201 }
+}
+
+// Some of these have the same identity in every build, and some have another in each.
+const one_label: [Str] = ["dn17", "DN 17", "DN-17", "#dn 017"]
+
+test "a paper counts once and a note replaces its estimate, whichever build saved the first" {
+  set_time_limit(120s)
+  (build, pairs) = (each(Build.all), retypings(one_label))
+  build.with_claim(corner_shop, () => {
+    build.save(pairs.map(pair => pair.0))
+    case = upgrade()
+    for at, (_, again) in pairs {
+      expect case.file(again).text_at("error") == "that's already entered, as record {at + 1}"
+      if again is :missing_note(estimate) {
+        expect_found_note_to_replace(case, at + 1, estimate, at % 2 == 0)
+      }
+    }
   })
 }
