@@ -11,7 +11,8 @@
 2. A sale that's known by item is never deducted again through the day's takings.
 3. Salvage reduces the claim exactly once, whether a lot is valued or sold.
 4. Every exclusion by an adjuster stays visible, with its reason.
-5. One paper counts once, however it's punctuated.
+5. One paper counts once, however it's punctuated, and a found note replaces its estimate, whichever
+   build saved the first record.
 6. The low figure is never above the high one, and neither is below zero.
 7. Only a claim's own family and adjuster see it. Only the family enters records, and only the
    adjuster excludes them.

@@ -118,8 +118,8 @@ data Twin is Row { id: Int, is_voided: Bool, body: json.AsText<Record> }
 const twin_columns: Sql =
   "id, voided_at is not null as is_voided, jsonb_set(body, array['lines'], '[]', false) as body"
 
-// Returns the copies of a paper among the records whose saved identity is out of date. An index
-// finds the few that have the same digits, and their identities are worked out again.
+// Returns the copies of a paper among the records whose saved identity may be out of date. An
+// index finds the few that have the same digits, and their identities are worked out again.
 fn old_copies(edit tx: Tx, party: Party, record: Record) -> List<Twin> {
   identity = record.identity()
   digits = identity.join("").bytes.filter(c => c is '1'..='9').utf8_lossy()
@@ -135,9 +135,13 @@ fn make_way(edit tx: Tx, family: Family, record: Record, identity: [u8]) {
   // These are two statements since, with an `or`, Postgres may read all of the claim's records.
   on_file = access.records_of(family.party)
   older = old_copies(edit tx, family.party, record)
-  standing = older.filter(twin => not twin.is_voided) + tx.all<Twin>(
-    "select {twin_columns} from {on_file} where identity = {identity} and voided_at is null"
-  )
+  old_ids = older.map(twin => twin.id)
+
+  // An old identity is often the same as today's, so the second leaves out what the first found.
+  standing = older.filter(twin => not twin.is_voided) + tx.all<Twin>("""
+    select {twin_columns} from {on_file}
+    where identity = {identity} and voided_at is null and id <> all({old_ids})
+    """)
 
   if standing.first_where(
     twin => not (twin.body.value is :missing_note(_) and record is :delivery(_))
@@ -151,7 +155,6 @@ fn make_way(edit tx: Tx, family: Family, record: Record, identity: [u8]) {
 
   // That's the one way to void an excluded record, so it mustn't let the estimate come back.
   if record is :missing_note(_) {
-    old_ids = older.map(twin => twin.id)
     copies = on_file.where("identity = {identity} or id = any({old_ids})")
     excluded = tx.one<Int>(
       "select id from {copies} where id in (select record_id from {in_force(family.party)}) limit 1"
