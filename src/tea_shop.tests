@@ -490,6 +490,36 @@ test "a sale at half its cost has no caution, and one for a cent less has" {
   })
 }
 
+test "a roll from after the till was read has a caution, until the whole day's takings are in" {
+  with_server(() => {
+    counted_late = Count { department: "Grocery", day: november(6), lines: [tea(1000, 2)] }
+    evening = ItemSales { ..roll(7, 50, 150), time: at(18) }
+    case = claim_with(
+      markups() + [:count(counted_late), takings(7, 150, at(12)), :item_sales(evening)],
+      tea_shop.replace("14:30", "22:00"),
+    )
+    expect_loss(case, 1900, 1900)
+    expect cautions(case) == `["rolls_disagree"]`
+
+    expect case.void(4).status() == 204 and case.file(takings(7, 300, at(22))).status() == 201
+    expect_loss(case, 1780, 1800)
+    expect cautions(case) == "[]"
+  })
+}
+
+test "a receipt that's also on a roll has a caution, if they come to more than the takings" {
+  with_server(() => {
+    case = claim_with(usual() + [:item_sales(roll(3, 50, 150))])
+    expect_loss(case, 940, 1500)
+    expect cautions(case) == "[]"
+
+    receipt = ItemSales { ..roll(3, 50, 150), reference: "Receipt" }
+    expect case.file(:item_sales(receipt)).status() == 201
+    expect_loss(case, 840, 1400)
+    expect cautions(case) == `["rolls_disagree"]`
+  })
+}
+
 // ## Claims from before an upgrade
 
 test "a note that's found after an upgrade voids its estimate, even an excluded one" {
