@@ -193,7 +193,9 @@ test "drawn papers have the cautions about till rolls that a plain working gives
 ) {
   (shop, stored) = (samples.corner_stores(), entered(scraps))
   for shown in dossier.of(shop, stored, []).report().figures.value.departments {
-    names = shown.cautions.map(caution => caution.name).filter(name => name is "below_cost")
+    names = shown.cautions
+      .map(caution => caution.name)
+      .filter(name => name is "below_cost" | "rolls_disagree")
     expect names == plain.roll_cautions(shown.department, shop, stored)
   }
 }

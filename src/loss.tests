@@ -96,6 +96,13 @@ test "the range holds what was really in the shop, in whatever order papers turn
   expect reported(world, world.stored.reversed()).loss == found.loss
 }
 
+test "a shop whose papers are true has no caution about its till rolls" (events: List<Event>) {
+  world = trading.trade(events)
+  for shown in reported(world, world.stored).departments {
+    expect not shown.cautions.any(caution => caution.name is "below_cost" | "rolls_disagree")
+  }
+}
+
 fn without(stored: [Stored], burned: [u8]) -> List<Stored> {
   stored.filter(each => not burned.any(at => Int(at) % stored.size + 1 == each.id))
 }

@@ -3,7 +3,7 @@
 import time { Date, TimeOfDay }
 import ./dossier { Stored }
 import ./exclusions { Exclusion }
-import ./records { Goods, ItemSales, Record, Sold, TakingsTotal, When }
+import ./records { Goods, ItemSales, Record, Sold, Takings, TakingsTotal, When }
 import ./shop { Shop }
 
 pub type Figure = low | high
@@ -321,6 +321,26 @@ fn is_below_cost(roll: ItemSales, papers: [Record], count: Record?) -> Bool {
   )
 }
 
+fn cannot_hold(took: Takings, papers: [Record]) -> Bool {
+  var cents = 0
+  for paper in papers {
+    :item_sales(roll) = paper else continue
+    if roll.day != took.day { continue }
+    cents += roll.lines.sum(line => line.amount.units)
+    if roll.time is some(sold_at) and took.time is some(read_at) {
+      if sold_at.ms_since_midnight() / 60_000 > read_at.ms_since_midnight() / 60_000 { return true }
+    }
+  }
+
+  cents > took.amount.units
+}
+
+// A count with a time leaves some of its own day for the book.
+fn is_in_book(day: Date, counted: When?) -> Bool {
+  count = counted else return true
+  day > count.day or (day == count.day and count.time is not none)
+}
+
 // Returns the names of those that a department has.
 pub fn roll_cautions(department: Str, shop: Shop, stored: [Stored]) -> List<Str> {
   papers = that_count(stored, [], shop).filter(paper => paper.departments().has(department))
@@ -333,6 +353,14 @@ pub fn roll_cautions(department: Str, shop: Shop, stored: [Stored]) -> List<Str>
   var names = List<Str>()
   if since.any(paper => paper is :item_sales(roll) and is_below_cost(roll, since, count)) {
     names.push("below_cost")
+  }
+
+  if papers.any(
+    paper => paper is :takings(took)
+      and is_in_book(took.day, count?.when())
+      and cannot_hold(took, papers)
+  ) {
+    names.push("rolls_disagree")
   }
 
   names
