@@ -181,11 +181,17 @@ figure, and records that are left out raise none.
 | `split_total` | A day in the book is shared from a total whose open days are in several departments, or include one on or before the count's day. So it's a guess how much of that money moves this stock | Void the total, and enter one for each department, or for each side of the count, if the paying-in slips show that. Or enter the takings of the other departments, or of the days up to the count |
 | `total_disagrees` | A total that names the department is ignored. What's known is more than its `amount` plus `unbanked`, or is less than its `amount` with no day open | Find it in `totals`, and check its days, departments and `unbanked`, and the takings and till rolls in it. Void whichever is wrong, and enter it again. If the shop opened on a closed day, enter that day's takings |
 | `below_cost` | A line of a till roll is costed by item, and its `amount` is less than half of the least that its goods are costed at. They may be counted by the case and sold singly | Find the day, as below. Void the papers that are in another unit, and enter them again in the till's. If the goods really went that cheaply, the figures stand |
+| `rolls_disagree` | A day in the book has recorded takings, and its item sales together come to more, or one is timed in a later minute. A sale may come off twice, or later money not at all | Find the day, as below. Void a receipt that's also on a roll. If the till was read early, void those takings and enter the whole day's, or leave them to be estimated. Otherwise void whichever amount or time is wrong, and enter it again |
 
 To find the day for `below_cost`, read the department's `/book`. Start with a day whose `sales.cost.low`
 is more than it took, though good sales can hide a cheap one, so any day with till rolls may be it. Open
 its `records` by `/records/:id`. Hold each line's `amount`, divided by its `quantity`, against the item's
 lowest `unit_cost` in the count and the notes up to that day.
+
+For `rolls_disagree`, look in the `/book` at the days whose `takings_are` is `recorded`. The items come to
+too much where `sales.by_item` plus `sales.by_markup.high` is more than `takings.high`. If no day shows
+that, compare the times in each day's `records`. On the day of a count, open its takings and all of its
+rolls, including those in `before_count`, since the book only shows what came after the count.
 
 ## What's proved, and what isn't
 The proofs start from a claim's rows as they were read from the database, and end at the report
@@ -290,6 +296,7 @@ all that had come in of its item, and there's a later removal too.
   shop. That sum is only tried with one department.
 - Which cautions are raised. If that shop is left with one markup, has no times on its papers, or sells
   singly from cases of 24, a range that misses its true stock has the caution for that.
+  `below_cost` and `rolls_disagree` are also compared with a plain working, on drawn papers.
 - That a claim at its quota gets an answer, whichever kind of lines it's filled with, and so does one
   that's full of salvage sales, or whose every day is covered by totals.
 - Who may see and do what. Every route is tried as another claim's people, as the other side and as

@@ -1,8 +1,9 @@
 // The reasons that a department's range may look surer than it is. None of them changes a figure.
 import json { Json }
-import time { Date }
+import time { Date, TimeOfDay }
 import ./book { Book }
 import ./evidence { Filed }
+import ./money { Money }
 import ./records { Record }
 import ./sharing { Share, Split }
 
@@ -13,6 +14,7 @@ pub type Caution =
   | split_total
   | total_disagrees
   | below_cost
+  | rolls_disagree
 
 pub Caution is Json
 
@@ -39,6 +41,7 @@ fn Caution.applies(self, book: Book, records: [Filed], splits: [Split]) -> Bool 
       split => not split.total.agrees and split.departments.any(name => name == book.department)
     )
     :below_cost => book.days.any(entry => entry.sales.has_line_below_cost)
+    :rolls_disagree => has_rolls_beyond_takings(book, records)
   }
 }
 
@@ -58,4 +61,33 @@ fn is_untimed_on(day: Date, record: Record) -> Bool {
     and record.when() is some(when)
     and when.day == day
     and when.time is none
+}
+
+// A day's takings, less the rolls that have been seen so far.
+data Reading { left: Money, time: TimeOfDay? }
+
+// This goes by the records, since the count's day in a book leaves out what came before the count.
+fn has_rolls_beyond_takings(book: Book, records: [Filed]) -> Bool {
+  first = book.days.first() else return false
+  var readings = Map<Date, Reading>()
+  for filed in records {
+    :takings(took) = filed.record else continue
+    if took.department == book.department and took.day >= first.day {
+      readings[took.day] = Reading { left: took.amount, time: took.time }
+    }
+  }
+
+  for filed in records {
+    :item_sales(roll) = filed.record else continue
+    if roll.department != book.department { continue }
+    edit reading = readings.get(roll.day) else continue
+    reading.left -= roll.lines.sum(sold => sold.amount)
+    if reading.left < 0 or is_in_later_minute(roll.time, reading.time) { return true }
+  }
+
+  false
+}
+
+fn is_in_later_minute(time: TimeOfDay?, other: TimeOfDay?) -> Bool {
+  time is some(a) and other is some(b) and (a.hour, a.minute) > (b.hour, b.minute)
 }

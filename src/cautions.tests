@@ -3,7 +3,7 @@ import ./dossier { Stored }
 import ./loss
 import ./money { Money }
 import ./plain
-import ./records { Count, Delivered, Delivery, Goods, ItemSales, PastMarkup, Sold, Takings }
+import ./records { Amount, Count, Delivered, Delivery, Goods, ItemSales, PastMarkup, Sold, Takings }
 import ./samples {
   count, count_at, delivery, markup, missing_note, note, removal, sale, takings, tea, total,
 }
@@ -116,6 +116,53 @@ test "each line is held against the least that its item had cost by that day" {
   expect raised(counted + [sale(each(3, 7), "Tea", 10, 0), sale(5, "Rice", 10, 0)]).is_empty()
 }
 
+fn roll_at(time: TimeOfDay?, amount: Amount) -> Record {
+  lines: List<Sold> = [Sold { item: "Tea", quantity: 1, amount }]
+  :item_sales(ItemSales {
+    department: "Grocery",
+    reference: "{amount}",
+    day: samples.day(5),
+    time,
+    lines,
+  })
+}
+
+fn read_at(time: TimeOfDay?, amount: Amount) -> Record {
+  :takings(Takings { department: "Grocery", day: samples.day(5), time, amount })
+}
+
+// Nothing is taken on the day of the fire, so no day is estimated.
+fn raised_for_friday(records: List<Record>) -> List<Caution> { raised(records + [takings(6, 0)]) }
+
+test "all of a day's rolls are held against its takings, if the book has any of that day" {
+  day = [roll_at(samples.at(9), 20), roll_at(samples.at(15), 10)].list()
+  expect raised_for_friday(day + [read_at(none, 29.99)]) == [:rolls_disagree]
+  expect raised_for_friday(day + [read_at(none, 29.99), count_at(5, each(8, 12, 20), [])])
+    == [:rolls_disagree]
+
+  expect raised_for_friday(day + [read_at(none, 30)]).is_empty()
+  expect raised_for_friday(day + [read_at(none, 30), count_at(5, each(8, 12, 20), [])]).is_empty()
+  expect raised_for_friday(day + [read_at(none, 29.99), count(each(5, 6), [])]).is_empty()
+  expect raised_for_friday(day + [total(5, 5, 30)]).is_empty()
+}
+
+test "a roll is later than the takings only by the minute, and if both have a time" {
+  expect raised_for_friday([read_at(samples.at(12), 30), roll_at(samples.at(12, 1), 10)])
+    == [:rolls_disagree]
+  expect raised_for_friday([read_at(samples.at(12), 30), roll_at(TimeOfDay.of(12, 0, 59), 10)])
+    .is_empty()
+  expect raised_for_friday([read_at(samples.at(12), 30), roll_at(none, 10)]).is_empty()
+  expect raised_for_friday([read_at(none, 30), roll_at(samples.at(18), 10)]).is_empty()
+}
+
+test "the cautions about rolls come last, and a roll that's left out raises neither" {
+  var filed =
+    samples.standing([roll_at(none, 1), read_at(none, 0), count(4, [tea(9, 3)]), total(0, 0, 5)])
+  expect of_departments(filed) == [[:total_disagrees, :below_cost, :rolls_disagree], []]
+  filed[0].status = each(:voided, :excluded)
+  expect of_departments(filed) == [[:total_disagrees], []]
+}
+
 // Papers that needn't agree with each other. Their times are around the fire's minute, and their
 // days around its day, so that they often meet.
 type Kind = count | delivery | roll | takings
@@ -178,10 +225,10 @@ fn Scrap.record(self, number: Int) -> Record {
 // Leaves out a second count or takings for one day, which the server would refuse.
 fn entered(scraps: [Scrap]) -> List<Stored> {
   var stored = List<Stored>(), taken = Set<List<Text>>()
-  for at, scrap in scraps {
-    (record, is_voided) = (scrap.record(at), scrap.oddity is some(:voided))
+  for number, scrap in scraps {
+    (record, is_voided) = (scrap.record(number), scrap.oddity is some(:voided))
     if is_voided or taken.add(record.identity()) {
-      stored.push(Stored { id: at + 1, is_voided, body: json.AsText(record) })
+      stored.push(Stored { id: number + 1, is_voided, body: json.AsText(record) })
     }
   }
 
