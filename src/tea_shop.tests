@@ -520,6 +520,46 @@ test "a receipt that's also on a roll has a caution, if they come to more than t
   })
 }
 
+// ## Turkish capitals
+
+fn note_from(supplier: Str) -> Record { :delivery(Delivery { ..note("17"), supplier }) }
+
+test "a note that's retyped in Turkish capitals counts once, and other accents still count" {
+  (first, again) = each(("Yıldız Gıda", "YILDIZ GIDA"), ("İpek", "ipek"))
+  with_server(() => {
+    case = claim_with(usual() + [note_from(first)])
+    expect_duplicate(case, note_from(again))
+    expect_loss(case, 1120, 1700)
+    expect case.family.get("{case.path}/records/6").text_at("record.supplier") == first
+
+    expect case.file(note_from("Café")).status() == 201
+    expect case.file(note_from("CAFE")).status() == 201
+  })
+}
+
+test "a lot that's retyped in Turkish capitals comes off once" {
+  with_server(() => {
+    case = claim_with(usual() + [salvage("Kırık 1", 200)])
+    expect_duplicate(case, salvage_sale("KIRIK 1", 200))
+    expect_loss(case, 720, 1300)
+  })
+}
+
+test "goods that are removed in Turkish capitals leave the loss" {
+  with_server(() => {
+    (department, day) = ("Grocery", november(6))
+    came = Delivered { department, item: "Fındık", quantity: 100, unit_cost: 2 }
+    went = Goods { item: "FINDIK", quantity: 100, unit_cost: 0 }
+    case = claim_with(
+      usual() + [
+        :delivery(Delivery { ..note("17"), lines: [came] }),
+        :removal(Removal { department, reference: "Van", day, lines: [went] }),
+      ]
+    )
+    expect_loss(case, 920, 1500)
+  })
+}
+
 // ## Claims from before an upgrade
 
 test "a note that's found after an upgrade voids its estimate, even an excluded one" {
@@ -535,5 +575,16 @@ test "a note that's found after an upgrade voids its estimate, even an excluded 
     expect case.file(:delivery(note("17"))).status() == 201
     expect_loss(case, 1120, 1700)
     expect case.report().json_at("left_out") == `[{"record":6,"because":"voided"}]`
+  })
+}
+
+test "a note that an older build saved counts once when it's retyped in Turkish capitals" {
+  build = each(Build.all)
+  (first, again) = each(("Yıldız Gıda", "YILDIZ GIDA"), ("İpek", "ipek"))
+  build.with_claim(tea_shop, () => {
+    build.save(usual() + [note_from(first)])
+    case = upgrade()
+    expect_duplicate(case, note_from(again))
+    expect_loss(case, 1120, 1700)
   })
 }
