@@ -359,12 +359,15 @@ fn expect_found_note_to_replace(case: Case, id: Int, estimate: MissingNote, is_e
   expect case.file(:missing_note(estimate)).status() == if is_excluded { 409 } else { 201 }
 }
 
-// Some of these have the same identity in every build, and some have another in each.
-const one_label: [Str] = ["dn17", "DN 17", "DN-17", "#dn 017"]
+// Some spellings of a label have the same identity in every build, and some have another in each.
+table Label  | spellings: [Str] {
+  punctuated | ["dn17", "DN 17", "DN-17", "#dn 017"]
+  turkish    | ["KIL", "kıl", "KİL", "KI\u{307}L"]
+}
 
 test "a paper counts once and a note replaces its estimate, whichever build saved the first" {
   set_time_limit(120s)
-  (build, pairs) = (each(Build.all), retypings(one_label))
+  (build, pairs) = (each(Build.all), retypings(each(Label.all).spellings))
   build.with_claim(corner_shop, () => {
     build.save(pairs.map(pair => pair.0))
     case = upgrade()
@@ -374,5 +377,28 @@ test "a paper counts once and a note replaces its estimate, whichever build save
         expect_found_note_to_replace(case, at + 1, estimate, at % 2 == 0)
       }
     }
+  })
+}
+
+test "what was voided or entered twice before an upgrade stays so" {
+  build = each(Build.all)
+  build.with_claim(corner_shop, () => {
+    copies = [delivery("Kır 1", 6, tea(10, 2)), delivery("KIR 1", 6, tea(10, 2))]
+    build.save([missing_note("Kır 2", 6, 50), salvage("Kır", 5)].list() + copies)
+    tamper("""
+      insert into exclusion (claim_id, id, record_id, reason, made_by)
+      select id, 1, 1, 'No paper', 3 from claim
+      """)
+    tamper("update record set voided_by = 2, voided_at = now(), void_reason = 'No' where id <= 2")
+
+    case = upgrade()
+    expect case.report().json_at("loss.high") == "40.00"
+    expect case.file(missing_note("KIR 2", 6, 50)).text_at("code") == "excluded"
+    expect case.file(salvage("KIR", 5)).status() == 201
+
+    third = delivery("kir 1", 6, tea(10, 2))
+    expect case.void(4).status() == 204 and case.file(third).text_at("code") == "duplicate"
+    expect case.void(3).status() == 204 and case.file(third).status() == 201
+    expect tamper("update record set void_reason = 'Other' where id = 1") fails error.Error { .. }
   })
 }

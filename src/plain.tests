@@ -30,6 +30,8 @@ fn that_count(stored: [Stored], exclusions: [Exclusion], shop: Shop) -> List<Rec
   stored.filter(each => counts_toward_loss(each, exclusions, shop)).map(each => each.body.value)
 }
 
+fn spelled_plainly(item: Str) -> Text { item.replace("ı", "i").replace("İ", "i").lower_ascii() }
+
 data Working {
   cents: Int = 0,
   prices: List<(Text, Int)> = [],  // Every item and cost that has come in.
@@ -44,20 +46,20 @@ data Working {
 
 fn Working.receive(edit self, item: Str, quantity: Int, cost: Int) {
   @cents += quantity * cost
-  @came_in.get_or_insert(item.lower_ascii(), 0) += quantity * cost
-  @prices.push((item.lower_ascii(), cost))
-  for _ in 0..quantity { @units.push((item.lower_ascii(), cost)) }
+  @came_in.get_or_insert(spelled_plainly(item), 0) += quantity * cost
+  @prices.push((spelled_plainly(item), cost))
+  for _ in 0..quantity { @units.push((spelled_plainly(item), cost)) }
 }
 
 fn Working.costs(self, item: Str) -> List<Int> {
-  @prices.filter(each => each.0 == item.lower_ascii()).map(each => each.1)
+  @prices.filter(each => each.0 == spelled_plainly(item)).map(each => each.1)
 }
 
 fn Working.remove(edit self, lines: [Goods], figure: Figure) {
   var added = 0  // to what was stated
   @units.sort()
   for goods in lines {
-    item = goods.item.lower_ascii()
+    item = spelled_plainly(goods.item)
     stated = goods.quantity * goods.unit_cost.units
     raised = max(stated, goods.quantity * (@costs(item).min() else 0))
     @cents -= stated

@@ -26,6 +26,10 @@ table Letter | spellings: [Str] {
   d          | ["d", "D"]
   e          | ["e", "E"]
   e_acute    | ["é", "É", "e\u{301}", "E\u{200b}\u{301}"]
+  i          | ["i", "I", "ı", "İ", "I\u{307}", "i\u{307}", "I\u{200b}\u{307}"]
+  i_acute    | ["í", "Í", "ı\u{301}", "İ\u{301}"]
+  i_low_dot  | ["ị", "Ị", "ı\u{323}", "İ\u{323}"]
+  e_dot      | ["ė", "Ė", "e\u{307}"]
   zhe        | ["ж", "Ж"]
 }
 
@@ -79,6 +83,15 @@ test "two papers are one exactly if their labels say the same, however they're t
   for at, paper in papers {
     expect samples.labeled(typed(first))[at].identity() == paper.identity()
     expect (samples.labeled(typed(second))[at].identity() == paper.identity()) == (second == first)
+  }
+}
+
+test "a label is the same paper in capitals and in small letters, whatever its letters" {
+  for code in 0..=0x1ffff {
+    c = Char.of(u32(code)) else continue
+    if not unicode.is_letter(c) { continue }
+    expect label_key(unicode.upper("{c}")) == label_key("{c}")
+    expect label_key(unicode.lower("{c}")) == label_key("{c}")
   }
 }
 

@@ -159,9 +159,10 @@ fn World.enter(edit self, take record: Record, is_voided: Bool = false) {
   @second += 1
 }
 
-// Names are typed in either case.
+// Names are typed in either case, and sometimes on a Turkish keyboard.
 fn World.spelled(self, item: Item) -> Text {
-  if @stored.size % 2 == 0 { item.name } else { item.name.upper_ascii() }
+  name = if @stored.size % 2 == 0 { item.name } else { item.name.upper_ascii() }
+  if @stored.size % 3 == 0 { name.replace("i", "ı").replace("I", "İ") } else { name }
 }
 
 fn World.shelve(edit self, line: Line) {
