@@ -11,8 +11,8 @@
 2. A sale that's known by item is never deducted again through the day's takings.
 3. Salvage reduces the claim exactly once, whether a lot is valued or sold.
 4. Every exclusion by an adjuster stays visible, with its reason.
-5. One paper counts once, however it's punctuated, and a found note replaces its estimate, whichever
-   build saved the first record.
+5. One paper counts once, however it's punctuated or capitalized, and a found note replaces its estimate,
+   whichever build saved the first record.
 6. The low figure is never above the high one, and neither is below zero.
 7. Only a claim's own family and adjuster see it. Only the family enters records, and only the
    adjuster excludes them.
@@ -87,11 +87,12 @@
 - An adjuster excludes either a record or an amount of one department's stock.
 - An excluded delivery is treated as never having happened. Sales and salvage of its goods still come
   off, unless they're excluded too.
-- A department is named exactly as it was declared, and can't be renamed or removed. Items are
-  matched without regard to case, but their spaces and punctuation count.
+- A department is named exactly as it was declared, and can't be renamed or removed. A new one can't
+  differ from another only in case, as "Fırın" and "FIRIN" do, but a claim that has both keeps them.
+- Items are matched without regard to case, but their spaces and punctuation count.
 - In a supplier, number, reference, period or lot, accents count, and a number that's all zeros is 0,
   so "A0" isn't "A". Two that are nothing but punctuation are the same.
-- Copies that were both entered while punctuation still told them apart both stand, until they're
+- Copies that were both entered while an older build still told them apart both stand, until they're
   voided or excluded. A new record is matched against each.
 - The date of the fire and the closed days can't be changed. A wrong one needs a new claim.
 - A second copy of a paper gets 409 `duplicate` until the first is voided. A supplier's number that

@@ -112,7 +112,8 @@ anything later, are left out as `after_fire`.
 Suppliers, numbers, references, periods and lots are shown as they were typed, but are matched without
 their case, spaces, punctuation, symbols and invisible characters, and then without the leading zeros
 of each run of digits. So "DN 17" and "#dn-017" are one note. So are "1-23" and "12-3": if those are
-different papers, add a letter to one.
+different papers, add a letter to one. Items are matched without their case. Wherever case is ignored, I,
+ı, İ and i are one letter, and other accents count.
 
 ### Salvage that's sold
 `price` is what the buyer paid, and `costs`, if there were any, are what it cost to sell the lot, such

@@ -8,3 +8,6 @@ limits src/main.stet
   // One file says which rows a statement can reach. Plain SQL can reach any (stet doc POSTGRES).
   only src/access may use server/tables
   nobody may use db.unchecked
+
+  // Names are compared by spelling.key, which also knows Turkish capitals.
+  only src/spelling may use unicode.name_key

@@ -3,7 +3,6 @@ import error
 import json { Json }
 import sql { Row }
 import time
-import unicode
 import server/db { Page, Tx }
 import server/http { Created, SignedIn }
 import server/owned
@@ -12,6 +11,7 @@ import server/row_ids { Id }
 import server/verbs { Verbs }
 import ./access { Claims, Family, Party }
 import ./shop { Name, Shop }
+import ./spelling
 
 pub fn add_routes(edit router: http.Router<Text>) {
   router.change("POST /claims", open_claim)
@@ -23,16 +23,20 @@ pub fn add_routes(edit router: http.Router<Text>) {
 const max_claims = 100  // for one account
 const max_departments = 50
 
-fn check_departments(names: [Name]) {
-  error.check(1 <= names.size <= max_departments, "a shop has 1 to {max_departments} departments")
-  keys = Set.of(names.map(name => unicode.name_key(name)))
-  error.check(keys.size == names.size, "two departments have the same name")
+// Those that are `known` aren't checked again, since an older build may have had looser rules.
+fn check_departments(known: [Name], added: [Name]) {
+  count = known.size + added.size
+  error.check(1 <= count <= max_departments, "a shop has 1 to {max_departments} departments")
+  var keys = Set.of(known.map(name => spelling.key(name)))
+  for name in added {
+    error.check(keys.add(spelling.key(name)), "two departments have the same name")
+  }
 }
 
 data Opened is Json, Row { id: Id<Claims> }
 
 fn open_claim(caller: SignedIn<Text>, edit tx: Tx, new: Shop) -> Created<Opened> {
-  check_departments(new.departments)
+  check_departments([], new.departments)
 
   // The shop's own date may be a day ahead of UTC's.
   error.check(new.fire.day <= time.date(Clock.now() + 24h), "the fire can't be in the future")
@@ -67,7 +71,7 @@ data NewDepartment is Json { name: Name }
 
 fn add_department(family: Family, edit tx: Tx, new: NewDepartment) {
   var names = shop_of(edit tx, family.party).departments
+  check_departments(names, [new.name])
   names.push(new.name)
-  check_departments(names)
   tx.must_change("update {access.claim_to_edit(family)} set departments = {names}::text[]")
 }

@@ -136,6 +136,19 @@ pub Migrations is db.Schema {
     ).block_rollback(),
     // This changes no table, but an older build couldn't read a claim that has a salvage sale.
     db.step("salvage_sales", "select 1 as salvage_sales").block_rollback(),
+    // Identities used to tell ı and İ from i, so those are old too. A voided record needs the mark
+    // as well, which `record_is_only_voided` would refuse.
+    db.step(
+      "mark_turkish_identities",
+      """
+        alter table record disable trigger user;
+        update record set has_old_identity = true
+        where not has_old_identity
+          and concat(body->>'supplier', body->>'number', body->>'reference', body->>'period',
+            body->>'lot') ~ '[ıİ\u{307}]';
+        alter table record enable trigger user
+        """,
+    ).block_rollback(),
   ]
 }
 

@@ -1,8 +1,8 @@
 // What each item has cost since the count, and so what a day's till rolls and takings cost.
-import unicode
 import ./money { Markups, Money, Range }
 import ./records { Goods, Sold }
 import ./sales { ItemSale, Sales }
+import ./spelling
 import ./terms { costs_of, is_costed }
 
 // Nobody knows which delivery a sold unit came from, so an item's cost is a range.
@@ -27,7 +27,7 @@ pub fn Prices.receive(edit self, lines: [Goods]) -> Money {
     invariant @arrived == old @arrived + lines[..at]
     invariant every key: Text { terms.spans(@unit_costs.get(key), costs_of(@arrived, key)) }
 
-    key = unicode.name_key(goods.item)
+    key = spelling.key(goods.item)
     @unit_costs[key] = money.widened(@unit_costs.get(key), goods.unit_cost)
     @arrived = proof_only(@arrived + [goods])
   }
@@ -43,9 +43,9 @@ spec fn is_priced(sale: ItemSale, sold: Sold, costs: [Money]) -> Bool {
 }
 
 fn Prices.priced(self, sold: Sold) -> ItemSale {
-  claim is_priced(result, sold, costs_of(@arrived, unicode.name_key(sold.item)))
+  claim is_priced(result, sold, costs_of(@arrived, spelling.key(sold.item)))
 
-  unit_cost = @unit_costs.get(unicode.name_key(sold.item))
+  unit_cost = @unit_costs.get(spelling.key(sold.item))
   ItemSale { amount: sold.amount, cost: unit_cost.map(cost => cost.times(sold.quantity)) }
 }
 
@@ -61,7 +61,7 @@ pub fn Prices.sales_of(self, takings: Range, rolls: [Sold], markups: Markups?) -
 proof fn sums_agree(items: [ItemSale], rolls: [Sold], arrived: [Goods]) {
   require items.size == rolls.size,
     every i in 0..rolls.size {
-      is_priced(items[i], rolls[i], costs_of(arrived, unicode.name_key(rolls[i].item)))
+      is_priced(items[i], rolls[i], costs_of(arrived, spelling.key(rolls[i].item)))
     }
 
   claim items.sum(item => item.amount) == rolls.sum(sold => sold.amount)

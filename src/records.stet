@@ -5,6 +5,7 @@ import time { TimeOfDay }
 import unicode
 import ./money { Markup, Money }
 import ./shop { Day, Name }
+import ./spelling
 
 pub type Quantity = Int where 1 <= it <= 100_000
 pub type UnitCost = Money where 0 <= it <= 1_000_000
@@ -180,8 +181,7 @@ fn letters_and_numbers(label: Str) -> Text {
     }
 
     // A mark belongs to what it follows, as the stroke of a "≠" does if it's typed apart.
-    is_mark = category is :nonspacing_mark | :spacing_mark | :enclosing_mark
-    if not is_mark { is_in_symbol = unicode.is_punctuation_or_symbol(c) }
+    if not spelling.is_mark(c) { is_in_symbol = unicode.is_punctuation_or_symbol(c) }
     if not is_in_symbol { kept.push_char(c) }
   }
 
@@ -204,7 +204,7 @@ fn without_leading_zeros(text: Str) -> Text {
 
 // Returns a label in a form that ignores how it was typed, so "DN 17" and "#dn-017" are the same.
 pub fn label_key(label: Str) -> Text {
-  without_leading_zeros(unicode.name_key(letters_and_numbers(label)))
+  without_leading_zeros(spelling.key(letters_and_numbers(label)))
 }
 
 // Two records with the same identity are copies of one paper, and only one of them may be entered.

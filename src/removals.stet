@@ -2,10 +2,10 @@
 // off would stay in the loss, so the cost that the family states is held against what came in.
 part lemmas/shelves
 
-import unicode
 import ./money { Money, Range, between, exactly }
 import ./papers { Movements }
 import ./records { Goods, Quantity, UnitCost }
+import ./spelling
 import ./terms
 
 data Lot { quantity: Quantity, unit_cost: UnitCost }
@@ -80,7 +80,7 @@ fn Shelf.make_up(edit self) -> (Money, Money) {
 type Shelves { items: Map<Text, Shelf> = Map(), unbacked: Money = 0 }
 
 fn Shelves.shelf_for(edit self, goods: Goods) -> edit Shelf {
-  @items.get_or_insert(unicode.name_key(goods.item), Shelf {})
+  @items.get_or_insert(spelling.key(goods.item), Shelf {})
 }
 
 fn Shelves.receive(edit self, lines: [Goods]) {
@@ -144,7 +144,7 @@ pub spec fn units_left(counted: [Goods], days: [Movements], key: Str) -> Int {
 pub spec fn most_left(counted: [Goods], days: [Movements]) -> Money {
   arrived(counted, days).sum(
     goods => goods.unit_cost
-      * min(goods.quantity, units_left(counted, days, unicode.name_key(goods.item)))
+      * min(goods.quantity, units_left(counted, days, spelling.key(goods.item)))
   )
 }
 

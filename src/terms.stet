@@ -1,13 +1,13 @@
 // The terms that claims use for what a department's records say. Each is read straight from the
 // list of records, and shares nothing with the code that sorts them out. None of this is ever run.
 import time { Date, TimeOfDay }
-import unicode
 import ./evidence { Filed }
 import ./money { Markups, Money, Percent, Range }
 import ./records { Count, Delivered, Estimate, Goods, Sold, TakingsTotal, When }
 import ./sales { Sales }
 import ./sharing { Share, Split }
 import ./shop { Fire, Shop, Weekday }
+import ./spelling
 import ./tills { Till }
 
 // ## One record
@@ -331,18 +331,18 @@ pub spec fn cost(lines: [Goods]) -> Money { lines.sum(goods => goods.unit_cost *
 pub spec fn units(lines: [Goods], key: Str) -> Int {
   claim result >= 0
 
-  lines.sum(goods => if unicode.name_key(goods.item) == key { goods.quantity } else { 0 })
+  lines.sum(goods => if spelling.key(goods.item) == key { goods.quantity } else { 0 })
 }
 
 pub spec fn costs_of(arrived: [Goods], key: Str) -> [Money] {
   claim every each in result { each >= 0 }
 
-  arrived.filter(goods => unicode.name_key(goods.item) == key).map(goods => goods.unit_cost)
+  arrived.filter(goods => spelling.key(goods.item) == key).map(goods => goods.unit_cost)
 }
 
 // What was paid for the lines whose items have a known cost.
 pub spec fn paid_by_item(rolls: [Sold], arrived: [Goods]) -> Money {
-  rolls.sum(sold => if costs_of(arrived, unicode.name_key(sold.item)).is_empty() {
+  rolls.sum(sold => if costs_of(arrived, spelling.key(sold.item)).is_empty() {
     0
   } else {
     sold.amount
@@ -352,13 +352,13 @@ pub spec fn paid_by_item(rolls: [Sold], arrived: [Goods]) -> Money {
 pub spec fn least_cost(rolls: [Sold], arrived: [Goods]) -> Money {
   claim result >= 0
 
-  rolls.sum(sold => least(costs_of(arrived, unicode.name_key(sold.item))) * sold.quantity)
+  rolls.sum(sold => least(costs_of(arrived, spelling.key(sold.item))) * sold.quantity)
 }
 
 pub spec fn most_cost(rolls: [Sold], arrived: [Goods]) -> Money {
   claim result >= 0
 
-  rolls.sum(sold => most(costs_of(arrived, unicode.name_key(sold.item))) * sold.quantity)
+  rolls.sum(sold => most(costs_of(arrived, spelling.key(sold.item))) * sold.quantity)
 }
 
 // Whether each cent that a day took is costed either by item or by markup, and never by both.

@@ -10,7 +10,7 @@ spec fn Shelf.capped(self, most: Int) -> Money {
 }
 
 spec fn capped_cost(lines: [Goods], key: Str, most: Int) -> Money {
-  lines.sum(goods => if unicode.name_key(goods.item) == key {
+  lines.sum(goods => if spelling.key(goods.item) == key {
     goods.unit_cost * min(goods.quantity, most)
   } else {
     0
@@ -117,8 +117,8 @@ spec fn share(
   lines: [Goods],
   entries: [MapEntry<Text, Shelf>],
 ) -> Money {
-  lines.sum(goods => if is_among(entries, unicode.name_key(goods.item)) {
-    goods.unit_cost * min(goods.quantity, units_left(counted, days, unicode.name_key(goods.item)))
+  lines.sum(goods => if is_among(entries, spelling.key(goods.item)) {
+    goods.unit_cost * min(goods.quantity, units_left(counted, days, spelling.key(goods.item)))
   } else {
     0
   })
@@ -150,9 +150,9 @@ proof fn all_is_left(counted: [Goods], days: [Movements]) {
 
   spec lines = arrived(counted, days)
   prove every goods in lines {
-    units_left(counted, days, unicode.name_key(goods.item)) >= goods.quantity
+    units_left(counted, days, spelling.key(goods.item)) >= goods.quantity
   } by {
-    no_unit_has_gone(counted, days, unicode.name_key(goods.item))
+    no_unit_has_gone(counted, days, spelling.key(goods.item))
   }
 }
 
