@@ -8,10 +8,10 @@ import ./money { Money }
 import ./old_builds { Build, upgrade }
 import ./records {
   Amount, Count, Delivered, Delivery, Estimate, Goods, ItemSales, MissingNote, PastMarkup, Quantity,
-  Record, Removal, Sold, Takings, TakingsTotal,
+  Record, Removal, SalvageSale, Sold, Takings, TakingsTotal,
 }
 import ./samples { at, markup, salvage, salvage_sale, tea }
-import ./scenes { Case, open_case, with_server }
+import ./scenes { Case, open_case, tamper, with_server }
 
 with scenarios
 with Keys, keys.KeyChecks = scenes.test_keys()
@@ -560,6 +560,32 @@ test "goods that are removed in Turkish capitals leave the loss" {
   })
 }
 
+// ## Text that nobody can see
+
+fn sale_to(buyer: Str) -> Record {
+  :salvage_sale(SalvageSale { department: "Grocery", lot: "B", buyer, price: 200 })
+}
+
+test "a reason or a buyer that can't be seen is refused, and other text is kept as typed" {
+  with_server(() => {
+    case = claim_with(usual())
+    exclusion = json.object().text("department", "Grocery").int("amount", 40)
+    typed = "Out of\u{200b} date"
+    expect case.exclude((copy exclusion).text("reason", typed).finish()).status() == 201
+    expect case.report().text_at("exclusions.0.reason") == typed
+
+    for unseen in ["\u{200b}", "\u{3164}", "\u{2060} \u{feff}"] {
+      because = json.object().text("reason", unseen).finish()
+      expect case.exclude((copy exclusion).text("reason", unseen).finish()).status() == 400
+      expect case.adjuster.post("{case.path}/exclusions/1/lift", because).status() == 400
+      expect case.family.post("{case.path}/records/5/void", because).status() == 400
+      expect case.file(sale_to(unseen)).status() == 400
+    }
+
+    expect_loss(case, 880, 1460)
+  })
+}
+
 // ## Claims from before an upgrade
 
 test "a note that's found after an upgrade voids its estimate, even an excluded one" {
@@ -586,5 +612,24 @@ test "a note that an older build saved counts once when it's retyped in Turkish 
     case = upgrade()
     expect_duplicate(case, note_from(again))
     expect_loss(case, 1120, 1700)
+  })
+}
+
+test "a claim that already has a buyer and a reason that can't be seen still opens" {
+  Build.at_f54e063.with_claim(tea_shop, () => {
+    unseen = "\u{200b}"
+    Build.at_f54e063.save(usual() + [sale_to(unseen)])
+    tamper("""
+      insert into exclusion (claim_id, id, department, amount, reason, made_by)
+      select id, 1, 'Grocery', 40, {unseen}, 3 from claim
+      """)
+
+    case = upgrade()
+    expect_loss(case, 680, 1260)
+    expect case.report().text_at("salvage_lots.0.buyer") == unseen
+    expect case.report().text_at("exclusions.0.reason") == unseen
+    expect case.family.get("{case.path}/records").text_at("items.5.record.buyer") == unseen
+    expect_duplicate(case, sale_to("Hart Auctions"))
+    expect case.void(6).status() == 204 and case.lift(1).status() == 204
   })
 }
