@@ -1,0 +1,87 @@
+import json
+import keys
+import server/scenarios { TestClient }
+import ./filing { Because }
+import ./old_builds { Build, upgrade }
+import ./records { Count, Goods }
+import ./samples { count, removal, sale, salvage_sale, takings, tea, total }
+import ./scenes { corner_shop, open_case, with_server }
+
+with scenarios
+with Keys, keys.KeyChecks = scenes.test_keys()
+
+fn is_a_reason(text: Str) -> Bool {
+  json.try_decode<Because>(json.object().text("reason", text).finish())?.reason == text
+}
+
+test "a reason needs one character that isn't a space, a control or default-ignorable" {
+  for code in 0..=0x10ffff {
+    c = Char.of(u32(code)) else continue
+    is_unseen =
+      unicode.category(c).label is "Zs" | "Zl" | "Zp" | "Cc" or unicode.is_default_ignorable(c)
+    expect is_a_reason("\u{200b}{c} ") == not is_unseen
+  }
+}
+
+const blanks: [Str] = ["\u{200b}", "\u{3164}", "\u{2060} \u{feff}", "\u{1}\u{a0}\u{e0041}", " "]
+
+// Sends a good body with each of its strings made blank in turn, and then as it is.
+fn expect_no_blank(client: TestClient, path: Str, body: Str) {
+  pieces = body.split('"').map(piece => copy piece)
+  for at in 1..pieces.size by 2 {
+    if pieces[at + 1].starts_with(":") { continue }
+    for blank in blanks {
+      changed = pieces[..at].join(`"`) + json.quote(blank) + pieces[at + 1..].join(`"`)
+      expect client.post(path, changed).status() == 400
+    }
+  }
+
+  expect client.post(path, body).status() is 201 | 204
+}
+
+test "no text in a claim, a record or a reason may be blank" {
+  set_time_limit(120s)
+  with_server(() => {
+    case = open_case()
+    expect_no_blank(case.family, "/claims", corner_shop)
+    expect_no_blank(case.family, "{case.path}/departments", `{"name": "Toys"}`)
+    for record in samples.labeled("A") + [
+      count(1, [tea(1, 1), tea(1, 2)]),
+      removal(3, tea(1, 1)),
+      sale(3, "Tea", 1, 1),
+      takings(3, 1),
+      total(4, 5, 1, ["Grocery", "Hardware"]),
+      salvage_sale("B", 1),
+    ] {
+      expect_no_blank(case.family, "{case.path}/records", json.encode(record))
+    }
+
+    expect_no_blank(case.family, "{case.path}/records/1/void", `{"reason": "Mistyped"}`)
+    for (path, body) in [
+      ("", `{"record": 2, "reason": "Not signed for"}`),
+      ("", `{"department": "Grocery", "amount": 1, "reason": "Out of date"}`),
+      ("/1/lift", `{"reason": "Satisfied"}`),
+    ] {
+      expect_no_blank(case.adjuster, "{case.path}/exclusions{path}", body)
+    }
+  })
+}
+
+test "an older claim whose names are blank keeps its figures, but takes no more blank text" {
+  (build, unseen) = (each(Build.all), "\u{200b}")
+  build.with_claim(corner_shop.replace("Corner Stores", unseen).replace("Hardware", unseen), () => {
+    lines: List<Goods> = [Goods { item: unseen, quantity: 10, unit_cost: 2 }]
+    build.save([:count(Count { department: unseen, day: samples.day(5), lines })])
+    case = upgrade()
+    expect case.report().json_at("loss.high") == "20.00"
+    expect case.family.get(case.path).text_at("shop") == unseen
+    expect case.family.get("{case.path}/book?department=%E2%80%8B").json_at("stock.high") == "20.00"
+
+    expect case.file(samples.salvage("A", 1, unseen)).status() == 400
+    amount = json.object().text("department", unseen).int("amount", 1).text("reason", "No")
+    expect case.exclude(amount.finish()).status() == 400
+    expect case.family.post("{case.path}/departments", `{"name": "Toys"}`).status() == 204
+    expect case.file(samples.salvage("A", 1, "Toys")).status() == 201
+    expect case.exclude(`{"record": 1, "reason": "No department"}`).status() == 201
+  })
+}
