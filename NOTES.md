@@ -1,9 +1,7 @@
 # Notes
 
 ## Open questions about the spec
-- Should the sale of a lot that's already entered as `salvage` take that record's place by itself? The
-  ticket doesn't say, and counting both would break rule 3. For now the sale is refused until the family
-  voids the salvage. Replacing it would let a sale's costs raise the loss, against rule 13.
+None.
 
 ## Rules that must always hold
 1. Goods that were delivered after the fire, held elsewhere or taken away before it never enter the
@@ -25,6 +23,7 @@
 13. The costs of selling one lot never raise the loss, or reduce what comes off for another lot.
 14. A salvage sale that's voided or excluded changes no figure.
 15. A caution never changes a figure.
+16. Every new exclusion has a reason that the family can see.
 
 ## Other rules
 - The loss is at cost, in one currency, with no tax, policy limit or allowance for theft. An adjuster
@@ -83,12 +82,15 @@
 - A department's stock is never below zero, and an excluded amount takes nothing from another
   department. Salvage comes off in full, whichever department it's from.
 - A lot has one record, either `salvage` or `salvage_sale`, whichever department it's put in. Another
-  of either kind gets 409 `duplicate` until that one is voided, so an excluded one keeps it out too.
+  of either kind gets 409 `duplicate` until that one is voided, so an excluded one keeps it out too. A
+  sale never replaces a lot's `salvage` by itself.
 - An adjuster excludes either a record or an amount of one department's stock.
 - An excluded delivery is treated as never having happened. Sales and salvage of its goods still come
   off, unless they're excluded too.
 - A department is named exactly as it was declared, and can't be renamed or removed. A new one can't
   differ from another only in case, as "Fırın" and "FIRIN" do, but a claim that has both keeps them.
+- A department whose name is blank, which an older build let in, keeps its figures, and its records can
+  be voided or excluded. A new record or excluded amount that names it gets 400, as any blank text does.
 - Items are matched without regard to case, but their spaces and punctuation count.
 - In a supplier, number, reference, period or lot, accents count, and a number that's all zeros is 0,
   so "A0" isn't "A". Two that are nothing but punctuation are the same.

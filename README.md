@@ -67,6 +67,10 @@ That takes off 254.50 more, and the loss is 573.50 to 625.50.
 A request has a bearer token, and a write may have an `idempotency-key`. A refusal is
 `{"error", "code"}`, where the code is optional. Anyone who isn't on a claim gets 404 for it.
 
+Text in a claim, a record or a reason gets 400 if it's blank: nothing but spaces, control characters and
+invisible ones (Unicode's default-ignorable). Other text is kept as typed. A claim in which an older build
+saved such text still shows it.
+
 | Route | Who | What it does |
 |-|-|-|
 | `POST /accounts`, `POST /accounts/:id/token` | staff | Adds an account, or replaces its token |

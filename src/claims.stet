@@ -10,7 +10,7 @@ import server/row
 import server/row_ids { Id }
 import server/verbs { Verbs }
 import ./access { Claims, Family, Party }
-import ./shop { Name, Shop }
+import ./shop { Name, NewName, Shop }
 import ./spelling
 
 pub fn add_routes(edit router: http.Router<Text>) {
@@ -36,6 +36,7 @@ fn check_departments(known: [Name], added: [Name]) {
 data Opened is Json, Row { id: Id<Claims> }
 
 fn open_claim(caller: SignedIn<Text>, edit tx: Tx, new: Shop) -> Created<Opened> {
+  spelling.check_no_blanks(new)
   check_departments([], new.departments)
 
   // The shop's own date may be a day ahead of UTC's.
@@ -67,7 +68,7 @@ pub fn shop_of(edit tx: Tx, party: Party) -> Shop {
 
 fn show_claim(party: Party, edit tx: Tx) -> Shop { shop_of(edit tx, party) }
 
-data NewDepartment is Json { name: Name }
+data NewDepartment is Json { name: NewName }
 
 fn add_department(family: Family, edit tx: Tx, new: NewDepartment) {
   var names = shop_of(edit tx, family.party).departments

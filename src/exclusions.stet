@@ -8,9 +8,9 @@ import server/row
 import server/verbs { Verbs }
 import ./access { Adjuster, Party }
 import ./claims
-import ./filing { Added, Because }
-import ./records { Amount, Remark }
-import ./shop { Name }
+import ./filing { Added, Because, Reason }
+import ./records { Amount }
+import ./shop { NewName }
 
 pub fn add_routes(edit router: http.Router<Text>) {
   router.change("POST /claims/:claim_id/exclusions", exclude)
@@ -49,7 +49,7 @@ fn list_exclusions(party: Party, edit tx: Tx) -> Exclusions {
   Exclusions { items: all_of(edit tx, party) }
 }
 
-data NewExclusion is Json { record: Int?, department: Name?, amount: Amount?, reason: Remark }
+data NewExclusion is Json { record: Int?, department: NewName?, amount: Amount?, reason: Reason }
 
 fn exclude(adjuster: Adjuster, edit tx: Tx, new: NewExclusion) -> Created<Added> {
   match (new.record, new.department, new.amount) {

@@ -16,6 +16,7 @@ import ./database
 import ./evidence { Status }
 import ./records { Record, Remark, TakingsTotal }
 import ./shop { Shop }
+import ./spelling
 
 pub fn add_routes(edit router: http.Router<Text>) {
   // A count may have thousands of lines.
@@ -81,6 +82,7 @@ fn next_id(edit tx: Tx, family: Family, bytes: Int) -> Int {
 pub data Added is Json { id: Int }
 
 fn file_record(family: Family, edit tx: Tx, record: Record) -> Created<Added> {
+  spelling.check_no_blanks(record)
   check_fits(claims.shop_of(edit tx, family.party), record)
 
   if record is :takings_total(total) { check_no_overlap(edit tx, family.party, total) }
@@ -171,7 +173,9 @@ fn mark_voided(edit tx: Tx, family: Family, id: Int, reason: Str) {
     """)
 }
 
-pub data Because is Json { reason: Remark }
+pub type Reason = Remark where not spelling.is_blank(it), "can't be blank"
+
+pub data Because is Json { reason: Reason }
 
 fn void_record(family: Family, edit tx: Tx, id: Int, because: Because) {
   check_standing(edit tx, family.party, id)

@@ -1,4 +1,6 @@
 // What counts in the text that people type.
+import error
+import json { Json }
 import unicode
 
 const dot_above: Char = '\u{307}'
@@ -21,4 +23,28 @@ pub fn key(name: Str) -> Text {
   }
 
   unicode.nfc(kept)
+}
+
+fn is_unseen(c: Char) -> Bool {
+  c.is_space() or unicode.category(c) is :control or unicode.is_default_ignorable(c)
+}
+
+pub fn is_blank(text: Str) -> Bool { text.chars.all(is_unseen) }
+
+// Refuses a request's body if any text in it is blank. A type that's saved can't have that rule
+// itself, since older builds let invisible text in, and their claims have to open.
+pub fn check_no_blanks<T: Json>(body: T) {
+  check_node(json.parse(json.encode(body)).root()) catch e {
+    fail e.copy_path_to(error.bad_request("can't be blank"))
+  }
+}
+
+// allow(may-not-terminate): each call goes a level further into the JSON of one of our own types.
+fn check_node(node: json.Node) {
+  match node.value() {
+    :text(text) => if is_blank(text) { fail node.error("can't be blank") }
+    :list(items) => for item in items { check_node(item) }
+    :object(members) => for member in members { check_node(member.value) }
+    :missing | :null | :bool(_) | :number(_) | :raw => {}
+  }
 }

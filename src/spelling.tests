@@ -67,6 +67,13 @@ test "no text in a claim, a record or a reason may be blank" {
   })
 }
 
+test "a refusal says which line is blank" {
+  with_server(() => {
+    reply = open_case().file(count(1, [tea(1, 1), Goods { ..tea(1, 1), item: "\u{200b}" }]))
+    expect reply.text_at("error") == "lines[1].item: can't be blank"
+  })
+}
+
 test "an older claim whose names are blank keeps its figures, but takes no more blank text" {
   (build, unseen) = (each(Build.all), "\u{200b}")
   build.with_claim(corner_shop.replace("Corner Stores", unseen).replace("Hardware", unseen), () => {
