@@ -3,7 +3,8 @@
 departments that were last counted ten years ago. Then fills another with one item at 130,000
 prices, and removes all but one unit of it. Then fills one with missing notes that each name every
 department, and one with each other kind of record that has lines. Then covers every day of every
-department with one total, and with a total for each day. Each loss has to come back exact."""
+department with one total, and with a total for each day. Then fills one with till rolls of the
+longest Turkish names. Each loss has to come back exact."""
 import time
 
 from served import ADMIN, FIRE, QUANTITY, UNIT_COST, call, days_before, fill, must, new_token, running
@@ -123,6 +124,28 @@ def bank_every_day(days_in_total):
     assert [day["takings_are"] for day in days] == ["shared"] * 3653
 
 
+def sell_in_turkish_capitals():
+    _, family = new_token("ece")
+    shop = {"shop": "Çarşı", "fire": {"day": str(FIRE), "time": "23:00"}, "departments": ["D"]}
+    claim = "/claims/" + must(family, "POST", "/claims", shop)["id"]
+    goods = [{"item": f"{n:ı>100}", "quantity": QUANTITY, "unit_cost": UNIT_COST} for n in range(5000)]
+    sold = [{"item": f"{n:İ>100}", "quantity": 1, "amount": 1} for n in range(5000)]
+    for record in [
+        {"kind": "count", "day": days_before(2), "lines": goods},
+        {"kind": "takings", "day": days_before(1), "amount": len(sold)},
+    ]:
+        must(family, "POST", f"{claim}/records", record | {"department": "D"})
+    rolls = fill(family, claim, lambda n: {
+        "kind": "item_sales", "department": "D", "reference": str(n), "day": days_before(1), "lines": sold,
+    })
+
+    started = time.monotonic()
+    report = must(family, "GET", f"{claim}/loss")
+    print(f"the loss with {rolls} Turkish rolls took {time.monotonic() - started:.2f} s")
+    assert report["loss"]["high"] == len(goods) * (QUANTITY - rolls) * UNIT_COST, report["loss"]
+    assert report["departments"][0]["cautions"] == ["one_takings", "below_cost", "rolls_disagree"]
+
+
 with running():
     run()
     remove_nearly_everything()
@@ -133,3 +156,4 @@ with running():
     fill_with_short_lines("item_sales", lambda n: {"department": "D", "reference": n}, {"amount": 0})
     bank_every_day(3653)
     bank_every_day(1)
+    sell_in_turkish_capitals()
