@@ -55,9 +55,9 @@ None.
 - A day in `closed_on` needs no takings, unless something was sold on it. A holiday is entered as
   takings of 0, as is the day of a fire that came before opening. Zeros aren't used in estimates, and
   nor are shares or the day of the fire. Takings from before the count are.
-- If a day's item sales come to more than its takings, the items are believed. Only a day in the book
-  raises `rolls_disagree`, but all of its rolls do: those from before a count on that day, and for its
-  time, one with no lines.
+- If a day's item sales come to more than its takings, the items are believed. On the day of a timed
+  count, the rolls from before it count toward `rolls_disagree` too. A roll with no lines raises that
+  caution if it's timed after the takings.
 - Sold units aren't followed, as removed ones are. So after one free sample, that item's sales take
   nothing off the high figure.
 - An item that no count or note has priced is costed by markup, and never raises `below_cost`. A gift

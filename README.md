@@ -296,6 +296,10 @@ all that had come in of its item, and there's a later removal too.
   so are those of drawn papers that don't agree with each other. With that shop's true totals added,
   each agrees, and a department's range still holds its stock unless it has `split_total`.
 - Saving and loading a claim, the refusals and the JSON, against plain lists of what was granted.
+- Which spellings are one item. The proofs take that from the same function as the code.
+- That blank text is refused, in each field, and that a claim which already has some still opens.
+- Upgrades, from the tables and rows of two older builds: a copy is refused, and a note that's found
+  voids its estimate.
 - Finding and ranking the missing records, and which records a stock book lists behind each day.
 - That `/book` shows the book that the loss was worked out from, and the report's `stock` for the whole
   shop. That sum is only tried with one department.
