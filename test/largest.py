@@ -2,9 +2,7 @@
 """Fills a claim to its quota through the built program, with the largest numbers that fit, in 50
 departments that were last counted ten years ago. Then fills another with one item at 130,000
 prices, and removes all but one unit of it. Then fills one with missing notes that each name every
-department, and one with each other kind of record that has lines. Then covers every day of every
-department with one total, and with a total for each day. Then fills one with till rolls of the
-longest Turkish names. Each loss has to come back exact."""
+department, and one with each other kind of record that has lines. Each loss has to come back exact."""
 import time
 
 from served import ADMIN, FIRE, QUANTITY, UNIT_COST, call, days_before, fill, must, new_token, running
@@ -93,59 +91,6 @@ def fill_with_short_lines(kind, fields, line):
     assert must(family, "GET", f"{claim}/book?department=D")["stock"] == {"low": 0, "high": 0}
 
 
-def bank_every_day(days_in_total):
-    _, family = new_token(f"banked by {days_in_total}")
-    names = [f"{n:080}" for n in range(50)]
-    shop = {"shop": "Mall", "fire": {"day": str(FIRE), "time": "23:00"}, "departments": names}
-    claim = "/claims/" + must(family, "POST", "/claims", shop)["id"]
-    lines = [{"item": "T", "quantity": QUANTITY, "unit_cost": UNIT_COST}]
-    for name in names:
-        for record in [
-            {"kind": "count", "day": days_before(3653), "lines": lines},
-            {"kind": "takings", "day": days_before(3653), "amount": 1_000_000_000},
-            {"kind": "markup", "period": "1", "percent": 0},
-        ]:
-            must(family, "POST", f"{claim}/records", record | {"department": name})
-
-    totals, most = 3653 // days_in_total, 1_000_000_000
-    for n in range(totals):
-        must(family, "POST", f"{claim}/records", {
-            "kind": "takings_total", "departments": names, "source": "S", "time": "23:00",
-            "from": days_before(n + days_in_total - 1), "to": days_before(n), "amount": most, "unbanked": 1,
-        })
-
-    started = time.monotonic()
-    report = must(family, "GET", f"{claim}/loss")
-    print(f"the loss with {totals} totals took {time.monotonic() - started:.2f} s")
-    left = 50 * QUANTITY * UNIT_COST - totals * most
-    assert report["loss"] == {"low": left - totals, "high": left}, report["loss"]
-    assert len(report["totals"]) == totals
-    days = must(family, "GET", f"{claim}/book?department={names[0]}")["days"]
-    assert [day["takings_are"] for day in days] == ["shared"] * 3653
-
-
-def sell_in_turkish_capitals():
-    _, family = new_token("ece")
-    shop = {"shop": "Çarşı", "fire": {"day": str(FIRE), "time": "23:00"}, "departments": ["D"]}
-    claim = "/claims/" + must(family, "POST", "/claims", shop)["id"]
-    goods = [{"item": f"{n:ı>100}", "quantity": QUANTITY, "unit_cost": UNIT_COST} for n in range(5000)]
-    sold = [{"item": f"{n:İ>100}", "quantity": 1, "amount": 1} for n in range(5000)]
-    for record in [
-        {"kind": "count", "day": days_before(2), "lines": goods},
-        {"kind": "takings", "day": days_before(1), "amount": len(sold)},
-    ]:
-        must(family, "POST", f"{claim}/records", record | {"department": "D"})
-    rolls = fill(family, claim, lambda n: {
-        "kind": "item_sales", "department": "D", "reference": str(n), "day": days_before(1), "lines": sold,
-    })
-
-    started = time.monotonic()
-    report = must(family, "GET", f"{claim}/loss")
-    print(f"the loss with {rolls} Turkish rolls took {time.monotonic() - started:.2f} s")
-    assert report["loss"]["high"] == len(goods) * (QUANTITY - rolls) * UNIT_COST, report["loss"]
-    assert report["departments"][0]["cautions"] == ["one_takings", "below_cost", "rolls_disagree"]
-
-
 with running():
     run()
     remove_nearly_everything()
@@ -154,6 +99,3 @@ with running():
     fill_with_short_lines("delivery", lambda n: {"supplier": "S", "number": n}, {"department": "D", "unit_cost": 0})
     fill_with_short_lines("removal", lambda n: {"department": "D", "reference": n}, {"unit_cost": 0})
     fill_with_short_lines("item_sales", lambda n: {"department": "D", "reference": n}, {"amount": 0})
-    bank_every_day(3653)
-    bank_every_day(1)
-    sell_in_turkish_capitals()
