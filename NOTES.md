@@ -5,25 +5,20 @@ None.
 
 ## Rules that must always hold
 1. Goods that were delivered after the fire, held elsewhere or taken away before it never enter the
-   loss.
-2. A sale that's known by item is never deducted again through the day's takings.
-3. Salvage reduces the claim exactly once, whether a lot is valued or sold.
-4. Every exclusion by an adjuster stays visible, with its reason.
-5. One paper counts once, however it's punctuated or capitalized, and a found note replaces its estimate,
+   loss. Nor does any paper that's timed after the fire's minute.
+2. No sale is deducted twice. One that's known by item never comes off again through its day's takings
+   or a total, and nor do a day's recorded takings. A total's shares add up to exactly its rest.
+3. Salvage reduces the claim exactly once, whether a lot is valued or sold. The costs of selling one lot
+   never raise the loss, or reduce what comes off for another lot.
+4. Every exclusion by an adjuster stays visible with its reason, and a new one's reason can't be blank.
+5. A record that's voided or excluded changes no figure. Nor does a total that disagrees, or a caution.
+6. One paper counts once, however it's punctuated or capitalized, and a found note replaces its estimate,
    whichever build saved the first record.
-6. The low figure is never above the high one, and neither is below zero.
-7. Only a claim's own family and adjuster see it. Only the family enters records, and only the
-   adjuster excludes them.
+7. The low figure is never above the high one, and neither is below zero.
 8. Sales and removals on earlier days never take anything off a later day's delivery in the high
    figure.
-9. No paper that's timed after the fire's minute enters a figure.
-10. A total's shares add up to exactly its rest, so no cent is deducted twice or lost.
-11. A sale that's known by item, or a day's recorded takings, is never deducted again through a total.
-12. A total that disagrees or is left out changes no figure.
-13. The costs of selling one lot never raise the loss, or reduce what comes off for another lot.
-14. A salvage sale that's voided or excluded changes no figure.
-15. A caution never changes a figure.
-16. Every new exclusion has a reason that the family can see.
+9. Only a claim's own family and adjuster see it. Only the family enters records, and only the
+   adjuster excludes them.
 
 ## Other rules
 - The loss is at cost, in one currency, with no tax, policy limit or allowance for theft. An adjuster
