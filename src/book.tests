@@ -59,7 +59,7 @@ test "takings may be from either side of a count, but a sale from before it isn'
   records: List<Record> = [count_at(5, 12, [tea(500, 2)]), markup(50), takings(6, 0)]
   expect stock_of(records + [:takings(whole_day)]) == between(800, 1000)
 
-  :item_sales(roll) = sale(5, "Tea", 10, 30) else panic("that's a sale")
+  roll = samples.roll(5, "Tea", 10, 30)
   early = Record.item_sales(ItemSales { ..roll, time: samples.at(9) })
   expect stock_of(records + [:takings(whole_day), early]) == between(820, 1000)
   expect stock_of(records + [takings(4, 300), early]) == between(820, 1000)
@@ -155,7 +155,7 @@ test "a share of nothing replaces an estimate, and no share is used for another 
 }
 
 test "a share on the day of a count may be from either side of it, less the earlier till rolls" {
-  :item_sales(roll) = sale(6, "Tea", 10, 30) else panic("that's a sale")
+  roll = samples.roll(6, "Tea", 10, 30)
   early = Record.item_sales(ItemSales { ..roll, time: samples.at(9) })
   records: List<Record> = [count_at(6, 20, [tea(500, 2)]), markup(50), samples.total(6, 6, 300)]
   expect stock_of(records) == between(800, 1000)

@@ -117,18 +117,7 @@ test "each line is held against the least that its item had cost by that day" {
 }
 
 fn roll_at(time: TimeOfDay?, amount: Amount) -> Record {
-  lines: List<Sold> = [Sold { item: "Tea", quantity: 1, amount }]
-  :item_sales(ItemSales {
-    department: "Grocery",
-    reference: "{amount}",
-    day: samples.day(5),
-    time,
-    lines,
-  })
-}
-
-fn read_at(time: TimeOfDay?, amount: Amount) -> Record {
-  :takings(Takings { department: "Grocery", day: samples.day(5), time, amount })
+  :item_sales(ItemSales { ..samples.roll(5, "Tea", 1, amount), reference: "{amount}", time })
 }
 
 // Nothing is taken on the day of the fire, so no day is estimated.
@@ -136,28 +125,28 @@ fn raised_for_friday(records: List<Record>) -> List<Caution> { raised(records + 
 
 test "all of a day's rolls are held against its takings, if the book has any of that day" {
   day = [roll_at(samples.at(9), 20), roll_at(samples.at(15), 10)].list()
-  expect raised_for_friday(day + [read_at(none, 29.99)]) == [:rolls_disagree]
-  expect raised_for_friday(day + [read_at(none, 29.99), count_at(5, each(8, 12, 20), [])])
+  expect raised_for_friday(day + [takings(5, 29.99)]) == [:rolls_disagree]
+  expect raised_for_friday(day + [takings(5, 29.99), count_at(5, each(8, 12, 20), [])])
     == [:rolls_disagree]
 
-  expect raised_for_friday(day + [read_at(none, 30)]).is_empty()
-  expect raised_for_friday(day + [read_at(none, 30), count_at(5, each(8, 12, 20), [])]).is_empty()
-  expect raised_for_friday(day + [read_at(none, 29.99), count(each(5, 6), [])]).is_empty()
+  expect raised_for_friday(day + [takings(5, 30)]).is_empty()
+  expect raised_for_friday(day + [takings(5, 30), count_at(5, each(8, 12, 20), [])]).is_empty()
+  expect raised_for_friday(day + [takings(5, 29.99), count(each(5, 6), [])]).is_empty()
   expect raised_for_friday(day + [total(5, 5, 30)]).is_empty()
 }
 
 test "a roll is later than the takings only by the minute, and if both have a time" {
-  expect raised_for_friday([read_at(samples.at(12), 30), roll_at(samples.at(12, 1), 10)])
+  expect raised_for_friday([takings(5, 30, samples.at(12)), roll_at(samples.at(12, 1), 10)])
     == [:rolls_disagree]
-  expect raised_for_friday([read_at(samples.at(12), 30), roll_at(TimeOfDay.of(12, 0, 59), 10)])
+  expect raised_for_friday([takings(5, 30, samples.at(12)), roll_at(TimeOfDay.of(12, 0, 59), 10)])
     .is_empty()
-  expect raised_for_friday([read_at(samples.at(12), 30), roll_at(none, 10)]).is_empty()
-  expect raised_for_friday([read_at(none, 30), roll_at(samples.at(18), 10)]).is_empty()
+  expect raised_for_friday([takings(5, 30, samples.at(12)), roll_at(none, 10)]).is_empty()
+  expect raised_for_friday([takings(5, 30), roll_at(samples.at(18), 10)]).is_empty()
 }
 
 test "the cautions about rolls come last, and a roll that's left out raises neither" {
   var filed =
-    samples.standing([roll_at(none, 1), read_at(none, 0), count(4, [tea(9, 3)]), total(0, 0, 5)])
+    samples.standing([roll_at(none, 1), takings(5, 0), count(4, [tea(9, 3)]), total(0, 0, 5)])
   expect of_departments(filed) == [[:total_disagrees, :below_cost, :rolls_disagree], []]
   filed[0].status = each(:voided, :excluded)
   expect of_departments(filed) == [[:total_disagrees], []]

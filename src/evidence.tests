@@ -16,7 +16,7 @@ test "on the day of the fire, the time decides" {
 test "takings, totals and item sales count to the end of the fire's minute, whatever its second" {
   last_moment = TimeOfDay { ..at(22, 30), second: 59, ms: 999 }
   blaze = Fire { ..fire(), time: each(at(22, 30), at(22, 30).plus(20s), last_moment) }
-  :item_sales(roll) = samples.sale(6, "Tea", 1, 3) else panic("that's a sale")
+  roll = samples.roll(6, "Tea", 1, 3)
   for (time, counts) in [
     (at(21, 45), true),
     (at(22, 30), true),

@@ -41,7 +41,7 @@ test "a record has to fit the shop and its fire" {
   })
 }
 
-const statement: Str = """
+const total_body: Str = """
   \{"kind": "takings_total", "departments": ["Hardware", "Grocery"], "from": "2027-02-01",
    "to": "2027-02-05", "amount": 900, "source": "Statement 41"}
   """
@@ -62,10 +62,10 @@ test "a total is filed only if each of its fields is good" {
       ("Statement 41", " "),
       (`, "source": "Statement 41"`, ""),
     ] {
-      expect case.family.post("{case.path}/records", statement.replace(good, bad)).status() == 400
+      expect case.family.post("{case.path}/records", total_body.replace(good, bad)).status() == 400
     }
 
-    expect case.family.post("{case.path}/records", statement).int_at("id") == 1
+    expect case.family.post("{case.path}/records", total_body).int_at("id") == 1
     expect case.adjuster.get("{case.path}/records/1").json_at("record.unbanked") == "0.00"
     expect case.file(total(6 - 3653, 0, 1)).status() == 201
     expect case.file(total(6, 6, 1)).status() == 201
@@ -101,7 +101,7 @@ test "when relatives file totals that overlap at once, one is entered" {
   })
 }
 
-const auction: Str = """
+const sale_body: Str = """
   \{"kind": "salvage_sale", "department": "Grocery", "lot": "B", "buyer": "Hart Auctions",
    "price": 300}
   """
@@ -120,14 +120,14 @@ test "only the family files a salvage sale, and only if each of its fields is go
       (`"buyer": "Hart Auctions",`, ""),
       (`"B"`, `""`),
     ] {
-      expect case.family.post("{case.path}/records", auction.replace(good, bad)).status() == 400
+      expect case.family.post("{case.path}/records", sale_body.replace(good, bad)).status() == 400
     }
 
     unknown = case.file(salvage_sale("B", 300, department: "Drapery"))
     expect unknown.status() == 400 and unknown.text_at("code") == "unknown_department"
-    expect case.adjuster.post("{case.path}/records", auction).status() == 403
+    expect case.adjuster.post("{case.path}/records", sale_body).status() == 403
 
-    expect case.family.post("{case.path}/records", auction).int_at("id") == 1
+    expect case.family.post("{case.path}/records", sale_body).int_at("id") == 1
     expect case.adjuster.get("{case.path}/records/1").json_at("record.costs") == "0.00"
   })
 }

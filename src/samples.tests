@@ -1,5 +1,5 @@
-// Short ways to write the corner shop's records. A day is a number, where 1 is Monday 2027-02-01,
-// and the fire was on day 6 at 22:30.
+// Short ways to write records, for every test. A day is a number, where 1 is Monday 2027-02-01. The
+// corner shop's fire was on day 6 at 22:30.
 import time { Date, TimeOfDay }
 import ./evidence { Filed }
 import ./money { Markup }
@@ -34,7 +34,7 @@ pub fn standing(records: [Record]) -> List<Filed> {
   List.filled_by(records.size, i => Filed { id: i + 1, status: :standing, record: records[i] })
 }
 
-// Only the day of the fire needs a time.
+// Only the day of the fire needs a time, so a record has none on other days unless it's given one.
 fn usual_time(on: Int) -> TimeOfDay? {
   if on == 6 { at(18) } else { none }
 }
@@ -80,19 +80,17 @@ pub fn removal(on: Int, goods: Goods) -> Record {
   })
 }
 
-pub fn sale(on: Int, item: Str, quantity: Quantity, amount: Amount) -> Record {
+pub fn roll(on: Int, item: Str, quantity: Quantity, amount: Amount) -> ItemSales {
   lines: List<Sold> = [Sold { item, quantity, amount }]
-  :item_sales(ItemSales {
-    department: "Grocery",
-    reference: item,
-    day: day(on),
-    time: usual_time(on),
-    lines,
-  })
+  ItemSales { department: "Grocery", reference: item, day: day(on), time: usual_time(on), lines }
 }
 
-pub fn takings(on: Int, amount: Amount) -> Record {
-  :takings(Takings { department: "Grocery", day: day(on), time: usual_time(on), amount })
+pub fn sale(on: Int, item: Str, quantity: Quantity, amount: Amount) -> Record {
+  :item_sales(roll(on, item, quantity, amount))
+}
+
+pub fn takings(on: Int, amount: Amount, time: TimeOfDay? = none) -> Record {
+  :takings(Takings { department: "Grocery", day: day(on), time: time else usual_time(on), amount })
 }
 
 pub fn statement(from: Int, to: Int, amount: Amount) -> TakingsTotal {

@@ -70,6 +70,10 @@ pub fn Case.lift(self, id: Int) -> Reply {
 
 pub fn Case.report(self) -> Reply { @family.get("{@path}/loss") }
 
+pub fn Case.book(self, department: Str = "Grocery") -> Reply {
+  @family.get("{@path}/book?department={department}")
+}
+
 // Sends a statement straight to the scene's database, as no route would.
 pub fn tamper(statement: sql.Statement) {
   with db.Pool = db.new_pool(), db.Db = test_db.of_scene() {

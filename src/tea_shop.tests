@@ -1,5 +1,5 @@
 // Worked cases, through the routes. The tea shop opens every day, and burned on 2026-11-07 at
-// 14:30. A day is one of that month, and Tea costs 2.00.
+// 14:30. Tea costs 2.00.
 import json
 import keys
 import time { Date, TimeOfDay }
@@ -10,7 +10,10 @@ import ./records {
   Amount, Count, Delivered, Delivery, Estimate, Goods, ItemSales, MissingNote, PastMarkup, Quantity,
   Record, Removal, SalvageSale, Sold, Takings, TakingsTotal,
 }
-import ./samples { at, markup, salvage, salvage_sale, tea }
+import ./samples {
+  at, count, count_at, day, markup, note, roll, sale, salvage, salvage_sale, statement, takings,
+  tea, total,
+}
 import ./scenes { Case, open_case, tamper, with_server }
 
 with scenarios
@@ -20,28 +23,23 @@ const tea_shop: Str = """
   \{"shop": "Tea Shop", "fire": \{"day": "2026-11-07", "time": "14:30"}, "departments": ["Grocery"]}
   """
 
-fn november(day: Int) -> Date { samples.day(day - 92) }
-
-fn count(on: Int, time: TimeOfDay? = none) -> Record {
-  :count(Count { department: "Grocery", day: november(on), time, lines: [tea(500, 2)] })
+// Returns the number by which samples.tests knows a day of November 2026.
+fn november(date: Int) -> Int {
+  time.days_between(day(0), Date { year: 2026, month: 11, day: date })
 }
 
-fn takings(on: Int, amount: Amount, time: TimeOfDay? = none) -> Record {
-  :takings(Takings { department: "Grocery", day: november(on), time, amount })
+// Every build has given "Bell" the same key, which isn't so of the samples' "Bell & Sons".
+fn bell_note(number: Str, quantity: Quantity = 100) -> Delivery {
+  Delivery { ..note(number, november(6), tea(quantity, 2)), supplier: "Bell" }
 }
 
-fn note(number: Str, quantity: Quantity = 100) -> Delivery {
-  line = Delivered { department: "Grocery", item: "Tea", quantity, unit_cost: 2 }
-  Delivery { supplier: "Bell", number, day: november(6), lines: [line] }
-}
-
-fn lost_note(number: Str, lines: [(Str, Amount)]) -> MissingNote {
+fn bell_estimate(number: Str, lines: [(Str, Amount)]) -> MissingNote {
   estimates = lines.map(((department, up_to)) => Estimate { department, up_to })
-  MissingNote { supplier: "Bell", number, day: november(6), lines: estimates }
+  MissingNote { supplier: "Bell", number, day: day(november(6)), lines: estimates }
 }
 
-fn counted() -> List<Record> { [count(5), markup(50)] }
-fn quiet() -> List<Record> { [takings(6, 0), takings(7, 0, at(14))] }
+fn counted() -> List<Record> { [count(november(5), [tea(500, 2)]), markup(50)] }
+fn quiet() -> List<Record> { [takings(november(6), 0), takings(november(7), 0, at(14))] }
 
 fn claim_with(records: [Record], shop: Str = tea_shop) -> Case {
   case = open_case(shop: shop)
@@ -62,11 +60,11 @@ fn expect_duplicate(case: Case, record: Record) {
 
 test "a retyped note or lot counts once" {
   with_server(() => {
-    case = claim_with(counted() + quiet() + [:delivery(note("DN 17"))])
-    expect_duplicate(case, :delivery(note("DN-17")))
-    expect_duplicate(case, :delivery(note("#dn 017.")))
+    case = claim_with(counted() + quiet() + [:delivery(bell_note("DN 17"))])
+    expect_duplicate(case, :delivery(bell_note("DN-17")))
+    expect_duplicate(case, :delivery(bell_note("#dn 017.")))
     expect_loss(case, 1200, 1200)
-    expect case.file(:delivery(note("DN 170"))).status() == 201
+    expect case.file(:delivery(bell_note("DN 170"))).status() == 201
     expect_loss(case, 1400, 1400)
 
     id = case.file(salvage("A-1", 60)).int_at("id")
@@ -79,8 +77,8 @@ test "a retyped note or lot counts once" {
 
 test "a retyped note voids its estimate, and can't get round an exclusion" {
   with_server(() => {
-    estimate = MissingNote { ..lost_note("DN-17", [("Grocery", 300)]), supplier: "Bell & Co." }
-    found = Delivery { ..note("DN 17"), supplier: "Bell & Co" }
+    estimate = MissingNote { ..bell_estimate("DN-17", [("Grocery", 300)]), supplier: "Bell & Co." }
+    found = Delivery { ..bell_note("DN 17"), supplier: "Bell & Co" }
     case = claim_with(counted() + quiet() + [:missing_note(estimate), :delivery(found)])
     expect case.report().json_at("left_out") == `[{"record":5,"because":"voided"}]`
     expect_loss(case, 1200, 1200)
@@ -94,14 +92,14 @@ test "a retyped note voids its estimate, and can't get round an exclusion" {
 // Tea for 1000 comes half an hour before the fire, on a day when nothing is sold.
 fn last_delivery() -> List<Record> {
   [
-    :delivery(Delivery { ..note("1", 500), day: november(7), time: at(14) }),
-    takings(7, 0, at(14, 29)),
+    :delivery(Delivery { ..bell_note("1", 500), day: day(november(7)), time: at(14) }),
+    takings(november(7), 0, at(14, 29)),
   ]
 }
 
 test "with no count, earlier takings don't take a delivery out of the high figure" {
   with_server(() => {
-    case = claim_with(last_delivery() + [markup(50), takings(6, 1500)])
+    case = claim_with(last_delivery() + [markup(50), takings(november(6), 1500)])
     expect_loss(case, 0, 1000)
     expect case.report().text_at("missing.0.find.kind") == "count"
   })
@@ -109,9 +107,9 @@ test "with no count, earlier takings don't take a delivery out of the high figur
 
 test "a shortfall stops at zero in the high balance, and still points to a delivery" {
   with_server(() => {
-    case = claim_with(counted() + last_delivery() + [takings(6, 3000)])
+    case = claim_with(counted() + last_delivery() + [takings(november(6), 3000)])
     expect_loss(case, 0, 1000)
-    book = case.family.get("{case.path}/book?department=Grocery")
+    book = case.book()
     expect book.json_at("days.0.balance") == range(-1000, 0)
     expect book.json_at("days.1.balance") == range(0, 1000)
     expect case.report().json_at("missing.0.find")
@@ -122,13 +120,16 @@ test "a shortfall stops at zero in the high balance, and still points to a deliv
 
 test "takings that are timed at the minute of the fire count, and a delivery doesn't" {
   with_server(() => {
-    too_late = Delivery { ..note("1"), day: november(7), time: at(14, 30) }
-    case =
-      claim_with(counted() + [takings(6, 150), takings(7, 600, at(14, 30)), :delivery(too_late)])
+    too_late = Delivery { ..bell_note("1"), day: day(november(7)), time: at(14, 30) }
+    case = claim_with(
+      counted()
+        + [takings(november(6), 150), takings(november(7), 600, at(14, 30)), :delivery(too_late)]
+    )
     expect case.report().json_at("left_out") == `[{"record":5,"because":"after_fire"}]`
     expect_loss(case, 500, 500)
 
-    expect case.void(4).status() == 204 and case.file(takings(7, 600, at(14, 31))).status() == 201
+    expect case.void(4).status() == 204
+      and case.file(takings(november(7), 600, at(14, 31))).status() == 201
     expect case.report().json_at("left_out.2") == `{"record":6,"because":"after_fire"}`
     expect_loss(case, 800, 900)
   })
@@ -138,9 +139,11 @@ fn cautions(case: Case) -> Text { case.report().json_at("departments.0.cautions"
 
 test "a figure that rests on one markup, or one day's takings, has a caution" {
   with_server(() => {
-    case = claim_with(counted() + [takings(6, 150), takings(7, 600, at(14, 30))])
+    case =
+      claim_with(counted() + [takings(november(6), 150), takings(november(7), 600, at(14, 30))])
     expect cautions(case) == `["one_markup"]`
-    expect case.void(4).status() == 204 and case.file(takings(7, 600, at(14, 31))).status() == 201
+    expect case.void(4).status() == 204
+      and case.file(takings(november(7), 600, at(14, 31))).status() == 201
     expect cautions(case) == `["one_markup","one_takings"]`
   })
 }
@@ -150,11 +153,18 @@ test "an untimed removal on the day of a morning count has a caution, until it's
     removal = Removal {
       department: "Grocery",
       reference: "Van",
-      day: november(5),
+      day: day(november(5)),
       lines: [tea(500, 2)],
     }
 
-    case = claim_with([:removal(removal), count(5, at(8)), markup(50), takings(5, 0)] + quiet())
+    case = claim_with(
+      [
+        :removal(removal),
+        count_at(november(5), 8, [tea(500, 2)]),
+        markup(50),
+        takings(november(5), 0),
+      ] + quiet()
+    )
     expect_loss(case, 1000, 1000)
     expect cautions(case) == `["untimed_paper"]`
 
@@ -170,8 +180,8 @@ test "a missing note has all of its lines for a department at stake, and no othe
     case = claim_with(counted() + quiet())
     expect case.family.post("{case.path}/departments", `{"name": "Hardware"}`).status() == 204
     for lost in [
-      lost_note("9", [("Hardware", 500), ("Grocery", 30), ("Grocery", 40)]),
-      lost_note("10", [("Grocery", 200)]),
+      bell_estimate("9", [("Hardware", 500), ("Grocery", 30), ("Grocery", 40)]),
+      bell_estimate("10", [("Grocery", 200)]),
     ] {
       expect case.file(:missing_note(lost)).status() == 201
     }
@@ -185,7 +195,12 @@ test "a missing note has all of its lines for a department at stake, and no othe
 
 test "a missing markup has the most that may be costed by markup at stake" {
   with_server(() => {
-    case = claim_with([count(3), takings(4, 100), takings(5, 200), takings(7, 0, at(14))])
+    case = claim_with([
+      count(november(3), [tea(500, 2)]),
+      takings(november(4), 100),
+      takings(november(5), 200),
+      takings(november(7), 0, at(14)),
+    ])
     expect_loss(case, 500, 1000)
     expect case.report().json_at("missing.0")
       == `{"department":"Grocery","find":{"kind":"markup"},"at_stake":500.00}`
@@ -195,37 +210,21 @@ test "a missing markup has the most that may be costed by markup at stake" {
 
 // ## Totals from the bank
 
-fn statement(from: Int, to: Int, amount: Amount) -> TakingsTotal {
-  TakingsTotal {
-    departments: ["Grocery"],
-    from: november(from),
-    to: november(to),
-    time: if to == 7 { at(14, 30) } else { none },
-    amount,
-    source: "Statement 41",
-  }
-}
-
-fn total(from: Int, to: Int, amount: Amount) -> Record {
-  :takings_total(statement(from, to, amount))
+fn up_to_the_fire(from: Int, amount: Amount) -> TakingsTotal {
+  TakingsTotal { ..statement(from, november(7), amount), time: at(14, 30) }
 }
 
 fn markups() -> List<Record> { [markup(25), markup(50)] }
 
-fn full_count() -> Record {
-  :count(Count { department: "Grocery", day: november(2), lines: [tea(1000, 2)] })
-}
-
 // These are records 1 to 5, and give 920 to 1500.
-fn usual() -> List<Record> { markups() + [full_count(), takings(3, 150), takings(4, 300)] }
+fn usual() -> List<Record> {
+  markups()
+    + [count(november(2), [tea(1000, 2)]), takings(november(3), 150), takings(november(4), 300)]
+}
 
 fn expect_total(case: Case, record: Int, known: Int, agrees: Bool, low: Int, high: Int) {
   expect case.report().json_at("totals")
     == "[\{\"record\":{record},\"known\":{known}.00,\"agrees\":{agrees},\"shared\":{range(low, high)}}]"
-}
-
-fn Case.book(self, department: Str = "Grocery") -> Reply {
-  @family.get("{@path}/book?department={department}")
 }
 
 // Returns each shared day of a book, with the least and the most that it took.
@@ -233,12 +232,12 @@ fn shared_days(book: Reply) -> List<(Int, Money, Money)> {
   days = json.parse(book.body)
   days.at("days")
     .items()
-    .filter(day => day.at("takings_are").text() == "shared")
+    .filter(entry => entry.at("takings_are").text() == "shared")
     .map(
-      day => (
-        day.at("day").decode<Date>().day,
-        day.at("takings").at("low").decode<Money>(),
-        day.at("takings").at("high").decode<Money>(),
+      entry => (
+        entry.at("day").decode<Date>().day,
+        entry.at("takings").at("low").decode<Money>(),
+        entry.at("takings").at("high").decode<Money>(),
       )
     )
 }
@@ -247,7 +246,7 @@ test "a total stands in for the takings that burned, and what wasn't banked wide
   with_server(() => {
     case = claim_with(usual())
     expect_loss(case, 920, 1500)
-    expect case.file(total(3, 7, 1350)).status() == 201
+    expect case.file(:takings_total(up_to_the_fire(november(3), 1350))).status() == 201
     expect_loss(case, 920, 1100)
     expect_total(case, 6, 450, true, 900, 900)
     expect shared_days(case.book()) == [(5, 300, 300), (6, 300, 300), (7, 300, 300)]
@@ -260,7 +259,7 @@ test "a total stands in for the takings that burned, and what wasn't banked wide
       == `{"kind":"item_sales","from":"2026-11-03","to":"2026-11-07"}`
     expect case.report().json_at("missing.0.at_stake") == "180.00"
 
-    wages_paid = TakingsTotal { ..statement(3, 7, 1350), unbanked: 150 }
+    wages_paid = TakingsTotal { ..up_to_the_fire(november(3), 1350), unbanked: 150 }
     expect case.void(6).status() == 204 and case.file(:takings_total(wages_paid)).status() == 201
     expect shared_days(case.book()) == [(5, 300, 350), (6, 300, 350), (7, 300, 350)]
     expect_loss(case, 800, 1100)
@@ -269,15 +268,14 @@ test "a total stands in for the takings that burned, and what wasn't banked wide
 
 test "a till roll or takings that turn up later come out of the total's shares" {
   with_server(() => {
-    lines: List<Sold> = [Sold { item: "Tea", quantity: 50, amount: 180 }]
-    roll = ItemSales { department: "Grocery", reference: "Roll 1", day: november(5), lines }
-    case = claim_with(usual() + [total(3, 7, 1350), :item_sales(roll)])
+    found = sale(november(5), "Tea", 50, 180)
+    case = claim_with(usual() + [:takings_total(up_to_the_fire(november(3), 1350)), found])
     expect_total(case, 6, 630, true, 720, 720)
     expect shared_days(case.book()) == [(5, 420, 420), (6, 240, 240), (7, 240, 240)]
     expect case.book().json_at("days.2.records") == "[6,7]"
     expect_loss(case, 964, 1120)
 
-    expect case.file(takings(5, 300)).status() == 201
+    expect case.file(takings(november(5), 300)).status() == 201
     expect_total(case, 6, 750, true, 600, 600)
     expect shared_days(case.book()) == [(6, 300, 300), (7, 300, 300)]
     expect_loss(case, 964, 1120)
@@ -288,9 +286,9 @@ test "a total that disagrees, or has nothing to share, changes no figure" {
   with_server(() => {
     case = claim_with(usual())
     for (record, agrees) in [
-      (total(3, 7, 400), false),
-      (total(3, 4, 500), false),
-      (total(3, 4, 450), true),
+      (Record.takings_total(up_to_the_fire(november(3), 400)), false),
+      (total(november(3), november(4), 500), false),
+      (total(november(3), november(4), 450), true),
     ] {
       id = case.file(record).int_at("id")
       expect_total(case, id, 450, agrees, 0, 0)
@@ -303,13 +301,13 @@ test "a total that disagrees, or has nothing to share, changes no figure" {
 
 test "an excluded total still keeps another out, and excluded takings leave their day open" {
   with_server(() => {
-    case = claim_with(usual() + [total(3, 7, 1350)])
-    expect_duplicate(case, total(6, 6, 300))
+    case = claim_with(usual() + [:takings_total(up_to_the_fire(november(3), 1350))])
+    expect_duplicate(case, total(november(6), november(6), 300))
 
     expect case.exclude(`{"record": 6, "reason": "Not this shop's account"}`).status() == 201
     expect_loss(case, 920, 1500)
     expect case.report().json_at("totals") == "[]"
-    expect_duplicate(case, total(6, 6, 300))
+    expect_duplicate(case, total(november(6), november(6), 300))
 
     expect case.lift(1).status() == 204
     expect case.exclude(`{"record": 5, "reason": "From memory"}`).status() == 201
@@ -322,12 +320,14 @@ test "an excluded total still keeps another out, and excluded takings leave thei
 test "a total is dated by its last day" {
   with_server(() => {
     case = claim_with(usual())
-    backward = json.encode(total(4, 4, 1)).replace(`"from":"2026-11-04"`, `"from":"2026-11-05"`)
+    backward = json.encode(total(november(4), november(4), 1))
+      .replace(`"from":"2026-11-04"`, `"from":"2026-11-05"`)
     expect case.family.post("{case.path}/records", backward).status() == 400
-    untimed = case.file(:takings_total(TakingsTotal { ..statement(3, 7, 1350), time: none }))
+    untimed =
+      case.file(:takings_total(TakingsTotal { ..up_to_the_fire(november(3), 1350), time: none }))
     expect untimed.status() == 400 and untimed.text_at("code") == "time_needed"
 
-    expect case.file(total(3, 8, 1350)).status() == 201
+    expect case.file(total(november(3), november(8), 1350)).status() == 201
     expect case.report().json_at("left_out") == `[{"record":6,"because":"after_fire"}]`
     expect_loss(case, 920, 1500)
   })
@@ -337,13 +337,17 @@ test "a total for two departments is split by their average takings" {
   with_server(() => {
     department = "Hardware"
     lines: List<Goods> = [Goods { item: "Nails", quantity: 1000, unit_cost: 1 }]
-    both = TakingsTotal { ..statement(3, 7, 1800), departments: ["Grocery", department] }
+    both = TakingsTotal {
+      ..up_to_the_fire(november(3), 1800),
+      departments: ["Grocery", department],
+    }
+
     case = claim_with(
       usual() + [
-        :count(Count { department, day: november(2), lines }),
+        :count(Count { department, day: day(november(2)), lines }),
         :markup(PastMarkup { department, period: "2025", percent: 100 }),
-        :takings(Takings { department, day: november(3), amount: 50 }),
-        :takings(Takings { department, day: november(4), amount: 100 }),
+        :takings(Takings { department, day: day(november(3)), amount: 50 }),
+        :takings(Takings { department, day: day(november(4)), amount: 100 }),
         :takings_total(both),
       ],
       tea_shop.replace(`"Grocery"`, `"Grocery", "Hardware"`),
@@ -362,7 +366,11 @@ test "a total for two departments is split by their average takings" {
 test "shares from before the count don't move the stock, and a closed day gets none" {
   with_server(() => {
     shop = tea_shop.replace(`"departments"`, `"closed_on": ["wednesday"], "departments"`)
-    case = claim_with(markups() + [full_count(), total(1, 7, 900)], shop)
+    case = claim_with(
+      markups()
+        + [count(november(2), [tea(1000, 2)]), :takings_total(up_to_the_fire(november(1), 900))],
+      shop,
+    )
     expect_total(case, 4, 0, true, 900, 900)
     expect shared_days(case.book()) == [(3, 150, 150), (5, 150, 150), (6, 150, 150), (7, 150, 150)]
     expect_loss(case, 1520, 1600)
@@ -372,7 +380,10 @@ test "shares from before the count don't move the stock, and a closed day gets n
 
 test "with no count, a book starts on its first shared day" {
   with_server(() => {
-    case = claim_with(markups() + [:delivery(note("1", 500)), total(5, 7, 450.02)])
+    case = claim_with(
+      markups()
+        + [:delivery(bell_note("1", 500)), :takings_total(up_to_the_fire(november(5), 450.02))]
+    )
     expect case.book().text_at("days.0.day") == "2026-11-05"
     expect shared_days(case.book()) == [(5, 150.01, 150.01), (6, 150.01, 150.01), (7, 150, 150)]
     expect case.book().json_at("days.0.balance.high") == "0.00"
@@ -455,19 +466,15 @@ test "an excluded sale is left out until that's lifted" {
 
 // ## Till rolls that don't fit the other papers
 
-fn roll(on: Int, quantity: Quantity, amount: Amount) -> ItemSales {
-  lines: List<Sold> = [Sold { item: "Tea", quantity, amount }]
-  ItemSales { department: "Grocery", reference: "Roll 1", day: november(on), lines }
-}
-
 test "goods that are counted by the case and sold singly have a caution, until that's excluded" {
   with_server(() => {
-    cases = Count { department: "Grocery", day: november(5), lines: [tea(50, 48)] }
-    case = claim_with(markups() + [:count(cases), takings(6, 90), takings(7, 0, at(14, 30))])
+    cases = count(november(5), [tea(50, 48)])
+    case =
+      claim_with(markups() + [cases, takings(november(6), 90), takings(november(7), 0, at(14, 30))])
     expect_loss(case, 2328, 2340)
     expect cautions(case) == "[]"
 
-    expect case.file(:item_sales(roll(6, 30, 90))).status() == 201
+    expect case.file(sale(november(6), "Tea", 30, 90)).status() == 201
     expect_loss(case, 960, 960)
     expect cautions(case) == `["below_cost"]`
 
@@ -479,12 +486,12 @@ test "goods that are counted by the case and sold singly have a caution, until t
 
 test "a sale at half its cost has no caution, and one for a cent less has" {
   with_server(() => {
-    case = claim_with(usual() + [:item_sales(roll(3, 50, 50))])
+    case = claim_with(usual() + [sale(november(3), "Tea", 50, 50)])
     expect case.report().json_at("loss") == `{"low":860.00,"high":1433.34}`
     expect cautions(case) == "[]"
 
     expect case.void(6).status() == 204
-      and case.file(:item_sales(roll(3, 50, 49.99))).status() == 201
+      and case.file(sale(november(3), "Tea", 50, 49.99)).status() == 201
     expect case.report().json_at("loss") == `{"low":859.99,"high":1433.33}`
     expect cautions(case) == `["below_cost"]`
   })
@@ -492,16 +499,17 @@ test "a sale at half its cost has no caution, and one for a cent less has" {
 
 test "a roll from after the till was read has a caution, until the whole day's takings are in" {
   with_server(() => {
-    counted_late = Count { department: "Grocery", day: november(6), lines: [tea(1000, 2)] }
-    evening = ItemSales { ..roll(7, 50, 150), time: at(18) }
+    counted_late = count(november(6), [tea(1000, 2)])
+    evening = ItemSales { ..roll(november(7), "Tea", 50, 150), time: at(18) }
     case = claim_with(
-      markups() + [:count(counted_late), takings(7, 150, at(12)), :item_sales(evening)],
+      markups() + [counted_late, takings(november(7), 150, at(12)), :item_sales(evening)],
       tea_shop.replace("14:30", "22:00"),
     )
     expect_loss(case, 1900, 1900)
     expect cautions(case) == `["rolls_disagree"]`
 
-    expect case.void(4).status() == 204 and case.file(takings(7, 300, at(22))).status() == 201
+    expect case.void(4).status() == 204
+      and case.file(takings(november(7), 300, at(22))).status() == 201
     expect_loss(case, 1780, 1800)
     expect cautions(case) == "[]"
   })
@@ -509,11 +517,11 @@ test "a roll from after the till was read has a caution, until the whole day's t
 
 test "a receipt that's also on a roll has a caution, if they come to more than the takings" {
   with_server(() => {
-    case = claim_with(usual() + [:item_sales(roll(3, 50, 150))])
+    case = claim_with(usual() + [sale(november(3), "Tea", 50, 150)])
     expect_loss(case, 940, 1500)
     expect cautions(case) == "[]"
 
-    receipt = ItemSales { ..roll(3, 50, 150), reference: "Receipt" }
+    receipt = ItemSales { ..roll(november(3), "Tea", 50, 150), reference: "Receipt" }
     expect case.file(:item_sales(receipt)).status() == 201
     expect_loss(case, 840, 1400)
     expect cautions(case) == `["rolls_disagree"]`
@@ -522,7 +530,7 @@ test "a receipt that's also on a roll has a caution, if they come to more than t
 
 // ## Turkish capitals
 
-fn note_from(supplier: Str) -> Record { :delivery(Delivery { ..note("17"), supplier }) }
+fn note_from(supplier: Str) -> Record { :delivery(Delivery { ..bell_note("17"), supplier }) }
 
 test "a note that's retyped in Turkish capitals counts once, and other accents still count" {
   (first, again) = each(("Yıldız Gıda", "YILDIZ GIDA"), ("İpek", "ipek"))
@@ -547,13 +555,13 @@ test "a lot that's retyped in Turkish capitals comes off once" {
 
 test "goods that are removed in Turkish capitals leave the loss" {
   with_server(() => {
-    (department, day) = ("Grocery", november(6))
+    department = "Grocery"
     came = Delivered { department, item: "Fındık", quantity: 100, unit_cost: 2 }
     went = Goods { item: "FINDIK", quantity: 100, unit_cost: 0 }
     case = claim_with(
       usual() + [
-        :delivery(Delivery { ..note("17"), lines: [came] }),
-        :removal(Removal { department, reference: "Van", day, lines: [went] }),
+        :delivery(Delivery { ..bell_note("17"), lines: [came] }),
+        :removal(Removal { department, reference: "Van", day: day(november(6)), lines: [went] }),
       ]
     )
     expect_loss(case, 920, 1500)
@@ -591,14 +599,14 @@ test "a reason or a buyer that can't be seen is refused, and other text is kept 
 test "a note that's found after an upgrade voids its estimate, even an excluded one" {
   build = each(Build.all)
   build.with_claim(tea_shop, () => {
-    build.save(usual() + [:missing_note(lost_note("17", [("Grocery", 300)]))])
+    build.save(usual() + [:missing_note(bell_estimate("17", [("Grocery", 300)]))])
     case = upgrade()
     expect_loss(case, 920, 1800)
     if each(false, true) {
       expect case.exclude(`{"record": 6, "reason": "No paper"}`).status() == 201
     }
 
-    expect case.file(:delivery(note("17"))).status() == 201
+    expect case.file(:delivery(bell_note("17"))).status() == 201
     expect_loss(case, 1120, 1700)
     expect case.report().json_at("left_out") == `[{"record":6,"because":"voided"}]`
   })
