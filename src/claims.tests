@@ -1,6 +1,5 @@
 import keys
 import server/scenarios
-import ./old_builds { Build, upgrade }
 import ./scenes { add_person, corner_shop, open_case, with_server }
 
 with scenarios
@@ -34,19 +33,6 @@ test "the family adds a department, and both sides see it" {
     expect case.adjuster.get(case.path).json_at("departments") == `["Grocery","Hardware","Toys"]`
     expect case.adjuster.get("/claims").text_at("items.0.shop") == "ann Stores"
   })
-}
-
-test "an older claim keeps two departments that now have the same name, and can add others" {
-  Build.at_f54e063.with_claim(
-    corner_shop.replace(`"Grocery", "Hardware"`, `"Fırın", "FIRIN"`),
-    () => {
-      case = upgrade()
-      path = "{case.path}/departments"
-      expect case.family.post(path, `{"name": "FİRİN"}`).status() == 400
-      expect case.family.post(path, `{"name": "Toys"}`).status() == 204
-      expect case.adjuster.get(case.path).json_at("departments") == `["Fırın","FIRIN","Toys"]`
-    },
-  )
 }
 
 test "an account can't open claims without end" {

@@ -3,13 +3,12 @@ import keys
 import tasks
 import server/scenarios
 import server/test_db
-import ./old_builds { Build, upgrade }
-import ./records { Delivery, MissingNote, Record }
+import ./records { Delivery, Record }
 import ./samples {
   count, delivery, markup, missing_note, note, removal, sale, salvage, salvage_sale, takings, tea,
   total,
 }
-import ./scenes { Case, corner_shop, open_case, tamper, with_server }
+import ./scenes { Case, open_case, tamper, with_server }
 
 with scenarios
 with Keys, keys.KeyChecks = scenes.test_keys()
@@ -252,153 +251,5 @@ test "each kind's identity is saved in a fixed form" {
         == [[codec.hex(sha256.sha256(identity))]]
       expect case.file(record).text_at("code") == "duplicate"
     }
-  })
-}
-
-// Saves a record as an older build did, with an identity that no new record has.
-fn file_as_before(record: Record) {
-  tamper("""
-    with counted as (update claim set record_count = record_count + 1 returning id, record_count)
-    insert into record (claim_id, id, identity, body, entered_by)
-    select id, record_count, int8send(record_count), {json.AsText(record)}, 2 from counted
-    """)
-}
-
-test "a new record is matched against those with an old identity" {
-  with_server(() => {
-    case = open_case()
-    for record in samples.labeled("É-0107/b") + [count(2, []), takings(2, 1)] {
-      file_as_before(record)
-    }
-
-    for at, record in samples.labeled("#e\u{301} 1.07B") + [count(2, []), takings(2, 5)] {
-      expect case.file(record).text_at("error") == "that's already entered, as record {at + 1}"
-    }
-
-    // These have the same digits from 1 to 9.
-    for record in samples.labeled("É-017/b") + samples.labeled("É-0107/c") {
-      expect case.file(record).status() == 201
-    }
-
-    expect open_case("bo").file(takings(2, 1)).status() == 201
-  })
-}
-
-test "a lot with an old identity keeps its sale out too" {
-  with_server(() => {
-    case = open_case()
-    file_as_before(salvage("B-7", 60))
-    expect case.file(salvage_sale("b 007", 100)).text_at("code") == "duplicate"
-    expect case.void(1).status() == 204 and case.file(salvage_sale("b 007", 100)).status() == 201
-  })
-}
-
-test "two old copies both stand, and each keeps a third out until it's voided" {
-  with_server(() => {
-    case = open_case()
-    for number in ["DN 17", "DN-17"] { file_as_before(delivery(number, 6, tea(100, 2))) }
-    expect case.report().json_at("loss.high") == "400.00"
-
-    third = delivery("DN.17", 6, tea(100, 2))
-    expect case.void(1).status() == 204
-    expect case.exclude(`{"record": 2, "reason": "Not signed for"}`).status() == 201
-    expect case.file(third).text_at("error") == "that's already entered, as record 2"
-    expect case.lift(1).status() == 204 and case.void(2).status() == 204
-    expect tasks.map_index(3, _ => case.file(third).status()).sorted() == [201, 409, 409]
-    expect case.report().json_at("loss.high") == "200.00"
-  })
-}
-
-test "a note voids all of its old estimates, and an excluded one can't come back" {
-  with_server(() => {
-    case = open_case()
-    for number in ["DN-17", "DN/17"] { file_as_before(missing_note(number, 6, 50)) }
-    file_as_before(delivery("#DN17", 6, tea(1, 1)))
-    expect case.exclude(`{"record": 2, "reason": "No paper"}`).status() == 201
-
-    found = delivery("DN 17", 6, tea(10, 2))
-    expect case.file(found).text_at("error") == "that's already entered, as record 3"
-    expect case.report().json_at("loss.high") == "51.00"
-
-    expect case.void(3).status() == 204 and case.file(found).int_at("id") == 4
-    expect case.report().json_at("loss.high") == "20.00"
-    expect case.void(4).status() == 204
-    expect case.file(missing_note("dn 017", 6, 50)).text_at("code") == "excluded"
-  })
-}
-
-// Returns each kind of paper for each pair of spellings, as it was first typed and as it's retyped.
-fn retypings(spellings: [Str]) -> List<(Record, Record)> {
-  var pairs = List<(Record, Record)>()
-  for first in spellings {
-    for second in spellings {
-      again = samples.labeled("{second}x{pairs.size + 1}")
-      for at, paper in samples.labeled("{first}x{pairs.size + 1}") {
-        pairs.push((paper, again[at]))
-      }
-    }
-  }
-
-  pairs
-}
-
-fn expect_found_note_to_replace(case: Case, id: Int, estimate: MissingNote, is_excluded: Bool) {
-  if is_excluded {
-    expect case.exclude(json.object().int("record", id).text("reason", "No paper").finish())
-        .status()
-      == 201
-  }
-
-  found =
-    Record.delivery(Delivery { ..note(estimate.number, 2, tea(1, 1)), supplier: estimate.supplier })
-  note_id = case.file(found).int_at("id")
-  expect case.family.get("{case.path}/records/{id}").text_at("void_reason") == "The note was found."
-  expect case.file(found).text_at("error") == "that's already entered, as record {note_id}"
-
-  expect case.void(note_id).status() == 204
-  expect case.file(:missing_note(estimate)).status() == if is_excluded { 409 } else { 201 }
-}
-
-// Some spellings of a label have the same identity in every build, and some have another in each.
-table Label  | spellings: [Str] {
-  punctuated | ["dn17", "DN 17", "DN-17", "#dn 017"]
-  turkish    | ["KIL", "kıl", "KİL", "KI\u{307}L"]
-}
-
-test "a paper counts once and a note replaces its estimate, whichever build saved the first" {
-  set_time_limit(120s)
-  (build, pairs) = (each(Build.all), retypings(each(Label.all).spellings))
-  build.with_claim(corner_shop, () => {
-    build.save(pairs.map(pair => pair.0))
-    case = upgrade()
-    for at, (_, again) in pairs {
-      expect case.file(again).text_at("error") == "that's already entered, as record {at + 1}"
-      if again is :missing_note(estimate) {
-        expect_found_note_to_replace(case, at + 1, estimate, at % 2 == 0)
-      }
-    }
-  })
-}
-
-test "what was voided or entered twice before an upgrade stays so" {
-  build = each(Build.all)
-  build.with_claim(corner_shop, () => {
-    copies = [delivery("Kır 1", 6, tea(10, 2)), delivery("KIR 1", 6, tea(10, 2))]
-    build.save([missing_note("Kır 2", 6, 50), salvage("Kır", 5)].list() + copies)
-    tamper("""
-      insert into exclusion (claim_id, id, record_id, reason, made_by)
-      select id, 1, 1, 'No paper', 3 from claim
-      """)
-    tamper("update record set voided_by = 2, voided_at = now(), void_reason = 'No' where id <= 2")
-
-    case = upgrade()
-    expect case.report().json_at("loss.high") == "40.00"
-    expect case.file(missing_note("KIR 2", 6, 50)).text_at("code") == "excluded"
-    expect case.file(salvage("KIR", 5)).status() == 201
-
-    third = delivery("kir 1", 6, tea(10, 2))
-    expect case.void(4).status() == 204 and case.file(third).text_at("code") == "duplicate"
-    expect case.void(3).status() == 204 and case.file(third).status() == 201
-    expect tamper("update record set void_reason = 'Other' where id = 1") fails error.Error { .. }
   })
 }

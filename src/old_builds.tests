@@ -15,6 +15,7 @@ import ./shop { Shop }
 pub table Build | migrations: Size {
   at_50c47bd    | 12  // It ignored a label's case and spaces.
   at_f54e063    | 16  // It ignored punctuation and leading zeros too.
+  made_up       | 12  // No identity that it saved is the same as today's, not even a count's.
 }
 
 // Runs a scene on the build's tables, which have one claim. No server is running until `upgrade`.
@@ -30,12 +31,13 @@ pub fn Build.with_claim(self, shop_json: Str, scene: fn()) {
   })
 }
 
-// The second is only right for labels whose zeros come before another digit, as the tests' do.
+// For `at_f54e063`, this is only right for labels whose zeros come before another digit, as the
+// tests' do.
 fn Build.label_key(self, label: Str) -> Text {
   var key = ""
   for c in unicode.name_key(label).chars {
     is_dropped = match self {
-      :at_50c47bd => c.is_space()
+      :at_50c47bd | :made_up => c.is_space()
       :at_f54e063 => c.is_space()
         or unicode.is_punctuation_or_symbol(c)
         or (c == '0' and not (key.bytes.last() else 0).is_digit())
@@ -48,6 +50,7 @@ fn Build.label_key(self, label: Str) -> Text {
 }
 
 fn Build.identity(self, record: Record) -> List<Text> {
+  if self is :made_up { return [json.encode(record)] }
   match record {
     :delivery(note) => ["note", @label_key(note.supplier), @label_key(note.number)]
     :missing_note(note) => ["note", @label_key(note.supplier), @label_key(note.number)]
@@ -65,7 +68,7 @@ pub fn Build.save(self, records: [Record]) {
     (identity, body) = (sha256.sha256(json.encode(@identity(record))), json.AsText(record))
     tamper("update claim set record_count = record_count + 1")
     match self {
-      :at_50c47bd => tamper("""
+      :at_50c47bd | :made_up => tamper("""
         insert into record (claim_id, id, identity, body, entered_by)
         select id, record_count, {identity}, {body}, 2 from claim
         """)

@@ -2,8 +2,7 @@ import json
 import keys
 import server/scenarios { TestClient }
 import ./filing { Because }
-import ./old_builds { Build, upgrade }
-import ./records { Count, Goods }
+import ./records { Goods }
 import ./samples { count, removal, sale, salvage_sale, takings, tea, total }
 import ./scenes { corner_shop, open_case, with_server }
 
@@ -71,24 +70,5 @@ test "a refusal says which line is blank" {
   with_server(() => {
     reply = open_case().file(count(1, [tea(1, 1), Goods { ..tea(1, 1), item: "\u{200b}" }]))
     expect reply.text_at("error") == "lines[1].item: can't be blank"
-  })
-}
-
-test "an older claim whose names are blank keeps its figures, but takes no more blank text" {
-  (build, unseen) = (each(Build.all), "\u{200b}")
-  build.with_claim(corner_shop.replace("Corner Stores", unseen).replace("Hardware", unseen), () => {
-    lines: List<Goods> = [Goods { item: unseen, quantity: 10, unit_cost: 2 }]
-    build.save([:count(Count { department: unseen, day: samples.day(5), lines })])
-    case = upgrade()
-    expect case.report().json_at("loss.high") == "20.00"
-    expect case.family.get(case.path).text_at("shop") == unseen
-    expect case.family.get("{case.path}/book?department=%E2%80%8B").json_at("stock.high") == "20.00"
-
-    expect case.file(samples.salvage("A", 1, unseen)).status() == 400
-    amount = json.object().text("department", unseen).int("amount", 1).text("reason", "No")
-    expect case.exclude(amount.finish()).status() == 400
-    expect case.family.post("{case.path}/departments", `{"name": "Toys"}`).status() == 204
-    expect case.file(samples.salvage("A", 1, "Toys")).status() == 201
-    expect case.exclude(`{"record": 1, "reason": "No department"}`).status() == 201
   })
 }

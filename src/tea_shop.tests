@@ -5,7 +5,6 @@ import keys
 import time { Date, TimeOfDay }
 import server/scenarios { Reply }
 import ./money { Money }
-import ./old_builds { Build, upgrade }
 import ./records {
   Amount, Count, Delivered, Delivery, Estimate, Goods, ItemSales, MissingNote, PastMarkup, Quantity,
   Record, Removal, SalvageSale, Sold, Takings, TakingsTotal,
@@ -14,12 +13,12 @@ import ./samples {
   at, count, count_at, day, markup, note, roll, sale, salvage, salvage_sale, statement, takings,
   tea, total,
 }
-import ./scenes { Case, open_case, tamper, with_server }
+import ./scenes { Case, open_case, with_server }
 
 with scenarios
 with Keys, keys.KeyChecks = scenes.test_keys()
 
-const tea_shop: Str = """
+pub const tea_shop: Str = """
   \{"shop": "Tea Shop", "fire": \{"day": "2026-11-07", "time": "14:30"}, "departments": ["Grocery"]}
   """
 
@@ -29,11 +28,11 @@ fn november(date: Int) -> Int {
 }
 
 // Every build has given "Bell" the same key, which isn't so of the samples' "Bell & Sons".
-fn bell_note(number: Str, quantity: Quantity = 100) -> Delivery {
+pub fn bell_note(number: Str, quantity: Quantity = 100) -> Delivery {
   Delivery { ..note(number, november(6), tea(quantity, 2)), supplier: "Bell" }
 }
 
-fn bell_estimate(number: Str, lines: [(Str, Amount)]) -> MissingNote {
+pub fn bell_estimate(number: Str, lines: [(Str, Amount)]) -> MissingNote {
   estimates = lines.map(((department, up_to)) => Estimate { department, up_to })
   MissingNote { supplier: "Bell", number, day: day(november(6)), lines: estimates }
 }
@@ -49,11 +48,11 @@ fn claim_with(records: [Record], shop: Str = tea_shop) -> Case {
 
 fn range(low: Int, high: Int) -> Text { "\{\"low\":{low}.00,\"high\":{high}.00}" }
 
-fn expect_loss(case: Case, low: Int, high: Int) {
+pub fn expect_loss(case: Case, low: Int, high: Int) {
   expect case.report().json_at("loss") == range(low, high)
 }
 
-fn expect_duplicate(case: Case, record: Record) {
+pub fn expect_duplicate(case: Case, record: Record) {
   reply = case.file(record)
   expect reply.status() == 409 and reply.text_at("code") == "duplicate"
 }
@@ -217,7 +216,7 @@ fn up_to_the_fire(from: Int, amount: Amount) -> TakingsTotal {
 fn markups() -> List<Record> { [markup(25), markup(50)] }
 
 // These are records 1 to 5, and give 920 to 1500.
-fn usual() -> List<Record> {
+pub fn usual() -> List<Record> {
   markups()
     + [count(november(2), [tea(1000, 2)]), takings(november(3), 150), takings(november(4), 300)]
 }
@@ -530,7 +529,7 @@ test "a receipt that's also on a roll has a caution, if they come to more than t
 
 // ## Turkish capitals
 
-fn note_from(supplier: Str) -> Record { :delivery(Delivery { ..bell_note("17"), supplier }) }
+pub fn note_from(supplier: Str) -> Record { :delivery(Delivery { ..bell_note("17"), supplier }) }
 
 test "a note that's retyped in Turkish capitals counts once, and other accents still count" {
   (first, again) = each(("Yıldız Gıda", "YILDIZ GIDA"), ("İpek", "ipek"))
@@ -570,7 +569,7 @@ test "goods that are removed in Turkish capitals leave the loss" {
 
 // ## Text that nobody can see
 
-fn sale_to(buyer: Str) -> Record {
+pub fn sale_to(buyer: Str) -> Record {
   :salvage_sale(SalvageSale { department: "Grocery", lot: "B", buyer, price: 200 })
 }
 
@@ -591,53 +590,5 @@ test "a reason or a buyer that can't be seen is refused, and other text is kept 
     }
 
     expect_loss(case, 880, 1460)
-  })
-}
-
-// ## Claims from before an upgrade
-
-test "a note that's found after an upgrade voids its estimate, even an excluded one" {
-  build = each(Build.all)
-  build.with_claim(tea_shop, () => {
-    build.save(usual() + [:missing_note(bell_estimate("17", [("Grocery", 300)]))])
-    case = upgrade()
-    expect_loss(case, 920, 1800)
-    if each(false, true) {
-      expect case.exclude(`{"record": 6, "reason": "No paper"}`).status() == 201
-    }
-
-    expect case.file(:delivery(bell_note("17"))).status() == 201
-    expect_loss(case, 1120, 1700)
-    expect case.report().json_at("left_out") == `[{"record":6,"because":"voided"}]`
-  })
-}
-
-test "a note that an older build saved counts once when it's retyped in Turkish capitals" {
-  build = each(Build.all)
-  (first, again) = each(("Yıldız Gıda", "YILDIZ GIDA"), ("İpek", "ipek"))
-  build.with_claim(tea_shop, () => {
-    build.save(usual() + [note_from(first)])
-    case = upgrade()
-    expect_duplicate(case, note_from(again))
-    expect_loss(case, 1120, 1700)
-  })
-}
-
-test "a claim that already has a buyer and a reason that can't be seen still opens" {
-  Build.at_f54e063.with_claim(tea_shop, () => {
-    unseen = "\u{200b}"
-    Build.at_f54e063.save(usual() + [sale_to(unseen)])
-    tamper("""
-      insert into exclusion (claim_id, id, department, amount, reason, made_by)
-      select id, 1, 'Grocery', 40, {unseen}, 3 from claim
-      """)
-
-    case = upgrade()
-    expect_loss(case, 680, 1260)
-    expect case.report().text_at("salvage_lots.0.buyer") == unseen
-    expect case.report().text_at("exclusions.0.reason") == unseen
-    expect case.family.get("{case.path}/records").text_at("items.5.record.buyer") == unseen
-    expect_duplicate(case, sale_to("Hart Auctions"))
-    expect case.void(6).status() == 204 and case.lift(1).status() == 204
   })
 }
