@@ -1,4 +1,5 @@
 // Figures that look surer than they are.
+import json
 import keys
 import server/scenarios
 import /src/records { ItemSales, Removal }
@@ -108,5 +109,36 @@ test "a receipt that's also on a roll has a caution, if they come to more than t
     expect case.file(:item_sales(receipt)).status() == 201
     expect_loss(case, 840, 1400)
     expect cautions(case) == `["rolls_disagree"]`
+  })
+}
+
+test "a roll with no lines has a caution, if it's from after the till was read" {
+  with_server(() => {
+    case = claim_with(usual() + [takings(november(5), 150, at(12))])
+    expect_loss(case, 1040, 1500)
+    expect cautions(case) == "[]"
+
+    empty = ItemSales { ..roll(november(5), "Tea", 1, 0), time: at(18), lines: [] }
+    expect case.file(:item_sales(empty)).status() == 201
+    expect_loss(case, 1040, 1500)
+    expect cautions(case) == `["rolls_disagree"]`
+  })
+}
+
+fn fields_of(object: Str) -> Text {
+  json.parse(object).root().entries().map(member => copy member.name).join(" ")
+}
+
+test "what a caution goes by isn't shown in the book or the report" {
+  with_server(() => {
+    case = claim_with(usual() + [sale(november(3), "Tea", 50, 49.99)])
+    expect cautions(case) == `["below_cost"]`
+    expect fields_of(case.book().json_at("days.0"))
+      == "day records delivered without_note removed removed_in_doubt takings_are takings sales balance"
+    expect case.book().json_at("days.0.sales")
+      == `{"by_item":49.99,"by_markup":{"low":100.01,"high":100.01},`
+        + `"cost":{"low":166.67,"high":180.01}}`
+    expect fields_of(case.report().json_at("departments.0"))
+      == "department count stock excluded claimable cautions"
   })
 }

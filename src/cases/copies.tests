@@ -78,3 +78,13 @@ test "goods that are removed in Turkish capitals leave the loss" {
     expect_loss(case, 920, 1500)
   })
 }
+
+test "a note whose number matches by accident voids an estimate" {
+  with_server(() => {
+    case = claim_with(usual() + [:missing_note(bell_estimate("1/11", [("Grocery", 200)]))])
+    expect_loss(case, 920, 1700)
+    expect case.file(:delivery(bell_note("11/1", 1))).status() == 201
+    expect_loss(case, 922, 1502)
+    expect case.report().json_at("left_out") == `[{"record":6,"because":"voided"}]`
+  })
+}

@@ -1,7 +1,7 @@
 // Text that nobody can see.
 import json
 import keys
-import server/scenarios
+import server/scenarios { Reply }
 import /src/scenes { with_server }
 import /src/tea_shop { claim_with, expect_loss, sale_to, usual }
 
@@ -25,5 +25,35 @@ test "a reason or a buyer that can't be seen is refused, and other text is kept 
     }
 
     expect_loss(case, 880, 1460)
+  })
+}
+
+fn expect_refusal(reply: Reply, field: Str, why: Str) {
+  expect reply.status() == 400
+  expect reply.text_at("field") == field and reply.text_at("error") == "{field}: {why}"
+}
+
+test "a refusal names the blank field, and words spaces differently from what's invisible" {
+  with_server(() => {
+    case = claim_with(usual())
+    spaces = case.exclude(`{"record": 5, "reason": " "}`)
+    expect_refusal(spaces, "reason", "must have 1 to 1000 characters, and not be blank")
+    expect_refusal(case.exclude(`{"record": 5, "reason": "\u200b"}`), "reason", "can't be blank")
+
+    department = case.family.post("{case.path}/departments", `{"name": "\u200b"}`)
+    expect_refusal(department, "name", "can't be blank")
+    sale = json.encode(sale_to("\u{200b}")).replace("Grocery", "Toys")
+    expect_refusal(case.family.post("{case.path}/records", sale), "buyer", "can't be blank")
+  })
+}
+
+test "of two faults, a record's invisible text comes last, and an exclusion's comes in its turn" {
+  with_server(() => {
+    case = claim_with(usual())
+    sale = json.encode(sale_to("\u{200b}")).replace("200.00", "-1")
+    expect case.family.post("{case.path}/records", sale).text_at("field") == "price"
+
+    exclusion = case.exclude(`{"department": "\u200b", "amount": -1, "reason": "Out of date"}`)
+    expect_refusal(exclusion, "department", "can't be blank")
   })
 }
