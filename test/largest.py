@@ -3,17 +3,16 @@
 departments that were last counted ten years ago. Then fills another with one item at 130,000
 prices, and removes all but one unit of it. Then fills one with missing notes that each name every
 department, and one with each other kind of record that has lines. Each loss has to come back exact."""
-import time
-
-from served import ADMIN, FIRE, QUANTITY, UNIT_COST, call, days_before, fill, must, new_token, running
+from served import (
+    ADMIN, QUANTITY, UNIT_COST, call, days_before, fill, must, new_token, open_claim, running, timed_report,
+)
 
 DEPARTMENTS = [f"D{n}" for n in range(50)]
 
 
-def run():
-    (_, family), (adjuster_id, adjuster) = new_token("ann"), new_token("bo")
-    shop = {"shop": "Emporium", "fire": {"day": str(FIRE), "time": "23:00"}, "departments": DEPARTMENTS}
-    claim = "/claims/" + must(family, "POST", "/claims", shop)["id"]
+def fill_with_largest_numbers():
+    family, claim = open_claim(DEPARTMENTS)
+    adjuster_id, adjuster = new_token("bo")
     must(ADMIN, "PUT", f"{claim}/parties/{adjuster_id}", {"side": "adjuster"})
 
     for department in DEPARTMENTS:
@@ -34,9 +33,7 @@ def run():
         must(adjuster, "POST", f"{claim}/exclusions", exclusion)
     assert call(adjuster, "POST", f"{claim}/exclusions", exclusion)[1]["code"] == "quota"
 
-    started = time.monotonic()
-    report = must(adjuster, "GET", f"{claim}/loss")
-    print(f"the loss took {time.monotonic() - started:.2f} s")
+    report = timed_report(adjuster, claim, "the largest numbers")
     assert report["loss"] == {"low": 0, "high": notes * len(lines) * QUANTITY * UNIT_COST - 10}
     assert len(report["exclusions"]) == 1000 and report["missing_count"] == 50
     assert len(must(family, "GET", f"{claim}/book?department=D0")["days"]) == 3653
@@ -44,9 +41,7 @@ def run():
 
 
 def remove_nearly_everything():
-    _, family = new_token("cy")
-    shop = {"shop": "Tea Room", "fire": {"day": str(FIRE), "time": "23:00"}, "departments": ["D"]}
-    claim = "/claims/" + must(family, "POST", "/claims", shop)["id"]
+    family, claim = open_claim(["D"])
     for n in range(13):
         lines = [{"department": "D", "item": "T", "quantity": 1, "unit_cost": i * 13 + n} for i in range(10_000)]
         note = {"kind": "delivery", "supplier": "S", "number": str(n), "day": days_before(3653 - n)}
@@ -55,16 +50,12 @@ def remove_nearly_everything():
         removal = {"kind": "removal", "department": "D", "reference": "R", "day": days_before(n + 1)}
         must(family, "POST", f"{claim}/records", removal | {"lines": lines})
 
-    started = time.monotonic()
-    report = must(family, "GET", f"{claim}/loss")
-    print(f"the loss after the removals took {time.monotonic() - started:.2f} s")
+    report = timed_report(family, claim, "nearly everything removed")
     assert report["loss"] == {"low": 0, "high": 129_999}, report["loss"]
 
 
 def lose_every_note():
-    _, family = new_token("di")
-    shop = {"shop": "Arcade", "fire": {"day": str(FIRE), "time": "23:00"}, "departments": DEPARTMENTS}
-    claim = "/claims/" + must(family, "POST", "/claims", shop)["id"]
+    family, claim = open_claim(DEPARTMENTS)
     lines = [{"department": department, "up_to": 1} for department in DEPARTMENTS]
     notes = fill(family, claim, lambda n: {
         "kind": "missing_note", "supplier": "S" * 100, "number": f"{n:0100}", "day": days_before(1),
@@ -80,9 +71,7 @@ def lose_every_note():
 
 def fill_with_short_lines(kind, fields, line):
     """Short lines, each of a new item, take the most memory for their share of the quota."""
-    _, family = new_token(kind)
-    shop = {"shop": "Bazaar", "fire": {"day": str(FIRE), "time": "23:00"}, "departments": ["D"]}
-    claim = "/claims/" + must(family, "POST", "/claims", shop)["id"]
+    family, claim = open_claim(["D"])
     fill(family, claim, lambda n: {
         "kind": kind, "day": days_before(n + 1), **fields(str(n)),
         "lines": [line | {"item": f"{n * 10_000 + i:x}", "quantity": 1} for i in range(10_000)],
@@ -92,7 +81,7 @@ def fill_with_short_lines(kind, fields, line):
 
 
 with running():
-    run()
+    fill_with_largest_numbers()
     remove_nearly_everything()
     lose_every_note()
     fill_with_short_lines("count", lambda _: {"department": "D"}, {"unit_cost": 0})

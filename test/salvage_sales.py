@@ -1,16 +1,12 @@
 #!/usr/bin/env python3
 """Fills a claim to its quota with salvage sales, at the highest price and with the longest labels,
 through the built program. The report has to list them all, and the loss has to come back exact."""
-import time
-
-from served import FIRE, QUANTITY, UNIT_COST, days_before, fill, must, new_token, running
+from served import QUANTITY, UNIT_COST, days_before, fill, must, open_claim, running, timed_report
 
 LABEL, PRICE = "𠮷" * 100, 1_000_000_000
 
 with running():
-    _, family = new_token("ann")
-    shop = {"shop": "Depot", "fire": {"day": str(FIRE), "time": "23:00"}, "departments": [LABEL]}
-    claim = "/claims/" + must(family, "POST", "/claims", shop)["id"]
+    family, claim = open_claim([LABEL])
     lines = [{"item": f"T{n}", "quantity": QUANTITY, "unit_cost": UNIT_COST} for n in range(1000)]
     count = {"kind": "count", "department": LABEL, "day": days_before(1), "lines": lines}
     must(family, "POST", f"{claim}/records", count)
@@ -21,9 +17,7 @@ with running():
     })
     assert sales >= 12_000, sales
 
-    started = time.monotonic()
-    report = must(family, "GET", f"{claim}/loss")
-    print(f"the loss with {sales} salvage sales took {time.monotonic() - started:.2f} s")
+    report = timed_report(family, claim, f"{sales} salvage sales")
     left = len(lines) * QUANTITY * UNIT_COST - sales * (PRICE - 1)
     assert report["loss"] == {"low": 0, "high": left}, report["loss"]
     assert [lot["buyer"] for lot in report["salvage_lots"]] == [LABEL] * sales

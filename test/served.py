@@ -1,4 +1,4 @@
-"""What the scripts share: starting the built program, and calling it."""
+"""What the scripts share: starting the built program, calling it, and opening and filling a claim."""
 import contextlib
 import datetime
 import decimal
@@ -47,6 +47,21 @@ def wait_until_up():
 def new_token(name):
     account = must(ADMIN, "POST", "/accounts", {"name": name, "role": "member"})["id"]
     return account, must(ADMIN, "POST", f"/accounts/{account}/token")["token"]
+
+
+def open_claim(departments, shop="Emporium"):
+    """Opens a claim for a new account, and returns the family's token and the claim's path."""
+    _, family = new_token("ann")
+    new = {"shop": shop, "fire": {"day": str(FIRE), "time": "23:00"}, "departments": departments}
+    return family, "/claims/" + must(family, "POST", "/claims", new)["id"]
+
+
+def timed_report(token, claim, contents):
+    """Returns a claim's report, and prints how long it took."""
+    started = time.monotonic()
+    report = must(token, "GET", f"{claim}/loss")
+    print(f"the loss with {contents} took {time.monotonic() - started:.2f} s")
+    return report
 
 
 def days_before(days):

@@ -1,16 +1,12 @@
 #!/usr/bin/env python3
 """Covers ten years of 50 departments through the built program, with one total, and then with a
 total for each day. Each loss has to come back exact."""
-import time
-
-from served import FIRE, QUANTITY, UNIT_COST, days_before, must, new_token, running
+from served import QUANTITY, UNIT_COST, days_before, must, open_claim, running, timed_report
 
 
 def bank_every_day(days_in_total):
-    _, family = new_token(f"banked by {days_in_total}")
     names = [f"{n:080}" for n in range(50)]
-    shop = {"shop": "Mall", "fire": {"day": str(FIRE), "time": "23:00"}, "departments": names}
-    claim = "/claims/" + must(family, "POST", "/claims", shop)["id"]
+    family, claim = open_claim(names)
     lines = [{"item": "T", "quantity": QUANTITY, "unit_cost": UNIT_COST}]
     for name in names:
         for record in [
@@ -27,9 +23,7 @@ def bank_every_day(days_in_total):
             "from": days_before(n + days_in_total - 1), "to": days_before(n), "amount": most, "unbanked": 1,
         })
 
-    started = time.monotonic()
-    report = must(family, "GET", f"{claim}/loss")
-    print(f"the loss with {totals} totals took {time.monotonic() - started:.2f} s")
+    report = timed_report(family, claim, f"{totals} totals")
     left = 50 * QUANTITY * UNIT_COST - totals * most
     assert report["loss"] == {"low": left - totals, "high": left}, report["loss"]
     assert len(report["totals"]) == totals

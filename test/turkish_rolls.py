@@ -1,15 +1,11 @@
 #!/usr/bin/env python3
 """Fills a claim to its quota with till rolls of the longest Turkish names, through the built program.
 The high figure has to come back exact, with both cautions about rolls."""
-import time
-
-from served import FIRE, QUANTITY, UNIT_COST, days_before, fill, must, new_token, running
+from served import QUANTITY, UNIT_COST, days_before, fill, must, open_claim, running, timed_report
 
 
 def sell_in_turkish_capitals():
-    _, family = new_token("ece")
-    shop = {"shop": "Çarşı", "fire": {"day": str(FIRE), "time": "23:00"}, "departments": ["D"]}
-    claim = "/claims/" + must(family, "POST", "/claims", shop)["id"]
+    family, claim = open_claim(["D"], shop="Çarşı")
     goods = [{"item": f"{n:ı>100}", "quantity": QUANTITY, "unit_cost": UNIT_COST} for n in range(5000)]
     sold = [{"item": f"{n:İ>100}", "quantity": 1, "amount": 1} for n in range(5000)]
     for record in [
@@ -21,9 +17,7 @@ def sell_in_turkish_capitals():
         "kind": "item_sales", "department": "D", "reference": str(n), "day": days_before(1), "lines": sold,
     })
 
-    started = time.monotonic()
-    report = must(family, "GET", f"{claim}/loss")
-    print(f"the loss with {rolls} Turkish rolls took {time.monotonic() - started:.2f} s")
+    report = timed_report(family, claim, f"{rolls} Turkish rolls")
     assert report["loss"]["high"] == len(goods) * (QUANTITY - rolls) * UNIT_COST, report["loss"]
     assert report["departments"][0]["cautions"] == ["one_takings", "below_cost", "rolls_disagree"]
 
