@@ -24,7 +24,7 @@ const max_claims = 100  // for one account
 const max_departments = 50
 
 // Those that are `known` aren't checked again, since an older build may have had looser rules.
-fn check_departments(known: [Name], added: [Name]) {
+fn check_new_departments(known: [Name], added: [Name]) {
   count = known.size + added.size
   error.check(1 <= count <= max_departments, "a shop has 1 to {max_departments} departments")
   var keys = Set.of(known.map(name => spelling.key(name)))
@@ -37,7 +37,7 @@ data Opened is Json, Row { id: Id<Claims> }
 
 fn open_claim(caller: SignedIn<Text>, edit tx: Tx, new: Shop) -> Created<Opened> {
   spelling.check_no_blanks(new)
-  check_departments([], new.departments)
+  check_new_departments([], new.departments)
 
   // The shop's own date may be a day ahead of UTC's.
   error.check(new.fire.day <= time.date(Clock.now() + 24h), "the fire can't be in the future")
@@ -72,7 +72,15 @@ data NewDepartment is Json { name: NewName }
 
 fn add_department(family: Family, edit tx: Tx, new: NewDepartment) {
   var names = shop_of(edit tx, family.party).departments
-  check_departments(names, [new.name])
+  check_new_departments(names, [new.name])
   names.push(new.name)
   tx.must_change("update {access.claim_to_edit(family)} set departments = {names}::text[]")
+}
+
+pub fn check_department(shop: Shop, name: Str) {
+  error.check(
+    shop.departments.any(known => known == name),
+    "the shop has no department of that name",
+    code: "unknown_department",
+  )
 }

@@ -7,8 +7,9 @@ import server/http { Created }
 import server/row
 import server/verbs { Verbs }
 import ./access { Adjuster, Party }
+import ./bodies { Added, Because, Reason }
 import ./claims
-import ./filing { Added, Because, Reason }
+import ./record_status
 import ./records { Amount }
 import ./shop { NewName }
 
@@ -53,9 +54,9 @@ data NewExclusion is Json { record: Int?, department: NewName?, amount: Amount?,
 
 fn exclude(adjuster: Adjuster, edit tx: Tx, new: NewExclusion) -> Created<Added> {
   match (new.record, new.department, new.amount) {
-    (some(record), none, none) => filing.check_standing(edit tx, adjuster.party, record)
+    (some(record), none, none) => record_status.check_standing(edit tx, adjuster.party, record)
     (none, some(department), some(_)) =>
-      filing.check_department(claims.shop_of(edit tx, adjuster.party), department)
+      claims.check_department(claims.shop_of(edit tx, adjuster.party), department)
     else => fail error.bad_request("give either a record, or a department and an amount")
   }
 

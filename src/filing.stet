@@ -10,11 +10,12 @@ import server/http { Created }
 import server/owned
 import server/row
 import server/verbs { Verbs }
-import ./access { Exclusions, Family, Party }
+import ./access { Family, Party }
+import ./bodies { Added, Because }
 import ./claims
 import ./database
-import ./evidence { Status }
-import ./records { Record, Remark, TakingsTotal }
+import ./record_status
+import ./records { Record, TakingsTotal }
 import ./shop { Shop }
 import ./spelling
 
@@ -33,18 +34,10 @@ const max_records = 50_000
 const max_bytes = 16_000_000
 const max_days_back = 3653
 
-pub fn check_department(shop: Shop, name: Str) {
-  error.check(
-    shop.departments.any(known => known == name),
-    "the shop has no department of that name",
-    code: "unknown_department",
-  )
-}
-
 fn check_fits(shop: Shop, record: Record) {
   departments = record.departments()
   error.check(not departments.is_empty(), "a note needs at least one line")
-  for name in departments { check_department(shop, name) }
+  for name in departments { claims.check_department(shop, name) }
 
   when = record.when() else return
   first_day = if record is :takings_total(total) { total.from } else { when.day }
@@ -78,8 +71,6 @@ fn next_id(edit tx: Tx, family: Family, bytes: Int) -> Int {
 
   usage.record_count
 }
-
-pub data Added is Json { id: Int }
 
 fn file_record(family: Family, edit tx: Tx, record: Record) -> Created<Added> {
   spelling.check_no_blanks(record)
@@ -152,66 +143,22 @@ fn make_way(edit tx: Tx, family: Family, record: Record, identity: [u8]) {
   }
 
   for estimate in standing {
-    mark_voided(edit tx, family, estimate.id, "The note was found.")
+    record_status.mark_voided(edit tx, family, estimate.id, "The note was found.")
   }
 
   // That's the one way to void an excluded record, so it mustn't let the estimate come back.
   if record is :missing_note(_) {
     copies = on_file.where("identity = {identity} or id = any({old_ids})")
     excluded = tx.one<Int>(
-      "select id from {copies} where id in (select record_id from {in_force(family.party)}) limit 1"
+      "select id from {copies} where id in (select record_id from {record_status.exclusions_in_force(family.party)}) limit 1"
     )
-    if excluded is some(id) { fail is_excluded(id) }
+    if excluded is some(id) { fail record_status.refusal_as_excluded(id) }
   }
 }
-
-fn mark_voided(edit tx: Tx, family: Family, id: Int, reason: Str) {
-  tx.must_change("""
-    update {access.records_to_file(family)}
-    set voided_by = {family.party.account}, voided_at = now(), void_reason = {reason}
-    where id = {id}
-    """)
-}
-
-pub type Reason = Remark where not spelling.is_blank(it), "can't be blank"
-
-pub data Because is Json { reason: Reason }
 
 fn void_record(family: Family, edit tx: Tx, id: Int, because: Because) {
-  check_standing(edit tx, family.party, id)
-  mark_voided(edit tx, family, id, because.reason)
-}
-
-fn in_force(party: Party) -> sql.Rows<Exclusions> {
-  access.exclusions_of(party).where("lifted_at is null")
-}
-
-fn is_excluded(id: Int) -> error.Error {
-  error.conflict("the adjuster has excluded record {id}", code: "excluded")
-}
-
-data WithStatus is Row { id: Int, status: Status }
-
-fn with_status(party: Party) -> sql.Rows<WithStatus> {
-  """
-    select id, case
-        when voided_at is not null then 'voided'
-        when id in (select exclusion.record_id from {in_force(party)}) then 'excluded'
-        else 'standing'
-      end as status
-    from {access.records_of(party)}
-    """
-}
-
-// An excluded record can't be voided, or the family could enter it again with no exclusion.
-pub fn check_standing(edit tx: Tx, party: Party, id: Int) {
-  match error.found(
-    tx.one<Status>("select status from {with_status(party)} filed where id = {id}")
-  ) {
-    :standing => {}
-    :voided => fail error.conflict("record {id} has been voided", code: "voided")
-    :excluded => fail is_excluded(id)
-  }
+  record_status.check_standing(edit tx, family.party, id)
+  record_status.mark_voided(edit tx, family, id, because.reason)
 }
 
 data OnFile {

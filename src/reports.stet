@@ -8,7 +8,6 @@ import ./book { Book }
 import ./claims
 import ./dossier { Dossier, Report, Stored }
 import ./exclusions
-import ./filing
 import ./loss
 import ./sharing
 
@@ -46,7 +45,7 @@ data WhichBook is http.Query { department: Text }
 fn show_book(party: Party, request: http.Request, which: WhichBook) -> Book {
   on_file = read_dossier(party)
   shop = on_file.shop
-  filing.check_department(shop, which.department)
+  claims.check_department(shop, which.department)
   request.compute(() => {
     records = loss.stock_records(on_file.records, shop.fire)
     book.roll_forward(which.department, records, sharing.share_out(records, shop), shop)

@@ -1,7 +1,7 @@
 import json
 import keys
 import server/scenarios { TestClient }
-import ./filing { Because }
+import ./bodies { Because }
 import ./records { Goods }
 import ./samples { count, removal, sale, salvage_sale, takings, tea, total }
 import ./scenes { corner_shop, open_case, with_server }
