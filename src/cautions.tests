@@ -1,4 +1,5 @@
 import time { TimeOfDay }
+import ./copies { identity_of }
 import ./dossier { Stored }
 import ./loss
 import ./money { Money }
@@ -216,7 +217,7 @@ fn entered(scraps: [Scrap]) -> List<Stored> {
   var stored = List<Stored>(), taken = Set<List<Text>>()
   for number, scrap in scraps {
     (record, is_voided) = (scrap.record(number), scrap.oddity is some(:voided))
-    if is_voided or taken.add(record.identity()) {
+    if is_voided or taken.add(identity_of(record)) {
       stored.push(Stored { id: number + 1, is_voided, body: json.AsText(record) })
     }
   }

@@ -13,9 +13,9 @@ import server/verbs { Verbs }
 import ./access { Family, Party }
 import ./bodies { Added, Because }
 import ./claims
-import ./database
+import ./copies
 import ./record_status
-import ./records { Record, TakingsTotal }
+import ./records { Record }
 import ./shop { Shop }
 import ./spelling
 
@@ -76,9 +76,12 @@ fn file_record(family: Family, edit tx: Tx, record: Record) -> Created<Added> {
   spelling.check_no_blanks(record)
   check_fits(claims.shop_of(edit tx, family.party), record)
 
-  if record is :takings_total(total) { check_no_overlap(edit tx, family.party, total) }
-  identity = sha256.sha256(json.encode(record.identity()))
-  make_way(edit tx, family, record, identity)
+  if record is :takings_total(total) { copies.check_no_overlap(edit tx, family.party, total) }
+  identity = sha256.sha256(json.encode(copies.identity_of(record)))
+  earlier = copies.find(edit tx, family.party, record, identity)
+  earlier.check_no_duplicate(record)
+  if record is :missing_note(_) { earlier.check_none_excluded(edit tx, family.party) }
+  if record is :delivery(_) { earlier.void_estimates(edit tx, family) }
 
   id = next_id(edit tx, family, json.encode(record).size)
   tx.execute("""
@@ -86,74 +89,6 @@ fn file_record(family: Family, edit tx: Tx, record: Record) -> Created<Added> {
     values ({id}, {identity}, false, {json.AsText(record)}, {family.party.account})
     """)
   Created(Added { id })
-}
-
-// Two totals that shared a department and a day would both deduct its takings.
-fn check_no_overlap(edit tx: Tx, party: Party, total: TakingsTotal) {
-  (from, to) = ("{total.from}", "{total.to}")
-  other = tx.one<Int>("""
-    select id from {access.records_of(party)}
-    where {database.is_total_on_file} and body->>'to' >= {from} and body->>'from' <= {to}
-      and body->'departments' ?| {total.departments}::text[]
-    order by body->>'to' limit 1
-    """)
-  if other is some(id) {
-    fail error.conflict(
-      "record {id} already covers one of those departments on one of those days",
-      code: "duplicate",
-    )
-  }
-}
-
-// A record on file, without its lines.
-data Twin is Row { id: Int, is_voided: Bool, body: json.AsText<Record> }
-
-const twin_columns: Sql =
-  "id, voided_at is not null as is_voided, jsonb_set(body, array['lines'], '[]', false) as body"
-
-// Returns the copies of a paper among the records whose saved identity may be out of date. An
-// index finds the few that have the same digits, and their identities are worked out again.
-fn old_copies(edit tx: Tx, party: Party, record: Record) -> List<Twin> {
-  identity = record.identity()
-  digits = identity.join("").bytes.filter(c => c is '1'..='9').utf8_lossy()
-  similar = tx.all<Twin>("""
-    select {twin_columns} from {access.records_of(party)}
-    where has_old_identity and {database.identity_digits} = {digits}
-    """)
-  similar.filter(each => each.body.value.identity() == identity).sorted_by(each => each.id)
-}
-
-// Refuses another copy of a paper, but lets a real note take the place of its estimates.
-fn make_way(edit tx: Tx, family: Family, record: Record, identity: [u8]) {
-  // These are two statements since, with an `or`, Postgres may read all of the claim's records.
-  on_file = access.records_of(family.party)
-  older = old_copies(edit tx, family.party, record)
-  old_ids = older.map(twin => twin.id)
-
-  // An old identity is often the same as today's, so the second leaves out what the first found.
-  standing = older.filter(twin => not twin.is_voided) + tx.all<Twin>("""
-    select {twin_columns} from {on_file}
-    where identity = {identity} and voided_at is null and id <> all({old_ids})
-    """)
-
-  if standing.first_where(
-    twin => not (twin.body.value is :missing_note(_) and record is :delivery(_))
-  ) is some(twin) {
-    fail error.conflict("that's already entered, as record {twin.id}", code: "duplicate")
-  }
-
-  for estimate in standing {
-    record_status.mark_voided(edit tx, family, estimate.id, "The note was found.")
-  }
-
-  // That's the one way to void an excluded record, so it mustn't let the estimate come back.
-  if record is :missing_note(_) {
-    copies = on_file.where("identity = {identity} or id = any({old_ids})")
-    excluded = tx.one<Int>(
-      "select id from {copies} where id in (select record_id from {record_status.exclusions_in_force(family.party)}) limit 1"
-    )
-    if excluded is some(id) { fail record_status.refusal_as_excluded(id) }
-  }
 }
 
 fn void_record(family: Family, edit tx: Tx, id: Int, because: Because) {

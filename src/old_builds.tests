@@ -6,6 +6,7 @@ import unicode
 import server/db { Schema }
 import server/scenarios { start, wait_for }
 import server/test_db
+import ./copies { identity_of }
 import ./database
 import ./main
 import ./records { Record }
@@ -59,7 +60,7 @@ fn Build.identity(self, record: Record) -> List<Text> {
     :markup(past) => ["markup", past.department, @label_key(past.period)]
     :salvage(saved) => ["salvage", @label_key(saved.lot)]
     :salvage_sale(sale) => ["salvage", @label_key(sale.lot)]
-    :count(_) | :takings(_) | :takings_total(_) => record.identity()
+    :count(_) | :takings(_) | :takings_total(_) => identity_of(record)
   }
 }
 

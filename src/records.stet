@@ -5,7 +5,6 @@ import time { TimeOfDay }
 import unicode
 import ./money { Markup, Money }
 import ./shop { Day, Name }
-import ./spelling
 
 pub type Quantity = Int where 1 <= it <= 100_000
 pub type UnitCost = Money where 0 <= it <= 1_000_000
@@ -170,87 +169,4 @@ pub fn Record.is_about(self, department: Str) -> Bool {
     :salvage(salvage) => salvage.department == department
     :salvage_sale(sale) => sale.department == department
   }
-}
-
-// Returns a label without its punctuation, symbols, spaces and invisible characters.
-fn letters_and_numbers(label: Str) -> Text {
-  var kept = "", is_in_symbol = false
-  for c in label.chars {
-    category = unicode.category(c)
-    if c.is_space() or category is :control | :format or unicode.is_default_ignorable(c) {
-      continue
-    }
-
-    // A mark belongs to what it follows, as the stroke of a "≠" does if it's typed apart.
-    if not spelling.is_mark(c) { is_in_symbol = unicode.is_punctuation_or_symbol(c) }
-    if not is_in_symbol { kept.push_char(c) }
-  }
-
-  kept
-}
-
-// A number that's all zeros keeps one.
-fn without_leading_zeros(text: Str) -> Text {
-  var kept = "", is_in_number = false, ends_in_leading_zero = false
-  for c in text.chars {
-    digit = unicode.digit_value(c)
-    if ends_in_leading_zero and digit is not none { _ = kept.pop() }
-    ends_in_leading_zero = digit == 0 and (ends_in_leading_zero or not is_in_number)
-    is_in_number = digit is not none
-    kept.push_char(c)
-  }
-
-  kept
-}
-
-// Returns a label in a form that ignores how it was typed, so "DN 17" and "#dn-017" are the same.
-pub fn label_key(label: Str) -> Text {
-  without_leading_zeros(spelling.key(letters_and_numbers(label)))
-}
-
-// Two records with the same identity are copies of one paper, and only one of them may be entered.
-// This is saved with each record, so a change to it needs a migration.
-pub fn Record.identity(self) -> List<Text> {
-  match self {
-    :count(count) => ["count", count.department, "{count.day}", count.place.name]
-    :delivery(note) => ["note", label_key(note.supplier), label_key(note.number)]
-    :missing_note(note) => ["note", label_key(note.supplier), label_key(note.number)]
-    :removal(removal) => [
-      "removal",
-      removal.department,
-      "{removal.day}",
-      label_key(removal.reference),
-    ]
-    :item_sales(sales) => [
-      "item_sales",
-      sales.department,
-      "{sales.day}",
-      label_key(sales.reference),
-    ]
-    :takings(takings) => ["takings", takings.department, "{takings.day}"]
-    :takings_total(total) =>
-      ["takings_total", "{total.from}", "{total.to}"].list() + total.departments.sorted()
-    :markup(markup) => ["markup", markup.department, label_key(markup.period)]
-    :salvage(salvage) => ["salvage", label_key(salvage.lot)]
-    // A lot that was both valued and sold would come off the loss twice.
-    :salvage_sale(sale) => ["salvage", label_key(sale.lot)]
-  }
-}
-
-// A note is the same paper as any other with its supplier and number, whatever day, place or lines
-// it's entered with, and so is its estimate. A lot is the same whichever department it's put in,
-// and whether it's valued or sold.
-pub proof fn copies_share_an_identity(a: Record, b: Record) {
-  require match (a, b) {
-    (:delivery(x), :delivery(y)) => x.supplier == y.supplier and x.number == y.number
-    (:delivery(x), :missing_note(y)) => x.supplier == y.supplier and x.number == y.number
-    (:missing_note(x), :missing_note(y)) => x.supplier == y.supplier and x.number == y.number
-    (:salvage(x), :salvage(y)) => x.lot == y.lot
-    (:salvage(x), :salvage_sale(y)) => x.lot == y.lot
-    (:salvage_sale(x), :salvage_sale(y)) => x.lot == y.lot
-    (:takings(x), :takings(y)) => x.department == y.department and x.day == y.day
-    else => false
-  }
-
-  claim if a.identity() returns first and b.identity() returns second { first == second }
 }

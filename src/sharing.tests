@@ -1,5 +1,6 @@
 import json
 import ./book
+import ./copies { identity_of }
 import ./dossier { Stored }
 import ./loss
 import ./plain
@@ -139,7 +140,7 @@ fn Scrap.record(self) -> Record {
 
 fn clash(a: Record, b: Record) -> Bool {
   match (a, b) {
-    (:takings(_), :takings(_)) => a.identity() == b.identity()
+    (:takings(_), :takings(_)) => identity_of(a) == identity_of(b)
     (:takings_total(x), :takings_total(y)) =>
       x.from <= y.to and y.from <= x.to and a.departments().has_any(b.departments())
     else => false

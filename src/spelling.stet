@@ -5,7 +5,7 @@ import unicode
 
 const dot_above: Char = '\u{307}'
 
-pub fn is_mark(c: Char) -> Bool {
+fn is_mark(c: Char) -> Bool {
   unicode.category(c) is :nonspacing_mark | :spacing_mark | :enclosing_mark
 }
 
@@ -24,6 +24,40 @@ pub fn key(name: Str) -> Text {
 
   unicode.nfc(kept)
 }
+
+// Returns a label without its punctuation, symbols, spaces and invisible characters.
+fn letters_and_numbers(label: Str) -> Text {
+  var kept = "", is_in_symbol = false
+  for c in label.chars {
+    category = unicode.category(c)
+    if c.is_space() or category is :control | :format or unicode.is_default_ignorable(c) {
+      continue
+    }
+
+    // A mark belongs to what it follows, as the stroke of a "≠" does if it's typed apart.
+    if not is_mark(c) { is_in_symbol = unicode.is_punctuation_or_symbol(c) }
+    if not is_in_symbol { kept.push_char(c) }
+  }
+
+  kept
+}
+
+// A number that's all zeros keeps one.
+fn without_leading_zeros(text: Str) -> Text {
+  var kept = "", is_in_number = false, ends_in_leading_zero = false
+  for c in text.chars {
+    digit = unicode.digit_value(c)
+    if ends_in_leading_zero and digit is not none { _ = kept.pop() }
+    ends_in_leading_zero = digit == 0 and (ends_in_leading_zero or not is_in_number)
+    is_in_number = digit is not none
+    kept.push_char(c)
+  }
+
+  kept
+}
+
+// Returns a label in a form that ignores how it was typed, so "DN 17" and "#dn-017" are the same.
+pub fn label_key(label: Str) -> Text { without_leading_zeros(key(letters_and_numbers(label))) }
 
 fn is_unseen(c: Char) -> Bool {
   c.is_space() or unicode.category(c) is :control or unicode.is_default_ignorable(c)
