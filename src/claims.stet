@@ -10,8 +10,9 @@ import server/row
 import server/row_ids { Id }
 import server/verbs { Verbs }
 import ./access { Claims, Family, Party }
-import ./shop { Name, NewName, Shop }
+import ./shop { Shop }
 import ./spelling
+import ./text_fields { Name, NewName }
 
 pub fn add_routes(edit router: http.Router<Text>) {
   router.change("POST /claims", open_claim)
@@ -36,7 +37,7 @@ fn check_new_departments(known: [Name], added: [Name]) {
 data Opened is Json, Row { id: Id<Claims> }
 
 fn open_claim(caller: SignedIn<Text>, edit tx: Tx, new: Shop) -> Created<Opened> {
-  spelling.check_no_blanks(new)
+  text_fields.check_no_blanks(new)
   check_new_departments([], new.departments)
 
   // The shop's own date may be a day ahead of UTC's.

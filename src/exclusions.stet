@@ -7,11 +7,11 @@ import server/http { Created }
 import server/row
 import server/verbs { Verbs }
 import ./access { Adjuster, Party }
-import ./bodies { Added, Because, Reason }
+import ./bodies { Added, Because }
 import ./claims
 import ./record_status
 import ./records { Amount }
-import ./shop { NewName }
+import ./text_fields { NewName, NewRemark }
 
 pub fn add_routes(edit router: http.Router<Text>) {
   router.change("POST /claims/:claim_id/exclusions", exclude)
@@ -50,7 +50,7 @@ fn list_exclusions(party: Party, edit tx: Tx) -> Exclusions {
   Exclusions { items: all_of(edit tx, party) }
 }
 
-data NewExclusion is Json { record: Int?, department: NewName?, amount: Amount?, reason: Reason }
+data NewExclusion is Json { record: Int?, department: NewName?, amount: Amount?, reason: NewRemark }
 
 fn exclude(adjuster: Adjuster, edit tx: Tx, new: NewExclusion) -> Created<Added> {
   match (new.record, new.department, new.amount) {

@@ -17,7 +17,7 @@ import ./copies
 import ./record_status
 import ./records { Record }
 import ./shop { Shop }
-import ./spelling
+import ./text_fields
 
 pub fn add_routes(edit router: http.Router<Text>) {
   // A count may have thousands of lines.
@@ -73,7 +73,7 @@ fn next_id(edit tx: Tx, family: Family, bytes: Int) -> Int {
 }
 
 fn file_record(family: Family, edit tx: Tx, record: Record) -> Created<Added> {
-  spelling.check_no_blanks(record)
+  text_fields.check_no_blanks(record)
   check_fits(claims.shop_of(edit tx, family.party), record)
 
   if record is :takings_total(total) { copies.check_no_overlap(edit tx, family.party, total) }

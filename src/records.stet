@@ -2,19 +2,14 @@
 // a claim that's within its quota fit in an Int.
 import json { Json }
 import time { TimeOfDay }
-import unicode
 import ./money { Markup, Money }
-import ./shop { Day, Name }
+import ./shop { Day }
+import ./text_fields { Name, Remark }
 
 pub type Quantity = Int where 1 <= it <= 100_000
 pub type UnitCost = Money where 0 <= it <= 1_000_000
 pub type Amount = Money where 0 <= it <= 1_000_000_000
 pub type Lines<T> = List<T> where it.size <= 10_000
-
-// One that an older build saved may be invisible.
-pub type Remark = Text
-  where 1 <= it.char_count() <= 1000 and not unicode.trim(it).is_empty(),
-    "must have 1 to 1000 characters, and not be blank"
 
 pub type Place = shop | elsewhere
 

@@ -8,7 +8,8 @@ import ./records {
   PastMarkup, Quantity, Record, Removal, Salvage, SalvageSale, Sold, Takings, TakingsTotal,
   UnitCost,
 }
-import ./shop { Day, Fire, Name, Shop }
+import ./shop { Day, Fire, Shop }
+import ./text_fields { Name }
 
 pub fn day(number: Int) -> Day {
   Date { year: 2027, month: 1, day: 31 }.plus_days(number) else panic("that's a date")

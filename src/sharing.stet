@@ -4,8 +4,9 @@ import time { Date }
 import ./evidence { Filed }
 import ./money { Money, Range, between, exactly }
 import ./records { Departments, TakingsTotal }
-import ./shop { Fire, Name, Shop }
+import ./shop { Fire, Shop }
 import ./terms
+import ./text_fields { Name }
 import ./tills { Till, Tills }
 
 // What a report says of a total.

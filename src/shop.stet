@@ -2,15 +2,7 @@
 import json { Json }
 import sql { Row }
 import time { Date, TimeOfDay }
-import unicode
-import ./spelling
-
-// One that an older build saved may be invisible.
-pub type Name = Text
-  where 1 <= it.char_count() <= 100 and not unicode.trim(it).is_empty(),
-    "must have 1 to 100 characters, and not be blank"
-
-pub type NewName = Name where not spelling.is_blank(it), "can't be blank"
+import ./text_fields { Name }
 
 pub type Day = Date where 1900 <= it.year <= 9999, "must be in the years 1900 to 9999"
 

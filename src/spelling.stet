@@ -1,7 +1,6 @@
-// What counts in the text that people type.
-import error
-import json { Json }
+// Which spellings of a name or a label are the same.
 import unicode
+import ./text_fields { is_left_out_of_labels }
 
 const dot_above: Char = '\u{307}'
 
@@ -29,10 +28,7 @@ pub fn key(name: Str) -> Text {
 fn letters_and_numbers(label: Str) -> Text {
   var kept = "", is_in_symbol = false
   for c in label.chars {
-    category = unicode.category(c)
-    if c.is_space() or category is :control | :format or unicode.is_default_ignorable(c) {
-      continue
-    }
+    if is_left_out_of_labels(c) { continue }
 
     // A mark belongs to what it follows, as the stroke of a "≠" does if it's typed apart.
     if not is_mark(c) { is_in_symbol = unicode.is_punctuation_or_symbol(c) }
@@ -58,27 +54,3 @@ fn without_leading_zeros(text: Str) -> Text {
 
 // Returns a label in a form that ignores how it was typed, so "DN 17" and "#dn-017" are the same.
 pub fn label_key(label: Str) -> Text { without_leading_zeros(key(letters_and_numbers(label))) }
-
-fn is_unseen(c: Char) -> Bool {
-  c.is_space() or unicode.category(c) is :control or unicode.is_default_ignorable(c)
-}
-
-pub fn is_blank(text: Str) -> Bool { text.chars.all(is_unseen) }
-
-// Refuses a request's body if any text in it is blank. A type that's saved can't have that rule
-// itself, since older builds let invisible text in, and their claims have to open.
-pub fn check_no_blanks<T: Json>(body: T) {
-  check_node(json.parse(json.encode(body)).root()) catch e {
-    fail e.copy_path_to(error.bad_request("can't be blank"))
-  }
-}
-
-// allow(may-not-terminate): each call goes a level further into the JSON of one of our own types.
-fn check_node(node: json.Node) {
-  match node.value() {
-    :text(text) => if is_blank(text) { fail node.error("can't be blank") }
-    :list(items) => for item in items { check_node(item) }
-    :object(members) => for member in members { check_node(member.value) }
-    :missing | :null | :bool(_) | :number(_) | :raw => {}
-  }
-}
