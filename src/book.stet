@@ -7,7 +7,7 @@ import ./evidence { Filed }
 import ./money { Markups, Money, Range, between, exactly }
 import ./papers { DayPapers, Movements }
 import ./prices
-import ./records { Goods }
+import ./records { Goods, When }
 import ./removals { Leeway, Removed }
 import ./sales { Sales }
 import ./sharing { Share, Split }
@@ -34,6 +34,8 @@ pub data Entry {
 pub Entry is Json { skip leeway }
 
 pub data Opening { record: Int, day: Day, time: TimeOfDay?, value: Money }
+
+pub fn Opening.when(self) -> When { When { day: @day, time: @time } }
 
 pub data Book {
   department: Text,
@@ -126,9 +128,7 @@ fn whole_takings(
 ) -> (Source, Range) {
   if papers.takings is some(amount) { return (:recorded, exactly(amount)) }
   if papers.shared is some(share) { return (:shared, share) }
-  if shop.closed_on.has(Weekday.all[day.weekday() - 1]) and not has_sales {
-    return (:closed, exactly(0))
-  }
+  if shop.was_closed(day, has_sales) { return (:closed, exactly(0)) }
 
   range = usual else return (:unknown, exactly(0))
 

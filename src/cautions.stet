@@ -6,6 +6,7 @@ import ./evidence { Filed }
 import ./money { Money }
 import ./records { Record }
 import ./sharing { Share, Split }
+import ./shop { is_in_later_minute }
 
 pub type Caution =
   | one_markup
@@ -82,12 +83,11 @@ fn has_rolls_beyond_takings(book: Book, records: [Filed]) -> Bool {
     if roll.department != book.department { continue }
     edit reading = readings.get(roll.day) else continue
     reading.left -= roll.lines.sum(sold => sold.amount)
-    if reading.left < 0 or is_in_later_minute(roll.time, reading.time) { return true }
+    if reading.left < 0 { return true }
+    if roll.time is some(sold_at) and reading.time is some(read_at) {
+      if is_in_later_minute(sold_at, read_at) { return true }
+    }
   }
 
   false
-}
-
-fn is_in_later_minute(time: TimeOfDay?, other: TimeOfDay?) -> Bool {
-  time is some(a) and other is some(b) and (a.hour, a.minute) > (b.hour, b.minute)
 }

@@ -3,7 +3,7 @@ import json { Json }
 import sql { Row }
 import time { Date, TimeOfDay }
 import ./records { Record, When }
-import ./shop { Fire }
+import ./shop { Fire, is_in_later_minute }
 
 pub type Status = standing | voided | excluded
 pub Status is Row
@@ -61,7 +61,7 @@ fn is_after_fire(record: Record, fire: Fire) -> Bool {
 
   // All that was taken up to the fire is entered with the fire's own time.
   if record is :takings(_) | :takings_total(_) | :item_sales(_) {
-    return (time.hour, time.minute) > (fire.time.hour, fire.time.minute)
+    return is_in_later_minute(time, fire.time)
   }
 
   time >= fire.time

@@ -4,7 +4,7 @@ import time { Date }
 import ./book { Book, Entry }
 import ./evidence { Filed }
 import ./money { Money }
-import ./records { When }
+import ./papers
 
 pub data Days { from: Date, to: Date }
 pub data Note { record: Int, supplier: Text, number: Text, day: Date }
@@ -104,12 +104,10 @@ fn lost_takings(book: Book) -> List<(Paper, Money)> {
 }
 
 fn lost_notes(book: Book, records: [Filed]) -> List<(Paper, Money)> {
+  counted_at = book.count?.when()
   records.filter_map(filed => {
     :missing_note(note) = filed.record else return none
-    came = When { day: note.day, time: note.time }
-    if book.count is some(count) and not came.is_after(When { day: count.day, time: count.time }) {
-      return none
-    }
+    if papers.is_in_count(filed, counted_at) { return none }
 
     lines = note.lines.filter(line => line.department == book.department)
     if lines.is_empty() { return none }

@@ -72,8 +72,9 @@ fn last_count(department: Str, records: [Filed]) -> LastCount? {
   last
 }
 
-// A count that has a time may have come partway through its day's takings.
-fn is_in_count(filed: Filed, last: When?) -> Bool {
+// Whether the `last` count already shows what a record says. One that has a time may have come
+// partway through its day's takings.
+pub fn is_in_count(filed: Filed, last: When?) -> Bool {
   claim result == terms.is_in_count(filed, last)
 
   count = last else return false
@@ -226,7 +227,7 @@ fn Papers.learn_from(edit self, department: Str, filed: Filed, fire: Fire) {
   }
 
   if filed.record is :takings(takings) and takings.department == department {
-    if takings.amount > 0 and takings.day != fire.day {
+    if takings.is_whole_day(fire) {
       @usual_takings = money.widened(@usual_takings, takings.amount)
     }
   } else if filed.record is :markup(markup) and markup.department == department {

@@ -3,7 +3,7 @@
 import json { Json }
 import time { TimeOfDay }
 import ./money { Markup, Money }
-import ./shop { Day }
+import ./shop { Day, Fire }
 import ./text_fields { Name, Remark }
 
 pub type Quantity = Int where 1 <= it <= 100_000
@@ -70,6 +70,9 @@ pub data ItemSales {
 
 // All that a department took in a day, including the sales that are known by item.
 pub data Takings { department: Name, day: Day, time: TimeOfDay? = none, amount: Amount }
+
+// Estimates go by whole days of trade, which a holiday and the day of the fire aren't.
+pub fn Takings.is_whole_day(self, fire: Fire) -> Bool { @amount > 0 and @day != fire.day }
 
 pub type Departments = List<Name>
   where not it.is_empty() and Set.of(it).size == it.size, "must have one or more, without repeats"

@@ -21,3 +21,13 @@ pub Fire is Row {
 pub data Shop { name: Name, fire: Fire, closed_on: Set<Weekday> = Set(), departments: List<Name> }
 pub Shop is Json { name as "shop" }
 pub Shop is Row { name as "shop" }
+
+// A sale shows that the shop opened, whichever day of the week it was.
+pub fn Shop.was_closed(self, day: Date, has_sales: Bool) -> Bool {
+  not has_sales and @closed_on.has(Weekday.all[day.weekday() - 1])
+}
+
+// The times of a till's papers are compared without their seconds.
+pub fn is_in_later_minute(time: TimeOfDay, other: TimeOfDay) -> Bool {
+  (time.hour, time.minute) > (other.hour, other.minute)
+}

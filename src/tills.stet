@@ -2,7 +2,7 @@
 import time { Date }
 import ./evidence { Filed }
 import ./money { Money }
-import ./shop { Fire, Shop, Weekday }
+import ./shop { Fire, Shop }
 import ./terms
 
 // One department's trade on one day.
@@ -52,7 +52,7 @@ pub fn of(records: [Filed], fire: Fire) -> Tills {
 
     if filed.record is :takings(took) {
       takings[Till { department: took.department, day: took.day }] = took.amount
-      if took.amount > 0 and took.day != fire.day {
+      if took.is_whole_day(fire) {
         edit seen = whole_days.get_or_insert(took.department, WholeDays {})
         seen.count += 1
         seen.takings += took.amount
@@ -76,8 +76,7 @@ pub fn Tills.known(self, till: Till) -> Money {
 pub fn Tills.is_open(self, till: Till, shop: Shop) -> Bool {
   claim result == terms.is_open(@records, till, shop)
 
-  not @takings.has(till)
-    and (@item_sales.has(till) or not shop.closed_on.has(Weekday.all[till.day.weekday() - 1]))
+  not @takings.has(till) and not shop.was_closed(till.day, @item_sales.has(till))
 }
 
 // It's zero only if the department has no whole day to go by.
