@@ -53,9 +53,31 @@ spec fn for_book(records: [Filed], fire: Fire) -> [Filed] {
   )
 }
 
-// Returns the records that the stock books are written from. Salvage isn't among them.
-pub fn stock_records(records: [Filed], fire: Fire) -> List<Filed> {
-  records.filter(filed => is_for_book(filed, fire))
+// Calls `write` with what the stock books are written from: the records that count, other than
+// salvage, and their totals' splits. It can't return them, since the splits borrow from the
+// records.
+inline fn with_book_sources<T: Owned>(
+  shop: Shop,
+  records: [Filed],
+  write: fn([Filed], [Split]) -> T,
+) -> T {
+  counting = records.filter(filed => is_for_book(filed, shop.fire))
+  write(counting, sharing.share_out(counting, shop))
+}
+
+// Returns the book that a department's stock in `assess` is taken from.
+pub fn book_of(department: Str, shop: Shop, records: [Filed]) -> Book {
+  spec for_books = for_book(records, shop.fire)
+  claim if sharing.share_out(for_books, shop) returns shared
+      and book.roll_forward(department, for_books, shared, shop) returns written {
+    result == written
+  }
+
+  with_book_sources(
+    shop,
+    records,
+    (counting, splits) => book.roll_forward(department, counting, splits, shop),
+  )
 }
 
 fn salvage_value(filed: Filed) -> Money {
@@ -162,21 +184,15 @@ pub fn assess(shop: Shop, records: [Filed], disallowed: [Disallowed]) -> Assessm
   // However many records there are, it holds only the gaps that a report might show.
   claim every shown in result.departments { shown.gaps.kept.size <= 101 }
 
-  counting = stock_records(records, shop.fire)
-  splits = sharing.share_out(counting, shop)
-  departments = roll_departments(shop, counting, splits, disallowed)
+  (departments, totals) = with_book_sources(shop, records, (counting, splits) => {
+    (roll_departments(shop, counting, splits, disallowed), splits.map(each => each.total))
+  })
+
   stock = total(departments.map(each => each.stock))
   claimable = total(departments.map(each => each.claimable))
   salvage = records.sum(filed => salvage_value(filed))
   loss = claimable.minus(exactly(salvage)).at_least(0)
-  Assessment {
-    loss,
-    stock,
-    claimable,
-    salvage,
-    departments,
-    totals: splits.map(each => each.total),
-  }
+  Assessment { loss, stock, claimable, salvage, departments, totals }
 }
 
 // ## What must never happen

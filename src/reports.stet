@@ -9,7 +9,6 @@ import ./claims
 import ./dossier { Dossier, Report, Stored }
 import ./exclusions
 import ./loss
-import ./sharing
 
 pub fn add_routes(edit router: http.Router<Text>) {
   // Reading a full claim takes longer than a request is usually given.
@@ -44,10 +43,6 @@ data WhichBook is http.Query { department: Text }
 
 fn show_book(party: Party, request: http.Request, which: WhichBook) -> Book {
   on_file = read_dossier(party)
-  shop = on_file.shop
-  claims.check_department(shop, which.department)
-  request.compute(() => {
-    records = loss.stock_records(on_file.records, shop.fire)
-    book.roll_forward(which.department, records, sharing.share_out(records, shop), shop)
-  })
+  claims.check_department(on_file.shop, which.department)
+  request.compute(() => loss.book_of(which.department, on_file.shop, on_file.records))
 }
