@@ -9,7 +9,7 @@ import ./papers { DayPapers, Movements }
 import ./prices
 import ./records { Goods, When }
 import ./removals { Leeway, Removed }
-import ./sales { Sales }
+import ./sales { ItemSale, Sales }
 import ./sharing { Share, Split }
 import ./shop { Day, Shop, Weekday }
 import ./terms
@@ -27,11 +27,15 @@ pub data Entry {
   leeway: Leeway = Leeway {},  // What `stop_at_zero` went by.
   takings_are: Source,
   takings: Range,  // On the day of the count, it's the part that may have come after it.
+  items: List<ItemSale> = [],  // The lines of its till rolls, as they were costed.
   sales: Sales,
   balance: Range,  // At the close of the day. Only the low one can be below zero.
 }
 
-pub Entry is Json { skip leeway }
+pub Entry is Json {
+  skip leeway
+  skip items
+}
 
 pub data Opening { record: Int, day: Day, time: TimeOfDay?, value: Money }
 
@@ -334,7 +338,7 @@ pub fn roll_forward(department: Str, records: [Filed], splits: [Split], shop: Sh
     prove known.arrived == terms.arrived(records, department, dates[..at + 1])
     early = sorted.taken_early_on(day)
     (takings_are, takings) = takings_of(day, today, early, sorted.usual_takings, shop)
-    sold = known.sales_of(takings, today.sold, sorted.markups)
+    (items, sold) = known.sales_of(takings, today.sold, sorted.markups)
     Removed { value, leeway } = removed[at]
     balance = balance.plus(between(delivered, delivered + today.moved.without_note))
       .minus(value)
@@ -354,6 +358,7 @@ pub fn roll_forward(department: Str, records: [Filed], splits: [Split], shop: Sh
       leeway,
       takings_are,
       takings,
+      items,
       sales: sold,
       balance,
     })

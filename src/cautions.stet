@@ -1,12 +1,14 @@
 // The reasons that a department's range may look surer than it is. None of them changes a figure.
+// Each one's rule is here, and only reads what other modules have worked out.
 import json { Json }
-import time { Date, TimeOfDay }
-import ./book { Book }
+import time { Date }
+import ./book { Book, Entry }
 import ./evidence { Filed }
-import ./money { Money }
 import ./records { Record }
+import ./sales { ItemSale }
 import ./sharing { Share, Split }
 import ./shop { is_in_later_minute }
+import ./tills { Till, Tills }
 
 pub type Caution =
   | one_markup
@@ -19,12 +21,12 @@ pub type Caution =
 
 pub Caution is Json
 
-// `records` and `splits` are those that the book was written from.
-pub fn about(book: Book, records: [Filed], splits: [Split]) -> List<Caution> {
-  Caution.all.filter(caution => caution.applies(book, records, splits))
+// `records` and `splits` are those that the book was written from, and `tills` sums them by day.
+pub fn about(book: Book, records: [Filed], splits: [Split], tills: Tills) -> List<Caution> {
+  Caution.all.filter(caution => caution.applies(book, records, splits, tills))
 }
 
-fn Caution.applies(self, book: Book, records: [Filed], splits: [Split]) -> Bool {
+fn Caution.applies(self, book: Book, records: [Filed], splits: [Split], tills: Tills) -> Bool {
   match self {
     :one_markup => book.markups is some(past)
       and past.lowest == past.highest
@@ -41,8 +43,8 @@ fn Caution.applies(self, book: Book, records: [Filed], splits: [Split]) -> Bool 
     :total_disagrees => splits.any(
       split => not split.total.agrees and split.departments.any(name => name == book.department)
     )
-    :below_cost => book.days.any(entry => entry.sales.has_line_below_cost)
-    :rolls_disagree => has_rolls_beyond_takings(book, records)
+    :below_cost => book.days.any(entry => entry.items.any(is_below_cost))
+    :rolls_disagree => book.days.any(entry => has_rolls_beyond_takings(entry, book, tills))
   }
 }
 
@@ -64,30 +66,15 @@ fn is_untimed_on(day: Date, record: Record) -> Bool {
     and when.time is none
 }
 
-// A day's takings, less the rolls that have been seen so far.
-data Reading { left: Money, time: TimeOfDay? }
+fn is_below_cost(item: ItemSale) -> Bool { item.amount * 2 < item.least_cost() }
 
-// This goes by the records, since the count's day in a book leaves out what came before the count.
-fn has_rolls_beyond_takings(book: Book, records: [Filed]) -> Bool {
-  first = book.days.first() else return false
-  var readings = Map<Date, Reading>()
-  for filed in records {
-    :takings(took) = filed.record else continue
-    if took.department == book.department and took.day >= first.day {
-      readings[took.day] = Reading { left: took.amount, time: took.time }
-    }
-  }
-
-  for filed in records {
-    :item_sales(roll) = filed.record else continue
-    if roll.department != book.department { continue }
-    edit reading = readings.get(roll.day) else continue
-    reading.left -= roll.lines.sum(sold => sold.amount)
-    if reading.left < 0 { return true }
-    if roll.time is some(sold_at) and reading.time is some(read_at) {
-      if is_in_later_minute(sold_at, read_at) { return true }
-    }
-  }
-
-  false
+// Whether a day's rolls come to more than its takings, or go on after those were read. On the day
+// of a count, that includes the rolls from before it, which the book leaves out.
+fn has_rolls_beyond_takings(entry: Entry, book: Book, tills: Tills) -> Bool {
+  if entry.takings_are is not :recorded { return false }
+  trade = tills.trade(Till { department: book.department, day: entry.day })
+  if trade.takings is some(takings) and (trade.item_sales else 0) > takings { return true }
+  trade.last_roll_at is some(last)
+    and trade.read_at is some(time)
+    and is_in_later_minute(last, time)
 }

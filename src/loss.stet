@@ -14,7 +14,7 @@ import ./removals
 import ./sharing { Share, Split, Total }
 import ./shop { Fire, Shop, Weekday }
 import ./terms
-import ./tills { Till }
+import ./tills { Till, Tills }
 
 // An amount of a department's stock that the adjuster has excluded.
 pub data Disallowed { department: Text, amount: Amount }
@@ -94,6 +94,7 @@ fn roll_department(
   shop: Shop,
   records: [Filed],
   splits: [Split],
+  on_paper: Tills,
   disallowed: [Disallowed],
 ) -> Department {
   rolled = book.roll_forward(name, records, splits, shop)
@@ -101,7 +102,7 @@ fn roll_department(
   excluded = disallowed.sum(each => if each.department == name { each.amount } else { 0 })
   claimable = stock.minus(exactly(excluded)).at_least(0)
   gaps = missing.gaps_in(rolled, records)
-  doubts = cautions.about(rolled, records, splits)
+  doubts = cautions.about(rolled, records, splits, on_paper)
   Department { department: name, count, stock, excluded, claimable, cautions: doubts, gaps }
 }
 
@@ -134,9 +135,10 @@ fn roll_departments(
       and is_worked_out(shown, shop, records, splits, disallowed)
   }
 
+  on_paper = tills.of(records, shop.fire)
   var departments = List<Department>()
   for name in shop.departments {
-    departments.push(roll_department(name, shop, records, splits, disallowed))
+    departments.push(roll_department(name, shop, records, splits, on_paper, disallowed))
   }
 
   departments

@@ -49,13 +49,20 @@ fn Prices.priced(self, sold: Sold) -> ItemSale {
   ItemSale { amount: sold.amount, cost: unit_cost.map(cost => cost.times(sold.quantity)) }
 }
 
-pub fn Prices.sales_of(self, takings: Range, rolls: [Sold], markups: Markups?) -> Sales {
-  claim is_costed(result, takings, rolls, @arrived, markups)
+// Returns each line of a day's rolls with its cost, and what the whole day's sales cost.
+pub fn Prices.sales_of(
+  self,
+  takings: Range,
+  rolls: [Sold],
+  markups: Markups?,
+) -> (List<ItemSale>, Sales) {
+  claim is_costed(result.1, takings, rolls, @arrived, markups)
 
   items = rolls.map(sold => @priced(sold))
 
   proof sums_agree(items, rolls, @arrived)
-  sales.of_day(takings, items, markups)
+  whole_day = sales.of_day(takings, items, markups)
+  (items, whole_day)
 }
 
 proof fn sums_agree(items: [ItemSale], rolls: [Sold], arrived: [Goods]) {

@@ -7,13 +7,12 @@ import ./records { Amount }
 pub data ItemSale { amount: Amount, cost: Range? }
 
 pub data Sales {
-  by_item: Money,                     // The takings that are costed item by item.
-  by_markup: Range,                   // The rest of the takings.
-  cost: Range,                        // What the goods cost, for both.
-  has_line_below_cost: Bool = false,  // One fetched less than half of the least that it cost.
+  by_item: Money,    // The takings that are costed item by item.
+  by_markup: Range,  // The rest of the takings.
+  cost: Range,       // What the goods cost, for both.
 }
 
-pub Sales is Json { skip has_line_below_cost }
+pub Sales is Json
 
 pub fn ItemSale.costed_amount(self) -> Money {
   if @cost is none { 0 } else { @amount }
@@ -32,12 +31,7 @@ pub fn of_day(takings: Range, items: [ItemSale], markups: Markups?) -> Sales {
   by_markup = takings.at_least(items.sum(item => item.amount)).minus(money.exactly(by_item))
   item_cost =
     money.between(items.sum(item => item.least_cost()), items.sum(item => item.most_cost()))
-  Sales {
-    by_item,
-    by_markup,
-    cost: item_cost.plus(money.cost_of_takings(by_markup, markups)),
-    has_line_below_cost: items.any(item => item.amount * 2 < item.least_cost()),
-  }
+  Sales { by_item, by_markup, cost: item_cost.plus(money.cost_of_takings(by_markup, markups)) }
 }
 
 // One more sale, which is both on the till roll and in the takings, takes only its own cost out of
