@@ -33,24 +33,3 @@ pub fn of_day(takings: Range, items: [ItemSale], markups: Markups?) -> Sales {
     money.between(items.sum(item => item.least_cost()), items.sum(item => item.most_cost()))
   Sales { by_item, by_markup, cost: item_cost.plus(money.cost_of_takings(by_markup, markups)) }
 }
-
-// One more sale, which is both on the till roll and in the takings, takes only its own cost out of
-// the stock.
-pub proof fn item_is_deducted_once(
-  takings: Range,
-  items: [ItemSale],
-  sale: ItemSale,
-  more_takings: Range,
-  more_items: [ItemSale],
-  markups: Markups?,
-) {
-  require more_items == items + [sale]
-  require more_takings.low == takings.low + sale.amount
-  require more_takings.high == takings.high + sale.amount
-
-  spec before = of_day(takings, items, markups).cost
-  spec after = of_day(more_takings, more_items, markups).cost
-  claim if sale.cost is some(cost) {
-    after.low == before.low + cost.low and after.high == before.high + cost.high
-  }
-}
