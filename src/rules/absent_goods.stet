@@ -25,7 +25,17 @@ pub proof fn nothing_enters_after_the_minute(
   with_it: [Filed],
 ) {
   require adds(without, extra, at, with_it)
-  require extra.record.when() is some(when) and is_past_the_minute(when.day, when.time, shop.fire)
+  require match extra.record {
+    :count(count) => is_past_the_minute(count.day, count.time, shop.fire)
+    :delivery(note) => is_past_the_minute(note.day, note.time, shop.fire)
+    :missing_note(note) => is_past_the_minute(note.day, note.time, shop.fire)
+    :removal(removal) => is_past_the_minute(removal.day, removal.time, shop.fire)
+    :item_sales(roll) => is_past_the_minute(roll.day, roll.time, shop.fire)
+    :takings(takings) => is_past_the_minute(takings.day, takings.time, shop.fire)
+    :takings_total(total) => is_past_the_minute(total.to, total.time, shop.fire)
+    :markup(_) | :salvage(_) | :salvage_sale(_) => false
+  }
+
   claim if assess(shop, without, disallowed) returns before
       and assess(shop, with_it, disallowed) returns after {
     after == before

@@ -40,20 +40,9 @@ pub proof fn proceeds_come_off_once(
       and after.loss.high == max(before.loss.high - proceeds, 0)
       and after.departments == before.departments
   }
-}
 
-// Whatever a lot cost to sell, the loss is no more than without it, and all that came off for the
-// other lots still does. Nor does the family lose more than the buyer paid.
-pub proof fn selling_costs_stay_with_their_lot(
-  shop: Shop,
-  disallowed: [Disallowed],
-  without: [Filed],
-  extra: Filed,
-  at: Int,
-  with_it: [Filed],
-) {
-  require adds(without, extra, at, with_it)
-
+  // Whatever it cost to sell, the loss is no more than without it, and all that came off for the
+  // other lots still does. Nor does the family lose more than the buyer paid.
   claim if extra.record is :salvage_sale(sale)
       and assess(shop, without, disallowed) returns before
       and assess(shop, with_it, disallowed) returns after {
@@ -63,8 +52,9 @@ pub proof fn selling_costs_stay_with_their_lot(
   }
 }
 
-// Salvage that goes through the till, or is carted away, doesn't come off a second time.
-pub proof fn nothing_leaves_after_the_fire(
+// Salvage that's carted away doesn't come off a second time. Nor does any that goes through the
+// till, by `nothing_enters_after_the_minute`.
+pub proof fn nothing_is_removed_after_the_fire(
   shop: Shop,
   disallowed: [Disallowed],
   without: [Filed],
@@ -73,13 +63,7 @@ pub proof fn nothing_leaves_after_the_fire(
   with_it: [Filed],
 ) {
   require adds(without, extra, at, with_it)
-  require match extra.record {
-    :item_sales(sales) => is_past_the_minute(sales.day, sales.time, shop.fire)
-    :takings(takings) => is_past_the_minute(takings.day, takings.time, shop.fire)
-    :removal(removal) => is_late(removal.day, removal.time, shop.fire)
-    else => false
-  }
-
+  require extra.record is :removal(removal) and is_late(removal.day, removal.time, shop.fire)
   claim if assess(shop, without, disallowed) returns before
       and assess(shop, with_it, disallowed) returns after {
     after == before
