@@ -65,7 +65,7 @@ pub fn of(take shop: Shop, take stored: List<Stored>, take exclusions: List<Excl
 }
 
 // Only a lot that was sold has a buyer, a price and costs.
-pub data Lot {
+pub data SalvageLot {
   record: Int,
   department: Text,
   lot: Text,
@@ -81,7 +81,7 @@ pub data Report {
   figures: Flat<Assessment>,
   missing: List<Gap>,  // Those that matter most.
   missing_count: Int,
-  salvage_lots: List<Lot>,
+  salvage_lots: List<SalvageLot>,
   left_out: List<Omission>,
   exclusions: List<Exclusion>,
 }
@@ -106,16 +106,16 @@ proof fn amounts_add_up(exclusions: [Exclusion], department: Str) {
     == exclusions.sum(each => amount_in_force(each, department))
 }
 
-spec fn as_lot(filed: Filed) -> Lot? {
+spec fn as_lot(filed: Filed) -> SalvageLot? {
   if filed.status is not :standing { return none }
   match filed.record {
-    :salvage(saved) => Lot {
+    :salvage(saved) => SalvageLot {
       record: filed.id,
       department: saved.department,
       lot: saved.lot,
       value: saved.value,
     }
-    :salvage_sale(sale) => Lot {
+    :salvage_sale(sale) => SalvageLot {
       record: filed.id,
       department: sale.department,
       lot: sale.lot,
@@ -181,19 +181,19 @@ pub fn Dossier.report(self) -> Report {
   // No more is said to rest on a missing record than the range that's left to settle.
   claim every gap in result.missing { is_within_range(gap, result.figures.value) }
 
-  var salvage_lots = List<Lot>(), left_out = List<Omission>()
+  var salvage_lots = List<SalvageLot>(), left_out = List<Omission>()
   for filed in @records {
     if filed.left_out(@shop.fire) is some(because) {
       left_out.push(Omission { record: filed.id, because })
     } else if filed.record is :salvage(saved) {
-      salvage_lots.push(Lot {
+      salvage_lots.push(SalvageLot {
         record: filed.id,
         department: saved.department,
         lot: saved.lot,
         value: saved.value,
       })
     } else if filed.record is :salvage_sale(sale) {
-      salvage_lots.push(Lot {
+      salvage_lots.push(SalvageLot {
         record: filed.id,
         department: sale.department,
         lot: sale.lot,

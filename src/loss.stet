@@ -147,7 +147,7 @@ fn roll_departments(
   departments
 }
 
-fn total(ranges: [Range]) -> Range {
+fn sum_of(ranges: [Range]) -> Range {
   between(ranges.sum(range => range.low), ranges.sum(range => range.high))
 }
 
@@ -193,8 +193,8 @@ pub fn assess(shop: Shop, records: [Filed], disallowed: [Disallowed]) -> Assessm
     (roll_departments(shop, counting, splits, disallowed), splits.map(each => each.total))
   })
 
-  stock = total(departments.map(each => each.stock))
-  claimable = total(departments.map(each => each.claimable))
+  stock = sum_of(departments.map(each => each.stock))
+  claimable = sum_of(departments.map(each => each.claimable))
   salvage = records.sum(filed => salvage_value(filed))
   loss = claimable.minus(exactly(salvage)).at_least(0)
   Assessment { loss, stock, claimable, salvage, departments, totals }

@@ -8,15 +8,16 @@ import ./records { Goods, Quantity, UnitCost }
 import ./spelling
 import ./terms
 
-data Lot { quantity: Quantity, unit_cost: UnitCost }
+// Some units of an item that came in at one price.
+data Batch { quantity: Quantity, unit_cost: UnitCost }
 
-fn is_cheaper(a: Lot, b: Lot) -> Bool { a.unit_cost < b.unit_cost }
+fn is_cheaper(a: Batch, b: Batch) -> Bool { a.unit_cost < b.unit_cost }
 
 // The units of one item that have come in and haven't been removed. Nobody knows which ones a
 // removal took, so it's taken to be the cheapest. Sales are left out for the same reason.
 type Shelf {
-  lots: Heap<Lot> = Heap(),
-  held: Money = 0,  // What the lots cost.
+  batches: Heap<Batch> = Heap(),
+  held: Money = 0,  // What the batches cost.
   least_cost: Money? = none,
 
   // What the removed units cost, less what they've been valued at. Any part of that value that's
@@ -24,7 +25,7 @@ type Shelf {
   undervalued: Money = 0,
   unbacked: Money = 0,
 }
-  claim @held == @lots.items().sum(lot => lot.unit_cost * lot.quantity)
+  claim @held == @batches.items().sum(batch => batch.unit_cost * batch.quantity)
 
 fn Shelf.receive(edit self, goods: Goods) {
   claim @units() == (old self).units() + goods.quantity and @undervalued == old @undervalued
@@ -33,7 +34,7 @@ fn Shelf.receive(edit self, goods: Goods) {
     @capped(most) == (old self).capped(most) + goods.unit_cost * min(goods.quantity, most)
   }
 
-  @lots.push(Lot { quantity: goods.quantity, unit_cost: goods.unit_cost }, is_cheaper)
+  @batches.push(Batch { quantity: goods.quantity, unit_cost: goods.unit_cost }, is_cheaper)
   @held += goods.unit_cost * goods.quantity
   @least_cost = min(@least_cost else goods.unit_cost, goods.unit_cost)
 }
@@ -51,14 +52,14 @@ fn Shelf.remove(edit self, goods: Goods) -> Money {
     invariant @cost() + @undervalued == (old self).cost() + old @undervalued and @held == @cost()
     invariant every most in 0..=100_000 { @capped(most) <= (old self).capped(most) }
 
-    lot = @lots.pop(is_cheaper) else break
-    taken = min(wanted, lot.quantity)
-    if taken < lot.quantity {
-      @lots.push(Lot { ..lot, quantity: lot.quantity - taken }, is_cheaper)
+    batch = @batches.pop(is_cheaper) else break
+    taken = min(wanted, batch.quantity)
+    if taken < batch.quantity {
+      @batches.push(Batch { ..batch, quantity: batch.quantity - taken }, is_cheaper)
     }
 
-    @held -= lot.unit_cost * taken
-    @undervalued += lot.unit_cost * taken
+    @held -= batch.unit_cost * taken
+    @undervalued += batch.unit_cost * taken
     wanted -= taken
   }
 

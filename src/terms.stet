@@ -199,7 +199,8 @@ pub spec fn has_record(records: [Filed], department: Str, day: Date) -> Bool {
   any filed in records { is_about(filed, department, day) }
 }
 
-pub spec fn is_past_count(records: [Filed], department: Str, day: Date) -> Bool {
+// With no count, every day is.
+pub spec fn is_after_count_day(records: [Filed], department: Str, day: Date) -> Bool {
   count = last_count(records, department) else return true
   count.day < day
 }

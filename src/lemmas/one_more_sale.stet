@@ -354,7 +354,7 @@ proof fn terms_differ(
   require is_sale(took, raised, roll, sale)
   require a == earlier + [took] + later and adds(earlier + [raised] + later, roll, at, b)
   require terms.takings_on(a, sale.department, sale.day).size == 1
-  require terms.is_past_count(a, sale.department, sale.day)
+  require terms.is_after_count_day(a, sale.department, sale.day)
   claim differ_by_sale(
     a,
     b,
@@ -371,7 +371,7 @@ proof fn terms_differ(
     == terms.counts(b, department)
   prove terms.counts(earlier + later, department) == terms.counts(a, department)
   prove every filed in [took, raised, roll] {
-    is_past_count(filed, terms.counted_at(a, department), department)
+    spares_count_day(filed, terms.counted_at(a, department), department)
   }
 
   prove terms.markups(a, department)
@@ -406,7 +406,8 @@ proof fn terms_differ(
   }
 }
 
-spec fn is_past_count(filed: Filed, count: When?, department: Str) -> Bool {
+// Whether a till roll or a day's takings is from after the count's day, or for another department.
+spec fn spares_count_day(filed: Filed, count: When?, department: Str) -> Bool {
   last = count else return true
   match filed.record {
     :takings(took) => took.department != department or last.day < took.day
@@ -419,7 +420,7 @@ spec fn is_past_count(filed: Filed, count: When?, department: Str) -> Bool {
 proof fn insertion(earlier: [Filed], extra: Filed, later: [Filed], department: Str, day: Date) {
   require extra.record is :takings(_) | :item_sales(_) | :takings_total(_)
   require extra.record is :takings_total(_)
-    or is_past_count(extra, terms.counted_at(earlier + later, department), department)
+    or spares_count_day(extra, terms.counted_at(earlier + later, department), department)
 
   spec without = earlier + later
   spec with_it = earlier + [extra] + later
@@ -478,7 +479,7 @@ proof fn sale_reaches_the_book(
   spec b = for_book(with_it, fire)
 
   require terms.takings_on(a, sale.department, sale.day).size == 1
-  require terms.is_past_count(a, sale.department, sale.day)
+  require terms.is_after_count_day(a, sale.department, sale.day)
 
   claim differ_by_sale(
     a,

@@ -1,12 +1,16 @@
 // The steps from what's on each shelf to the limit that `values` claims.
 part of removals
 
-spec fn Shelf.units(self) -> Int { @lots.items().sum(lot => lot.quantity) }
-spec fn Shelf.cost(self) -> Money { @lots.items().sum(lot => lot.unit_cost * lot.quantity) }
+spec fn Shelf.units(self) -> Int { @batches.items().sum(batch => batch.quantity) }
 
-// What the shelf's units cost, counting no more than `most` of each lot. No lot has over 100,000.
+spec fn Shelf.cost(self) -> Money {
+  @batches.items().sum(batch => batch.unit_cost * batch.quantity)
+}
+
+// What the shelf's units cost, counting no more than `most` of each batch. No batch has over
+// 100,000.
 spec fn Shelf.capped(self, most: Int) -> Money {
-  @lots.items().sum(lot => lot.unit_cost * min(lot.quantity, most))
+  @batches.items().sum(batch => batch.unit_cost * min(batch.quantity, most))
 }
 
 spec fn capped_cost(lines: [Goods], key: Str, most: Int) -> Money {
@@ -135,7 +139,8 @@ proof fn value_is_within_limit(shelves: Shelves, counted: [Goods], days: [Moveme
   spec lines = arrived(counted, days)
   spec entries = shelves.items.entry_list()
 
-  // No lot is larger than all of its item's units, so capping the lots at that changes nothing.
+  // No batch is larger than all of its item's units, so capping the batches at that changes
+  // nothing.
   prove every entry in entries {
     entry.value.cost() + entry.value.undervalued
       <= capped_cost(lines, entry.key, min(units_left(counted, days, entry.key), 100_000))

@@ -124,7 +124,7 @@ pub proof fn sale_is_deducted_once(
   require every i, name in shop.departments { (name == sale.department) == (i == which) }
   require terms.are_book_days(days, records, shares, sale.department, shop.fire)
     and days.get(on) == sale.day
-  require terms.is_past_count(records, sale.department, sale.day)
+  require terms.is_after_count_day(records, sale.department, sale.day)
 
   spec arrived = terms.arrived(records, sale.department, days[..on + 1])
 
