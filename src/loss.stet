@@ -2,6 +2,7 @@
 // What must never happen to it is claimed in rules/, and the steps of those proofs are in lemmas/.
 part rules/absent_goods, rules/ignored_records, rules/item_sales, rules/salvage
 part lemmas/idle_total, lemmas/left_out, lemmas/one_more_sale, lemmas/removed_goods
+part lemmas/two_books
 
 import json { Json }
 import time { Date, TimeOfDay }

@@ -99,10 +99,6 @@ proof fn no_share_changes(
 
 // ## The books
 
-spec fn reads_the_same(a: [Filed], b: [Filed], department: Str, fire: Fire) -> Bool {
-  differ_by_sale(a, b, department, fire.day, []) and has_same_estimates(a, b, department, fire)
-}
-
 proof fn books_ignore_a_total(
   earlier: [Filed],
   extra: Filed,
@@ -150,16 +146,12 @@ proof fn same_figures(
     after.departments[i].stock == before.departments[i].stock
       and after.departments[i].claimable == before.departments[i].claimable
   } by {
-    stock_falls(
+    same_stock(
       a,
       b,
       terms.shares_for(splits, name),
       name,
       shop,
-      shop.fire.day,
-      [],
-      0,
-      [],
       book.roll_forward(name, a, splits, shop),
       book.roll_forward(name, b, new_splits, shop),
     )
