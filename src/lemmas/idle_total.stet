@@ -112,9 +112,6 @@ proof fn books_ignore_a_total(
   spec b = earlier + [extra] + later
   claim reads_the_same(a, b, department, fire)
 
-  prove terms.counts(b, department) == terms.counts(a, department)
-  prove terms.markups(b, department) == terms.markups(a, department)
-  prove terms.whole_days(b, department, fire) == terms.whole_days(a, department, fire)
   prove every day: Date {
     has_same_goods(a, b, department, day) and has_same_till(a, b, department, day)
   } by {
