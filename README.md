@@ -1,22 +1,30 @@
 # Stock on the Night It Burned
 
-An HTTP service, on Postgres, that reconstructs a family shop's stock at the moment of a fire. The
-family enters what paper is left. It and the insurer's adjuster then see a low and a high figure for
-the loss, the evidence behind them, and the missing records that matter most.
+After a fire, a family has to show its insurer what was in its shop, although the stock book burned too.
+This HTTP service works that out from the papers that are left. It starts from each department's last
+count, adds what was delivered, and takes off what was sold or taken away, all at cost.
 
-## Running it
-It needs Postgres 14 or later. `stet release` builds it in out/. Its settings are DATABASE_URL,
-ADMIN_TOKEN (16 bytes or more), and optionally HOST, PORT (8080) and HOSTS, its own host names. Stop
-an older build before you start this one, or it could let a retyped paper in, or fail on a total or a
-salvage sale.
+Where papers are missing it has to estimate, so the loss is a low and a high figure. The family and the
+insurer's adjuster both see those, the evidence behind them, and what's most worth looking for.
 
-With the server running on an empty database, and ADMIN_TOKEN set in your shell:
+## Working out a loss
+This builds the server, and starts it on a new, empty database for trying it out. `kill %1` stops it.
+
+```sh
+stet build
+export ADMIN_TOKEN=a-secret-for-trying-it-out
+DATA=$(mktemp -d) sh kit/bin/with-database tmp/main > server.log 2>&1 &
+until curl -sf "127.0.0.1:${PORT:-8080}/healthz"; do sleep 1; done
+```
+
+The service's staff add the accounts and choose the adjuster. The family opens the claim and enters its
+papers, and the adjuster excludes whatever the insurer won't accept.
 
 ```sh
 call() { curl -s "127.0.0.1:${PORT:-8080}$3" -X "$2" -H "Authorization: Bearer $1" ${4:+--json "$4"}; }
 field() { python3 -c "import json, sys; print(json.load(sys.stdin)['$1'])"; }
 
-# Staff add the accounts, which are numbered from 2.
+# Staff add Ann and Bo. Account 1 is the admin's.
 call $ADMIN_TOKEN POST /accounts '{"name": "Ann", "role": "member"}'
 call $ADMIN_TOKEN POST /accounts '{"name": "Bo", "role": "member"}'
 ann=$(call $ADMIN_TOKEN POST /accounts/2/token | field token)
@@ -27,6 +35,7 @@ claim=/claims/$(call $ann POST /claims '{"shop": "Corner Stores", "departments":
   "fire": {"day": "2026-11-07", "time": "22:30"}, "closed_on": ["sunday"]}' | field id)
 call $ADMIN_TOKEN PUT $claim/parties/3 '{"side": "adjuster"}'
 
+# Ann enters what she has, and Bo excludes some stock.
 enter() { call $ann POST $claim/records "$1"; }
 enter '{"kind": "count", "department": "Grocery", "day": "2026-11-05",
   "lines": [{"item": "Tea", "quantity": 500, "unit_cost": 2.00}]}'
@@ -40,36 +49,106 @@ enter '{"kind": "markup", "department": "Grocery", "period": "2025", "percent": 
 enter '{"kind": "salvage", "department": "Grocery", "lot": "A", "description": "Tins", "value": 60}'
 call $bo POST $claim/exclusions '{"department": "Grocery", "amount": 40, "reason": "Out of date"}'
 
-call $ann GET $claim/loss
+echo; call $ann GET $claim/loss | field loss
 ```
 
-The loss is 816.00 to 980.00, and the first thing to look for is the last day's takings. If those
-burned, a bank statement can stand in for them:
+The last line is `{'low': 816.0, 'high': 980.0}`. Tea for 1200.00 came in. The till roll's tea cost 20.00,
+and the rest of that day's takings cost 100.00 to 120.00 at the two markups. The last day's takings are
+lost, so goods that cost up to 144.00 may have gone. Salvage and the exclusion take off 100.00.
 
-```sh
-enter '{"kind": "takings_total", "departments": ["Grocery"], "from": "2026-11-06", "to": "2026-11-07",
-  "time": "22:30", "amount": 330, "unbanked": 15, "source": "Statement 41"}'
-call $ann GET $claim/loss
-```
+## Entering the papers
+Each paper is a record. A record is never changed, so void a wrong one and enter it again. A second copy
+of a paper gets 409 `duplicate`.
 
-That leaves 150.00 to 165.00 for the last day, and the loss is 828.00 to 880.00. When some damaged
-goods are sold:
+| `kind` | What it is | Its fields | There's one for each |
+|-|-|-|-|
+| `count` | A department's stock | `department`, `day`, `place`, `lines` of `item`, `quantity`, `unit_cost` | department, day and place |
+| `delivery` | A supplier's note | `supplier`, `number`, `day`, `place`, `lines` of `department`, `item`, `quantity`, `unit_cost` | supplier and number |
+| `missing_note` | An estimate of a lost note, which is voided when the note is entered | `supplier`, `number`, `day`, `lines` of `department`, `up_to` | supplier and number |
+| `removal` | Goods that left unsold | `department`, `reference`, `day`, `lines` as a count's | department, day and reference |
+| `item_sales` | A till roll or a receipt | `department`, `reference`, `day`, `lines` of `item`, `quantity`, `amount` (for the whole line) | department, day and reference |
+| `takings` | A day's money, including any item sales | `department`, `day`, `amount` | department and day |
+| `takings_total` | Several days' money, from the bank | `departments`, `from`, `to`, `amount`, `unbanked`, `source` | department and day that it covers |
+| `markup` | A past markup on cost | `department`, `period`, `percent` | department and period |
+| `salvage` | A lot that survived, at what it's worth now | `department`, `lot`, `description`, `value` | lot, valued or sold |
+| `salvage_sale` | A whole lot that was sold after the fire | `department`, `lot`, `buyer`, `price`, `costs` | lot, valued or sold |
 
-```sh
-enter '{"kind": "salvage_sale", "department": "Grocery", "lot": "B", "buyer": "Hart Auctions",
-  "price": 300, "costs": 45.50}'
-call $ann GET $claim/loss
-```
+A `place` is `shop`, the default, or `elsewhere`. Days and times are by the shop's clock. Any dated record
+may have a `time`, and one from the day of the fire needs it. Enter all that was taken on that day with
+the fire's own time, whenever the till was read.
 
-That takes off 254.50 more, and the loss is 573.50 to 625.50.
+**Use one unit for each item.** If tea came in cases of 24 and was sold by the packet, enter it all in
+packets. Otherwise each packet that's sold comes off as a whole case.
+
+**If takings burned, use the bank statement.** A total's `amount` is all that its `departments` took,
+including any takings and till rolls that survive. `from` and `to` are the days when the money was taken,
+and not when it was banked. `unbanked` is the most that was taken besides, such as wages paid from the
+till. What the other papers don't explain is shared among the days that have no takings. That split is a
+guess which doesn't widen the range, so short totals for one department each are best.
+
+**When a valued lot is sold, void its `salvage` first.** The sale then takes off its `price` less any
+`costs` of selling it, or nothing if the costs are more. If only part was sold, enter two lots.
+
+## Reading the report
+`GET /claims/:c/loss` gives the `stock` at the fire, what's `claimable` after excluded amounts, and the
+`loss` after salvage. It lists the lots, the totals, the records that were `left_out`, and every exclusion.
+`missing` ranks what to look for by `at_stake`, which is how much of the range rests on it. Each
+department's `/book` shows its stock day by day, with the records behind each day.
+
+If `missing` asks for `deliveries`, more went out than came in. Check the dates, since a delivery that's
+dated after the sale of its goods keeps them in the high figure.
+
+A department's `cautions` say that its range may miss the truth:
+
+| Caution | What it means | What to do |
+|-|-|-|
+| `one_markup` | Takings are costed by markup, and all the markups are the same. | Enter the lowest and the highest of other periods, or the till rolls. |
+| `one_takings` | A day is estimated, and all the recorded days took the same. | Enter its takings, or those of more days, even from before the count. |
+| `untimed_paper` | The count has a time and a paper from its day has none, so that's taken to be in the count. | Find it in the book's `before_count`, and enter it again with its time. |
+| `split_total` | A total is shared among several departments, or across the count. | Replace it with one for each department or each side of the count, or enter the other days' takings. |
+| `total_disagrees` | A total is ignored, since the other papers show more than it holds, or less with no day to share the rest. | Find it in `totals`, and correct it or the papers for its days. If the shop opened on a closed day, enter that day's takings. |
+| `below_cost` | A line of a till roll fetched under half of its cost, as when goods are counted by the case and sold singly. | Enter the papers again in the till's unit. If the goods really went that cheaply, the figures stand. |
+| `rolls_disagree` | A day's till rolls come to more than its takings, or one is timed in a later minute. | Void a receipt that's also on a roll, replace an early reading with the whole day's takings, or correct the amount or time. |
+
+To find the day for the last two, read the book, and open a day's `records`:
+- For `below_cost`, start where `sales.cost.low` is more than the day took, though any day with till rolls
+  may be it. Compare each line's price for one unit with the item's lowest `unit_cost` so far.
+- For `rolls_disagree`, look for a `recorded` day whose `sales.by_item` plus `sales.by_markup.high` is more
+  than `takings.high`, and failing that, compare the times. On the count's day, include the rolls in
+  `before_count`.
+
+## Limits to know about
+- **A later sheet is a new count,** which replaces the last one. Enter a count whole. If another sheet
+  turns up, void the count and enter it again with all of its lines.
+- **An excluded valuation keeps its lot's sale out,** and can't be voided. Ask the adjuster to lift the
+  exclusion first.
+- **Labels are matched by their letters and digits.** "DN 17" and "#dn-017" are one paper. But "DN 17" and
+  "17" are two, and so are "2026/017" and "2026/17", so write each label in one way and void any copy.
+- **Labels can match by accident,** as "1/11" and "11/1" do, so add a letter to one. Such a note voids the
+  other's estimate with no refusal, so check `left_out` and enter the estimate again with its letter. An
+  estimate with a made-up number has to be voided by hand when its note is found.
+- **An exclusion is of one record.** If a count is entered again for another day, the adjuster has to
+  exclude that one too.
+- **An amount that's excluded twice comes off twice.** Lift one of the two, and send an `idempotency-key`
+  with a request that may be retried.
+- **An excluded note never happened,** so its sales come off other goods. If its goods really came and were
+  partly sold, the adjuster should exclude an amount instead.
+- **A removal comes off even if no count or note has its item.** Only enter goods that were in the shop's
+  stock, under the name that they came in by.
+- **Goods can count twice with no warning,** as when they're on both a till roll and a receipt. Enter them
+  once. Goods that left after the count need a removal, even if they're counted elsewhere.
+- **Fractions of a cent or a unit are refused.** Choose a unit that makes them whole, such as a box of
+  1,000 or a gram.
+- **Negative amounts and markups are refused.** Take a refund off the sale and the takings that it
+  reverses. Enter a clearance by its till rolls, or else have the adjuster exclude the rest of its cost.
+- **A record of over 10,000 lines is refused.** Merge lines with the same item and cost, or enter a paper
+  in parts with different labels. A count can't be in parts, so divide its department.
+- **Staff can get a token for any account,** including account 1, and it outlives a new ADMIN_TOKEN. When
+  one of them leaves, replace the token of every account, above all account 1 and the other staff's.
 
 ## Routes
-A request has a bearer token, and a write may have an `idempotency-key`. A refusal is
-`{"error", "code"}`, where the code is optional. Anyone who isn't on a claim gets 404 for it.
-
-Text in a claim, a record or a reason gets 400 if it's blank: nothing but spaces, control characters and
-invisible ones (Unicode's default-ignorable). Other text is kept as typed. A claim in which an older build
-saved such text still shows it.
+Every request has a bearer token. A refusal has an `error`, and may have a `code` or a `field`. The lists
+of claims and records come in pages, so pass a page's `next` as `?after=`.
 
 | Route | Who | What it does |
 |-|-|-|
@@ -81,232 +160,83 @@ saved such text still shows it.
 | `POST /claims/:c/records/:id/void` | family | Voids one, with a `reason` |
 | `POST /claims/:c/exclusions` | adjuster | Excludes a `record`, or an `amount` of a `department`, with a `reason` |
 | `POST /claims/:c/exclusions/:id/lift` | adjuster | Lifts an exclusion, with a `reason` |
-| `GET /claims/:c/loss` | both sides | The figures, cautions, totals, missing records, salvage, records left out, and exclusions |
-| `GET /claims/:c/book?department=` | both sides | A department's stock book, day by day, with the records behind each day |
-| `GET /claims/:c`, and below it `/parties`, `/records`, `/records/:id`, `/exclusions` | both sides | What was entered |
+| `GET /claims/:c/loss`, `GET /claims/:c/book?department=` | both sides | Shows the report, or a stock book |
+| `GET /claims/:c`, and below it `/parties`, `/records`, `/records/:id`, `/exclusions` | both sides | Shows what was entered |
 
-The lists of claims and records come in pages: pass a page's `next` as `?after=`.
+## Running it for real
+`stet release` builds the server in out/. It needs DATABASE_URL, for Postgres 14 or later, and an
+ADMIN_TOKEN of 16 bytes or more. HOST, PORT (8080) and HOSTS, its own host names, are optional. Stop an
+older build before you start a newer one, or it could let a copy in, or fail on a new kind of record.
 
-## Records
-Days and times are by the shop's clock. A record from the day of the fire also needs a `time`. Money
-has two decimal places, and quantities are whole. A `place` is `shop`, the default, or `elsewhere`.
+[NOTES.md](NOTES.md) has the finer rules, and [AGENTS.md](AGENTS.md) says where things are in the code.
 
-**Enter an item's counts, notes, removals and sales in one unit.** If tea came in cases of 24 and was
-sold by the packet, enter it all in packets. Nothing says what a case holds, so a packet that's sold
-would come off as a whole case. The caution `below_cost` won't catch every mix-up. It misses goods that
-are counted singly and sold by the case, packs of two, and any mix-up in a removal.
+## What's proved
+The proofs run from a claim's rows, as they were read from the database, to the report, before it's written
+as JSON. They hold whenever there's an answer. They're about the records, which may not match the goods.
 
-For the day of the fire, enter all that was taken before it, with the fire's own time, whenever the
-till was read. Takings, totals and item sales from that very minute count. Other kinds from then, and
-anything later, are left out as `after_fire`.
+**Goods that weren't there** (src/rules/absent_goods.stet, src/evidence.stet, src/removals.stet)
+- A delivery or a count changes no figure if it's marked as elsewhere, or dated at or after the fire. Nor
+  does any paper from after the fire's minute. No other record from before the fire is left out, unless
+  it's voided or excluded.
+- However low a removal's stated cost is, a department's figures have a ceiling. That's the cost of its count
+  and later notes, with each line cut down to the units that removals have left of its item. So an item that
+  was all taken away adds nothing. The ceiling ignores sales, and is loose if an item came in many small
+  batches. Missing notes can take the high figure above it by twice their amount.
+- A removal takes more than its stated cost off the high figure only once the missing notes so far can't
+  explain the difference. After the high balance has stopped at zero, that's only tested.
 
-| `kind` | Fields | There's one for each |
-|-|-|-|
-| `count` | `department`, `day`, `place`, `lines` of `item`, `quantity`, `unit_cost` | department, day and place |
-| `delivery` | `supplier`, `number`, `day`, `place`, `lines` of `department`, `item`, `quantity`, `unit_cost` | supplier and number |
-| `missing_note`, a delivery with no paper | `supplier`, `number`, `day`, `lines` of `department`, `up_to` | supplier and number |
-| `removal`, goods that left unsold | `department`, `reference`, `day`, `lines` as a count's | department, day and reference |
-| `item_sales` | `department`, `reference`, `day`, `lines` of `item`, `quantity`, `amount` (the line's total) | department, day and reference |
-| `takings`, including any item sales | `department`, `day`, `amount` | department and day |
-| `takings_total`, from the bank | `departments`, `from`, `to`, `amount`, `unbanked`, `source` | department and day that it covers |
-| `markup`, on cost | `department`, `period`, `percent` | department and period |
-| `salvage` | `department`, `lot`, `description`, `value` (what it's worth now) | lot, valued or sold |
-| `salvage_sale`, a whole lot sold after the fire | `department`, `lot`, `buyer`, `price`, `costs` | lot, valued or sold |
+**Sales** (src/rules/item_sales.stet, src/book.stet, src/sharing.stet)
+- A book has each day from the count to the fire once, with that day's own papers. What's already in the
+  count doesn't move the stock again.
+- Each cent of a day's sales is costed by item or by markup, and never by both. Takings are costed at the
+  lowest and the highest markup, rounded outward, or with no markup at no more than their own amount.
+- Adding a sale to both a till roll and its day's takings takes just the cost of its goods off the loss. It
+  takes less only if a figure or a high balance reaches zero, or the low figure supposes that everything
+  was sold. That's proved for a sale after the count's day, of items whose cost is known, which changes no
+  other day's estimate or share.
+- A total is shared out to the cent as NOTES.md says. What the other papers show is taken out first, the
+  shares add up to exactly the rest, and a day with recorded takings gets none.
+- From any day on, the high stock is at least what came in less what went out in those days, whatever went
+  out earlier. One case is only tested, and so is recognizing it: there's a later removal, and an earlier one
+  was valued at more than had come in of its item.
 
-Suppliers, numbers, references, periods and lots are shown as they were typed, but are matched without
-their case, spaces, punctuation, symbols and invisible characters, and then without the leading zeros
-of each run of digits. So "DN 17" and "#dn-017" are one note. So are "1-23" and "12-3": if those are
-different papers, add a letter to one. Items are matched without their case. Wherever case is ignored, I,
-ı, İ and i are one letter, and other accents count.
+**Salvage** (src/rules/salvage.stet, src/dossier.stet)
+- A lot's record takes exactly its value or its proceeds off both figures, down to zero. A sale moves no
+  department's stock, and its costs never raise the loss or reduce what comes off for another lot. The
+  loss does rise if a valuation is voided for a sale that brought in less.
+- A removal from the fire on changes no figure, so carting salvage away doesn't take it off again.
+- The report lists each lot that counts once, and they add up to its `salvage`.
 
-### Salvage that's sold
-`price` is what the buyer paid, and `costs`, if there were any, are what it cost to sell the lot, such
-as carting and commission. The proceeds are the price less the costs, or zero if the costs are more.
-They're part of the report's `salvage`, and move no department's stock. In `salvage_lots` a sale's
-`value` is its proceeds, and it also has its `buyer`, `price` and `costs`.
+**Exclusions and voids** (src/rules/exclusions.stet, src/rules/ignored_records.stet, src/dossier.stet)
+- The report shows every exclusion with its reason, and one that's been lifted changes no figure.
+- A department loses just the amounts that are in force against it, down to zero.
+- A voided or excluded record gives the same figures as if it weren't on file. A total that disagrees
+  changes neither the loss nor any department's stock.
 
-**If the lot is already entered as `salvage`, void that record first.** Until then its sale gets 409
-`duplicate`, since the lot would come off twice. If only part of a lot was sold, void it and enter the
-two parts as lots of their own.
+**The range** (src/loss.stet, src/dossier.stet)
+- The low figure is never above the high one, or below zero.
+- No more is `at_stake` on a missing record than the width of the range, unless it's a count or `deliveries`.
 
-### Bank statements
-Enter a `takings_total` for each run of days that a statement lets you add up.
-- `from` and `to` are the first and last day on which the money was taken, and not when it was banked.
-  A total is dated by `to`, so one that ends on the day of the fire needs a `time`, and one that ends
-  later is left out.
-- `departments` are all those whose money is in it, and `amount` is all that they took on those days.
-  Don't take off the takings or till rolls that survive.
-- `unbanked`, if there was any, is the most that was taken besides, such as wages paid from the till.
+**Copies** (src/copies.stet)
+- Two notes with exactly the same supplier and number have the same identity. So do two records with exactly
+  the same lot, and a department's takings for one day.
 
-What's `known` is each covered day's takings, or its item sales if they're more or it has no takings.
-The rest, from `amount` up to `amount` plus `unbanked`, less what's known, is shared among the open
-days. Those have no takings, and aren't closed days with no item sales. Each weighs its department's
-average takings, or all weigh the same if one of their departments has none to go by. Shares are
-rounded down, and spare cents go to the earliest days, in the order of `departments`.
+The database checks on every write that no two unvoided records have the same saved identity, and that no
+record or exclusion is deleted or reworded.
 
-**The split between days and departments is a guess.** Only the sum comes from the bank, and the range
-isn't widened for the guess. Short totals, for one department each, leave the least to it.
-
-The report's `totals` has each one that counts, with its `record`, what's `known`, whether it `agrees`
-with the other papers, and what was `shared`. In a book, an open day's `takings_are` is `shared`.
-
-## How the loss is worked out
-Each department starts from its last count in the shop, and gains its deliveries and loses its
-removals and sales up to the fire, all at cost.
-- A count with a `time` is followed by the rest of its own day. One with none is from the close.
-- An item that was sold cost between the least and the most that it had cost since the count.
-- The rest of a day's takings is turned into cost at the lowest and the highest past markup.
-- A day with a share of a total took that and its item sales, and is costed as recorded takings with no
-  time are.
-- Other missing takings lie between the quietest and the busiest recorded day of trade. For the day of
-  the fire they may be nothing.
-- A missing note adds to the high figure alone.
-- Removed goods cost what the family states, but no less than as many of the item's cheapest units.
-- If more went out than came in, the high balance stops at zero at the close of that day, and the low
-  one carries the shortfall on. So a misdated paper can raise the high figure: if a delivery is dated
-  after the sale of its goods, they stay in. Check the dates whenever `missing` asks for `deliveries`.
-
-Excluded amounts come off their departments, and salvage comes off the total. `missing` ranks what to
-look for by `at_stake`: how much of the range rests on it, once exclusions and salvage are off, or for
-`deliveries`, how much more went out than came in. It's null for a missing count, which has no limit
-and comes first.
-
-If a note's goods really came and were partly sold, an adjuster should exclude an amount, and not the
-note. An excluded note never happened, so its sales would come off other goods, and the family would
-lose their cost twice.
-
-Each department has a list of `cautions`, which say that its range may miss the truth. They change no
-figure, and records that are left out raise none.
-
-| Caution | What it means | What to do |
-|-|-|-|
-| `one_markup` | Some takings may be costed by markup, and all the markups are the same | Enter other periods' markups, above all the lowest and the highest, or the till rolls |
-| `one_takings` | Some day's takings are estimated, and the quietest and busiest recorded days took the same | Enter the missing takings, or those of more days, even from before the count |
-| `untimed_paper` | The last count has a time, and a delivery, missing note, removal or till roll from that day has none, so it's taken to be in the count | Void that paper, and enter it again with its time. The book lists it in `before_count` |
-| `split_total` | A day in the book is shared from a total whose open days are in several departments, or include one on or before the count's day. So it's a guess how much of that money moves this stock | Void the total, and enter one for each department, or for each side of the count, if the paying-in slips show that. Or enter the takings of the other departments, or of the days up to the count |
-| `total_disagrees` | A total that names the department is ignored. What's known is more than its `amount` plus `unbanked`, or is less than its `amount` with no day open | Find it in `totals`, and check its days, departments and `unbanked`, and the takings and till rolls in it. Void whichever is wrong, and enter it again. If the shop opened on a closed day, enter that day's takings |
-| `below_cost` | A line of a till roll is costed by item, and its `amount` is less than half of the least that its goods are costed at. They may be counted by the case and sold singly | Find the day, as below. Void the papers that are in another unit, and enter them again in the till's. If the goods really went that cheaply, the figures stand |
-| `rolls_disagree` | A day in the book has recorded takings, and its item sales together come to more, or one is timed in a later minute. A sale may come off twice, or later money not at all | Find the day, as below. Void a receipt that's also on a roll. If the till was read early, void those takings and enter the whole day's, or leave them to be estimated. Otherwise void whichever amount or time is wrong, and enter it again |
-
-To find the day for `below_cost`, read the department's `/book`. Start with a day whose `sales.cost.low`
-is more than it took, though good sales can hide a cheap one, so any day with till rolls may be it. Open
-its `records` by `/records/:id`. Hold each line's `amount`, divided by its `quantity`, against the item's
-lowest `unit_cost` in the count and the notes up to that day.
-
-For `rolls_disagree`, look in the `/book` at the days whose `takings_are` is `recorded`. The items come to
-too much where `sales.by_item` plus `sales.by_markup.high` is more than `takings.high`. If no day shows
-that, compare the times in each day's `records`. On the day of a count, open its takings and all of its
-rolls, including those in `before_count`, since the book only shows what came after the count.
-
-## What's proved, and what isn't
-The proofs start from a claim's rows as they were read from the database, and end at the report
-before it's written as JSON. They hold whenever it gives an answer. src/loss.stet, src/book.stet,
-src/sharing.stet and src/dossier.stet state them, in the words that src/terms.stet defines.
-
-**They're about records, and not the goods themselves.** The same goods count twice if they're entered
-under two labels, such as lots "B" and "Lot B", or on both a till roll and a receipt. Goods that left the
-shop unsold after its count stay in the loss until a removal is entered, even if they're counted elsewhere.
-
-**Records that are left out.**
-- A delivery or a count that's marked as elsewhere, or dated at or after the fire, changes no figure.
-  Nor does a voided or an excluded record, or any paper from after the fire's minute. But entering any
-  note voids its `missing_note`, and leaving the note out doesn't bring that back.
-- No other record from before the fire is left out, and nor are takings, totals and item sales from its
-  minute. One that's already in the last count doesn't move the stock again.
-
-**Goods that were taken away.**
-- However low a removal's stated cost is, a department's figures have a ceiling. That's the cost of its
-  last count and later notes, with each line cut down to the units that removals have left of its item.
-  So an item that was all taken away, under the same name, adds nothing to it. Missing notes can take the
-  high figure above the ceiling, by at most twice their own amount.
-- The ceiling is loose if an item came in many small lots. It also ignores sales, so if some of an item
-  was sold and the rest was removed at too low a cost, part of it can stay in the loss. That removals are
-  valued at just the cheapest units, and never at too much, is only tested.
-- A removal that's stated too low may have been of cheap goods from a missing note. So the high figure
-  takes off more than the stated cost only once such differences have used up the missing notes so far.
-  That this also holds after the high balance has stopped at zero (NOTES.md) is only tested.
-
-**Later deliveries.** A book's high balance is never below zero. From any day on, a department's high
-stock is at least what came in, less what was sold and removed in those same days, whatever went out
-earlier. One case is only tested, and so is recognizing it: an earlier removal was valued at more than
-all that had come in of its item, and there's a later removal too.
-
-**Item sales.**
-- A stock book has each day from the count to the fire once, with that day's own deliveries, till
-  rolls and takings. Each cent of those sales is costed by item or by markup, and never by both.
-- Adding a sale to both a till roll and its day's takings takes no more than the cost of its goods off
-  the loss. That's proved for a sale after the count's day, of items whose cost is known, which changes
-  no other day's estimate and no share of a total.
-- Such a sale takes off all of that cost, unless a figure reaches zero, the high balance does on that
-  day or a later one, or the low figure already supposes that everything was sold.
-- If a count has a time, till rolls from earlier that day are taken out of the day's takings, and later
-  ones are costed as on any other day. The rest of those takings can only come off the low figure.
-
-**Totals.**
-- What's known, which days are open, whether a total agrees and each day's share are as given above, to
-  the cent, with each covered department and day taken once. The shares add up to exactly the rest, in
-  both figures.
-- What's known is taken out before anything is shared. An open day gets its own item sales back, once,
-  and a day with recorded takings gets no share.
-- A book costs a shared day as it does recorded takings, and estimates other days by recorded takings
-  alone. That no two totals cover one department's day is checked by the server when they're entered,
-  and is only tested.
-- A total that disagrees, or is voided, excluded or from after the fire's minute, changes neither the
-  loss nor any department's stock.
-
-**Salvage.**
-- A lot's record takes exactly its value off both figures, down to zero, or its proceeds if it's a sale.
-  Removals from the fire on, and item sales and takings after its minute, change nothing, so they can't
-  take it off again.
-- Whatever a lot cost to sell, the loss is no more than with no record of that lot, and no less comes
-  off for the other lots. The loss does rise if a valuation is voided for a sale with smaller proceeds.
-- A sale changes no department's figures, and if it's voided or excluded, no figure at all.
-- The report lists each lot's record once, unless it's voided or excluded, and their values add up to
-  its `salvage`.
-
-**Exclusions.**
-- The report shows every exclusion with its reason, whether or not it's been lifted.
-- One that's been lifted changes no figure. One that's in force on a record gives the figures that
-  there would be without that record, which is listed as excluded unless it's also been voided.
-- Each department loses just the amounts that are in force against it, down to zero.
-
-**The range.**
-- The low figure is never above the high one or below zero.
-- Takings are turned into cost at the lowest and the highest markup, to the cent, rounded outward. With
-  no markup, they cost no more than their own amount. That the range then runs all the way from nothing
-  to that amount is only tested.
-- A missing record's `at_stake` is no more than the width of the range, or of its department's, unless
-  it's a count or `deliveries`.
-
-**Copies of a paper.** Each record is saved with an identity, such as a note's supplier and number.
-- It's proved that notes with exactly the same supplier and number have the same identity. So do a lot's
-  salvage and its sales, and a department's takings for one day.
-- The database checks on every write that no two records have the same saved identity, unless one is
-  voided, and that no record or exclusion is deleted or reworded.
-- The rest is only tested: the other kinds' identities, ignoring how a label is typed, telling different
-  papers apart, and matching against records that an older build saved. The server does that last
-  check, and not the database.
-
-**Only tested:**
-- That the range holds the true loss, against a simulated shop with two departments, closed days, valued
-  and sold salvage, voids, exclusions, and recounts and a fire at any moment. That shop's markups are
-  within its past ones, and its lost takings are like a day that survives. Goods on its lost notes cost
-  at least half the most, and if they're sold, what another paper says. Where it understates a removal,
-  only the high figure is tested. Both figures are also compared, to the cent, with a plain working, and
-  so are those of drawn papers that don't agree with each other. With that shop's true totals added,
-  each agrees, and a department's range still holds its stock unless it has `split_total`.
-- Saving and loading a claim, the refusals and the JSON, against plain lists of what was granted.
-- Which spellings are one item. The proofs take that from the same function as the code.
-- That blank text is refused, in each field, and that a claim which already has some still opens.
-- Upgrades, from the tables and rows of two older builds: a copy is refused, and a note that's found
-  voids its estimate.
-- Finding and ranking the missing records, and which records a stock book lists behind each day.
-- That `/book` shows the book that the loss was worked out from, and the report's `stock` for the whole
-  shop. That sum is only tried with one department.
-- Which cautions are raised. If that shop is left with one markup, has no times on its papers, or sells
-  singly from cases of 24, a range that misses its true stock has the caution for that.
-  `below_cost` and `rolls_disagree` are also compared with a plain working, on drawn papers.
-- That a claim at its quota gets an answer, whichever kind of lines it's filled with, and so does one
-  that's full of salvage sales, or whose every day is covered by totals.
-- Who may see and do what. Every route is tried as another claim's people, as the other side and as
-  someone who has left, and outsiders' replies are compared with and without a claim's papers.
+## What's only tested
+- That the range holds the true loss is tested against a simulated shop, whose markups and lost papers are
+  like those that survive. Where it understates a removal, only the high figure is tested.
+- Both figures, and the two cautions about till rolls, are compared with a slow, plain working. That covers
+  the exact value of a removal, and the full width of the range when there's no markup.
+- The other cautions, the missing records and their order, the records that a book lists and the whole
+  shop's `stock` are only tested. So is `/book`, though the function behind it is proved to give the
+  loss's own book.
+- The rest of matching copies is only tested: the other kinds of paper, labels and items that are typed
+  differently, totals that overlap, and records that an older build saved.
+- Saving, loading, the JSON and the refusals are tested through the routes, including blank text and
+  upgrades from two older builds.
+- Who may see and do what is tested by trying every route as a stranger, as the other side, and as someone
+  who has left.
+- Scripts fill a claim to its quota with each kind of lines, with totals and with salvage sales, and check
+  that the built program still answers.

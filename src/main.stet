@@ -1,6 +1,6 @@
 // Reconstructs a shop's stock at the moment of a fire. Any number of copies can share the database.
 // database.stet has the tables, and access.stet says who may do what. NOTES.md lists the rules that
-// must always hold, and README.md says what keeps each of them.
+// must always hold, and README.md says what's proved and what's only tested.
 
 import cores
 import keys
